@@ -1,0 +1,19 @@
+# Notes
+
+## Open questions about the spec
+- **What does "fit" mean?** Here a newcomer fits if one hole is large enough for it and its index
+  entry. Free bytes that are scattered over several holes don't count, since using every one of them
+  would mean moving records for nearly every newcomer, and the spec asks for little copying.
+- **How are records ordered?** The spec doesn't say, so they're compared byte by byte, and a record
+  comes before any longer one that starts with it.
+
+## Rules that must always hold
+1. Every record that was accepted comes out exactly once, and unchanged.
+2. Each run is sorted.
+3. What comes out is the smallest eligible record, so a run never ends while a held record could
+   still extend it.
+4. While input remains, nothing is emitted if the newcomer and its index entry already fit.
+5. A record that's too large for the empty workspace is refused at once, with nothing emitted, and no
+   other record is ever refused.
+6. The records and their ordering heap stay inside the one region, which stays well filled with
+   little copying.

@@ -1,0 +1,4 @@
+// Presorts records of uneven lengths into long runs, by replacement selection in one region of
+// memory.
+
+pub module
