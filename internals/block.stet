@@ -1,0 +1,87 @@
+// The layout of the blocks that tile the region. Each is either a record or a hole.
+//
+//   record:  | length, 0 | link, slack, follows_hole | the record's bytes | padding | slack |
+//   hole:    | size, 1   | the hole index's links ...                              | size  |
+//
+// The first two columns and a hole's last one are words of four bytes. The link is the record's
+// index entry. It lives in the block, so one hole is all that a newcomer needs. A hole repeats its
+// size at its end so that the record after it can find its start.
+
+// Addresses and lengths have 31 bits.
+pub const max_region_size = 1 << 31
+pub const word_size = 4
+pub const header_size = 2 * word_size
+
+// A hole needs a word for each of its two sizes and two links, and any record may become a hole.
+pub const min_size = 4 * word_size
+
+// No block starts at 0, so a link of 0 leads nowhere.
+pub const nowhere = 0
+
+// The size of the smallest block that holds a record of this length, with its index entry.
+pub fn size_for(length: Size) -> Int {
+  claim result >= header_size + length and result >= min_size and result % word_size == 0
+  claim result == min_size or result - word_size < header_size + length
+
+  max((header_size + length).round_up(word_size), min_size)
+}
+
+pub fn is_hole(region: [u8], at: Int) -> Bool { (region.load_le32(at) & 1) == 1 }
+
+// Records
+
+// The slack is a leftover that was too small to be a hole, and that the block has absorbed.
+pub fn write_record(edit region: [u8], at: Int, record: [u8], slack: Int) {
+  region.store_le32(at, u32(record.size) << 1)
+  region.store_le32(at + word_size, pack(Tag { link: nowhere, slack, follows_hole: false }))
+  region[at + header_size..at + header_size + record.size].copy_from(record)
+}
+
+pub fn record(region: [u8], at: Int) -> [u8] {
+  region[at + header_size..at + header_size + length(region, at)]
+}
+
+pub fn length(region: [u8], at: Int) -> Size { Int(region.load_le32(at) >> 1) }
+pub fn slack(region: [u8], at: Int) -> Int { tag(region, at).slack }
+pub fn link(region: [u8], at: Int) -> Int { tag(region, at).link }
+pub fn follows_hole(region: [u8], at: Int) -> Bool { tag(region, at).follows_hole }
+
+// The size of a record's whole block.
+pub fn size(region: [u8], at: Int) -> Int { size_for(length(region, at)) + slack(region, at) }
+
+pub fn set_link(edit region: [u8], at: Int, link: Int) {
+  region.store_le32(at + word_size, pack(Tag { ..tag(region, at), link }))
+}
+
+pub fn set_follows_hole(edit region: [u8], at: Int, follows_hole: Bool) {
+  region.store_le32(at + word_size, pack(Tag { ..tag(region, at), follows_hole }))
+}
+
+// A record's second word. The link and the slack are whole words, so their low bits aren't stored.
+type Tag { link: Int, slack: Int, follows_hole: Bool }
+
+fn tag(region: [u8], at: Int) -> Tag { unpack(region.load_le32(at + word_size)) }
+
+fn pack(tag: Tag) -> u32 {
+  require 0 <= tag.link < max_region_size, tag.link % word_size == 0
+  require 0 <= tag.slack < min_size, tag.slack % word_size == 0
+  claim unpack(result) == tag
+
+  (u32(tag.link) << 1) | (u32(tag.slack) >> 1) | u32(Int(tag.follows_hole))
+}
+
+fn unpack(word: u32) -> Tag {
+  Tag { link: Int(word >> 3) << 2, slack: Int(word & 6) << 1, follows_hole: (word & 1) == 1 }
+}
+
+// Holes
+
+pub fn write_hole(edit region: [u8], at: Int, size: Int) {
+  region.store_le32(at, (u32(size) << 1) | 1)
+  region.store_le32(at + size - word_size, u32(size))
+}
+
+pub fn hole_size(region: [u8], at: Int) -> Int { Int(region.load_le32(at) >> 1) }
+
+// The start of the hole that ends at this address.
+pub fn hole_before(region: [u8], end: Int) -> Int { end - Int(region.load_le32(end - word_size)) }
