@@ -1,0 +1,67 @@
+// Places records by best fit in the part of the region from `start` to `end`. Blocks cover all of
+// that part, and no two holes are ever next to each other.
+
+import ./block
+import ./holes { Holes }
+
+pub type Arena {
+  pub readonly start: Int,
+  pub readonly end: Int,
+  pub readonly hole_bytes: Int,
+  holes: Holes,
+}
+
+pub fn Arena.new(edit region: [u8], start: Int, end: Int) -> Arena {
+  require block.nowhere < start, start + block.min_size <= end, end <= region.size
+  require start % block.word_size == 0, end % block.word_size == 0
+
+  var holes = Holes.new()
+  holes.add(edit region, start, end - start)
+  Arena { start, end, hole_bytes: end - start, holes }
+}
+
+pub fn Arena.size(self) -> Int { @end - @start }
+
+// Returns the hole that fits a record of this length best, if any is large enough.
+pub fn Arena.find_hole(self, region: [u8], length: Size) -> Int? {
+  @holes.best_fit(region, block.size_for(length))
+}
+
+// Copies a record to the start of a hole that `find_hole` returned. What's left of the hole stays a
+// hole, unless it's too small to be one.
+pub fn Arena.place(edit self, edit region: [u8], hole: Int, record: [u8]) {
+  needed = block.size_for(record.size)
+  hole_size = block.hole_size(region, hole)
+  leftover = hole_size - needed
+  @holes.remove(edit region, hole)
+  if leftover >= block.min_size {
+    block.write_record(edit region, hole, record, slack: 0)
+    @holes.add(edit region, hole + needed, leftover)
+    @hole_bytes -= needed
+  } else {
+    block.write_record(edit region, hole, record, slack: leftover)
+    if hole + hole_size < @end { block.set_follows_hole(edit region, hole + hole_size, false) }
+    @hole_bytes -= hole_size
+  }
+}
+
+// Turns a record's block into a hole, which merges with those on either side of it.
+pub fn Arena.free(edit self, edit region: [u8], at: Int) {
+  var start = at, end = at + block.size(region, at)
+  @hole_bytes += end - start
+  if block.follows_hole(region, at) {
+    start = block.hole_before(region, at)
+    @holes.remove(edit region, start)
+  }
+
+  if end < @end {
+    if block.is_hole(region, end) {
+      @holes.remove(edit region, end)
+      end += block.hole_size(region, end)
+    } else {
+      block.set_follows_hole(edit region, end, true)
+    }
+  }
+
+  @holes.add(edit region, start, end - start)
+}
