@@ -1,0 +1,101 @@
+// A binary heap whose slots are in the region. Each entry is the first record of a chain, which is
+// a sorted list that runs through the records' links. A record on its own is a chain of one.
+
+import ./block { nowhere }
+import ./order { Entry, Order }
+
+// A slot holds a rank of eight bytes and an address of four.
+pub const slot_size = 12
+
+pub type ChainHeap { start: Int, capacity: Size, pub readonly size: Size }
+
+pub fn ChainHeap.new(start: Int, capacity: Size) -> ChainHeap {
+  ChainHeap { start, capacity, size: 0 }
+}
+
+pub fn ChainHeap.is_full(self) -> Bool { @size == @capacity }
+
+pub fn ChainHeap.first(self, region: [u8]) -> Entry {
+  require @size > 0
+
+  @get(region, 0)
+}
+
+pub fn ChainHeap.push(edit self, edit region: [u8], order: Order, chain: Entry) {
+  require not @is_full()
+
+  @size += 1
+  @sift_up(edit region, order, @size - 1, chain)
+}
+
+// Removes the first record, and leaves the rest of its chain in the heap.
+pub fn ChainHeap.remove_first(edit self, edit region: [u8], order: Order) {
+  next = block.link(region, @first(region).at)
+  if next != nowhere {
+    @replace_first(edit region, order, order.entry(region, next))
+  } else {
+    @size -= 1
+    @replace_first(edit region, order, @get(region, @size))
+  }
+}
+
+// Empties the heap by linking all of its records into one chain.
+pub fn ChainHeap.merge(edit self, edit region: [u8], order: Order) -> Entry {
+  head = @first(region)
+  @remove_first(edit region, order)
+  var tail = head.at
+  while @size > 0 {
+    next = @first(region).at
+    @remove_first(edit region, order)
+    block.set_link(edit region, tail, next)
+    tail = next
+  }
+
+  head
+}
+
+// Begins the next run. Every entry has to be waiting for it, so that their order doesn't change.
+pub fn ChainHeap.release_all(self, edit region: [u8]) {
+  for slot in 0..@size { @set(edit region, slot, @get(region, slot).released()) }
+}
+
+// The new entry usually belongs near the bottom. So this moves the vacancy all the way down, at one
+// comparison a level and with no branch to mispredict, and then lets the entry rise.
+fn ChainHeap.replace_first(self, edit region: [u8], order: Order, entry: Entry) {
+  var vacant = 0, child = 1
+  while child < @size {
+    if child + 1 < @size {
+      child += Int(order.is_before(region, @get(region, child + 1), @get(region, child)))
+    }
+
+    @set(edit region, vacant, @get(region, child))
+    vacant = child
+    child = 2 * vacant + 1
+  }
+
+  @sift_up(edit region, order, vacant, entry)
+}
+
+fn ChainHeap.sift_up(self, edit region: [u8], order: Order, from_slot: Int, entry: Entry) {
+  var vacant = from_slot
+  while vacant > 0 {
+    parent = (vacant - 1) / 2
+    above = @get(region, parent)
+    if not order.is_before(region, entry, above) { break }
+    @set(edit region, vacant, above)
+    vacant = parent
+  }
+
+  @set(edit region, vacant, entry)
+}
+
+fn ChainHeap.get(self, region: [u8], slot: Int) -> Entry {
+  at = @start + slot * slot_size
+  Entry { rank: region.load_le64(at), at: Int(region.load_le32(at + 8)) }
+}
+
+fn ChainHeap.set(self, edit region: [u8], slot: Int, entry: Entry) {
+  at = @start + slot * slot_size
+  region.store_le64(at, entry.rank)
+  region.store_le32(at + 8, u32(entry.at))
+}

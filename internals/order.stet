@@ -1,0 +1,48 @@
+// The order in which held records come out: those of the current run by key, and then those of the
+// next.
+
+import ./block
+
+// A record that's smaller than the last one emitted has to wait for the next run, so no record
+// needs to store its run. The last key is a copy, since its record's block has been given up.
+pub type Order { last_key: List<u8> }
+
+// A record's address, and a rank that settles most comparisons without reading the record. The
+// rank's top bit is set if the record has to wait, and the rest are the leading bits of its key.
+pub data Entry { rank: u64, at: Int }
+
+const waiting_bit: u64 = 1 << 63
+
+pub fn Entry.is_waiting(self) -> Bool { @rank >= waiting_bit }
+
+// The entry as it is once the run that it was waiting for has begun.
+pub fn Entry.released(self) -> Entry { Entry { rank: @rank & ~waiting_bit, at: @at } }
+
+pub fn Order.new() -> Order { Order { last_key: [] } }
+
+pub fn Order.entry(self, region: [u8], at: Int) -> Entry {
+  key = @key(region, at)
+  bits = leading_bits(key)
+  last_bits = leading_bits(@last_key)
+  is_waiting = if bits == last_bits { key.less(@last_key) } else { bits < last_bits }
+  Entry { rank: (u64(Int(is_waiting)) << 63) | bits, at }
+}
+
+pub inline fn Order.is_before(self, region: [u8], a: Entry, b: Entry) -> Bool {
+  if a.rank == b.rank { @key(region, a.at).less(@key(region, b.at)) } else { a.rank < b.rank }
+}
+
+pub fn Order.note_emitted(edit self, region: [u8], at: Int) {
+  key = @key(region, at)
+  @last_key.clear()
+  @last_key.extend(key)
+}
+
+fn Order.key(self, region: [u8], at: Int) -> [u8] {
+  from region
+
+  block.record(region, at)
+}
+
+// The first 63 bits of a key, padded with zeros.
+fn leading_bits(key: [u8]) -> u64 { key.load_le64_padded().swap_bytes() >> 1 }
