@@ -1,4 +1,73 @@
 // Presorts records of uneven lengths into long runs, by replacement selection in one region of
 // memory.
+//
+// Push each record, and then drain the workspace. Both calls pass outgoing records to an `emit`
+// function, with the number of their run. Runs are numbered from 0, and each is complete before the
+// next begins.
 
 pub module
+
+import ./internals/arena { Arena }
+import ./internals/block
+import ./internals/queue { Queue }
+
+// The size of the region in bytes, from the least that holds a record up to the 2 GiB that links
+// can reach.
+pub type Capacity = Int where 64 <= it <= block.max_region_size
+
+// It's unique because a copy would emit every held record a second time.
+pub unique type Workspace { region: List<u8>, queue: Queue, arena: Arena, run: Int }
+
+// A record that wouldn't fit even if the workspace were empty.
+pub data TooLarge { size: Size, max_size: Int }
+
+TooLarge is Shown {
+  fn text(self) -> Text {
+    "a record of {@size} bytes is too large for this workspace, whose limit is {@max_size}"
+  }
+}
+
+pub fn Workspace.new(capacity: Capacity) -> Workspace {
+  var region = List.filled(capacity, u8(0))
+  arena = Arena.new(edit region, queue.size_for(capacity), capacity - capacity % block.word_size)
+  Workspace { region, queue: Queue.new(capacity), arena, run: 0 }
+}
+
+// The length of the longest record that `push` accepts.
+pub fn Workspace.max_record_size(self) -> Int { @arena.size() - block.header_size }
+
+// Copies a record into the workspace, first emitting as many held records as it takes to make room.
+//
+// If `emit` fails, the record that it was given is still held and the newcomer hasn't been
+// accepted, so the same call can be made again.
+pub fn Workspace.push<E>(edit self, record: [u8], emit: fn(Int, [u8]) fails E) fails TooLarge | E {
+  if record.size > @max_record_size() {
+    fail TooLarge { size: record.size, max_size: @max_record_size() }
+  }
+
+  loop {
+    if @arena.find_hole(@region, record.size) is some(hole) {
+      @arena.place(edit @region, hole, record)
+      @queue.add(edit @region, hole)
+      return
+    }
+
+    first = @queue.first(@region) else panic("an empty workspace has room for any accepted record")
+    @emit_first(first, emit)
+  }
+}
+
+// Emits every record that's still held, for when the input has ended. If `emit` fails, calling this
+// again carries on from the record that failed.
+pub fn Workspace.drain<E>(edit self, emit: fn(Int, [u8]) fails E) fails E {
+  while @queue.first(@region) is some(first) { @emit_first(first, emit) }
+}
+
+fn Workspace.emit_first<E>(edit self, first: queue.First, emit: fn(Int, [u8]) fails E) fails E {
+  // Nothing changes until `emit` has succeeded, so a failure loses nothing.
+  run = @run + Int(first.starts_run())
+  emit(run, block.record(@region, first.at()))
+  @run = run
+  @queue.remove(edit @region, first)
+  @arena.free(edit @region, first.at())
+}
