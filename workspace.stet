@@ -10,13 +10,23 @@ pub module
 import ./internals/arena { Arena }
 import ./internals/block
 import ./internals/queue { Queue }
+import ./internals/stats
+
+pub type Space = stats.Space
+pub type Stats = stats.Stats
 
 // The size of the region in bytes, from the least that holds a record up to the 2 GiB that links
 // can reach.
 pub type Capacity = Int where 64 <= it <= block.max_region_size
 
 // It's unique because a copy would emit every held record a second time.
-pub unique type Workspace { region: List<u8>, queue: Queue, arena: Arena, run: Int }
+pub unique type Workspace {
+  region: List<u8>,
+  queue: Queue,
+  arena: Arena,
+  run: Int,
+  pub readonly stats: Stats,
+}
 
 // A record that wouldn't fit even if the workspace were empty.
 pub data TooLarge { size: Size, max_size: Int }
@@ -30,11 +40,20 @@ TooLarge is Shown {
 pub fn Workspace.new(capacity: Capacity) -> Workspace {
   var region = List.filled(capacity, u8(0))
   arena = Arena.new(edit region, queue.size_for(capacity), capacity - capacity % block.word_size)
-  Workspace { region, queue: Queue.new(capacity), arena, run: 0 }
+  Workspace { region, queue: Queue.new(capacity), arena, run: 0, stats: stats.start(capacity) }
 }
 
 // The length of the longest record that `push` accepts.
 pub fn Workspace.max_record_size(self) -> Int { @arena.size() - block.header_size }
+
+pub fn Workspace.space(self) -> Space {
+  record_bytes = @stats.held_bytes()
+  absorbed_bytes = @arena.absorbed_bytes
+  heap_bytes = @arena.start
+  hole_bytes = @arena.hole_bytes
+  overhead_bytes = @region.size - record_bytes - absorbed_bytes - heap_bytes - hole_bytes
+  Space { record_bytes, overhead_bytes, absorbed_bytes, heap_bytes, hole_bytes }
+}
 
 // Copies a record into the workspace, first emitting as many held records as it takes to make room.
 //
@@ -42,6 +61,7 @@ pub fn Workspace.max_record_size(self) -> Int { @arena.size() - block.header_siz
 // accepted, so the same call can be made again.
 pub fn Workspace.push<E>(edit self, record: [u8], emit: fn(Int, [u8]) fails E) fails TooLarge | E {
   if record.size > @max_record_size() {
+    stats.count_refused(edit @stats)
     fail TooLarge { size: record.size, max_size: @max_record_size() }
   }
 
@@ -49,11 +69,14 @@ pub fn Workspace.push<E>(edit self, record: [u8], emit: fn(Int, [u8]) fails E) f
     if @arena.find_hole(@region, record.size) is some(hole) {
       @arena.place(edit @region, hole, record)
       @queue.add(edit @region, hole)
+      stats.count_accepted(edit @stats, record.size)
       return
     }
 
     first = @queue.first(@region) else panic("an empty workspace has room for any accepted record")
+    (record_bytes, hole_bytes) = (@stats.held_bytes(), @arena.hole_bytes)
     @emit_first(first, emit)
+    stats.sample(edit @stats, record_bytes, hole_bytes)
   }
 }
 
@@ -69,5 +92,7 @@ fn Workspace.emit_first<E>(edit self, first: queue.First, emit: fn(Int, [u8]) fa
   emit(run, block.record(@region, first.at()))
   @run = run
   @queue.remove(edit @region, first)
+  length = block.length(@region, first.at())
+  stats.count_emitted(edit @stats, run, length, @queue.order.last_key_size())
   @arena.free(edit @region, first.at())
 }

@@ -87,3 +87,37 @@ test "a drained workspace carries on from where it was" {
 
   expect runs == [["b", "c"], ["a"]]
 }
+
+test "the statistics follow a short stream" {
+  var workspace = Workspace.new(three_records + 2)
+  for word in ["mmmmmmmmmm", "nnn"] { workspace.push(word, (_, _) => panic("there was room")) }
+  workspace.push("x".repeat(41), (_, _) => {}) catch TooLarge {}
+
+  // The blocks need 20 and 16 bytes, and the second absorbs the 12 that are left.
+  expect workspace.space() == Space {
+    record_bytes: 13,
+    overhead_bytes: 25,
+    absorbed_bytes: 12,
+    heap_bytes: 48,
+    hole_bytes: 0,
+  }
+
+  expect workspace.stats.runs == 0 and workspace.stats.mean_occupancy() is none
+
+  // This displaces both, so the space is sampled with no holes, and then with one of 20 bytes.
+  workspace.push("a".repeat(20), (_, _) => {})
+  expect workspace.stats.held() == 1 and workspace.stats.held_bytes() == 20
+  workspace.drain((_, _) => {})
+
+  totals = workspace.stats
+  expect (totals.accepted, totals.refused, totals.emitted, totals.runs) == (3, 1, 3, 2)
+  expect (totals.accepted_bytes, totals.emitted_bytes, totals.key_bytes_copied) == (33, 33, 33)
+  expect totals.mean_occupancy() == 1.0 - 10.0 / 98.0 and totals.mean_payload() == 8.0 / 98.0
+  expect workspace.space() == Space {
+    record_bytes: 0,
+    overhead_bytes: 2,
+    absorbed_bytes: 0,
+    heap_bytes: 48,
+    hole_bytes: 48,
+  }
+}

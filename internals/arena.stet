@@ -8,6 +8,7 @@ pub type Arena {
   pub readonly start: Int,
   pub readonly end: Int,
   pub readonly hole_bytes: Int,
+  pub readonly absorbed_bytes: Int = 0,
   holes: Holes,
 }
 
@@ -42,6 +43,7 @@ pub fn Arena.place(edit self, edit region: [u8], hole: Int, record: [u8]) {
     block.write_record(edit region, hole, record, slack: leftover)
     if hole + hole_size < @end { block.set_follows_hole(edit region, hole + hole_size, false) }
     @hole_bytes -= hole_size
+    @absorbed_bytes += leftover
   }
 }
 
@@ -49,6 +51,7 @@ pub fn Arena.place(edit self, edit region: [u8], hole: Int, record: [u8]) {
 pub fn Arena.free(edit self, edit region: [u8], at: Int) {
   var start = at, end = at + block.size(region, at)
   @hole_bytes += end - start
+  @absorbed_bytes -= block.slack(region, at)
   if block.follows_hole(region, at) {
     start = block.hole_before(region, at)
     @holes.remove(edit region, start)

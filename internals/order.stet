@@ -32,6 +32,8 @@ pub inline fn Order.is_before(self, region: [u8], a: Entry, b: Entry) -> Bool {
   if a.rank == b.rank { @key(region, a.at).less(@key(region, b.at)) } else { a.rank < b.rank }
 }
 
+pub fn Order.last_key_size(self) -> Size { @last_key.size }
+
 pub fn Order.note_emitted(edit self, region: [u8], at: Int) {
   key = @key(region, at)
   @last_key.clear()

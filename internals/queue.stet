@@ -9,7 +9,7 @@ import ./block
 import ./chain_heap { ChainHeap }
 import ./order { Entry, Order }
 
-pub type Queue { order: Order, newcomers: ChainHeap, chains: ChainHeap }
+pub type Queue { pub readonly order: Order, newcomers: ChainHeap, chains: ChainHeap }
 
 // The record that's due to come out, and the heap that it's in.
 pub type First { entry: Entry, is_newcomer: Bool }
