@@ -7,9 +7,9 @@ import ./order { Entry, Order }
 // A slot holds a rank of eight bytes and an address of four.
 pub const slot_size = 12
 
-pub type ChainHeap { start: Int, capacity: Size, pub readonly size: Size }
+pub type ChainHeap { start: Size, capacity: Size, pub readonly size: Size }
 
-pub fn ChainHeap.new(start: Int, capacity: Size) -> ChainHeap {
+pub fn ChainHeap.new(start: Size, capacity: Size) -> ChainHeap {
   ChainHeap { start, capacity, size: 0 }
 }
 
@@ -32,6 +32,7 @@ pub fn ChainHeap.push(edit self, edit region: [u8], order: Order, chain: Entry) 
 pub fn ChainHeap.remove_first(edit self, edit region: [u8], order: Order) {
   next = block.link(region, @first(region).at)
   if next != nowhere {
+    prefetch_successor(region, next)
     @replace_first(edit region, order, order.entry(region, next))
   } else {
     @size -= 1
@@ -59,24 +60,34 @@ pub fn ChainHeap.release_all(self, edit region: [u8]) {
   for slot in 0..@size { @set(edit region, slot, @get(region, slot).released()) }
 }
 
-// The new entry usually belongs near the bottom. So this moves the vacancy all the way down, at one
-// comparison a level and with no branch to mispredict, and then lets the entry rise.
-fn ChainHeap.replace_first(self, edit region: [u8], order: Order, entry: Entry) {
-  var vacant = 0, child = 1
-  while child < @size {
-    if child + 1 < @size {
-      child += Int(order.is_before(region, @get(region, child + 1), @get(region, child)))
-    }
-
-    @set(edit region, vacant, @get(region, child))
-    vacant = child
-    child = 2 * vacant + 1
-  }
-
-  @sift_up(edit region, order, vacant, entry)
+// A chain's records are scattered. Asking for each one a step early hides the cache miss.
+fn prefetch_successor(region: [u8], at: Int) {
+  region.prefetch(block.link(region, at) + block.header_size)
 }
 
-fn ChainHeap.sift_up(self, edit region: [u8], order: Order, from_slot: Int, entry: Entry) {
+// The new entry usually belongs near the bottom. So this moves the vacancy all the way down, at one
+// comparison a level and with no branch to mispredict, and then lets the entry rise. Each step
+// waits for the one before it, so it counts in bytes and not in slots, which saves a
+// multiplication.
+inline fn ChainHeap.replace_first(self, edit region: [u8], order: Order, entry: Entry) {
+  start = @start
+  end = start + @size * slot_size
+  var vacant = start, child = start + slot_size
+  while child < end {
+    if child + slot_size < end {
+      is_right = order.is_before(region, load(region, child + slot_size), load(region, child))
+      child += Int(is_right) * slot_size
+    }
+
+    store(edit region, vacant, load(region, child))
+    vacant = child
+    child = 2 * child - start + slot_size
+  }
+
+  @sift_up(edit region, order, (vacant - start) / slot_size, entry)
+}
+
+inline fn ChainHeap.sift_up(self, edit region: [u8], order: Order, from_slot: Size, entry: Entry) {
   var vacant = from_slot
   while vacant > 0 {
     parent = (vacant - 1) / 2
@@ -89,13 +100,19 @@ fn ChainHeap.sift_up(self, edit region: [u8], order: Order, from_slot: Int, entr
   @set(edit region, vacant, entry)
 }
 
-fn ChainHeap.get(self, region: [u8], slot: Int) -> Entry {
-  at = @start + slot * slot_size
-  Entry { rank: region.load_le64(at), at: Int(region.load_le32(at + 8)) }
+fn ChainHeap.get(self, region: [u8], slot: Size) -> Entry {
+  load(region, @start + slot * slot_size)
 }
 
-fn ChainHeap.set(self, edit region: [u8], slot: Int, entry: Entry) {
-  at = @start + slot * slot_size
+fn ChainHeap.set(self, edit region: [u8], slot: Size, entry: Entry) {
+  store(edit region, @start + slot * slot_size, entry)
+}
+
+fn load(region: [u8], at: Int) -> Entry {
+  Entry { rank: region.load_le64(at), at: region.load_le32(at + 8) }
+}
+
+fn store(edit region: [u8], at: Int, entry: Entry) {
   region.store_le64(at, entry.rank)
-  region.store_le32(at + 8, u32(entry.at))
+  region.store_le32(at + 8, entry.at)
 }

@@ -1,6 +1,7 @@
 // The order in which held records come out: those of the current run by key, and then those of the
 // next.
 
+import hint
 import ./block
 
 // A record that's smaller than the last one emitted has to wait for the next run, so no record
@@ -9,7 +10,7 @@ pub type Order { last_key: List<u8> }
 
 // A record's address, and a rank that settles most comparisons without reading the record. The
 // rank's top bit is set if the record has to wait, and the rest are the leading bits of its key.
-pub data Entry { rank: u64, at: Int }
+pub data Entry { rank: u64, at: u32 }
 
 const waiting_bit: u64 = 1 << 63
 
@@ -25,11 +26,16 @@ pub fn Order.entry(self, region: [u8], at: Int) -> Entry {
   bits = leading_bits(key)
   last_bits = leading_bits(@last_key)
   is_waiting = if bits == last_bits { key.less(@last_key) } else { bits < last_bits }
-  Entry { rank: (u64(Int(is_waiting)) << 63) | bits, at }
+  Entry { rank: (u64(Int(is_waiting)) << 63) | bits, at: u32(at) }
 }
 
 pub inline fn Order.is_before(self, region: [u8], a: Entry, b: Entry) -> Bool {
-  if a.rank == b.rank { @key(region, a.at).less(@key(region, b.at)) } else { a.rank < b.rank }
+  if a.rank == b.rank { @key_is_less(region, a.at, b.at) } else { a.rank < b.rank }
+}
+
+fn Order.key_is_less(self, region: [u8], a: Int, b: Int) -> Bool {
+  hint.no_inline()  // This keeps the heap's loops small.
+  @key(region, a).less(@key(region, b))
 }
 
 pub fn Order.last_key_size(self) -> Size { @last_key.size }
