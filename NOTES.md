@@ -3,7 +3,9 @@
 ## Open questions about the spec
 - **What does "fit" mean?** Here a newcomer fits if one hole is large enough for it and its index
   entry. Free bytes that are scattered over several holes don't count, since using every one of them
-  would mean moving records for nearly every newcomer, and the spec asks for little copying.
+  would mean moving records for nearly every newcomer, and the spec asks for little copying. But
+  once the holes add up to the newcomer plus a third of the records' space, the records are slid
+  together and no more are emitted.
 - **How are records ordered?** The spec doesn't say, so they're compared byte by byte, and a record
   comes before any longer one that starts with it.
 

@@ -65,25 +65,49 @@ pub fn Workspace.push<E>(edit self, record: [u8], emit: fn(Int, [u8]) fails E) f
     fail TooLarge { size: record.size, max_size: @max_record_size() }
   }
 
-  loop {
-    if @arena.find_hole(@region, record.size) is some(hole) {
-      @arena.place(edit @region, hole, record)
-      @queue.add(edit @region, hole)
-      stats.count_accepted(edit @stats, record.size)
-      return
-    }
-
-    first = @queue.first(@region) else panic("an empty workspace has room for any accepted record")
-    (record_bytes, hole_bytes) = (@stats.held_bytes(), @arena.hole_bytes)
-    @emit_first(first, emit)
-    stats.sample(edit @stats, record_bytes, hole_bytes)
-  }
+  hole = @make_room(record.size, emit)
+  @arena.place(edit @region, hole, record)
+  @queue.add(edit @region, hole)
+  stats.count_accepted(edit @stats, record.size)
 }
 
 // Emits every record that's still held, for when the input has ended. If `emit` fails, calling this
 // again carries on from the record that failed.
 pub fn Workspace.drain<E>(edit self, emit: fn(Int, [u8]) fails E) fails E {
   while @queue.first(@region) is some(first) { @emit_first(first, emit) }
+}
+
+// Returns the best hole for a record of this length, as soon as there is one.
+fn Workspace.make_room<E>(edit self, length: Size, emit: fn(Int, [u8]) fails E) -> Int fails E {
+  loop {
+    if @arena.find_hole(@region, length) is some(hole) { return hole }
+    if is_worth_compacting(@arena.size(), @arena.hole_bytes, block.size_for(length)) {
+      @compact()
+    } else {
+      first =
+        @queue.first(@region) else panic("an empty workspace has room for any accepted record")
+      (record_bytes, hole_bytes) = (@stats.held_bytes(), @arena.hole_bytes)
+      @emit_first(first, emit)
+      stats.sample(edit @stats, record_bytes, hole_bytes)
+    }
+  }
+}
+
+// Records leave in the order of their keys, and so from all over the region. A long newcomer among
+// short records could empty nearly all of it before enough neighboring holes had merged. So the
+// records are slid together instead, but only if that leaves a third of the arena free after the
+// newcomer is in. That much has to arrive before it can happen again, so at most two bytes move
+// for each that's taken up.
+fn is_worth_compacting(arena_size: Int, hole_bytes: Int, needed: Int) -> Bool {
+  3 * (hole_bytes - needed) >= arena_size
+}
+
+// Adding the records to the queue afresh is simpler than finding the link that leads to each one,
+// and reads the region in order.
+fn Workspace.compact(edit self) {
+  @queue.clear()
+  moved_bytes = @arena.compact(edit @region, (edit region, at) => @queue.add(edit region, at))
+  stats.count_compaction(edit @stats, moved_bytes)
 }
 
 fn Workspace.emit_first<E>(edit self, first: queue.First, emit: fn(Int, [u8]) fails E) fails E {

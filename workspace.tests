@@ -42,6 +42,19 @@ test "a long newcomer waits for neighboring holes to merge" {
   expect emitted.join(" ") == expected
 }
 
+test "a long newcomer doesn't empty a workspace whose holes are scattered" {
+  // There's room for twelve short records, and these leave from every other block.
+  var workspace = Workspace.new(288), emitted = List<Text>()
+  for word in "a z b y c x d w e v f u".words() {
+    workspace.push(word, (_, _) => panic("there was room"))
+  }
+
+  workspace.push("more than eight", (_, record) => emitted.push(record.utf8_lossy()))
+  expect emitted.join(" ") == "a b c d e f"
+  expect workspace.stats.compactions == 1 and workspace.stats.moved_bytes == 6
+  expect presort(workspace, "a") == "more than eight u v w x y z | a"
+}
+
 test "a record that's too large is refused at once, and the held ones stay" {
   var workspace = Workspace.new(three_records)
   workspace.push("held", (_, _) => panic("there was room"))

@@ -75,6 +75,7 @@ fn measure(stream: Stream, capacity: Capacity, fills: Int) {
     (F64(total) / seconds / 1e6).to_fixed(0),
     percent(stats.mean_occupancy()),
     percent(stats.mean_payload()),
+    (F64(stats.moved_bytes) / F64(stats.accepted_bytes)).to_fixed(2),
     (F64(fills) / F64(stats.runs)).to_fixed(2),
   ])
 }
@@ -100,7 +101,9 @@ fn main() -> u8 {
     return usage()
   }
 
-  print_row("stream", ["records", "ns/record", "MB/s", "occupancy%", "payload%", "run/region"])
+  print_row("stream", [
+    "records", "ns/record", "MB/s", "occupancy%", "payload%", "moved/byte", "run/region",
+  ])
   for stream in Stream.all {
     if streams.is_empty() or streams.has(stream) { measure(stream, capacity, fills) }
   }

@@ -68,3 +68,31 @@ pub fn Arena.free(edit self, edit region: [u8], at: Int) {
 
   @holes.add(edit region, start, end - start)
 }
+
+// Slides all the records together, which leaves one hole at the end, and returns how many of their
+// bytes moved. It clears each record's link, and tells `settled` where the record now is.
+pub fn Arena.compact(edit self, edit region: [u8], settled: fn(edit [u8], Int)) -> Int {
+  require @hole_bytes > 0
+
+  var at = @start, to = @start, moved_bytes = 0
+  while at < @end {
+    if block.is_hole(region, at) {
+      at += block.hole_size(region, at)
+      continue
+    }
+
+    length = block.length(region, at)
+    next = at + block.size(region, at)
+    if to != at { moved_bytes += length }
+    block.slide_record(edit region, at, to)
+    settled(edit region, to)
+    at = next
+    to += block.size_for(length)
+  }
+
+  @holes = Holes.new()
+  @holes.add(edit region, to, @end - to)
+  @hole_bytes = @end - to
+  @absorbed_bytes = 0
+  moved_bytes
+}

@@ -27,6 +27,27 @@ test "a leftover is absorbed if it's too small to be a hole, and is given back l
   expect arena.hole_bytes == 60
 }
 
+test "compacting slides the records together, and gives back what they absorbed" {
+  var region = List.filled(80, u8(0)), arena = Arena.new(edit region, 4, 80)
+  for (word, at) in [("stays", 4), ("leaves", 20), ("moves", 36), ("absorbs", 52)] {
+    expect arena.insert(edit region, word) == at
+  }
+
+  block.set_link(edit region, 4, 36)
+  arena.free(edit region, 20)
+  expect arena.hole_bytes == 16 and arena.absorbed_bytes == 12
+
+  var settled = List<Text>()
+  moved_bytes = arena.compact(edit region, (edit bytes, at) => {
+    expect block.link(bytes, at) == block.nowhere and not block.follows_hole(bytes, at)
+    settled.push("{block.record(bytes, at).utf8_lossy()} at {at}")
+  })
+
+  expect settled == ["stays at 4", "moves at 20", "absorbs at 36"] and moved_bytes == 12
+  expect arena.hole_bytes == 28 and arena.absorbed_bytes == 0
+  expect arena.find_hole(region, 0) == 52 and arena.find_hole(region, 20) == 52
+}
+
 // The model keeps no holes. It works them out as the gaps between its records, so they're always
 // merged.
 data Placed { at: Int, size: Int, bytes: List<u8> }

@@ -37,6 +37,12 @@ pub fn write_record(edit region: [u8], at: Int, record: [u8], slack: Int) {
   region[at + header_size..at + header_size + record.size].copy_from(record)
 }
 
+// Moves a record to an address that isn't above its own. It loses its link and its slack.
+pub fn slide_record(edit region: [u8], at: Int, to: Int) {
+  if to != at { region.copy_items(at, to, header_size + length(region, at)) }
+  region.store_le32(to + word_size, pack(Tag { link: nowhere, slack: 0, follows_hole: false }))
+}
+
 pub fn record(region: [u8], at: Int) -> [u8] {
   region[at + header_size..at + header_size + length(region, at)]
 }

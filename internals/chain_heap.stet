@@ -15,6 +15,8 @@ pub fn ChainHeap.new(start: Size, capacity: Size) -> ChainHeap {
 
 pub fn ChainHeap.is_full(self) -> Bool { @size == @capacity }
 
+pub fn ChainHeap.clear(edit self) { @size = 0 }
+
 pub fn ChainHeap.first(self, region: [u8]) -> Entry {
   require @size > 0
 

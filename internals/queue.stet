@@ -35,6 +35,12 @@ pub fn Queue.new(region_size: Size) -> Queue {
   }
 }
 
+// Forgets the records but not the last key, so any that are added again stay in the same run.
+pub fn Queue.clear(edit self) {
+  @newcomers.clear()
+  @chains.clear()
+}
+
 // Adds a record whose link leads nowhere.
 pub fn Queue.add(edit self, edit region: [u8], at: Int) {
   if @newcomers.is_full() { @chain_newcomers(edit region) }

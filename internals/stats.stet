@@ -18,6 +18,8 @@ pub type Stats {
   pub readonly runs: Int = 0,
   pub readonly accepted_bytes: Int = 0,
   pub readonly emitted_bytes: Int = 0,
+  pub readonly compactions: Int = 0,
+  pub readonly moved_bytes: Int = 0,  // The bytes of records that compactions have moved.
   // Each emitted record's key is kept until the next is emitted.
   pub readonly key_bytes_copied: Int = 0,
 
@@ -57,6 +59,11 @@ pub fn count_emitted(edit stats: Stats, run: Int, length: Size, key_length: Size
   stats.emitted += 1
   stats.emitted_bytes += length
   stats.key_bytes_copied += key_length
+}
+
+pub fn count_compaction(edit stats: Stats, moved_bytes: Int) {
+  stats.compactions += 1
+  stats.moved_bytes += moved_bytes
 }
 
 pub fn sample(edit stats: Stats, record_bytes: Int, hole_bytes: Int) {
