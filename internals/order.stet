@@ -1,7 +1,6 @@
 // The order in which held records come out: those of the current run by key, and then those of the
 // next.
 
-import hint
 import ./block
 
 // A record that's smaller than the last one emitted has to wait for the next run, so no record
@@ -34,7 +33,6 @@ pub inline fn Order.is_before(self, region: [u8], a: Entry, b: Entry) -> Bool {
 }
 
 fn Order.key_is_less(self, region: [u8], a: Int, b: Int) -> Bool {
-  hint.no_inline()  // This keeps the heap's loops small.
   @key(region, a).less(@key(region, b))
 }
 
