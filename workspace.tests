@@ -1,3 +1,5 @@
+import random { Rng }
+
 fn add_to_run(edit runs: List<List<Text>>, run: Int, record: [u8]) {
   if run == runs.size { runs.push([]) }
   runs[run].push(record.utf8_lossy())
@@ -132,5 +134,122 @@ test "the statistics follow a short stream" {
     absorbed_bytes: 0,
     heap_bytes: 48,
     hole_bytes: 48,
+  }
+}
+
+// Replacement selection done plainly. It knows which record is due, but nothing about space.
+type Model { held: List<List<u8>> = [], last: List<u8> = [], run: Int = 0 }
+
+fn Model.expect_next(edit self, run: Int, record: [u8]) {
+  if @held.all(held => held < @last) {
+    @run += 1
+    @last = []
+  }
+
+  expect run == @run and not record.less(@last)
+  expect @held.all(held => held < @last or not held.less(record))
+  @last = @held.swap_remove(@held.find_where(held => held == record) else panic("it wasn't held"))
+}
+
+fn room_for(length: Int) -> Int { max(16, 8 + length.round_up(4)) }
+
+// Walks the blocks without asking the hole index, checks them against what the workspace reports,
+// and returns the sizes of the holes.
+fn Workspace.audit(self) -> List<Int> {
+  var holes = List<Int>(), at = @arena.start, follows_hole = false
+  var record_bytes = 0, overhead_bytes = @region.size % 4, absorbed_bytes = 0
+  while at < @arena.end {
+    is_hole = block.is_hole(@region, at)
+    size = if is_hole { block.hole_size(@region, at) } else { block.size(@region, at) }
+    if is_hole {
+      expect not follows_hole
+      holes.push(size)
+    } else {
+      length = block.length(@region, at)
+      record_bytes += length
+      overhead_bytes += room_for(length) - length
+      absorbed_bytes += size - room_for(length)
+    }
+
+    follows_hole = is_hole
+    at += size
+  }
+
+  expect at == @arena.end and @region.size == @stats.capacity
+  (heap_bytes, hole_bytes) = (@arena.start, holes.sum())
+  expect @space() == Space { record_bytes, overhead_bytes, absorbed_bytes, heap_bytes, hole_bytes }
+  holes
+}
+
+// Pushes a record with an `emit` that fails the first time that it's given each outgoing record.
+// That shows the region as it was when the workspace chose to emit.
+fn Workspace.push_in_steps(edit self, edit model: Model, record: [u8]) {
+  var may_emit = false
+  loop {
+    @push(record, (run, outgoing) => {
+      if not may_emit { fail DiskFull {} }
+      may_emit = false
+      model.expect_next(run, outgoing)
+    }) catch DiskFull {
+      holes = @audit()
+      expect holes.all(size => size < room_for(record.size))
+      expect holes.sum() - room_for(record.size) <= @arena.size() / 3
+      may_emit = true
+      continue
+    }
+
+    model.held.push(record)
+    return
+  }
+}
+
+// Most records are short, and a few are near the limit or past it. They're made of few different
+// bytes, so that many tie or start alike.
+fn uneven_record(edit rng: Rng, limit: Int) -> List<u8> {
+  length = match rng.below(100) {
+    0 => limit + rng.between(-4, 4)
+    1..=8 => rng.below(limit / 3)
+    else => rng.below(24)
+  }
+
+  var record = List.filled(length, u8(0))
+  for _ in 0..min(length, 4) {
+    record[rng.below(length)] = [u8(0), 1, 0x80, 0xff][rng.below(4)]
+  }
+
+  record
+}
+
+test "each record comes out once, in its turn, and only when room is needed" (seed: u64) {
+  var rng = random.new(seed), model = Model {}, taken_up = 0
+  var workspace = Workspace.new(rng.between(64, each(300, 2500)))
+  limit = workspace.space().hole_bytes - 8
+  for _ in 0..250 {
+    record = uneven_record(edit rng, limit)
+    if record.size > limit {
+      expect workspace.push(record, (_, _) => panic("it should be refused")) fails TooLarge { .. }
+    } else {
+      workspace.push_in_steps(edit model, record)
+      taken_up += room_for(record.size)
+    }
+
+    expect workspace.stats.held() == model.held.size
+    expect workspace.stats.moved_bytes <= 2 * taken_up
+  }
+
+  workspace.drain((run, record) => model.expect_next(run, record))
+  expect model.held.is_empty() and workspace.stats.runs == model.run + 1
+  expect workspace.audit() == [room_for(limit)]
+}
+
+test "failures of emit don't change what comes out" (seed: u64) {
+  var rng = random.new(seed), steady = Workspace.new(1000), faltering = Workspace.new(1000)
+  var steady_model = Model {}, faltering_model = Model {}
+  for _ in 0..150 {
+    record = uneven_record(edit rng, 500)
+    steady.push(record, (run, outgoing) => steady_model.expect_next(run, outgoing))
+    steady_model.held.push(record)
+    faltering.push_in_steps(edit faltering_model, record)
+    expect steady_model == faltering_model and steady.stats == faltering.stats
   }
 }
