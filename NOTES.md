@@ -7,7 +7,8 @@
   once the holes add up to the newcomer plus a third of the records' space, the records are slid
   together and no more are emitted.
 - **How are records ordered?** The spec doesn't say, so they're compared byte by byte, and a record
-  comes before any longer one that starts with it.
+  comes before any longer one that starts with it. A caller can choose the part that's compared.
+  Records with equal keys come out in no particular order.
 
 ## Rules that must always hold
 1. Every record that was accepted comes out exactly once, and unchanged.

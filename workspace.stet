@@ -9,6 +9,7 @@ pub module
 
 import ./internals/arena { Arena }
 import ./internals/block
+import ./internals/order { Order }
 import ./internals/queue { Queue }
 import ./internals/stats
 
@@ -37,10 +38,23 @@ TooLarge is Shown {
   }
 }
 
+// Makes a workspace that compares whole records, byte by byte.
 pub fn Workspace.new(capacity: Capacity) -> Workspace {
+  Workspace.by_key(capacity, order.whole_record)
+}
+
+// Makes a workspace that compares only the part of each record that `key_of` returns. Records with
+// equal keys come out in no particular order.
+pub fn Workspace.by_key(capacity: Capacity, take key_of: fn([u8]) -> [u8]) -> Workspace {
   var region = List.filled(capacity, u8(0))
   arena = Arena.new(edit region, queue.size_for(capacity), capacity - capacity % block.word_size)
-  Workspace { region, queue: Queue.new(capacity), arena, run: 0, stats: stats.start(capacity) }
+  Workspace {
+    region,
+    queue: Queue.new(capacity, Order.new(key_of)),
+    arena,
+    run: 0,
+    stats: stats.start(capacity),
+  }
 }
 
 // The length of the longest record that `push` accepts.

@@ -31,6 +31,13 @@ test presort_by_threes {
   "abc ab b a abd ab" => "ab abc abd b | a ab"
 }
 
+fn column(record: [u8], index: Int) -> [u8] { record.split(',').get(index) else "" }
+
+test "records can be ordered by a key inside them" {
+  workspace = Workspace.by_key(three_records, column(_, 1))
+  expect presort(workspace, "a,5 b,3 c,4 d,1 e,6 f g,2") == "b,3 c,4 a,5 e,6 | f d,1 g,2"
+}
+
 test "a newcomer that needs no room can still join the current run" {
   // The long record leaves room for both b and m, and m is smaller than anything that's still held.
   expect presort_by_threes("kkkkkkkkkkkkkkkkkkkkkkkk z b m") == "kkkkkkkkkkkkkkkkkkkkkkkk m z | b"
@@ -138,17 +145,28 @@ test "the statistics follow a short stream" {
 }
 
 // Replacement selection done plainly. It knows which record is due, but nothing about space.
-type Model { held: List<List<u8>> = [], last: List<u8> = [], run: Int = 0 }
+type Model {
+  key_of: fn([u8]) -> [u8] = all_bytes,
+  held: List<List<u8>> = [],
+  last_key: List<u8> = [],
+  run: Int = 0,
+}
+
+fn all_bytes(record: [u8]) -> [u8] { record }
+fn second_half(record: [u8]) -> [u8] { record[record.size / 2..] }
+
+fn Model.is_eligible(self, record: [u8]) -> Bool { @key_of(record) >= @last_key }
 
 fn Model.expect_next(edit self, run: Int, record: [u8]) {
-  if @held.all(held => held < @last) {
+  if not @held.any(held => @is_eligible(held)) {
     @run += 1
-    @last = []
+    @last_key = []
   }
 
-  expect run == @run and not record.less(@last)
-  expect @held.all(held => held < @last or not held.less(record))
-  @last = @held.swap_remove(@held.find_where(held => held == record) else panic("it wasn't held"))
+  expect run == @run and @is_eligible(record)
+  expect not @held.any(held => @is_eligible(held) and @key_of(held) < @key_of(record))
+  _ = @held.swap_remove(@held.find_where(held => held == record) else panic("it wasn't held"))
+  @last_key = @key_of(record)
 }
 
 fn room_for(length: Int) -> Int { max(16, 8 + length.round_up(4)) }
@@ -222,7 +240,8 @@ fn uneven_record(edit rng: Rng, limit: Int) -> List<u8> {
 
 test "each record comes out once, in its turn, and only when room is needed" (seed: u64) {
   var rng = random.new(seed), model = Model {}, taken_up = 0
-  var workspace = Workspace.new(rng.between(64, each(300, 2500)))
+  if each(false, true) { model.key_of = second_half }
+  var workspace = Workspace.by_key(rng.between(64, each(300, 2500)), model.key_of)
   limit = workspace.space().hole_bytes - 8
   for _ in 0..250 {
     record = uneven_record(edit rng, limit)

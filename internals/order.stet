@@ -5,7 +5,7 @@ import ./block
 
 // A record that's smaller than the last one emitted has to wait for the next run, so no record
 // needs to store its run. The last key is a copy, since its record's block has been given up.
-pub type Order { last_key: List<u8> }
+pub type Order { key_of: fn([u8]) -> [u8], last_key: List<u8> }
 
 // A record's address, and a rank that settles most comparisons without reading the record. The
 // rank's top bit is set if the record has to wait, and the rest are the leading bits of its key.
@@ -18,7 +18,9 @@ pub fn Entry.is_waiting(self) -> Bool { @rank >= waiting_bit }
 // The entry as it is once the run that it was waiting for has begun.
 pub fn Entry.released(self) -> Entry { Entry { rank: @rank & ~waiting_bit, at: @at } }
 
-pub fn Order.new() -> Order { Order { last_key: [] } }
+pub fn whole_record(record: [u8]) -> [u8] { record }
+
+pub fn Order.new(take key_of: fn([u8]) -> [u8]) -> Order { Order { key_of, last_key: [] } }
 
 pub fn Order.entry(self, region: [u8], at: Int) -> Entry {
   key = @key(region, at)
@@ -39,16 +41,12 @@ fn Order.key_is_less(self, region: [u8], a: Int, b: Int) -> Bool {
 pub fn Order.last_key_size(self) -> Size { @last_key.size }
 
 pub fn Order.note_emitted(edit self, region: [u8], at: Int) {
-  key = @key(region, at)
+  key = @key_of(block.record(region, at))
   @last_key.clear()
   @last_key.extend(key)
 }
 
-fn Order.key(self, region: [u8], at: Int) -> [u8] {
-  from region
-
-  block.record(region, at)
-}
+fn Order.key(self, region: [u8], at: Int) -> [u8] { @key_of(block.record(region, at)) }
 
 // The first 63 bits of a key, padded with zeros.
 fn leading_bits(key: [u8]) -> u64 { key.load_le64_padded().swap_bytes() >> 1 }

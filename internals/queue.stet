@@ -26,10 +26,10 @@ pub fn size_for(region_size: Size) -> Int { 2 * slots_for(region_size) * chain_h
 // for the chains to need merging, and keeps the cost of that to a few steps for each record.
 fn slots_for(region_size: Size) -> Size { max(2, (region_size / block.min_size).isqrt()) }
 
-pub fn Queue.new(region_size: Size) -> Queue {
+pub fn Queue.new(region_size: Size, take order: Order) -> Queue {
   slots = slots_for(region_size)
   Queue {
-    order: Order.new(),
+    order,
     newcomers: ChainHeap.new(0, slots),
     chains: ChainHeap.new(slots * chain_heap.slot_size, slots),
   }
