@@ -1,0 +1,27 @@
+#!/bin/sh
+# Runs the built demo, and has the system's sort judge what it prints.
+set -e
+export LC_ALL=C
+work=$(mktemp -d)
+trap 'rm -r "$work"' EXIT
+stet build demo/main.stet -o "$work/presort"
+cd "$work"
+
+printf '%s\n' pear fig plum apple quince kiwi | ./presort --capacity 96 > runs
+printf '%s\t%s\n' 0 fig 0 pear 0 plum 0 quince 1 apple 1 kiwi | cmp - runs
+
+# These lines are up to 8 KiB long, and many of the short ones repeat.
+awk 'BEGIN {
+  srand(1)
+  for (filler = "x"; length(filler) < 8192; ) filler = filler rand()
+  for (i = 0; i < 50000; i++) print substr(int(rand() * 1e6) filler, 1, int(2 ^ (rand() * 13)) - 1)
+}' > lines
+./presort --capacity 262144 < lines > runs
+sort -c -t "$(printf '\t')" -k1,1n -k2 runs
+sort lines > expected
+cut -f2 runs | sort | cmp - expected
+
+status=0
+echo "nine long" | ./presort --capacity 64 2> message || status=$?
+test "$status" = 1
+grep -q "a record of 9 bytes is too large for this workspace, whose limit is 8" message
