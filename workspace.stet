@@ -46,6 +46,11 @@ pub fn Workspace.new(capacity: Capacity) -> Workspace {
 // Makes a workspace that compares only the part of each record that `key_of` returns. Records with
 // equal keys come out in no particular order.
 pub fn Workspace.by_key(capacity: Capacity, take key_of: fn([u8]) -> [u8]) -> Workspace {
+  claim result.region.size == capacity
+
+  // The limit leaves out only the heaps, one header and any odd bytes at the region's end.
+  claim result.max_record_size() >= max(8, capacity - 6 * capacity.isqrt() - 11)
+
   var region = List.filled(capacity, u8(0))
   arena = Arena.new(edit region, queue.size_for(capacity), capacity - capacity % block.word_size)
   Workspace {
@@ -74,6 +79,22 @@ pub fn Workspace.space(self) -> Space {
 // If `emit` fails, the record that it was given is still held and the newcomer hasn't been
 // accepted, so the same call can be made again.
 pub fn Workspace.push<E>(edit self, record: [u8], emit: fn(Int, [u8]) fails E) fails TooLarge | E {
+  // A record that's too large is refused at once, and only the statistics change. Any other is
+  // accepted, unless `emit` fails.
+  claim if record.size > (old self).max_record_size() {
+    fails TooLarge { .. }
+      and Workspace.emit_first never called
+      and identical(self, Workspace { ..old self, stats: @stats })
+  } else {
+    succeeds or Workspace.emit_first failed
+  }
+
+  // Nothing is emitted unless the latest search found no hole for the newcomer.
+  claim before Workspace.emit_first { last Arena.find_hole(length: record.size) returned none }
+
+  // The region never grows, and the limit never changes.
+  claim @region.size == (old @region).size and @max_record_size() == (old self).max_record_size()
+
   if record.size > @max_record_size() {
     stats.count_refused(edit @stats)
     fail TooLarge { size: record.size, max_size: @max_record_size() }
@@ -124,8 +145,11 @@ fn Workspace.compact(edit self) {
   stats.count_compaction(edit @stats, moved_bytes)
 }
 
+// Nothing else may call `emit`, since the claims of `push` count the calls of this function.
 fn Workspace.emit_first<E>(edit self, first: queue.First, emit: fn(Int, [u8]) fails E) fails E {
   // Nothing changes until `emit` has succeeded, so a failure loses nothing.
+  claim if fails { identical(self, old self) }
+
   run = @run + Int(first.starts_run())
   emit(run, block.record(@region, first.at()))
   @run = run
