@@ -9,6 +9,9 @@
 - **How are records ordered?** The spec doesn't say, so they're compared byte by byte, and a record
   comes before any longer one that starts with it. A caller can choose the part that's compared.
   Records with equal keys come out in no particular order.
+- **May anything live outside the region?** A newcomer's run depends on the last key emitted, whose
+  block has been freed. So each emitted key is copied to one buffer outside the region, which grows
+  to hold the longest. Keeping it inside would take room that a newcomer could use.
 
 ## Rules that must always hold
 1. Every record that was accepted comes out exactly once, and unchanged.
@@ -20,3 +23,9 @@
    other record is ever refused.
 6. The records and their ordering heap stay inside the one region, which stays well filled with
    little copying.
+
+## Other rules
+- Runs are numbered from 0 with no gaps, and each is complete before the next begins.
+- A newcomer whose key equals the last one emitted joins the current run.
+- A workspace can be used again after a drain, and carries on with the same run where it can.
+- Records that are still held when a workspace is dropped are never emitted.
