@@ -8,7 +8,7 @@
 pub module
 
 import ./internals/arena { Arena }
-import ./internals/block
+import ./internals/block { Region }
 import ./internals/order { Order }
 import ./internals/queue { Queue }
 import ./internals/stats
@@ -22,7 +22,7 @@ pub type Capacity = Int where 64 <= it <= block.max_region_size
 
 // It's unique because a copy would emit every held record a second time.
 pub unique type Workspace {
-  region: List<u8>,
+  region: Region,
   queue: Queue,
   arena: Arena,
   run: Int,
@@ -46,12 +46,12 @@ pub fn Workspace.new(capacity: Capacity) -> Workspace {
 // Makes a workspace that compares only the part of each record that `key_of` returns. Records with
 // equal keys come out in no particular order.
 pub fn Workspace.by_key(capacity: Capacity, take key_of: fn([u8]) -> [u8]) -> Workspace {
-  claim result.region.size == capacity
+  claim result.region.bytes.size == capacity
 
   // The limit leaves out only the heaps, one header and any odd bytes at the region's end.
   claim result.max_record_size() >= max(8, capacity - 6 * capacity.isqrt() - 11)
 
-  var region = List.filled(capacity, u8(0))
+  var region = Region { bytes: List.filled(capacity, u8(0)) }
   arena = Arena.new(edit region, queue.size_for(capacity), capacity - capacity % block.word_size)
   Workspace {
     region,
@@ -70,7 +70,7 @@ pub fn Workspace.space(self) -> Space {
   absorbed_bytes = @arena.absorbed_bytes
   heap_bytes = @arena.start
   hole_bytes = @arena.hole_bytes
-  overhead_bytes = @region.size - record_bytes - absorbed_bytes - heap_bytes - hole_bytes
+  overhead_bytes = @region.bytes.size - record_bytes - absorbed_bytes - heap_bytes - hole_bytes
   Space { record_bytes, overhead_bytes, absorbed_bytes, heap_bytes, hole_bytes }
 }
 
@@ -93,7 +93,8 @@ pub fn Workspace.push<E>(edit self, record: [u8], emit: fn(Int, [u8]) fails E) f
   claim before Workspace.emit_first { last Arena.find_hole(length: record.size) returned none }
 
   // The region never grows, and the limit never changes.
-  claim @region.size == (old @region).size and @max_record_size() == (old self).max_record_size()
+  claim @region.bytes.size == old @region.bytes.size
+    and @max_record_size() == (old self).max_record_size()
 
   if record.size > @max_record_size() {
     stats.count_refused(edit @stats)

@@ -175,7 +175,7 @@ fn room_for(length: Int) -> Int { max(16, 8 + length.round_up(4)) }
 // and returns the sizes of the holes.
 fn Workspace.audit(self) -> List<Int> {
   var holes = List<Int>(), at = @arena.start, follows_hole = false
-  var record_bytes = 0, overhead_bytes = @region.size % 4, absorbed_bytes = 0
+  var record_bytes = 0, overhead_bytes = @region.bytes.size % 4, absorbed_bytes = 0
   while at < @arena.end {
     is_hole = block.is_hole(@region, at)
     size = if is_hole { block.hole_size(@region, at) } else { block.size(@region, at) }
@@ -193,7 +193,7 @@ fn Workspace.audit(self) -> List<Int> {
     at += size
   }
 
-  expect at == @arena.end and @region.size == @stats.capacity
+  expect at == @arena.end and @region.bytes.size == @stats.capacity
   (heap_bytes, hole_bytes) = (@arena.start, holes.sum())
   expect @space() == Space { record_bytes, overhead_bytes, absorbed_bytes, heap_bytes, hole_bytes }
   holes

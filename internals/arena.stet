@@ -1,7 +1,7 @@
 // Places records by best fit in the part of the region from `start` to `end`. Blocks cover all of
 // that part, and no two holes are ever next to each other.
 
-import ./block
+import ./block { Region }
 import ./holes { Holes }
 
 pub type Arena {
@@ -12,8 +12,8 @@ pub type Arena {
   holes: Holes,
 }
 
-pub fn Arena.new(edit region: [u8], start: Int, end: Int) -> Arena {
-  require block.nowhere < start, start + block.min_size <= end, end <= region.size
+pub fn Arena.new(edit region: Region, start: Int, end: Int) -> Arena {
+  require block.nowhere < start, start + block.min_size <= end, end <= region.bytes.size
   require start % block.word_size == 0, end % block.word_size == 0
 
   var holes = Holes.new()
@@ -24,13 +24,15 @@ pub fn Arena.new(edit region: [u8], start: Int, end: Int) -> Arena {
 pub fn Arena.size(self) -> Int { @end - @start }
 
 // Returns the hole that fits a record of this length best, if any is large enough.
-pub fn Arena.find_hole(self, region: [u8], length: Size) -> Int? {
+pub fn Arena.find_hole(self, region: Region, length: Size) -> Int? {
   @holes.best_fit(region, block.size_for(length))
 }
 
 // Copies a record to the start of a hole that `find_hole` returned. What's left of the hole stays a
 // hole, unless it's too small to be one.
-pub fn Arena.place(edit self, edit region: [u8], hole: Int, record: [u8]) {
+pub fn Arena.place(edit self, edit region: Region, hole: Int, record: [u8]) {
+  require block.size_for(record.size) <= block.hole_size(region, hole)
+
   needed = block.size_for(record.size)
   hole_size = block.hole_size(region, hole)
   leftover = hole_size - needed
@@ -48,7 +50,7 @@ pub fn Arena.place(edit self, edit region: [u8], hole: Int, record: [u8]) {
 }
 
 // Turns a record's block into a hole, which merges with those on either side of it.
-pub fn Arena.free(edit self, edit region: [u8], at: Int) {
+pub fn Arena.free(edit self, edit region: Region, at: Int) {
   var start = at, end = at + block.size(region, at)
   @hole_bytes += end - start
   @absorbed_bytes -= block.slack(region, at)
@@ -71,7 +73,7 @@ pub fn Arena.free(edit self, edit region: [u8], at: Int) {
 
 // Slides all the records together, which leaves one hole at the end, and returns how many of their
 // bytes moved. It clears each record's link, and tells `settled` where the record now is.
-pub fn Arena.compact(edit self, edit region: [u8], settled: fn(edit [u8], Int)) -> Int {
+pub fn Arena.compact(edit self, edit region: Region, settled: fn(edit Region, Int)) -> Int {
   require @hole_bytes > 0
 
   var at = @start, to = @start, moved_bytes = 0

@@ -1,13 +1,13 @@
 import random
 
-fn Arena.insert(edit self, edit region: [u8], record: [u8]) -> Int? {
+fn Arena.insert(edit self, edit region: Region, record: [u8]) -> Int? {
   hole = try @find_hole(region, record.size)
   @place(edit region, hole, record)
   hole
 }
 
 test "a freed record merges with the holes on both sides" {
-  var region = List.filled(64, u8(0)), arena = Arena.new(edit region, 4, 64)
+  var region = Region { bytes: List.filled(64, u8(0)) }, arena = Arena.new(edit region, 4, 64)
   for at in [4, 24, 44] { expect arena.insert(edit region, "twelve bytes") == at }
   expect arena.insert(edit region, "") is none
 
@@ -19,7 +19,7 @@ test "a freed record merges with the holes on both sides" {
 }
 
 test "a leftover is absorbed if it's too small to be a hole, and is given back later" {
-  var region = List.filled(64, u8(0)), arena = Arena.new(edit region, 4, 64)
+  var region = Region { bytes: List.filled(64, u8(0)) }, arena = Arena.new(edit region, 4, 64)
   (length, left) = each((36, 16), (37, 0), (52, 0))
   expect arena.insert(edit region, List.filled(length, u8(7))) == 4
   expect arena.hole_bytes == left
@@ -28,7 +28,7 @@ test "a leftover is absorbed if it's too small to be a hole, and is given back l
 }
 
 test "compacting slides the records together, and gives back what they absorbed" {
-  var region = List.filled(80, u8(0)), arena = Arena.new(edit region, 4, 80)
+  var region = Region { bytes: List.filled(80, u8(0)) }, arena = Arena.new(edit region, 4, 80)
   for (word, at) in [("stays", 4), ("leaves", 20), ("moves", 36), ("absorbs", 52)] {
     expect arena.insert(edit region, word) == at
   }
@@ -38,9 +38,9 @@ test "compacting slides the records together, and gives back what they absorbed"
   expect arena.hole_bytes == 16 and arena.absorbed_bytes == 12
 
   var settled = List<Text>()
-  moved_bytes = arena.compact(edit region, (edit bytes, at) => {
-    expect block.link(bytes, at) == block.nowhere and not block.follows_hole(bytes, at)
-    settled.push("{block.record(bytes, at).utf8_lossy()} at {at}")
+  moved_bytes = arena.compact(edit region, (edit compacted, at) => {
+    expect block.link(compacted, at) == block.nowhere and not block.follows_hole(compacted, at)
+    settled.push("{block.record(compacted, at).utf8_lossy()} at {at}")
   })
 
   expect settled == ["stays at 4", "moves at 20", "absorbs at 36"] and moved_bytes == 12
@@ -66,9 +66,10 @@ fn gaps_between(records: [Placed], start: Int, end: Int) -> Map<Int, Int> {
 test "each record goes in a smallest gap that holds it, and stays intact" (seed: u64) {
   longest = each(30, 500)
   var rng = random.new(seed), placed = List<Placed>()
-  var region = List.filled(longest * 12, u8(0xff)), arena = Arena.new(edit region, 8, region.size)
+  var region = Region { bytes: List.filled(longest * 12, u8(0xff)) }
+  var arena = Arena.new(edit region, 8, region.bytes.size)
   for _ in 0..150 {
-    gaps = gaps_between(placed, 8, region.size)
+    gaps = gaps_between(placed, 8, region.bytes.size)
     expect arena.hole_bytes == gaps.values().sum()
 
     bytes = rng.bytes(rng.below(longest))
@@ -89,5 +90,5 @@ test "each record goes in a smallest gap that holds it, and stays intact" (seed:
   }
 
   expect placed.all(record => block.record(region, record.at) == record.bytes)
-  expect region[..8].all(byte => byte == 0xff)
+  expect region.bytes[..8].all(byte => byte == 0xff)
 }

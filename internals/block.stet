@@ -7,6 +7,10 @@
 // index entry. It lives in the block, so one hole is all that a newcomer needs. A hole repeats its
 // size at its end so that the record after it can find its start.
 
+// Only this package writes a region, so the sizes and links in it are trusted. It has a type of its
+// own so that a caller's bytes can't be passed in its place.
+pub data Region { bytes: List<u8> }
+
 // Addresses and lengths have 31 bits.
 pub const max_region_size = 1 << 31
 pub const word_size = 4
@@ -26,47 +30,53 @@ pub fn size_for(length: Size) -> Int {
   max((header_size + length).round_up(word_size), min_size)
 }
 
-pub fn is_hole(region: [u8], at: Int) -> Bool { (region.load_le32(at) & 1) == 1 }
+pub fn is_hole(region: Region, at: Int) -> Bool { (region.bytes.load_le32(at) & 1) == 1 }
 
 // Records
 
 // The slack is a leftover that was too small to be a hole, and that the block has absorbed.
-pub fn write_record(edit region: [u8], at: Int, record: [u8], slack: Int) {
-  region.store_le32(at, u32(record.size) << 1)
-  region.store_le32(at + word_size, pack(Tag { link: nowhere, slack, follows_hole: false }))
-  region[at + header_size..at + header_size + record.size].copy_from(record)
+pub fn write_record(edit region: Region, at: Int, record: [u8], slack: Int) {
+  require header_size + record.size <= region.bytes.size - at
+
+  region.bytes.store_le32(at, u32(record.size) << 1)
+  region.bytes.store_le32(at + word_size, pack(Tag { link: nowhere, slack, follows_hole: false }))
+  region.bytes[at + header_size..at + header_size + record.size].copy_from(record)
 }
 
 // Moves a record to an address that isn't above its own. It loses its link and its slack.
-pub fn slide_record(edit region: [u8], at: Int, to: Int) {
-  if to != at { region.copy_items(at, to, header_size + length(region, at)) }
-  region.store_le32(to + word_size, pack(Tag { link: nowhere, slack: 0, follows_hole: false }))
+pub fn slide_record(edit region: Region, at: Int, to: Int) {
+  if to != at {
+    region.bytes.copy_items(at, to, header_size + length(region, at))
+  }
+
+  cleared = Tag { link: nowhere, slack: 0, follows_hole: false }
+  region.bytes.store_le32(to + word_size, pack(cleared))
 }
 
-pub fn record(region: [u8], at: Int) -> [u8] {
-  region[at + header_size..at + header_size + length(region, at)]
+pub fn record(region: Region, at: Int) -> [u8] {
+  region.bytes[at + header_size..at + header_size + length(region, at)]
 }
 
-pub fn length(region: [u8], at: Int) -> Size { Int(region.load_le32(at) >> 1) }
-pub fn slack(region: [u8], at: Int) -> Int { tag(region, at).slack }
-pub fn link(region: [u8], at: Int) -> Int { tag(region, at).link }
-pub fn follows_hole(region: [u8], at: Int) -> Bool { tag(region, at).follows_hole }
+pub fn length(region: Region, at: Int) -> Size { Int(region.bytes.load_le32(at) >> 1) }
+pub fn slack(region: Region, at: Int) -> Int { tag(region, at).slack }
+pub fn link(region: Region, at: Int) -> Int { tag(region, at).link }
+pub fn follows_hole(region: Region, at: Int) -> Bool { tag(region, at).follows_hole }
 
 // The size of a record's whole block.
-pub fn size(region: [u8], at: Int) -> Int { size_for(length(region, at)) + slack(region, at) }
+pub fn size(region: Region, at: Int) -> Int { size_for(length(region, at)) + slack(region, at) }
 
-pub fn set_link(edit region: [u8], at: Int, link: Int) {
-  region.store_le32(at + word_size, pack(Tag { ..tag(region, at), link }))
+pub fn set_link(edit region: Region, at: Int, link: Int) {
+  region.bytes.store_le32(at + word_size, pack(Tag { ..tag(region, at), link }))
 }
 
-pub fn set_follows_hole(edit region: [u8], at: Int, follows_hole: Bool) {
-  region.store_le32(at + word_size, pack(Tag { ..tag(region, at), follows_hole }))
+pub fn set_follows_hole(edit region: Region, at: Int, follows_hole: Bool) {
+  region.bytes.store_le32(at + word_size, pack(Tag { ..tag(region, at), follows_hole }))
 }
 
 // A record's second word. The link and the slack are whole words, so their low bits aren't stored.
 type Tag { link: Int, slack: Int, follows_hole: Bool }
 
-fn tag(region: [u8], at: Int) -> Tag { unpack(region.load_le32(at + word_size)) }
+fn tag(region: Region, at: Int) -> Tag { unpack(region.bytes.load_le32(at + word_size)) }
 
 fn pack(tag: Tag) -> u32 {
   require 0 <= tag.link < max_region_size, tag.link % word_size == 0
@@ -82,12 +92,14 @@ fn unpack(word: u32) -> Tag {
 
 // Holes
 
-pub fn write_hole(edit region: [u8], at: Int, size: Int) {
-  region.store_le32(at, (u32(size) << 1) | 1)
-  region.store_le32(at + size - word_size, u32(size))
+pub fn write_hole(edit region: Region, at: Int, size: Int) {
+  region.bytes.store_le32(at, (u32(size) << 1) | 1)
+  region.bytes.store_le32(at + size - word_size, u32(size))
 }
 
-pub fn hole_size(region: [u8], at: Int) -> Int { Int(region.load_le32(at) >> 1) }
+pub fn hole_size(region: Region, at: Int) -> Int { Int(region.bytes.load_le32(at) >> 1) }
 
 // The start of the hole that ends at this address.
-pub fn hole_before(region: [u8], end: Int) -> Int { end - Int(region.load_le32(end - word_size)) }
+pub fn hole_before(region: Region, end: Int) -> Int {
+  end - Int(region.bytes.load_le32(end - word_size))
+}

@@ -10,19 +10,19 @@ test size_for {
 test "a record reads back, whatever is done to its tag" (bytes: List<u8>, follows: Bool) {
   leftover = each(0, 4, 8, 12)
   next = each(nowhere, 4, max_region_size - min_size)
-  var region = List.filled(4 + size_for(bytes.size) + leftover, u8(0xff))
+  var region = Region { bytes: List.filled(4 + size_for(bytes.size) + leftover, u8(0xff)) }
   write_record(edit region, 4, bytes, leftover)
   expect link(region, 4) == nowhere and not follows_hole(region, 4)
 
   set_follows_hole(edit region, 4, follows)
   set_link(edit region, 4, next)
   expect not is_hole(region, 4) and record(region, 4) == bytes
-  expect size(region, 4) == region.size - 4
+  expect size(region, 4) == region.bytes.size - 4
   expect link(region, 4) == next and follows_hole(region, 4) == follows
 }
 
 test "a hole can be found from either end" {
-  var region = List.filled(64, u8(0))
+  var region = Region { bytes: List.filled(64, u8(0)) }
   write_hole(edit region, 8, 40)
   expect is_hole(region, 8) and hole_size(region, 8) == 40 and hole_before(region, 48) == 8
 }

@@ -4,7 +4,8 @@ import ./order { whole_record }
 test "records come out sorted, however they were chained" (keys: List<u8>, prefix_size: u8) {
   order = Order.new(whole_record)
   records = keys.map(key => List.filled(prefix_size % 10, u8('x')) + [key])
-  var region = List.filled(5 * slot_size + 20 * records.size, u8(0xff)), heap = ChainHeap.new(0, 5)
+  var region = Region { bytes: List.filled(5 * slot_size + 20 * records.size, u8(0xff)) }
+  var heap = ChainHeap.new(0, 5)
   for i, record in records {
     if heap.is_full() {
       chain = heap.merge(edit region, order)

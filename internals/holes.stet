@@ -5,7 +5,7 @@
 // share a bin for each power of two, where the lists' first holes form a digital search tree: the
 // path to a hole spells out the leading bits of its size. All the links are kept inside the holes.
 
-import ./block { nowhere, word_size }
+import ./block { Region, nowhere, word_size }
 
 // Where a hole keeps its links. Only a large hole has room for the two children.
 const next = word_size
@@ -27,7 +27,7 @@ type Position { bin: Int, parent: Int, first: Int }
 pub fn Holes.new() -> Holes { Holes { roots: [u32(nowhere); bin_count], occupied: 0 } }
 
 // Writes a hole into the region, and makes it available.
-pub fn Holes.add(edit self, edit region: [u8], at: Int, size: Int) {
+pub fn Holes.add(edit self, edit region: Region, at: Int, size: Int) {
   block.write_hole(edit region, at, size)
   position = @position_of(region, size)
   set(edit region, at + previous, position.first)
@@ -44,7 +44,7 @@ pub fn Holes.add(edit self, edit region: [u8], at: Int, size: Int) {
   }
 }
 
-pub fn Holes.remove(edit self, edit region: [u8], at: Int) {
+pub fn Holes.remove(edit self, edit region: Region, at: Int) {
   before = get(region, at + previous)
   after = get(region, at + next)
   if after != nowhere { set(edit region, after + previous, before) }
@@ -68,7 +68,7 @@ pub fn Holes.remove(edit self, edit region: [u8], at: Int) {
 }
 
 // Returns a smallest hole of at least this size, if there is one.
-pub fn Holes.best_fit(self, region: [u8], size: Int) -> Int? {
+pub fn Holes.best_fit(self, region: Region, size: Int) -> Int? {
   bin = bin_of(size)
   root = Int(@roots[bin])
   in_own_bin = if bin < small_bins { root } else { best_fit_in_tree(region, root, size) }
@@ -94,7 +94,7 @@ fn path_of(size: Int) -> u32 { u32(size) <<% u32(size).leading_zeros() <<% 1 }
 
 fn first_turn(path: u32) -> Int { left + Int(path >> 31) * word_size }
 
-fn Holes.position_of(self, region: [u8], size: Int) -> Position {
+fn Holes.position_of(self, region: Region, size: Int) -> Position {
   bin = bin_of(size)
   var parent = nowhere, first = Int(@roots[bin]), path = path_of(size)
   while bin >= small_bins and first != nowhere and block.hole_size(region, first) != size {
@@ -106,7 +106,7 @@ fn Holes.position_of(self, region: [u8], size: Int) -> Position {
   Position { bin, parent, first }
 }
 
-fn Holes.set_first(edit self, edit region: [u8], position: Position, hole: Int) {
+fn Holes.set_first(edit self, edit region: Region, position: Position, hole: Int) {
   if position.parent != nowhere {
     set(edit region, position.parent, hole)
   } else {
@@ -118,7 +118,7 @@ fn Holes.set_first(edit self, edit region: [u8], position: Position, hole: Int) 
 
 // The best hole is either on the path that the size spells, or in the last subtree that the path
 // passed on its right, all of whose holes are larger than the size.
-fn best_fit_in_tree(region: [u8], root: Int, size: Int) -> Int {
+fn best_fit_in_tree(region: Region, root: Int, size: Int) -> Int {
   var best = nowhere, best_size = block.max_region_size, larger = nowhere
   var hole = root, path = path_of(size)
   while hole != nowhere {
@@ -138,7 +138,7 @@ fn best_fit_in_tree(region: [u8], root: Int, size: Int) -> Int {
 
 // A hole may be smaller than its descendants or larger, so each one on the leftmost path is a
 // candidate.
-fn smallest_in_tree(region: [u8], root: Int) -> Int {
+fn smallest_in_tree(region: Region, root: Int) -> Int {
   var smallest = root, hole = get(region, leftmost_link(region, root))
   while hole != nowhere {
     if block.hole_size(region, hole) < block.hole_size(region, smallest) { smallest = hole }
@@ -149,7 +149,7 @@ fn smallest_in_tree(region: [u8], root: Int) -> Int {
 }
 
 // Takes a leaf from below a hole and returns it, or returns nowhere if the hole is a leaf itself.
-fn detach_leaf(edit region: [u8], root: Int) -> Int {
+fn detach_leaf(edit region: Region, root: Int) -> Int {
   var parent = leftmost_link(region, root)
   if get(region, parent) == nowhere { return nowhere }
   loop {
@@ -165,14 +165,14 @@ fn detach_leaf(edit region: [u8], root: Int) -> Int {
 }
 
 // The address of a hole's left link if that leads somewhere, and otherwise of its right one.
-fn leftmost_link(region: [u8], hole: Int) -> Int {
+fn leftmost_link(region: Region, hole: Int) -> Int {
   hole + if get(region, hole + left) != nowhere { left } else { right }
 }
 
-fn set_children(edit region: [u8], hole: Int, left_child: Int, right_child: Int) {
+fn set_children(edit region: Region, hole: Int, left_child: Int, right_child: Int) {
   set(edit region, hole + left, left_child)
   set(edit region, hole + right, right_child)
 }
 
-fn get(region: [u8], link: Int) -> Int { Int(region.load_le32(link)) }
-fn set(edit region: [u8], link: Int, hole: Int) { region.store_le32(link, u32(hole)) }
+fn get(region: Region, link: Int) -> Int { Int(region.bytes.load_le32(link)) }
+fn set(edit region: Region, link: Int, hole: Int) { region.bytes.store_le32(link, u32(hole)) }

@@ -10,7 +10,7 @@ test bin_of {
 }
 
 test "the smallest hole that's large enough is chosen" {
-  var region = List.filled(4000, u8(0)), holes = Holes.new()
+  var region = Region { bytes: List.filled(4000, u8(0)) }, holes = Holes.new()
   expect holes.best_fit(region, 16) is none
   for (at, size) in [(4, 40), (100, 1000), (1200, 600), (2000, 24), (2100, 800)] {
     holes.add(edit region, at, size)
@@ -29,7 +29,7 @@ test "it agrees with a search of every hole" (seed: u64) {
   cells = 60
   cell_size = each(32, 160, 1100)
   var rng = random.new(seed), holes = Holes.new(), sizes = Map<Int, Int>()
-  var region = List.filled(word_size + cells * cell_size, u8(0xff))
+  var region = Region { bytes: List.filled(word_size + cells * cell_size, u8(0xff)) }
   for _ in 0..300 {
     at = word_size + rng.below(cells) * cell_size
     if sizes.swap_remove(at) is not none {

@@ -5,7 +5,8 @@ const rising: List<Text> = [
 ]
 
 test "eligible records come first, and then keys decide" {
-  var region = List.filled(32 * rising.size, u8(0xff)), order = Order.new(whole_record)
+  var region = Region { bytes: List.filled(32 * rising.size, u8(0xff)) }
+  var order = Order.new(whole_record)
   for i, key in rising { block.write_record(edit region, 32 * i, key, 0) }
   last = each(0..rising.size)
   order.note_emitted(region, 32 * last)

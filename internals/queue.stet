@@ -5,7 +5,7 @@
 // that's full they're linked into a chain that takes a single slot of another. Both heaps are at
 // the start of the region.
 
-import ./block
+import ./block { Region }
 import ./chain_heap { ChainHeap }
 import ./order { Entry, Order }
 
@@ -42,12 +42,12 @@ pub fn Queue.clear(edit self) {
 }
 
 // Adds a record whose link leads nowhere.
-pub fn Queue.add(edit self, edit region: [u8], at: Int) {
+pub fn Queue.add(edit self, edit region: Region, at: Int) {
   if @newcomers.is_full() { @chain_newcomers(edit region) }
   @newcomers.push(edit region, @order, @order.entry(region, at))
 }
 
-fn Queue.chain_newcomers(edit self, edit region: [u8]) {
+fn Queue.chain_newcomers(edit self, edit region: Region) {
   if @chains.is_full() {
     merged = @chains.merge(edit region, @order)
     @chains.push(edit region, @order, merged)
@@ -57,7 +57,7 @@ fn Queue.chain_newcomers(edit self, edit region: [u8]) {
   @chains.push(edit region, @order, chain)
 }
 
-pub fn Queue.first(self, region: [u8]) -> First? {
+pub fn Queue.first(self, region: Region) -> First? {
   if @newcomers.size == 0 and @chains.size == 0 { return none }
   is_newcomer = @chains.size == 0
     or (@newcomers.size > 0
@@ -68,7 +68,7 @@ pub fn Queue.first(self, region: [u8]) -> First? {
 }
 
 // Removes the record that `first` has just returned. Its block has to be intact until this returns.
-pub fn Queue.remove(edit self, edit region: [u8], first: First) {
+pub fn Queue.remove(edit self, edit region: Region, first: First) {
   if first.starts_run() {
     @newcomers.release_all(edit region)
     @chains.release_all(edit region)

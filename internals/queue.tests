@@ -6,7 +6,7 @@ test "it agrees with a search for the smallest eligible record" (seed: u64) {
   prefix = each("", "a long shared prefix")
   steps = 300
   var rng = random.new(seed), queue = Queue.new(nominal_size, Order.new(order.whole_record))
-  var region = List.filled(size_for(nominal_size) + 32 * steps, u8(0xff))
+  var region = Region { bytes: List.filled(size_for(nominal_size) + 32 * steps, u8(0xff)) }
   var held = List<List<u8>>(), last = List<u8>()
   for step in 0..steps {
     // It tends to grow for a hundred steps, and then to shrink.
