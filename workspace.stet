@@ -46,20 +46,15 @@ pub fn Workspace.new(capacity: Capacity) -> Workspace {
 // Makes a workspace that compares only the part of each record that `key_of` returns. Records with
 // equal keys come out in no particular order.
 pub fn Workspace.by_key(capacity: Capacity, take key_of: fn([u8]) -> [u8]) -> Workspace {
-  claim result.region.bytes.size == capacity
+  tested claim result.region.bytes.size == capacity
 
   // The limit leaves out only the heaps, one header and any odd bytes at the region's end.
-  claim result.max_record_size() >= max(8, capacity - 6 * capacity.isqrt() - 11)
+  tested claim result.max_record_size() >= max(8, capacity - 6 * capacity.isqrt() - 11)
 
   var region = Region { bytes: List.filled(capacity, u8(0)) }
   arena = Arena.new(edit region, queue.size_for(capacity), capacity - capacity % block.word_size)
-  Workspace {
-    region,
-    queue: Queue.new(capacity, Order.new(key_of)),
-    arena,
-    run: 0,
-    stats: stats.start(capacity),
-  }
+  waiting = Queue.new(edit region, arena.start, Order.new(key_of))
+  Workspace { region, queue: waiting, arena, run: 0, stats: stats.start(capacity) }
 }
 
 // The length of the longest record that `push` accepts.
@@ -81,7 +76,7 @@ pub fn Workspace.space(self) -> Space {
 pub fn Workspace.push<E>(edit self, record: [u8], emit: fn(Int, [u8]) fails E) fails TooLarge | E {
   // A record that's too large is refused at once, and only the statistics change. Any other is
   // accepted, unless `emit` fails.
-  claim if record.size > (old self).max_record_size() {
+  tested claim if record.size > (old self).max_record_size() {
     fails TooLarge { .. }
       and Workspace.emit_first never called
       and identical(self, Workspace { ..old self, stats: @stats })
@@ -90,10 +85,12 @@ pub fn Workspace.push<E>(edit self, record: [u8], emit: fn(Int, [u8]) fails E) f
   }
 
   // Nothing is emitted unless the latest search found no hole for the newcomer.
-  claim before Workspace.emit_first { last Arena.find_hole(length: record.size) returned none }
+  tested claim before Workspace.emit_first {
+    last Arena.find_hole(length: record.size) returned none
+  }
 
   // The region never grows, and the limit never changes.
-  claim @region.bytes.size == old @region.bytes.size
+  tested claim @region.bytes.size == old @region.bytes.size
     and @max_record_size() == (old self).max_record_size()
 
   if record.size > @max_record_size() {
@@ -102,8 +99,9 @@ pub fn Workspace.push<E>(edit self, record: [u8], emit: fn(Int, [u8]) fails E) f
   }
 
   hole = @make_room(record.size, emit)
+  ranked = @queue.rank(record)
   @arena.place(edit @region, hole, record)
-  @queue.add(edit @region, hole)
+  @queue.add(edit @region, hole, ranked)
   stats.count_accepted(edit @stats, record.size)
 }
 
@@ -141,21 +139,24 @@ fn is_worth_compacting(arena_size: Int, hole_bytes: Int, needed: Int) -> Bool {
 // Adding the records to the queue afresh is simpler than finding the link that leads to each one,
 // and reads the region in order.
 fn Workspace.compact(edit self) {
-  @queue.clear()
-  moved_bytes = @arena.compact(edit @region, (edit region, at) => @queue.add(edit region, at))
+  @queue.clear(edit @region)
+  moved_bytes = @arena.compact(edit @region, (edit region, at) => {
+    @queue.add(edit region, at, @queue.rank(block.record(region, at)))
+  })
+
   stats.count_compaction(edit @stats, moved_bytes)
 }
 
 // Nothing else may call `emit`, since the claims of `push` count the calls of this function.
 fn Workspace.emit_first<E>(edit self, first: queue.First, emit: fn(Int, [u8]) fails E) fails E {
   // Nothing changes until `emit` has succeeded, so a failure loses nothing.
-  claim if fails { identical(self, old self) }
+  tested claim if fails { identical(self, old self) }
 
-  run = @run + Int(first.starts_run())
-  emit(run, block.record(@region, first.at()))
+  run = @run + Int(first.starts_run)
+  emit(run, block.record(@region, first.at))
   @run = run
   @queue.remove(edit @region, first)
-  length = block.length(@region, first.at())
-  stats.count_emitted(edit @stats, run, length, @queue.order.last_key_size())
-  @arena.free(edit @region, first.at())
+  length = block.length(@region, first.at)
+  stats.count_emitted(edit @stats, run, length, first.key_size)
+  @arena.free(edit @region, first.at)
 }

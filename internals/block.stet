@@ -13,6 +13,10 @@ pub data Region { bytes: List<u8> }
 
 // Addresses and lengths have 31 bits.
 pub const max_region_size = 1 << 31
+
+// Any word of the region is in this range, so reading an address takes no check.
+pub type Address = Int where 0 <= it < 1 << 32
+
 pub const word_size = 4
 pub const header_size = 2 * word_size
 
@@ -53,14 +57,20 @@ pub fn slide_record(edit region: Region, at: Int, to: Int) {
   region.bytes.store_le32(to + word_size, pack(cleared))
 }
 
-pub fn record(region: Region, at: Int) -> [u8] {
+pub fn record(region: Region, at: Address) -> [u8] {
   region.bytes[at + header_size..at + header_size + length(region, at)]
 }
 
 pub fn length(region: Region, at: Int) -> Size { Int(region.bytes.load_le32(at) >> 1) }
 pub fn slack(region: Region, at: Int) -> Int { tag(region, at).slack }
-pub fn link(region: Region, at: Int) -> Int { tag(region, at).link }
+pub fn link(region: Region, at: Address) -> Address { tag(region, at).link }
 pub fn follows_hole(region: Region, at: Int) -> Bool { tag(region, at).follows_hole }
+
+// Asks the cache for a record's header, and the start of its key if that comes first.
+pub fn prefetch_header(region: Region, at: Address) {
+  region.bytes.prefetch(at)
+  region.bytes.prefetch(at + 39)
+}
 
 // The size of a record's whole block.
 pub fn size(region: Region, at: Int) -> Int { size_for(length(region, at)) + slack(region, at) }

@@ -1,82 +1,98 @@
 // Keeps the held records in the order in which they come out.
 //
 // A heap with a slot for each record would have to grow into space that records are using, and
-// would miss the cache at most of its levels. So newcomers collect in one small heap, and when
-// that's full they're linked into a chain that takes a single slot of another. Both heaps are at
-// the start of the region.
+// would miss the cache at most of its levels. So newcomers collect in a batch, which takes a single
+// slot of the heap. When the batch is full, or its first record is due, it's sorted into a chain
+// that keeps that slot. The heap and the batch are both at the start of the region.
 
-import ./block { Region }
-import ./chain_heap { ChainHeap }
-import ./order { Entry, Order }
+import hint
+import ./batch { Batch }
+import ./block { Address, Region }
+import ./chains { Chains }
+import ./order { Order }
+import ./rank { Index }
 
-pub type Queue { pub readonly order: Order, newcomers: ChainHeap, chains: ChainHeap }
+pub type Queue {
+  pub readonly order: Order,
+  chains: Chains,
+  batch: Batch,
+  batch_slot: Int = no_slot,
+}
 
-// The record that's due to come out, and the heap that it's in.
-pub type First { entry: Entry, is_newcomer: Bool }
+const no_slot = -1
 
-pub fn First.at(self) -> Int { @entry.at }
+// The record that's due to come out. If it starts a run, then all the others are waiting too.
+pub data First { at: Address, key_size: Size, starts_run: Bool }
 
-// If the first record is waiting for the next run, then so are all the others.
-pub fn First.starts_run(self) -> Bool { @entry.is_waiting() }
+// The bytes that the queue takes from a region of this size. They grow with the square root of the
+// most records that it could hold, as both the size of a batch and the number of chains have to.
+pub fn size_for(region_size: Size) -> Int { 24 * max(2, (region_size / block.min_size).isqrt()) }
 
-// The bytes that the heaps take from a region of this size.
-pub fn size_for(region_size: Size) -> Int { 2 * slots_for(region_size) * chain_heap.slot_size }
+// The heap takes up to two thirds of those bytes, and the batch has the rest.
+pub fn Queue.new(edit region: Region, size: Size, take order: Order) -> Queue {
+  require chains.size_for(2) <= size <= region.bytes.size
 
-// A full set of new chains has as many records as the region could ever hold. That makes it rare
-// for the chains to need merging, and keeps the cost of that to a few steps for each record.
-fn slots_for(region_size: Size) -> Size { max(2, (region_size / block.min_size).isqrt()) }
-
-pub fn Queue.new(region_size: Size, take order: Order) -> Queue {
-  slots = slots_for(region_size)
+  var slots = 2
+  while slots < rank.index_count and 3 * chains.size_for(2 * slots) <= 2 * size { slots *= 2 }
+  start = chains.size_for(slots)
   Queue {
     order,
-    newcomers: ChainHeap.new(0, slots),
-    chains: ChainHeap.new(slots * chain_heap.slot_size, slots),
+    chains: Chains.new(edit region, slots),
+    batch: Batch.new(start, min((size - start) / batch.entry_size, rank.index_count - 1)),
   }
 }
 
 // Forgets the records but not the last key, so any that are added again stay in the same run.
-pub fn Queue.clear(edit self) {
-  @newcomers.clear()
-  @chains.clear()
+pub fn Queue.clear(edit self, edit region: Region) {
+  @chains.clear(edit region)
+  @batch.clear()
+  @batch_slot = no_slot
 }
+
+// The rank to add a record with. It's good until the queue next changes.
+pub inline fn Queue.rank(self, record: [u8]) -> u64 { @batch.rank(@order, @order.key_in(record)) }
 
 // Adds a record whose link leads nowhere.
-pub fn Queue.add(edit self, edit region: Region, at: Int) {
-  if @newcomers.is_full() { @chain_newcomers(edit region) }
-  @newcomers.push(edit region, @order, @order.entry(region, at))
+pub inline fn Queue.add(edit self, edit region: Region, at: Address, ranked: u64) {
+  if @batch.add(edit region, @order, at, ranked) { @head_batch(edit region, at, ranked) }
+  if @batch.is_full() { @chain_batch(edit region) }
 }
 
-fn Queue.chain_newcomers(edit self, edit region: Region) {
-  if @chains.is_full() {
-    merged = @chains.merge(edit region, @order)
-    @chains.push(edit region, @order, merged)
+pub inline fn Queue.first(self, region: Region) -> First? {
+  if @chains.is_empty() { return none }
+  First {
+    at: @chains.first(region),
+    key_size: @chains.first_key_size(region),
+    starts_run: @chains.first_is_waiting(),
   }
-
-  chain = @newcomers.merge(edit region, @order)
-  @chains.push(edit region, @order, chain)
-}
-
-pub fn Queue.first(self, region: Region) -> First? {
-  if @newcomers.size == 0 and @chains.size == 0 { return none }
-  is_newcomer = @chains.size == 0
-    or (@newcomers.size > 0
-      and @order.is_before(region, @newcomers.first(region), @chains.first(region)))
-
-  entry = if is_newcomer { @newcomers.first(region) } else { @chains.first(region) }
-  First { entry, is_newcomer }
 }
 
 // Removes the record that `first` has just returned. Its block has to be intact until this returns.
-pub fn Queue.remove(edit self, edit region: Region, first: First) {
-  if first.starts_run() {
-    @newcomers.release_all(edit region)
-    @chains.release_all(edit region)
-  }
+pub inline fn Queue.remove(edit self, edit region: Region, first: First) {
+  if first.starts_run { @start_run(edit region) }
+  if @chains.first_slot() == @batch_slot { @chain_batch(edit region) }
+  @order.note_emitted(region, first.at)
+  @batch.note_last_key(@order.last_key)
+  @chains.remove_first(edit region, @order)
+}
 
-  // This comes before the heap moves along the chain, where the last key decides the next record's
-  // run.
-  @order.note_emitted(region, first.at())
-  edit heap = if first.is_newcomer { @newcomers } else { @chains }
-  heap.remove_first(edit region, @order)
+fn Queue.start_run(edit self, edit region: Region) {
+  hint.no_inline()
+
+  // Sorting the batch now saves changing each of its ranks.
+  if not @batch.is_empty() { @chain_batch(edit region) }
+  @chains.release_all(edit region)
+}
+
+fn Queue.head_batch(edit self, edit region: Region, at: Address, ranked: u64) {
+  hint.no_inline()
+  if @batch_slot == no_slot { @batch_slot = @chains.open(edit region, @order) }
+  @chains.set_head(edit region, @order, @batch_slot, at, rank.is_waiting(ranked))
+}
+
+fn Queue.chain_batch(edit self, edit region: Region) {
+  hint.no_inline()
+  length = @batch.link(edit region, @order)
+  @chains.set_length(edit region, @batch_slot, length)
+  @batch_slot = no_slot
 }

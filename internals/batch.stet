@@ -1,0 +1,154 @@
+// Collects newcomers in the region, and then sorts them into a chain all at once. Until then, only
+// the first of them is known.
+
+import hint
+import sorted/numbers
+import ./block { Address, Region, nowhere }
+import ./order { Order }
+import ./rank { Index, Landmark, index_count, index_of, is_tie, waiting_bit }
+
+// An entry holds a rank of eight bytes and an address of four.
+pub const entry_size = 12
+
+// The entries are all the newcomers but `first`, which is nowhere if the batch is empty.
+pub type Batch {
+  start: Address,
+  capacity: Index,
+  entries: Index = 0,
+  pub readonly first: Address = nowhere,
+  first_rank: u64 = 0,
+  landmark: Landmark,
+  last_key_rank: u64 = 0,
+}
+
+pub fn Batch.new(start: Address, capacity: Index) -> Batch {
+  var batch = Batch { start, capacity, landmark: Landmark.of("") }
+  batch.note_last_key("")
+  batch
+}
+
+pub fn Batch.is_empty(self) -> Bool { @first == nowhere }
+pub fn Batch.is_full(self) -> Bool { @entries == @capacity }
+
+pub fn Batch.clear(edit self) { (@entries, @first) = (0, nowhere) }
+
+// This has to be called when the last key has changed, before the next newcomer is ranked.
+pub fn Batch.note_last_key(edit self, key: [u8]) { @last_key_rank = @landmark.rank(key) }
+
+// A newcomer's rank, which says whether it has to wait.
+pub inline fn Batch.rank(self, order: Order, key: [u8]) -> u64 {
+  ranked = @landmark.rank(key)
+  if ranked == @last_key_rank {
+    hint.cold_path()
+    return if order.must_wait(key) { ranked | waiting_bit } else { ranked }
+  }
+
+  ranked | (u64(Int(ranked < @last_key_rank)) << 63)
+}
+
+// Adds a record whose link leads nowhere, and returns true if it's now the first.
+pub inline fn Batch.add(
+  edit self,
+  edit region: Region,
+  order: Order,
+  at: Address,
+  ranked: u64,
+) -> Bool {
+  if ranked > @first_rank and not @is_empty() {
+    @append(edit region, at, ranked)
+    return false
+  }
+
+  if not @is_empty() {
+    if ranked == @first_rank and not order.is_less(region, at, @first) {
+      @append(edit region, at, ranked)
+      return false
+    }
+
+    @append(edit region, @first, @first_rank)
+  }
+
+  (@first, @first_rank) = (at, ranked)
+  true
+}
+
+// Empties the batch by linking its entries behind the first, and returns the chain's length.
+pub fn Batch.link(edit self, edit region: Region, order: Order) -> Size {
+  // Zeroing a large array would take longer than sorting a small batch.
+  if @entries <= 16 {
+    var ranks = [u64(0); 16]
+    @link_with(edit region, order, edit ranks[..@entries])
+  } else if @entries <= 256 {
+    var ranks = [u64(0); 256]
+    @link_with(edit region, order, edit ranks[..@entries])
+  } else {
+    var ranks = [u64(0); index_count]
+    @link_with(edit region, order, edit ranks[..@entries])
+  }
+
+  length = @entries + 1
+  @clear()
+  length
+}
+
+inline fn Batch.append(edit self, edit region: Region, at: Address, ranked: u64) {
+  entry = @start + @entries * entry_size
+  region.bytes.store_le64(entry, ranked)
+  region.bytes.store_le32(entry + 8, u32(at))
+  @entries += 1
+}
+
+fn Batch.address(self, region: Region, ranked: u64) -> Address {
+  region.bytes.load_le32(@start + index_of(ranked) * entry_size + 8)
+}
+
+fn Batch.link_with(edit self, edit region: Region, order: Order, edit ranks: [u64]) {
+  if ranks.is_empty() { return }
+  for i in 0..ranks.size {
+    ranks[i] = region.bytes.load_le64(@start + i * entry_size) | u64(i)
+  }
+
+  numbers.sort_u64s(edit ranks)
+  each_tie(edit ranks, (edit tied) => @sort_tied(region, order, edit tied))
+
+  var last = @first
+  for ranked in ranks {
+    next = @address(region, ranked)
+    block.set_link(edit region, last, next)
+    last = next
+  }
+
+  // The next newcomers are likely to resemble these, and the middle one is no outlier.
+  @landmark = Landmark.of(order.key(region, @address(region, ranks[ranks.size / 2])))
+  @note_last_key(order.last_key)
+}
+
+// Many that tie are far from the landmark, so they're ranked again from one of their own.
+fn Batch.sort_tied(self, region: Region, order: Order, edit tied: [u64]) {
+  if tied.size <= 4 { return @sort_by_keys(region, order, edit tied) }
+  landmark = Landmark.of(order.key(region, @address(region, tied[tied.size / 2])))
+  for edit ranked in tied {
+    ranked = landmark.rank(order.key(region, @address(region, ranked))) | u64(index_of(ranked))
+  }
+
+  numbers.sort_u64s(edit tied)
+  each_tie(edit tied, (edit still_tied) => @sort_by_keys(region, order, edit still_tied))
+}
+
+fn Batch.sort_by_keys(self, region: Region, order: Order, edit tied: [u64]) {
+  tied.sort_with((a, b) => order.is_less(region, @address(region, a), @address(region, b)))
+}
+
+// Visits each stretch of two or more sorted ranks that tie.
+inline fn each_tie(edit ranks: [u64], visit: fn(edit [u64])) {
+  var end = 1
+  while end < ranks.size {
+    if is_tie(ranks[end - 1], ranks[end]) {
+      start = end - 1
+      while end < ranks.size and is_tie(ranks[start], ranks[end]) { end += 1 }
+      visit(edit ranks[start..end])
+    }
+
+    end += 1
+  }
+}
