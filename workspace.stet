@@ -99,6 +99,7 @@ pub fn Workspace.push<E>(edit self, record: [u8], emit: fn(Int, [u8]) fails E) f
   }
 
   hole = @make_room(record.size, emit)
+  @queue.settle(edit @region)
   ranked = @queue.rank(record)
   @arena.place(edit @region, hole, record)
   @queue.add(edit @region, hole, ranked)
@@ -139,6 +140,7 @@ fn is_worth_compacting(arena_size: Int, hole_bytes: Int, needed: Int) -> Bool {
 // Adding the records to the queue afresh is simpler than finding the link that leads to each one,
 // and reads the region in order.
 fn Workspace.compact(edit self) {
+  @queue.settle(edit @region)
   @queue.clear(edit @region)
   moved_bytes = @arena.compact(edit @region, (edit region, at) => {
     @queue.add(edit region, at, @queue.rank(block.record(region, at)))

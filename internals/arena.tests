@@ -92,3 +92,18 @@ test "each record goes in a smallest gap that holds it, and stays intact" (seed:
   expect placed.all(record => block.record(region, record.at) == record.bytes)
   expect region.bytes[..8].all(byte => byte == 0xff)
 }
+
+test "a freed record can still be read, and its hole is none the worse" {
+  (length, gap) = (each(0..40), each(0, 4, 12, 16, 5000))
+  record = List.filled_by(length, i => u8(i + 1))
+  end = 4 + block.size_for(length) + gap
+  var region = Region { bytes: List.filled(end, u8(0)) }, arena = Arena.new(edit region, 4, end)
+  expect arena.insert(edit region, record) == 4
+  remains = block.remains(region, 4)
+  arena.free(edit region, 4)
+
+  var seen = List<u8>()
+  before = copy region.bytes
+  block.read_remains(edit region, remains, bytes => seen.extend(bytes))
+  expect seen == record and region.bytes == before
+}

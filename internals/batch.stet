@@ -120,7 +120,7 @@ fn Batch.link_with(edit self, edit region: Region, order: Order, edit ranks: [u6
 
   // The next newcomers are likely to resemble these, and the middle one is no outlier.
   @landmark = Landmark.of(order.key(region, @address(region, ranks[ranks.size / 2])))
-  @note_last_key(order.last_key)
+  if order.is_last_key_copied() { @note_last_key(order.last_key()) }
 }
 
 // Many that tie are far from the landmark, so they're ranked again from one of their own.

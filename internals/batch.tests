@@ -15,6 +15,7 @@ test "eligible records come first, and then keys decide" (seed: u64) {
   last = rng.below(rising.size)
   block.write_record(edit region, start, rising[last], 0)
   order.note_emitted(region, start)
+  order.copy_last_key(edit region)
   batch.note_last_key(rising[last])
 
   for size in [rng.between(1, 20), rng.between(1, 20), rng.between(250, 260)] {

@@ -100,6 +100,41 @@ fn unpack(word: u32) -> Tag {
   Tag { link: Int(word >> 3) << 2, slack: Int(word & 6) << 1, follows_hole: (word & 1) == 1 }
 }
 
+// What it takes to read a record after its block has been freed. Holes only write to the first 12
+// bytes of a record, and to the last word of its block. `rest` is the word after the first 8 bytes,
+// or the last again if the block is too short for that.
+pub type Remains { at: Address, length: Size, start: u64, rest: u32, end: Address, last: u32 }
+
+pub inline fn remains(region: Region, at: Address) -> Remains {
+  remains_of(region, at, length(region, at))
+}
+
+inline fn remains_of(region: Region, at: Address, length: Size) -> Remains {
+  end = at + size_for(length)
+  Remains {
+    at,
+    length,
+    start: region.bytes.load_le64(at + header_size),
+    rest: region.bytes.load_le32(min(at + header_size + 8, end - word_size)),
+    end,
+    last: region.bytes.load_le32(end - word_size),
+  }
+}
+
+// Puts a freed record back for long enough to read it. No record may have been written since.
+pub fn read_remains(edit region: Region, record: Remains, read: fn([u8])) {
+  hole = remains_of(region, record.at, record.length)
+  restore(edit region, record)
+  read(region.bytes[record.at + header_size..record.at + header_size + record.length])
+  restore(edit region, hole)
+}
+
+fn restore(edit region: Region, saved: Remains) {
+  region.bytes.store_le64(saved.at + header_size, saved.start)
+  region.bytes.store_le32(min(saved.at + header_size + 8, saved.end - word_size), saved.rest)
+  region.bytes.store_le32(saved.end - word_size, saved.last)
+}
+
 // Holes
 
 pub fn write_hole(edit region: Region, at: Int, size: Int) {

@@ -12,12 +12,7 @@ import ./chains { Chains }
 import ./order { Order }
 import ./rank { Index }
 
-pub type Queue {
-  pub readonly order: Order,
-  chains: Chains,
-  batch: Batch,
-  batch_slot: Int = no_slot,
-}
+pub type Queue { order: Order, chains: Chains, batch: Batch, batch_slot: Int = no_slot }
 
 const no_slot = -1
 
@@ -49,6 +44,11 @@ pub fn Queue.clear(edit self, edit region: Region) {
   @batch_slot = no_slot
 }
 
+// Records can't be ranked, added or moved after a removal until this has been called.
+pub inline fn Queue.settle(edit self, edit region: Region) {
+  if not @order.is_last_key_copied() { @copy_last_key(edit region) }
+}
+
 // The rank to add a record with. It's good until the queue next changes.
 pub inline fn Queue.rank(self, record: [u8]) -> u64 { @batch.rank(@order, @order.key_in(record)) }
 
@@ -72,8 +72,13 @@ pub inline fn Queue.remove(edit self, edit region: Region, first: First) {
   if first.starts_run { @start_run(edit region) }
   if @chains.first_slot() == @batch_slot { @chain_batch(edit region) }
   @order.note_emitted(region, first.at)
-  @batch.note_last_key(@order.last_key)
   @chains.remove_first(edit region, @order)
+}
+
+fn Queue.copy_last_key(edit self, edit region: Region) {
+  hint.no_inline()
+  @order.copy_last_key(edit region)
+  @batch.note_last_key(@order.last_key())
 }
 
 fn Queue.start_run(edit self, edit region: Region) {

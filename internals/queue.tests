@@ -15,6 +15,7 @@ test "it agrees with a search for the smallest eligible record" (seed: u64) {
     if rng.chance(if step < 100 { 0.7 } else { 0.4 }) {
       at = size_for(nominal_size) + 80 * step
       record = concat([prefix, rng.bytes(rng.below(3))])
+      queue.settle(edit region)
       block.write_record(edit region, at, record, 0)
       queue.add(edit region, at, queue.rank(record))
       held.push(record)

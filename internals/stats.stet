@@ -20,7 +20,8 @@ pub type Stats {
   pub readonly emitted_bytes: Int = 0,
   pub readonly compactions: Int = 0,
   pub readonly moved_bytes: Int = 0,  // The bytes of records that compactions have moved.
-  // Each emitted record's key is kept until the next is emitted.
+  // The sizes of all the emitted keys, since each is kept until the next is emitted. That's the
+  // most that's copied: of several that leave in a row, only the last has to be.
   pub readonly key_bytes_copied: Int = 0,
 
   // The space is sampled whenever a record is emitted to make room, so the first filling and the
