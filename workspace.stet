@@ -113,7 +113,11 @@ pub fn Workspace.drain<E>(edit self, emit: fn(Int, [u8]) fails E) fails E {
 }
 
 // Returns the best hole for a record of this length, as soon as there is one.
-fn Workspace.make_room<E>(edit self, length: Size, emit: fn(Int, [u8]) fails E) -> Int fails E {
+inline fn Workspace.make_room<E>(
+  edit self,
+  length: Size,
+  emit: fn(Int, [u8]) fails E,
+) -> block.Address fails E {
   loop {
     if @arena.find_hole(@region, length) is some(hole) { return hole }
     if is_worth_compacting(@arena.size(), @arena.hole_bytes, block.size_for(length)) {

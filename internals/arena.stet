@@ -1,12 +1,12 @@
 // Places records by best fit in the part of the region from `start` to `end`. Blocks cover all of
 // that part, and no two holes are ever next to each other.
 
-import ./block { Region }
+import ./block { Address, Region }
 import ./holes { Holes }
 
 pub type Arena {
-  pub readonly start: Int,
-  pub readonly end: Int,
+  pub readonly start: Address,
+  pub readonly end: Address,
   pub readonly hole_bytes: Int,
   pub readonly absorbed_bytes: Int = 0,
   holes: Holes,
@@ -24,19 +24,19 @@ pub fn Arena.new(edit region: Region, start: Int, end: Int) -> Arena {
 pub fn Arena.size(self) -> Int { @end - @start }
 
 // Returns the hole that fits a record of this length best, if any is large enough.
-pub fn Arena.find_hole(self, region: Region, length: Size) -> Int? {
+pub inline fn Arena.find_hole(self, region: Region, length: Size) -> Address? {
   @holes.best_fit(region, block.size_for(length))
 }
 
 // Copies a record to the start of a hole that `find_hole` returned. What's left of the hole stays a
 // hole, unless it's too small to be one.
-pub fn Arena.place(edit self, edit region: Region, hole: Int, record: [u8]) {
+pub inline fn Arena.place(edit self, edit region: Region, hole: Address, record: [u8]) {
   require block.size_for(record.size) <= block.hole_size(region, hole)
 
   needed = block.size_for(record.size)
   hole_size = block.hole_size(region, hole)
   leftover = hole_size - needed
-  @holes.remove(edit region, hole)
+  @holes.remove(edit region, hole, hole_size)
   if leftover >= block.min_size {
     block.write_record(edit region, hole, record, slack: 0)
     @holes.add(edit region, hole + needed, leftover)
@@ -50,19 +50,21 @@ pub fn Arena.place(edit self, edit region: Region, hole: Int, record: [u8]) {
 }
 
 // Turns a record's block into a hole, which merges with those on either side of it.
-pub fn Arena.free(edit self, edit region: Region, at: Int) {
+pub inline fn Arena.free(edit self, edit region: Region, at: Address) {
   var start = at, end = at + block.size(region, at)
   @hole_bytes += end - start
   @absorbed_bytes -= block.slack(region, at)
   if block.follows_hole(region, at) {
-    start = block.hole_before(region, at)
-    @holes.remove(edit region, start)
+    size = block.hole_size_before(region, at)
+    start -= size
+    @holes.remove(edit region, start, size)
   }
 
   if end < @end {
     if block.is_hole(region, end) {
-      @holes.remove(edit region, end)
-      end += block.hole_size(region, end)
+      size = block.hole_size(region, end)
+      @holes.remove(edit region, end, size)
+      end += size
     } else {
       block.set_follows_hole(edit region, end, true)
     }

@@ -16,6 +16,7 @@ pub const max_region_size = 1 << 31
 
 // Any word of the region is in this range, so reading an address takes no check.
 pub type Address = Int where 0 <= it < 1 << 32
+pub type BlockSize = Int where 0 <= it < max_region_size
 
 pub const word_size = 4
 pub const header_size = 2 * word_size
@@ -34,12 +35,12 @@ pub fn size_for(length: Size) -> Int {
   max((header_size + length).round_up(word_size), min_size)
 }
 
-pub fn is_hole(region: Region, at: Int) -> Bool { (region.bytes.load_le32(at) & 1) == 1 }
+pub fn is_hole(region: Region, at: Address) -> Bool { (region.bytes.load_le32(at) & 1) == 1 }
 
 // Records
 
 // The slack is a leftover that was too small to be a hole, and that the block has absorbed.
-pub fn write_record(edit region: Region, at: Int, record: [u8], slack: Int) {
+pub inline fn write_record(edit region: Region, at: Address, record: [u8], slack: Int) {
   require header_size + record.size <= region.bytes.size - at
 
   region.bytes.store_le32(at, u32(record.size) << 1)
@@ -48,7 +49,7 @@ pub fn write_record(edit region: Region, at: Int, record: [u8], slack: Int) {
 }
 
 // Moves a record to an address that isn't above its own. It loses its link and its slack.
-pub fn slide_record(edit region: Region, at: Int, to: Int) {
+pub fn slide_record(edit region: Region, at: Address, to: Address) {
   if to != at {
     region.bytes.copy_items(at, to, header_size + length(region, at))
   }
@@ -57,14 +58,14 @@ pub fn slide_record(edit region: Region, at: Int, to: Int) {
   region.bytes.store_le32(to + word_size, pack(cleared))
 }
 
-pub fn record(region: Region, at: Address) -> [u8] {
+pub inline fn record(region: Region, at: Address) -> [u8] {
   region.bytes[at + header_size..at + header_size + length(region, at)]
 }
 
-pub fn length(region: Region, at: Int) -> Size { Int(region.bytes.load_le32(at) >> 1) }
-pub fn slack(region: Region, at: Int) -> Int { tag(region, at).slack }
+pub fn length(region: Region, at: Address) -> Size { Int(region.bytes.load_le32(at) >> 1) }
+pub fn slack(region: Region, at: Address) -> Int { tag(region, at).slack }
 pub fn link(region: Region, at: Address) -> Address { tag(region, at).link }
-pub fn follows_hole(region: Region, at: Int) -> Bool { tag(region, at).follows_hole }
+pub fn follows_hole(region: Region, at: Address) -> Bool { tag(region, at).follows_hole }
 
 // Asks the cache for a record's header, and the start of its key if that comes first.
 pub fn prefetch_header(region: Region, at: Address) {
@@ -73,20 +74,21 @@ pub fn prefetch_header(region: Region, at: Address) {
 }
 
 // The size of a record's whole block.
-pub fn size(region: Region, at: Int) -> Int { size_for(length(region, at)) + slack(region, at) }
+pub fn size(region: Region, at: Address) -> Int { size_for(length(region, at)) + slack(region, at) }
 
-pub fn set_link(edit region: Region, at: Int, link: Int) {
+pub inline fn set_link(edit region: Region, at: Address, link: Address) {
   region.bytes.store_le32(at + word_size, pack(Tag { ..tag(region, at), link }))
 }
 
-pub fn set_follows_hole(edit region: Region, at: Int, follows_hole: Bool) {
-  region.bytes.store_le32(at + word_size, pack(Tag { ..tag(region, at), follows_hole }))
+pub inline fn set_follows_hole(edit region: Region, at: Address, follows_hole: Bool) {
+  word = region.bytes.load_le32(at + word_size)
+  region.bytes.store_le32(at + word_size, (word & ~1) | u32(Int(follows_hole)))
 }
 
 // A record's second word. The link and the slack are whole words, so their low bits aren't stored.
 type Tag { link: Int, slack: Int, follows_hole: Bool }
 
-fn tag(region: Region, at: Int) -> Tag { unpack(region.bytes.load_le32(at + word_size)) }
+fn tag(region: Region, at: Address) -> Tag { unpack(region.bytes.load_le32(at + word_size)) }
 
 fn pack(tag: Tag) -> u32 {
   require 0 <= tag.link < max_region_size, tag.link % word_size == 0
@@ -137,14 +139,14 @@ fn restore(edit region: Region, saved: Remains) {
 
 // Holes
 
-pub fn write_hole(edit region: Region, at: Int, size: Int) {
+pub inline fn write_hole(edit region: Region, at: Address, size: BlockSize) {
   region.bytes.store_le32(at, (u32(size) << 1) | 1)
   region.bytes.store_le32(at + size - word_size, u32(size))
 }
 
-pub fn hole_size(region: Region, at: Int) -> Int { Int(region.bytes.load_le32(at) >> 1) }
+pub fn hole_size(region: Region, at: Address) -> BlockSize { Int(region.bytes.load_le32(at) >> 1) }
 
-// The start of the hole that ends at this address.
-pub fn hole_before(region: Region, end: Int) -> Int {
-  end - Int(region.bytes.load_le32(end - word_size))
+// The size of the hole that ends at this address.
+pub fn hole_size_before(region: Region, end: Address) -> BlockSize {
+  region.bytes.load_le32(end - word_size)
 }

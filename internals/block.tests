@@ -24,5 +24,5 @@ test "a record reads back, whatever is done to its tag" (bytes: List<u8>, follow
 test "a hole can be found from either end" {
   var region = Region { bytes: List.filled(64, u8(0)) }
   write_hole(edit region, 8, 40)
-  expect is_hole(region, 8) and hole_size(region, 8) == 40 and hole_before(region, 48) == 8
+  expect is_hole(region, 8) and hole_size(region, 8) == 40 and hole_size_before(region, 48) == 40
 }

@@ -1,11 +1,13 @@
 // Finds the smallest hole that's large enough, in a time that doesn't grow with the number of
 // holes.
 //
-// Holes of one size form a doubly linked list. Each small size has a bin to itself. Larger sizes
-// share a bin for each power of two, where the lists' first holes form a digital search tree: the
-// path to a hole spells out the leading bits of its size. All the links are kept inside the holes.
+// Holes of one size form a ring, which is linked both ways. Each small size has a bin to itself.
+// Larger sizes share 16 bins for each power of two, where the rings' first holes form a digital
+// search tree: the path to a hole spells out the next bits of its size. All the links are kept
+// inside the holes.
 
-import ./block { Region, nowhere, word_size }
+import hint
+import ./block { Address, BlockSize, Region, nowhere, word_size }
 
 // Where a hole keeps its links. Only a large hole has room for the two children.
 const next = word_size
@@ -13,91 +15,165 @@ const previous = 2 * word_size
 const left = 3 * word_size
 const right = 4 * word_size
 
-const min_large_size = 128
+const small_bits = 11
+const min_large_size = 1 << small_bits
 const small_bins = min_large_size / word_size
-const bin_count = 64
+const split_bits = 4
+const bin_count = small_bins + ((31 - small_bits) << split_bits)
+const group_count = bin_count / 64
 
-// Bit n of `occupied` is set if bin n has a hole.
-pub type Holes { roots: [u32; bin_count], occupied: u64 }
+type Bin = Int where 0 <= it < bin_count
+type Link = Int where 0 <= it <= (1 << 32) + right
 
-// Where a size belongs in its bin. `first` starts the list of that size, if there is one, and
+// `occupied` has a bit for each bin that has a hole, in groups of 64, and `occupied_groups` has one
+// for each group that has any.
+pub type Holes { roots: [u32; bin_count], occupied: [u64; group_count], occupied_groups: u64 }
+
+// Where a large size belongs in its bin. `first` starts the ring of that size, if there is one, and
 // `parent` is the address of the link that leads there, or nowhere if the bin's root does.
-type Position { bin: Int, parent: Int, first: Int }
+type Position { bin: Bin, parent: Link, first: Address }
 
-pub fn Holes.new() -> Holes { Holes { roots: [u32(nowhere); bin_count], occupied: 0 } }
-
-// Writes a hole into the region, and makes it available.
-pub fn Holes.add(edit self, edit region: Region, at: Int, size: Int) {
-  block.write_hole(edit region, at, size)
-  position = @position_of(region, size)
-  set(edit region, at + previous, position.first)
-  if position.first == nowhere {
-    set(edit region, at + next, nowhere)
-    if size >= min_large_size { set_children(edit region, at, nowhere, nowhere) }
-    @set_first(edit region, position, at)
-  } else {
-    // It goes second in the list, which leaves the tree alone.
-    second = get(region, position.first + next)
-    set(edit region, at + next, second)
-    set(edit region, position.first + next, at)
-    if second != nowhere { set(edit region, second + previous, at) }
-  }
+pub fn Holes.new() -> Holes {
+  Holes { roots: [u32(nowhere); bin_count], occupied: [0; group_count], occupied_groups: 0 }
 }
 
-pub fn Holes.remove(edit self, edit region: Region, at: Int) {
-  before = get(region, at + previous)
-  after = get(region, at + next)
-  if after != nowhere { set(edit region, after + previous, before) }
-  if before != nowhere {
-    set(edit region, before + next, after)
-    return
-  }
+// Writes a hole into the region, and makes it available.
+pub inline fn Holes.add(edit self, edit region: Region, at: Address, size: BlockSize) {
+  block.write_hole(edit region, at, size)
+  if size >= min_large_size { return @add_large(edit region, at, size) }
 
-  size = block.hole_size(region, at)
-  position = @position_of(region, size)
-  var heir = after
-  if size >= min_large_size {
-    // Any descendant can take the hole's place, since its size starts with the same bits.
-    if heir == nowhere { heir = detach_leaf(edit region, at) }
-    if heir != nowhere {
-      set_children(edit region, heir, get(region, at + left), get(region, at + right))
-    }
-  }
+  // Whether the bin is empty is too hard to predict for a branch.
+  bin = size / word_size
+  root = @roots[bin]
+  first = root | (u32(at) & mask_if(root == nowhere))
+  join_ring(edit region, first, at)
+  @roots[bin] = first
+  @mark_occupied(bin)
+}
 
-  @set_first(edit region, position, heir)
+pub inline fn Holes.remove(edit self, edit region: Region, at: Address, size: BlockSize) {
+  if size >= min_large_size { return @remove_large(edit region, at, size) }
+  bin = size / word_size
+  after = u32(leave_ring(edit region, at))
+  root = @roots[bin]
+  is_alone = after == at
+  @roots[bin] = (root ^ ((root ^ after) & mask_if(root == at))) & ~mask_if(is_alone)
+  @mark_empty_if(bin, is_alone)
 }
 
 // Returns a smallest hole of at least this size, if there is one.
-pub fn Holes.best_fit(self, region: Region, size: Int) -> Int? {
-  bin = bin_of(size)
-  root = Int(@roots[bin])
-  in_own_bin = if bin < small_bins { root } else { best_fit_in_tree(region, root, size) }
-  if in_own_bin != nowhere { return in_own_bin }
+pub inline fn Holes.best_fit(self, region: Region, size: BlockSize) -> Address? {
+  var from = size / word_size
+  if size >= min_large_size {
+    own_bin = large_bin_of(size)
+    root = @roots[own_bin]
+    if root != nowhere {
+      best = best_fit_in_tree(region, root, size)
+      if best != nowhere { return best }
+    }
 
-  later_bins = @occupied >> bin >> 1
-  if later_bins == 0 { return none }
-  later_bin = bin + 1 + later_bins.trailing_zeros()
-  later_root = Int(@roots[later_bin])
-  if later_bin < small_bins { later_root } else { smallest_in_tree(region, later_root) }
+    from = own_bin + 1
+    if from == bin_count { return none }
+  }
+
+  bin = try @first_occupied(from)
+  if bin < small_bins { @roots[bin] } else { smallest_in_tree(region, @roots[bin]) }
 }
 
-fn bin_of(size: Int) -> Int {
-  require 0 <= size < block.max_region_size
-  claim 0 <= result < bin_count and (result < small_bins) == (size < min_large_size)
+fn mask_if(condition: Bool) -> u32 { u32(0) -% u32(Int(condition)) }
 
-  if size < min_large_size { return size / word_size }
-  small_bins + u32(size).bit_width() - u32(min_large_size).bit_width()
+// Bins
+
+inline fn large_bin_of(size: BlockSize) -> Bin {
+  require size >= min_large_size
+
+  top_bit = u32(size).bit_width() - 1
+  split = (size >> (top_bit - split_bits)) & ((1 << split_bits) - 1)
+  small_bins + ((top_bit - small_bits) << split_bits) + split
 }
 
-// The bits of a size that follow its leading one, at the top of a word.
-fn path_of(size: Int) -> u32 { u32(size) <<% u32(size).leading_zeros() <<% 1 }
+inline fn Holes.first_occupied(self, from: Bin) -> Bin? {
+  group = from / 64
+  in_group = @occupied[group] >> (from % 64)
+  if in_group != 0 { return from + in_group.trailing_zeros() }
+  later_groups = @occupied_groups >> group >> 1
+  if later_groups == 0 { return none }
+  later = group + 1 + later_groups.trailing_zeros()
+  64 * later + @occupied[later].trailing_zeros()
+}
+
+inline fn Holes.mark_occupied(edit self, bin: Bin) {
+  @occupied[bin / 64] |= u64(1) << (bin % 64)
+  @occupied_groups |= u64(1) << (bin / 64)
+}
+
+inline fn Holes.mark_empty_if(edit self, bin: Bin, is_empty: Bool) {
+  in_group = @occupied[bin / 64] ^ (u64(Int(is_empty)) << (bin % 64))
+  @occupied[bin / 64] = in_group
+  @occupied_groups ^= u64(Int(in_group == 0)) << (bin / 64)
+}
+
+// Rings
+
+// A hole goes second in its ring, which leaves any tree alone. It starts a ring by being `first`.
+inline fn join_ring(edit region: Region, first: Address, at: Address) {
+  set(edit region, at + next, at)
+  second = get(region, first + next)
+  set(edit region, at + next, second)
+  set(edit region, at + previous, first)
+  set(edit region, first + next, at)
+  set(edit region, second + previous, at)
+}
+
+// Returns the hole that came next, which is the same one if it was alone.
+inline fn leave_ring(edit region: Region, at: Address) -> Address {
+  (before, after) = (get(region, at + previous), get(region, at + next))
+  set(edit region, before + next, after)
+  set(edit region, after + previous, before)
+  after
+}
+
+// Trees
+
+fn Holes.add_large(edit self, edit region: Region, at: Address, size: BlockSize) {
+  hint.no_inline()
+  position = @position_of(region, size)
+  if position.first != nowhere { return join_ring(edit region, position.first, at) }
+  join_ring(edit region, at, at)
+  set_children(edit region, at, nowhere, nowhere)
+  if position.parent != nowhere { return set(edit region, position.parent, at) }
+  @roots[position.bin] = u32(at)
+  @mark_occupied(position.bin)
+}
+
+fn Holes.remove_large(edit self, edit region: Region, at: Address, size: BlockSize) {
+  hint.no_inline()
+  position = @position_of(region, size)
+  var heir = leave_ring(edit region, at)
+  if position.first != at { return }
+
+  // Any descendant can take the hole's place, since its size starts with the same bits.
+  if heir == at { heir = detach_leaf(edit region, at) }
+  if heir != nowhere {
+    set_children(edit region, heir, get(region, at + left), get(region, at + right))
+  }
+
+  if position.parent != nowhere { return set(edit region, position.parent, heir) }
+  @roots[position.bin] = u32(heir)
+  @mark_empty_if(position.bin, heir == nowhere)
+}
+
+// The bits of a size that follow those that chose its bin, at the top of a word.
+fn path_of(size: BlockSize) -> u32 {
+  u32(size) <<% (u32(size) | 1).leading_zeros() <<% (1 + split_bits)
+}
 
 fn first_turn(path: u32) -> Int { left + Int(path >> 31) * word_size }
 
-fn Holes.position_of(self, region: Region, size: Int) -> Position {
-  bin = bin_of(size)
-  var parent = nowhere, first = Int(@roots[bin]), path = path_of(size)
-  while bin >= small_bins and first != nowhere and block.hole_size(region, first) != size {
+inline fn Holes.position_of(self, region: Region, size: BlockSize) -> Position {
+  bin = large_bin_of(size)
+  var parent: Link = nowhere, first: Address = @roots[bin], path = path_of(size)
+  while first != nowhere and block.hole_size(region, first) != size {
     parent = first + first_turn(path)
     first = get(region, parent)
     path = path <<% 1
@@ -106,19 +182,9 @@ fn Holes.position_of(self, region: Region, size: Int) -> Position {
   Position { bin, parent, first }
 }
 
-fn Holes.set_first(edit self, edit region: Region, position: Position, hole: Int) {
-  if position.parent != nowhere {
-    set(edit region, position.parent, hole)
-  } else {
-    @roots[position.bin] = u32(hole)
-    bit = u64(1) << position.bin
-    @occupied = if hole == nowhere { @occupied & ~bit } else { @occupied | bit }
-  }
-}
-
 // The best hole is either on the path that the size spells, or in the last subtree that the path
 // passed on its right, all of whose holes are larger than the size.
-fn best_fit_in_tree(region: Region, root: Int, size: Int) -> Int {
+fn best_fit_in_tree(region: Region, root: Address, size: BlockSize) -> Address {
   var best = nowhere, best_size = block.max_region_size, larger = nowhere
   var hole = root, path = path_of(size)
   while hole != nowhere {
@@ -138,7 +204,7 @@ fn best_fit_in_tree(region: Region, root: Int, size: Int) -> Int {
 
 // A hole may be smaller than its descendants or larger, so each one on the leftmost path is a
 // candidate.
-fn smallest_in_tree(region: Region, root: Int) -> Int {
+fn smallest_in_tree(region: Region, root: Address) -> Address {
   var smallest = root, hole = get(region, leftmost_link(region, root))
   while hole != nowhere {
     if block.hole_size(region, hole) < block.hole_size(region, smallest) { smallest = hole }
@@ -149,7 +215,7 @@ fn smallest_in_tree(region: Region, root: Int) -> Int {
 }
 
 // Takes a leaf from below a hole and returns it, or returns nowhere if the hole is a leaf itself.
-fn detach_leaf(edit region: Region, root: Int) -> Int {
+fn detach_leaf(edit region: Region, root: Address) -> Address {
   var parent = leftmost_link(region, root)
   if get(region, parent) == nowhere { return nowhere }
   loop {
@@ -165,14 +231,14 @@ fn detach_leaf(edit region: Region, root: Int) -> Int {
 }
 
 // The address of a hole's left link if that leads somewhere, and otherwise of its right one.
-fn leftmost_link(region: Region, hole: Int) -> Int {
-  hole + if get(region, hole + left) != nowhere { left } else { right }
+fn leftmost_link(region: Region, hole: Address) -> Link {
+  hole + left + Int(get(region, hole + left) == nowhere) * word_size
 }
 
-fn set_children(edit region: Region, hole: Int, left_child: Int, right_child: Int) {
+fn set_children(edit region: Region, hole: Address, left_child: Address, right_child: Address) {
   set(edit region, hole + left, left_child)
   set(edit region, hole + right, right_child)
 }
 
-fn get(region: Region, link: Int) -> Int { Int(region.bytes.load_le32(link)) }
-fn set(edit region: Region, link: Int, hole: Int) { region.bytes.store_le32(link, u32(hole)) }
+fn get(region: Region, link: Link) -> Address { Int(region.bytes.load_le32(link)) }
+fn set(edit region: Region, link: Link, hole: Address) { region.bytes.store_le32(link, u32(hole)) }

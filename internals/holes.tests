@@ -1,12 +1,11 @@
 import random
 
-test bin_of {
-  16            => 4
-  124           => 31
-  128           => 32
-  252           => 32
-  256           => 33
-  2_147_483_644 => 55
+test large_bin_of {
+  2048          => 512
+  2172          => 512
+  2176          => 513
+  4096          => 528
+  2_147_483_644 => 831
 }
 
 test "the smallest hole that's large enough is chosen" {
@@ -23,24 +22,24 @@ test "the smallest hole that's large enough is chosen" {
   expect holes.best_fit(region, 1004) is none
 }
 
-// Each of the cells holds at most one hole. A narrow range of sizes makes long lists, and a wide
-// one makes deep trees.
+// Each of the cells holds at most one hole. A narrow range of sizes makes long rings if they're
+// small, and deep trees if they're large.
 test "it agrees with a search of every hole" (seed: u64) {
   cells = 60
-  cell_size = each(32, 160, 1100)
+  (least, cell_size) = each((16, 32), (16, 160), (16, 1100), (2000, 2200), (16, 9000))
   var rng = random.new(seed), holes = Holes.new(), sizes = Map<Int, Int>()
   var region = Region { bytes: List.filled(word_size + cells * cell_size, u8(0xff)) }
   for _ in 0..300 {
     at = word_size + rng.below(cells) * cell_size
-    if sizes.swap_remove(at) is not none {
-      holes.remove(edit region, at)
+    if sizes.swap_remove(at) is some(size) {
+      holes.remove(edit region, at, size)
     } else {
-      size = rng.between(4, cell_size / word_size) * word_size
+      size = rng.between(least / word_size, cell_size / word_size) * word_size
       holes.add(edit region, at, size)
       sizes[at] = size
     }
 
-    wanted = rng.between(4, cell_size / word_size) * word_size
+    wanted = rng.between(least / word_size, cell_size / word_size) * word_size
     found = holes.best_fit(region, wanted).map(hole => sizes.get(hole) else 0)
     expect found == sizes.values().filter(size => size >= wanted).min()
   }

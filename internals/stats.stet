@@ -55,7 +55,7 @@ pub fn count_accepted(edit stats: Stats, length: Size) {
   stats.accepted_bytes += length
 }
 
-pub fn count_emitted(edit stats: Stats, run: Int, length: Size, key_length: Size) {
+pub inline fn count_emitted(edit stats: Stats, run: Int, length: Size, key_length: Size) {
   stats.runs = run + 1
   stats.emitted += 1
   stats.emitted_bytes += length
