@@ -7,6 +7,7 @@
 
 pub module
 
+import hint
 import ./internals/arena { Arena }
 import ./internals/block { Region }
 import ./internals/order { Order }
@@ -142,11 +143,21 @@ fn is_worth_compacting(arena_size: Int, hole_bytes: Int, needed: Int) -> Bool {
 }
 
 // Adding the records to the queue afresh is simpler than finding the link that leads to each one,
-// and reads the region in order.
+// and reads the region in order. But records that wait for long, as those that arrive late in a
+// sorted stream do, end up packed at the start. If there are enough to pay for picking them out,
+// they stay in the queue.
 fn Workspace.compact(edit self) {
+  hint.no_inline()
   @queue.settle(edit @region)
-  @queue.clear(edit @region)
-  moved_bytes = @arena.compact(edit @region, (edit region, at) => {
+  var from = @arena.packed_end
+  if 128 * (from - @arena.start) > @arena.size() {
+    @queue.forget_from(edit @region, from)
+  } else {
+    @queue.clear(edit @region)
+    from = @arena.start
+  }
+
+  moved_bytes = @arena.compact(edit @region, from, (edit region, at) => {
     @queue.add(edit region, at, @queue.rank(block.record(region, at)))
   })
 

@@ -9,6 +9,9 @@ pub type Arena {
   pub readonly end: Address,
   pub readonly hole_bytes: Int,
   pub readonly absorbed_bytes: Int = 0,
+  // The blocks before this are records that the last compaction packed, so the next won't move
+  // them.
+  pub readonly packed_end: Address,
   holes: Holes,
 }
 
@@ -18,7 +21,7 @@ pub fn Arena.new(edit region: Region, start: Int, end: Int) -> Arena {
 
   var holes = Holes.new()
   holes.add(edit region, start, end - start)
-  Arena { start, end, hole_bytes: end - start, holes }
+  Arena { start, end, hole_bytes: end - start, packed_end: start, holes }
 }
 
 pub fn Arena.size(self) -> Int { @end - @start }
@@ -53,6 +56,7 @@ pub inline fn Arena.place(edit self, edit region: Region, hole: Address, record:
 pub inline fn Arena.free(edit self, edit region: Region, at: Address) {
   var start = at, end = at + block.size(region, at)
   @hole_bytes += end - start
+  @packed_end = min(@packed_end, at)
   @absorbed_bytes -= block.slack(region, at)
   if block.follows_hole(region, at) {
     size = block.hole_size_before(region, at)
@@ -74,11 +78,16 @@ pub inline fn Arena.free(edit self, edit region: Region, at: Address) {
 }
 
 // Slides all the records together, which leaves one hole at the end, and returns how many of their
-// bytes moved. It clears each record's link, and tells `settled` where the record now is.
-pub fn Arena.compact(edit self, edit region: Region, settled: fn(edit Region, Int)) -> Int {
-  require @hole_bytes > 0
+// bytes moved. Each record from `from` on loses its link, and `settled` is told where it now is.
+pub fn Arena.compact(
+  edit self,
+  edit region: Region,
+  from: Address,
+  settled: fn(edit Region, Address),
+) -> Int {
+  require @hole_bytes > 0, from == @start or from == @packed_end
 
-  var at = @start, to = @start, moved_bytes = 0
+  var at = from, to = from, moved_bytes = 0
   while at < @end {
     if block.is_hole(region, at) {
       at += block.hole_size(region, at)
@@ -87,6 +96,7 @@ pub fn Arena.compact(edit self, edit region: Region, settled: fn(edit Region, In
 
     length = block.length(region, at)
     next = at + block.size(region, at)
+    region.bytes.prefetch(next)
     if to != at { moved_bytes += length }
     block.slide_record(edit region, at, to)
     settled(edit region, to)
@@ -98,5 +108,6 @@ pub fn Arena.compact(edit self, edit region: Region, settled: fn(edit Region, In
   @holes.add(edit region, to, @end - to)
   @hole_bytes = @end - to
   @absorbed_bytes = 0
+  @packed_end = to
   moved_bytes
 }

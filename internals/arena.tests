@@ -38,7 +38,7 @@ test "compacting slides the records together, and gives back what they absorbed"
   expect arena.hole_bytes == 16 and arena.absorbed_bytes == 12
 
   var settled = List<Text>()
-  moved_bytes = arena.compact(edit region, (edit compacted, at) => {
+  moved_bytes = arena.compact(edit region, 4, (edit compacted, at) => {
     expect block.link(compacted, at) == block.nowhere and not block.follows_hole(compacted, at)
     settled.push("{block.record(compacted, at).utf8_lossy()} at {at}")
   })

@@ -4,6 +4,7 @@
 import hint
 import sorted/numbers
 import ./block { Address, Region, nowhere }
+import ./chains { Extent }
 import ./order { Order }
 import ./rank { Index, Landmark, index_count, index_of, is_tie, waiting_bit }
 
@@ -72,8 +73,11 @@ pub inline fn Batch.add(
   true
 }
 
-// Empties the batch by linking its entries behind the first, and returns the chain's length.
-pub fn Batch.link(edit self, edit region: Region, order: Order) -> Size {
+// Empties the batch by linking its entries behind the first, and returns the chain's extent.
+pub fn Batch.link(edit self, edit region: Region, order: Order) -> Extent {
+  var top = @first
+  for i in 0..@entries { top = max(top, @address(region, u64(i))) }
+
   // Zeroing a large array would take longer than sorting a small batch.
   if @entries <= 16 {
     var ranks = [u64(0); 16]
@@ -86,9 +90,9 @@ pub fn Batch.link(edit self, edit region: Region, order: Order) -> Size {
     @link_with(edit region, order, edit ranks[..@entries])
   }
 
-  length = @entries + 1
+  extent = Extent { length: @entries + 1, top }
   @clear()
-  length
+  extent
 }
 
 inline fn Batch.append(edit self, edit region: Region, at: Address, ranked: u64) {

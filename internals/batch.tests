@@ -28,7 +28,7 @@ test "eligible records come first, and then keys decide" (seed: u64) {
     }
 
     var at = batch.first
-    expect batch.link(edit region, order) == size and batch.is_empty()
+    expect batch.link(edit region, order).length == size and batch.is_empty()
     for pick in picks.sorted_by(pick => (pick < last, pick)) {
       expect block.record(region, at) == rising[pick].bytes
       at = block.link(region, at)

@@ -13,7 +13,8 @@ import ./rank { Index, Landmark, index_of, is_tie, vacant, waiting_bit }
 // The words of a slot. A free slot has no head, and its `length` leads to the next that's free.
 const head = 0
 const key_size = 4
-const length = 8  // How many records the chain had when it was made.
+const length = 8
+const top = 12
 const slot_size = 16
 
 const node_size = 8
@@ -21,6 +22,9 @@ const no_slot = rank.index_count
 
 pub type SlotCount = Int where 2 <= it <= rank.index_count
 type Node = Int where 1 <= it < 2 * rank.index_count
+
+// How many records a chain had when it was made, and the highest of their addresses.
+pub data Extent { length: Size, top: Address }
 
 // Node n's children are 2n and 2n + 1, and the leaves start at `slots`. The root is the lowest node
 // that's above all the slots that have been used, and its rank is `winner`.
@@ -52,7 +56,7 @@ pub fn Chains.first(self, region: Region) -> Address { get(region, @first_slot()
 pub fn Chains.first_key_size(self, region: Region) -> Size { get(region, @first_slot(), key_size) }
 pub fn Chains.first_is_waiting(self) -> Bool { rank.is_waiting(@winner) }
 
-// Returns a slot for a new chain, which then needs `set_head` and `set_length`.
+// Returns a slot for a new chain, which then needs `set_head` and `set_extent`.
 pub fn Chains.open(edit self, edit region: Region, order: Order) -> Index {
   if @is_empty() {
     (@root, @used, @free) = (@slots / 2, 0, no_slot)
@@ -76,8 +80,9 @@ pub fn Chains.set_head(
   @replay(edit region, order, slot, leaf)
 }
 
-pub fn Chains.set_length(self, edit region: Region, slot: Index, records: Size) {
-  set(edit region, slot, length, records)
+pub fn Chains.set_extent(self, edit region: Region, slot: Index, extent: Extent) {
+  set(edit region, slot, length, extent.length)
+  set(edit region, slot, top, extent.top)
 }
 
 // Removes the first record. Its block has to be intact until this returns.
@@ -127,6 +132,48 @@ pub fn Chains.clear(edit self, edit region: Region) {
   @winner = vacant
 }
 
+// Unlinks the records at or above an address, without reading the chains that have none.
+pub fn Chains.forget_from(edit self, edit region: Region, order: Order, from: Address) {
+  if @is_empty() { return }
+  for slot in 0..@used {
+    if get(region, slot, head) != nowhere and get(region, slot, top) >= from {
+      var kept = Builder {}, at = get(region, slot, head)
+      while at != nowhere {
+        next = block.link(region, at)
+        if at < from { kept.add(edit region, at) }
+        at = next
+      }
+
+      var leaf = vacant
+      if kept.first == nowhere {
+        @free_slot(edit region, slot)
+      } else {
+        block.set_link(edit region, kept.last, nowhere)
+        set(edit region, slot, head, kept.first)
+        @set_extent(edit region, slot, kept.extent)
+        leaf = @rank_head(edit region, order, slot, order.must_wait(order.key(region, kept.first)))
+      }
+
+      @store(edit region, @slots + slot, leaf)
+    }
+  }
+
+  @replay_all(edit region, order)
+}
+
+// Links records into a chain. The last one keeps the link that it had.
+type Builder {
+  first: Address = nowhere,
+  last: Address = nowhere,
+  extent: Extent = Extent { length: 0, top: nowhere },
+}
+
+inline fn Builder.add(edit self, edit region: Region, at: Address) {
+  if @first == nowhere { @first = at } else { block.set_link(edit region, @last, at) }
+  @last = at
+  @extent = Extent { length: @extent.length + 1, top: max(@extent.top, at) }
+}
+
 fn Chains.take_slot(edit self, edit region: Region) -> Index {
   if @free != no_slot {
     slot = @free
@@ -160,14 +207,12 @@ fn Chains.merge_short_chains(edit self, edit region: Region, order: Order) {
   }
 
   @replay_all(edit region, order)
-  (first, is_waiting) = (@first(region), @first_is_waiting())
-  var last = nowhere, records = 0
+  is_waiting = @first_is_waiting()
+  var merged = Builder {}
   while not @is_empty() {
     next = @first(region)
     @remove_first(edit region, order)
-    if last != nowhere { block.set_link(edit region, last, next) }
-    last = next
-    records += 1
+    merged.add(edit region, next)
   }
 
   for slot in 0..@slots {
@@ -178,8 +223,8 @@ fn Chains.merge_short_chains(edit self, edit region: Region, order: Order) {
   }
 
   slot = @take_slot(edit region)
-  @set_length(edit region, slot, records)
-  @set_head(edit region, order, slot, first, is_waiting)
+  @set_extent(edit region, slot, merged.extent)
+  @set_head(edit region, order, slot, merged.first, is_waiting)
 }
 
 // Ranks are sharpest near the landmark, and only those near the first record are ever close calls.

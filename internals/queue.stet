@@ -44,6 +44,12 @@ pub fn Queue.clear(edit self, edit region: Region) {
   @batch_slot = no_slot
 }
 
+// The same, for just the records at or above an address.
+pub fn Queue.forget_from(edit self, edit region: Region, from: Address) {
+  if not @batch.is_empty() { @chain_batch(edit region) }
+  @chains.forget_from(edit region, @order, from)
+}
+
 // Records can't be ranked, added or moved after a removal until this has been called.
 pub inline fn Queue.settle(edit self, edit region: Region) {
   if not @order.is_last_key_copied() { @copy_last_key(edit region) }
@@ -97,7 +103,7 @@ fn Queue.head_batch(edit self, edit region: Region, at: Address, ranked: u64) {
 
 fn Queue.chain_batch(edit self, edit region: Region) {
   hint.no_inline()
-  length = @batch.link(edit region, @order)
-  @chains.set_length(edit region, @batch_slot, length)
+  chain = @batch.link(edit region, @order)
+  @chains.set_extent(edit region, @batch_slot, chain)
   @batch_slot = no_slot
 }
