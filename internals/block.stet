@@ -70,7 +70,14 @@ pub fn follows_hole(region: Region, at: Address) -> Bool { tag(region, at).follo
 // Asks the cache for a record's header, and the start of its key if that comes first.
 pub fn prefetch_header(region: Region, at: Address) {
   region.bytes.prefetch(at)
-  region.bytes.prefetch(at + 39)
+  for line in 1..4 { region.bytes.prefetch(at + 64 * line) }
+}
+
+// Asks for the rest of a short record, or the start of a long one, and for the header after it.
+pub inline fn prefetch_body(region: Region, at: Address) {
+  end = at + header_size + length(region, at)
+  for line in 4..=6 { region.bytes.prefetch(min(at + 64 * line, end)) }
+  region.bytes.prefetch(end + 12)
 }
 
 // The size of a record's whole block.

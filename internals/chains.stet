@@ -95,6 +95,7 @@ pub inline fn Chains.remove_first(edit self, edit region: Region, order: Order) 
     @free_slot(edit region, slot)
   } else {
     block.prefetch_header(region, block.link(region, next))
+    block.prefetch_body(region, next)
     set(edit region, slot, head, next)
     leaf = @rank_head(edit region, order, slot, @first_is_waiting())
 
