@@ -28,11 +28,11 @@ pub const min_size = 4 * word_size
 pub const nowhere = 0
 
 // The size of the smallest block that holds a record of this length, with its index entry.
-pub fn size_for(length: Size) -> Int {
+pub inline fn size_for(length: Size) -> Int {
   claim result >= header_size + length and result >= min_size and result % word_size == 0
   claim result == min_size or result - word_size < header_size + length
 
-  max((header_size + length).round_up(word_size), min_size)
+  max((header_size + length + word_size - 1) / word_size * word_size, min_size)
 }
 
 pub fn is_hole(region: Region, at: Address) -> Bool { (region.bytes.load_le32(at) & 1) == 1 }
@@ -49,7 +49,7 @@ pub inline fn write_record(edit region: Region, at: Address, record: [u8], slack
 }
 
 // Moves a record to an address that isn't above its own. It loses its link and its slack.
-pub fn slide_record(edit region: Region, at: Address, to: Address) {
+pub inline fn slide_record(edit region: Region, at: Address, to: Address) {
   if to != at {
     region.bytes.copy_items(at, to, header_size + length(region, at))
   }
@@ -81,7 +81,7 @@ pub inline fn prefetch_body(region: Region, at: Address) {
 }
 
 // The size of a record's whole block.
-pub fn size(region: Region, at: Address) -> Int { size_for(length(region, at)) + slack(region, at) }
+pub inline fn size(region: Region, at: Address) -> Int { size_for(length(region, at)) + slack(region, at) }
 
 pub inline fn set_link(edit region: Region, at: Address, link: Address) {
   region.bytes.store_le32(at + word_size, pack(Tag { ..tag(region, at), link }))
