@@ -40,6 +40,7 @@ pub inline fn Arena.place(edit self, edit region: Region, hole: Address, record:
   hole_size = block.hole_size(region, hole)
   leftover = hole_size - needed
   @holes.remove(edit region, hole, hole_size)
+  @holes.prefetch(region, hole_size)
   if leftover >= block.min_size {
     block.write_record(edit region, hole, record, slack: 0)
     @holes.add(edit region, hole + needed, leftover)

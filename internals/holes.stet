@@ -61,6 +61,14 @@ pub inline fn Holes.remove(edit self, edit region: Region, at: Address, size: Bl
   @mark_empty_if(bin, is_alone)
 }
 
+// Asks the cache for the hole of this size that will be used next, and the header after it.
+pub inline fn Holes.prefetch(self, region: Region, size: BlockSize) {
+  if size >= min_large_size { return }
+  hole = Int(@roots[size / word_size])
+  for line in 1..=5 { region.bytes.prefetch(hole + min(64 * line, size)) }
+  region.bytes.prefetch(hole + size + word_size)
+}
+
 // Returns a smallest hole of at least this size, if there is one.
 pub inline fn Holes.best_fit(self, region: Region, size: BlockSize) -> Address? {
   var from = size / word_size
