@@ -74,7 +74,8 @@ pub fn Workspace.space(self) -> Space {
 //
 // If `emit` fails, the record that it was given is still held and the newcomer hasn't been
 // accepted, so the same call can be made again.
-pub fn Workspace.push<E>(edit self, record: [u8], emit: fn(Int, [u8]) fails E) fails TooLarge | E {
+pub simd fn Workspace.push<E>(edit self, record: [u8], emit: fn(Int, [u8]) fails E)
+    fails TooLarge | E {
   // A record that's too large is refused at once, and only the statistics change. Any other is
   // accepted, unless `emit` fails.
   tested claim if record.size > (old self).max_record_size() {

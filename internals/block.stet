@@ -45,13 +45,38 @@ pub inline fn write_record(edit region: Region, at: Address, record: [u8], slack
 
   region.bytes.store_le32(at, u32(record.size) << 1)
   region.bytes.store_le32(at + word_size, pack(Tag { link: nowhere, slack, follows_hole: false }))
-  region.bytes[at + header_size..at + header_size + record.size].copy_from(record)
+  copy_record(edit region.bytes[at + header_size..at + header_size + record.size], record)
 }
 
-// Moves a record to an address that isn't above its own. It loses its link and its slack.
+// A general copy branches on the length, which is hard to predict when records are uneven. Up to
+// this many bytes, it's quicker to always copy the same number of pieces.
+const short_size = 416
+const piece_size = 32
+
+inline fn copy_record(edit to: [u8], from: [u8]) {
+  require to.size == from.size
+
+  if piece_size <= from.size <= short_size {
+    for piece in 0..short_size / piece_size {
+      at = min(piece * piece_size, from.size - piece_size)
+      to[at..at + piece_size].copy_from(from[at..at + piece_size])
+    }
+  } else {
+    to.copy_from(from)
+  }
+}
+
+// Moves a record to an address that isn't above its own. It loses its link and its slack, and the
+// bytes between the two addresses are lost too.
 pub inline fn slide_record(edit region: Region, at: Address, to: Address) {
-  if to != at {
-    region.bytes.copy_items(at, to, header_size + length(region, at))
+  size = header_size + length(region, at)
+  if piece_size < size <= short_size and to + short_size <= at <= region.bytes.size - short_size {
+    // What's copied past the record's end lands in the gap before `at`.
+    for piece in 0..short_size / piece_size {
+      region.bytes.copy32(at + piece * piece_size, to + piece * piece_size)
+    }
+  } else if to != at {
+    region.bytes.copy_items(at, to, size)
   }
 
   cleared = Tag { link: nowhere, slack: 0, follows_hole: false }
@@ -81,7 +106,9 @@ pub inline fn prefetch_body(region: Region, at: Address) {
 }
 
 // The size of a record's whole block.
-pub inline fn size(region: Region, at: Address) -> Int { size_for(length(region, at)) + slack(region, at) }
+pub inline fn size(region: Region, at: Address) -> Int {
+  size_for(length(region, at)) + slack(region, at)
+}
 
 pub inline fn set_link(edit region: Region, at: Address, link: Address) {
   region.bytes.store_le32(at + word_size, pack(Tag { ..tag(region, at), link }))

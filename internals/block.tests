@@ -26,3 +26,16 @@ test "a hole can be found from either end" {
   write_hole(edit region, 8, 40)
   expect is_hole(region, 8) and hole_size(region, 8) == 40 and hole_size_before(region, 48) == 40
 }
+
+test "a record of any short length is written and slid without touching its neighbors" {
+  (length, gap) = (each(0..short_size + 40), each(0, 4, short_size - 4, short_size))
+  bytes = List.filled_by(length, i => u8(i % 251))
+  at = 4 + gap
+  end = at + size_for(length)
+  var region = Region { bytes: List.filled(end + each(0, short_size), u8(0xff)) }
+  write_record(edit region, at, bytes, 0)
+  expect record(region, at) == bytes
+  slide_record(edit region, at, 4)
+  expect record(region, 4) == bytes
+  expect (region.bytes[..4] + region.bytes[end..]).all(byte => byte == 0xff)
+}
