@@ -23,7 +23,7 @@ const no_slot = rank.index_count
 pub type SlotCount = Int where 2 <= it <= rank.index_count
 type Node = Int where 1 <= it < 2 * rank.index_count
 
-// How many records a chain had when it was made, and the highest of their addresses.
+// How many records a chain has, and an address that none of them is above.
 pub data Extent { length: Size, top: Address }
 
 // Node n's children are 2n and 2n + 1, and the leaves start at `slots`. The root is the lowest node
@@ -97,6 +97,7 @@ pub inline fn Chains.remove_first(edit self, edit region: Region, order: Order) 
     block.prefetch_header(region, block.link(region, next))
     block.prefetch_body(region, next)
     set(edit region, slot, head, next)
+    set(edit region, slot, length, get(region, slot, length) - 1)
     leaf = @rank_head(edit region, order, slot, @first_is_waiting())
 
     // A chain's keys rise, apart from one fall where the records that have to wait begin.
@@ -109,7 +110,7 @@ pub inline fn Chains.remove_first(edit self, edit region: Region, order: Order) 
   }
 
   @replay(edit region, order, slot, leaf)
-  if @ties > 2 * @used + 8 { @move_landmark(edit region, order) }
+  if @ties > 4 * @used + 8 { @move_landmark(edit region, order) }
 }
 
 // Begins the next run. Every chain has to be waiting for it, so that their order doesn't change.
