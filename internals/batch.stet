@@ -11,6 +11,9 @@ import ./rank { Index, Landmark, index_count, index_of, is_tie, waiting_bit }
 // An entry holds a rank of eight bytes and an address of four.
 pub const entry_size = 12
 
+// It isn't worth choosing a landmark for this many keys.
+const few = 4
+
 // The entries are all the newcomers but `first`, which is nowhere if the batch is empty.
 pub type Batch {
   start: Address,
@@ -106,6 +109,10 @@ fn Batch.address(self, region: Region, ranked: u64) -> Address {
   region.bytes.load_le32(@start + index_of(ranked) * entry_size + 8)
 }
 
+inline fn Batch.key(self, region: Region, order: Order, ranked: u64) -> [u8] {
+  order.key(region, @address(region, ranked))
+}
+
 fn Batch.link_with(edit self, edit region: Region, order: Order, edit ranks: [u64]) {
   if ranks.is_empty() { return }
   for i in 0..ranks.size {
@@ -123,20 +130,38 @@ fn Batch.link_with(edit self, edit region: Region, order: Order, edit ranks: [u6
   }
 
   // The next newcomers are likely to resemble these, and the middle one is no outlier.
-  @landmark = Landmark.of(order.key(region, @address(region, ranks[ranks.size / 2])))
+  if ranks.size <= few { return }
+  @landmark = Landmark.of(@key(region, order, ranks[ranks.size / 2]))
   if order.is_last_key_copied() { @note_last_key(order.last_key()) }
 }
 
-// Many that tie are far from the landmark, so they're ranked again from one of their own.
+// Many that tie are far from the landmark, so they're ranked again from one of their own. Many that
+// still tie may share more than a landmark holds, so they're ranked by what comes after that.
 fn Batch.sort_tied(self, region: Region, order: Order, edit tied: [u64]) {
-  if tied.size <= 4 { return @sort_by_keys(region, order, edit tied) }
-  landmark = Landmark.of(order.key(region, @address(region, tied[tied.size / 2])))
+  if tied.size <= few { return @sort_by_keys(region, order, edit tied) }
+  @sort_afresh(region, order, edit tied, skip: 0)
+  each_tie(edit tied, (edit alike) => {
+    if alike.size <= few { return @sort_by_keys(region, order, edit alike) }
+    var shared = @key(region, order, alike[0]), longest = 0
+    for ranked in alike {
+      key = @key(region, order, ranked)
+      shared = shared.common_prefix(key)
+      longest = max(longest, key.size)
+    }
+
+    if shared.size == longest { return }  // They're all equal.
+    @sort_afresh(region, order, edit alike, skip: shared.size)
+    each_tie(edit alike, (edit still_tied) => @sort_by_keys(region, order, edit still_tied))
+  })
+}
+
+fn Batch.sort_afresh(self, region: Region, order: Order, edit tied: [u64], skip: Size) {
+  landmark = Landmark.of(@key(region, order, tied[tied.size / 2])[skip..])
   for edit ranked in tied {
-    ranked = landmark.rank(order.key(region, @address(region, ranked))) | u64(index_of(ranked))
+    ranked = landmark.rank(@key(region, order, ranked)[skip..]) | u64(index_of(ranked))
   }
 
   numbers.sort_u64s(edit tied)
-  each_tie(edit tied, (edit still_tied) => @sort_by_keys(region, order, edit still_tied))
 }
 
 fn Batch.sort_by_keys(self, region: Region, order: Order, edit tied: [u64]) {

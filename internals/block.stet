@@ -56,7 +56,7 @@ const piece_size = 32
 inline fn copy_record(edit to: [u8], from: [u8]) {
   require to.size == from.size
 
-  if piece_size <= from.size <= short_size {
+  if 2 * piece_size < from.size <= short_size {
     for piece in 0..short_size / piece_size {
       at = min(piece * piece_size, from.size - piece_size)
       to[at..at + piece_size].copy_from(from[at..at + piece_size])
@@ -70,7 +70,8 @@ inline fn copy_record(edit to: [u8], from: [u8]) {
 // bytes between the two addresses are lost too.
 pub inline fn slide_record(edit region: Region, at: Address, to: Address) {
   size = header_size + length(region, at)
-  if piece_size < size <= short_size and to + short_size <= at <= region.bytes.size - short_size {
+  if 2 * piece_size < size <= short_size
+      and to + short_size <= at <= region.bytes.size - short_size {
     // What's copied past the record's end lands in the gap before `at`.
     for piece in 0..short_size / piece_size {
       region.bytes.copy32(at + piece * piece_size, to + piece * piece_size)
@@ -92,14 +93,13 @@ pub fn slack(region: Region, at: Address) -> Int { tag(region, at).slack }
 pub fn link(region: Region, at: Address) -> Address { tag(region, at).link }
 pub fn follows_hole(region: Region, at: Address) -> Bool { tag(region, at).follows_hole }
 
-// Asks the cache for a record's header, and the start of its key if that comes first.
-pub fn prefetch_header(region: Region, at: Address) {
-  region.bytes.prefetch(at)
-  for line in 1..4 { region.bytes.prefetch(at + 64 * line) }
+// Asks the cache for the first four lines of a record, whose length isn't known until they come.
+pub inline fn prefetch_start(region: Region, at: Address) {
+  for line in 0..4 { region.bytes.prefetch(at + 64 * line) }
 }
 
-// Asks for the rest of a short record, or the start of a long one, and for the header after it.
-pub inline fn prefetch_body(region: Region, at: Address) {
+// Asks for the rest of a short record, or some more of a long one, and for the header after it.
+pub inline fn prefetch_rest(region: Region, at: Address) {
   end = at + header_size + length(region, at)
   for line in 4..=6 { region.bytes.prefetch(min(at + 64 * line, end)) }
   region.bytes.prefetch(end + 12)

@@ -94,16 +94,22 @@ pub inline fn Chains.remove_first(edit self, edit region: Region, order: Order) 
   if next == nowhere {
     @free_slot(edit region, slot)
   } else {
-    block.prefetch_header(region, block.link(region, next))
-    block.prefetch_body(region, next)
+    // A chain's records are scattered. Asking for each in two early steps hides the cache misses.
+    block.prefetch_start(region, block.link(region, next))
+    block.prefetch_rest(region, next)
     set(edit region, slot, head, next)
     set(edit region, slot, length, get(region, slot, length) - 1)
     leaf = @rank_head(edit region, order, slot, @first_is_waiting())
 
     // A chain's keys rise, apart from one fall where the records that have to wait begin.
     if is_tie(leaf, @winner) {
+      match order.compare(region, next, first) {
+        :equal => return  // The same chain wins again.
+        :less => leaf |= waiting_bit
+        :greater => {}
+      }
+
       @ties += 1
-      if order.is_less(region, next, first) { leaf |= waiting_bit }
     } else if leaf < @winner {
       leaf |= waiting_bit
     }
@@ -203,9 +209,9 @@ fn Chains.free_slot(edit self, edit region: Region, slot: Index) {
 fn Chains.merge_short_chains(edit self, edit region: Region, order: Order) {
   var total = 0
   for slot in 0..@slots { total += get(region, slot, length) }
-  is_long_from = 2 * total / @slots + 1
+  min_long_length = 2 * total / @slots + 1
   for slot in 0..@slots {
-    if get(region, slot, length) >= is_long_from { @store(edit region, @slots + slot, vacant) }
+    if get(region, slot, length) >= min_long_length { @store(edit region, @slots + slot, vacant) }
   }
 
   @replay_all(edit region, order)

@@ -26,6 +26,14 @@ pub fn Order.is_less(self, region: Region, a: Address, b: Address) -> Bool {
   @key(region, a).less(@key(region, b))
 }
 
+pub type Comparison = less | equal | greater
+
+pub fn Order.compare(self, region: Region, a: Address, b: Address) -> Comparison {
+  hint.no_inline()
+  (first, second) = (@key(region, a), @key(region, b))
+  if first == second { :equal } else if first.less(second) { :less } else { :greater }
+}
+
 pub fn Order.last_key(self) -> [u8] {
   require @is_last_key_copied()
 
