@@ -47,10 +47,10 @@ pub fn Workspace.new(capacity: Capacity) -> Workspace {
 // Makes a workspace that compares only the part of each record that `key_of` returns. Records with
 // equal keys come out in no particular order.
 pub fn Workspace.by_key(capacity: Capacity, take key_of: fn([u8]) -> [u8]) -> Workspace {
-  tested claim result.region.bytes.size == capacity
+  claim result.region.bytes.size == capacity
 
   // The limit leaves out only the heaps, one header and any odd bytes at the region's end.
-  tested claim result.max_record_size() >= max(8, capacity - 6 * capacity.isqrt() - 11)
+  claim result.max_record_size() >= max(8, capacity - 6 * capacity.isqrt() - 11)
 
   var region = Region { bytes: List.filled(capacity, u8(0)) }
   arena = Arena.new(edit region, queue.size_for(capacity), capacity - capacity % block.word_size)
@@ -78,7 +78,7 @@ pub simd fn Workspace.push<E>(edit self, record: [u8], emit: fn(Int, [u8]) fails
     fails TooLarge | E {
   // A record that's too large is refused at once, and only the statistics change. Any other is
   // accepted, unless `emit` fails.
-  tested claim if record.size > (old self).max_record_size() {
+  claim if record.size > (old self).max_record_size() {
     fails TooLarge { .. }
       and Workspace.emit_first never called
       and identical(self, Workspace { ..old self, stats: @stats })
@@ -87,12 +87,10 @@ pub simd fn Workspace.push<E>(edit self, record: [u8], emit: fn(Int, [u8]) fails
   }
 
   // Nothing is emitted unless the latest search found no hole for the newcomer.
-  tested claim before Workspace.emit_first {
-    last Arena.find_hole(length: record.size) returned none
-  }
+  claim before Workspace.emit_first { last Arena.find_hole(length: record.size) returned none }
 
   // The region never grows, and the limit never changes.
-  tested claim @region.bytes.size == old @region.bytes.size
+  claim @region.bytes.size == old @region.bytes.size
     and @max_record_size() == (old self).max_record_size()
 
   if record.size > @max_record_size() {
@@ -168,7 +166,7 @@ fn Workspace.compact(edit self) {
 // Nothing else may call `emit`, since the claims of `push` count the calls of this function.
 fn Workspace.emit_first<E>(edit self, first: queue.First, emit: fn(Int, [u8]) fails E) fails E {
   // Nothing changes until `emit` has succeeded, so a failure loses nothing.
-  tested claim if fails { identical(self, old self) }
+  claim if fails { identical(self, old self) }
 
   run = @run + Int(first.starts_run)
   emit(run, block.record(@region, first.at))

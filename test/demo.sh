@@ -21,6 +21,22 @@ sort -c -t "$(printf '\t')" -k1,1n -k2 runs
 sort lines > expected
 cut -f2 runs | sort | cmp - expected
 
+# These are nearly sorted, and the few that are cut short wait for a whole run. They're too many for
+# the heap, so their chains are merged, and they sit through many compactions.
+awk 'BEGIN {
+  srand(2)
+  for (filler = "x"; length(filler) < 32768; ) filler = filler filler
+  for (i = 0; i < 200000; i++) {
+    kind = rand()
+    size = kind < 0.01 ? 2048 + rand() * 30000 : kind < 0.06 ? 2 + rand() * 7 : 24 + rand() * 380
+    print substr(sprintf("2027-01-08T%012d", 1000 * i + rand() * 1e5) filler, 1, int(size))
+  }
+}' > lines
+./presort --capacity 1048576 < lines > runs
+sort -c -t "$(printf '\t')" -k1,1n -k2 runs
+sort lines > expected
+cut -f2 runs | sort | cmp - expected
+
 status=0
 echo "nine long" | ./presort --capacity 64 2> message || status=$?
 test "$status" = 1
