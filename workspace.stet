@@ -7,7 +7,6 @@
 
 pub module
 
-import hint
 import ./internals/arena { Arena }
 import ./internals/block { Region }
 import ./internals/order { Order }
@@ -146,7 +145,6 @@ fn is_worth_compacting(arena_size: Int, hole_bytes: Int, needed: Int) -> Bool {
 // sorted stream do, end up packed at the start. If there are enough to pay for picking them out,
 // they stay in the queue.
 fn Workspace.compact(edit self) {
-  hint.no_inline()
   @queue.settle(edit @region)
   var from = @arena.packed_end
   if 128 * (from - @arena.start) > @arena.size() {

@@ -1,7 +1,6 @@
 // Collects newcomers in the region, and then sorts them into a chain all at once. Until then, only
 // the first of them is known.
 
-import hint
 import sorted/numbers
 import ./block { Address, Region, nowhere }
 import ./chains { Extent }
@@ -43,7 +42,6 @@ pub fn Batch.note_last_key(edit self, key: [u8]) { @last_key_rank = @landmark.ra
 pub inline fn Batch.rank(self, order: Order, key: [u8]) -> u64 {
   ranked = @landmark.rank(key)
   if ranked == @last_key_rank {
-    hint.cold_path()
     return if order.must_wait(key) { ranked | waiting_bit } else { ranked }
   }
 

@@ -5,7 +5,6 @@
 // the slot as its index. Every other node holds the earlier of its two children. The path from a
 // leaf to the root is known in advance, so replaying it takes no branch that's hard to predict.
 
-import hint
 import ./block { Address, Region, nowhere }
 import ./order { Order }
 import ./rank { Index, Landmark, index_of, is_tie, vacant, waiting_bit }
@@ -238,7 +237,6 @@ fn Chains.merge_short_chains(edit self, edit region: Region, order: Order) {
 // Ranks are sharpest near the landmark, and only those near the first record are ever close calls.
 // The caller waits until ties have cost more than this does.
 fn Chains.move_landmark(edit self, edit region: Region, order: Order) {
-  hint.no_inline()
   if not @is_empty() {
     @landmark = Landmark.of(order.key(region, @first(region)))
     for slot in 0..@used {
@@ -277,7 +275,6 @@ inline fn Chains.replay(edit self, edit region: Region, order: Order, slot: Inde
     @store(edit region, node, best)
     rival = @load(region, node ^ 1)
     if is_tie(best, rival) {
-      hint.cold_path()
       best = @break_tie(region, order, best, rival)
     } else {
       best = min(best, rival)
@@ -310,7 +307,6 @@ fn Chains.replay_all(edit self, edit region: Region, order: Order) {
 }
 
 fn Chains.break_tie(edit self, region: Region, order: Order, a: u64, b: u64) -> u64 {
-  hint.no_inline()
   if a == vacant { return vacant }
   @ties += 1
   is_second = order.is_less(region, get(region, index_of(b), head), get(region, index_of(a), head))

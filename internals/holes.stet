@@ -6,7 +6,6 @@
 // search tree: the path to a hole spells out the next bits of its size. All the links are kept
 // inside the holes.
 
-import hint
 import ./block { Address, BlockSize, Region, nowhere, word_size }
 
 // Where a hole keeps its links. Only a large hole has room for the two children.
@@ -144,7 +143,6 @@ inline fn leave_ring(edit region: Region, at: Address) -> Address {
 // Trees
 
 fn Holes.add_large(edit self, edit region: Region, at: Address, size: BlockSize) {
-  hint.no_inline()
   position = @position_of(region, size)
   if position.first != nowhere { return join_ring(edit region, position.first, at) }
   join_ring(edit region, at, at)
@@ -155,7 +153,6 @@ fn Holes.add_large(edit self, edit region: Region, at: Address, size: BlockSize)
 }
 
 fn Holes.remove_large(edit self, edit region: Region, at: Address, size: BlockSize) {
-  hint.no_inline()
   position = @position_of(region, size)
   var heir = leave_ring(edit region, at)
   if position.first != at { return }

@@ -1,7 +1,6 @@
 // The order in which held records come out: those of the current run by key, and then those of the
 // next.
 
-import hint
 import ./block { Address, Region, Remains }
 
 // A record that's smaller than the last one emitted has to wait for the next run, so no record
@@ -22,14 +21,12 @@ pub inline fn Order.key(self, region: Region, at: Address) -> [u8] {
 }
 
 pub fn Order.is_less(self, region: Region, a: Address, b: Address) -> Bool {
-  hint.no_inline()
   @key(region, a).less(@key(region, b))
 }
 
 pub type Comparison = less | equal | greater
 
 pub fn Order.compare(self, region: Region, a: Address, b: Address) -> Comparison {
-  hint.no_inline()
   (first, second) = (@key(region, a), @key(region, b))
   if first == second { :equal } else if first.less(second) { :less } else { :greater }
 }

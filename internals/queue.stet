@@ -5,7 +5,6 @@
 // slot of the heap. When the batch is full, or its first record is due, it's sorted into a chain
 // that keeps that slot. The heap and the batch are both at the start of the region.
 
-import hint
 import ./batch { Batch }
 import ./block { Address, Region }
 import ./chains { Chains }
@@ -82,27 +81,22 @@ pub inline fn Queue.remove(edit self, edit region: Region, first: First) {
 }
 
 fn Queue.copy_last_key(edit self, edit region: Region) {
-  hint.no_inline()
   @order.copy_last_key(edit region)
   @batch.note_last_key(@order.last_key())
 }
 
 fn Queue.start_run(edit self, edit region: Region) {
-  hint.no_inline()
-
   // Sorting the batch now saves changing each of its ranks.
   if not @batch.is_empty() { @chain_batch(edit region) }
   @chains.release_all(edit region)
 }
 
 fn Queue.head_batch(edit self, edit region: Region, at: Address, ranked: u64) {
-  hint.no_inline()
   if @batch_slot == no_slot { @batch_slot = @chains.open(edit region, @order) }
   @chains.set_head(edit region, @order, @batch_slot, at, rank.is_waiting(ranked))
 }
 
 fn Queue.chain_batch(edit self, edit region: Region) {
-  hint.no_inline()
   chain = @batch.link(edit region, @order)
   @chains.set_extent(edit region, @batch_slot, chain)
   @batch_slot = no_slot
