@@ -10,8 +10,9 @@
   comes before any longer one that starts with it. A caller can choose the part that's compared.
   Records with equal keys come out in no particular order.
 - **May anything live outside the region?** A newcomer's run depends on the last key emitted, whose
-  block has been freed. So each emitted key is copied to one buffer outside the region, which grows
-  to hold the longest. Keeping it inside would take room that a newcomer could use.
+  block has been freed. So that key is copied to one buffer outside the region, which grows
+  to hold the longest. Keeping it inside would take room that a newcomer could use. The roots of
+  the index of holes are outside too, and so is the scratch space for sorting a batch of newcomers.
 
 ## Rules that must always hold
 1. Every record that was accepted comes out exactly once, and unchanged.
@@ -28,4 +29,6 @@
 - Runs are numbered from 0 with no gaps, and each is complete before the next begins.
 - A newcomer whose key equals the last one emitted joins the current run.
 - A workspace can be used again after a drain, and carries on with the same run where it can.
+- `stats.key_bytes_copied` adds up the sizes of all the emitted keys. That's the most that's copied,
+  since of several records that leave in a row, only the last has its key copied.
 - Records that are still held when a workspace is dropped are never emitted.
