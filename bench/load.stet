@@ -68,6 +68,17 @@ fn Reader.read(edit self, record: [u8]) {
   @count += 1
 }
 
+// What a reader has to have seen by the end. It's worked out apart, so that it isn't timed.
+fn read_unsorted(records: Int, keys: Keys) -> Reader {
+  var rng = random.new(1), line = keys.first_line(edit rng), reader = Reader {}
+  for number in 0..records {
+    keys.write_next(edit line, edit rng, number)
+    reader.read(line[..next_length(edit rng)])
+  }
+
+  reader
+}
+
 fn measure(records: Int, capacity: Capacity, keys: Keys, order: Order) {
   var rng = random.new(1), line = keys.first_line(edit rng), reader = Reader {}
   start = Clock.monotonic()
@@ -83,7 +94,10 @@ fn measure(records: Int, capacity: Capacity, keys: Keys, order: Order) {
 
   sorter.drain((_, record) => reader.read(record))
   seconds = (Clock.monotonic() - start).float_seconds()
-  if reader.count != records { panic("some records didn't come out") }
+  if reader != read_unsorted(records, keys) {
+    panic("the records that came out aren't those that went in")
+  }
+
   stats = sorter.stats
   print_row([
     "{capacity}",
@@ -93,6 +107,7 @@ fn measure(records: Int, capacity: Capacity, keys: Keys, order: Order) {
     "{stats.runs}",
     stats.mean_occupancy().map(share => (100.0 * share).to_fixed(1)) else "-",
     "{stats.compactions}",
+    (F64(stats.moved_bytes) / F64(stats.accepted_bytes)).to_fixed(2),
     u32.wrap(reader.sum).hex(8),
   ])
 }
@@ -113,7 +128,10 @@ fn main() -> u8 {
   capacities = args[1..].filter_map(arg => Capacity.of(try arg.to_int()))
   if records < 1 or capacities.size < args.size - 1 { return usage() }
 
-  print_row(["capacity", "keys", "order", "ns/record", "runs", "occupancy%", "compactions", "sum"])
+  print_row([
+    "capacity", "keys", "order", "ns/record", "runs", "occupancy%", "compactions", "moved/byte",
+    "sum",
+  ])
   for capacity in capacities {
     for keys in Keys.all {
       for order in Order.all { measure(records, capacity, keys, order) }
