@@ -88,6 +88,14 @@ pub simd fn Workspace.push<E>(edit self, record: [u8], emit: fn(Int, [u8]) fails
   // Nothing is emitted unless the latest search found no hole for the newcomer.
   claim before Workspace.emit_first { last Arena.find_hole(length: record.size) returned none }
 
+  // The newcomer is only counted as accepted if the call succeeds, so a retry doesn't count it
+  // twice.
+  claim @stats.accepted == old @stats.accepted + Int(succeeds)
+
+  // A failure of `emit` is passed on, and nothing more is emitted after it.
+  claim if succeeds { hand_over never failed }
+  claim before hand_over { hand_over never failed }
+
   // The region never grows, and the limit never changes.
   claim @region.bytes.size == old @region.bytes.size
     and @max_record_size() == (old self).max_record_size()
@@ -108,6 +116,10 @@ pub simd fn Workspace.push<E>(edit self, record: [u8], emit: fn(Int, [u8]) fails
 // Emits every record that's still held, for when the input has ended. If `emit` fails, calling this
 // again carries on from the record that failed.
 pub fn Workspace.drain<E>(edit self, emit: fn(Int, [u8]) fails E) fails E {
+  claim fails == hand_over failed
+  claim before hand_over { hand_over never failed }
+  claim if succeeds { @queue.first(@region) is none }
+
   while @queue.first(@region) is some(first) { @emit_first(first, emit) }
 }
 
@@ -161,16 +173,32 @@ fn Workspace.compact(edit self) {
   stats.count_compaction(edit @stats, moved_bytes)
 }
 
-// Nothing else may call `emit`, since the claims of `push` count the calls of this function.
 fn Workspace.emit_first<E>(edit self, first: queue.First, emit: fn(Int, [u8]) fails E) fails E {
-  // Nothing changes until `emit` has succeeded, so a failure loses nothing.
-  claim if fails { identical(self, old self) }
+  // `emit` is given the record once. If it fails, nothing has changed, so nothing is lost. If not,
+  // the record is counted, and its run is the current one.
+  claim hand_over.calls.size == 1 and fails == hand_over failed
+  claim before hand_over(run, record) {
+    run == old @run + Int(first.starts_run) and record == block.record(old @region, first.at)
+  }
+
+  claim if fails {
+    identical(self, old self)
+  } else {
+    @stats.held() == (old @stats).held() - 1
+      and @run == old @run + Int(first.starts_run)
+      and @stats.runs == @run + 1
+  }
 
   run = @run + Int(first.starts_run)
-  emit(run, block.record(@region, first.at))
+  hand_over(run, block.record(@region, first.at), emit)
   @run = run
   @queue.remove(edit @region, first)
   length = block.length(@region, first.at)
   stats.count_emitted(edit @stats, run, length, first.key_size)
   @arena.free(edit @region, first.at)
+}
+
+// Nothing else may call `emit`, since claims can only follow its calls through this function.
+inline fn hand_over<E>(run: Int, record: [u8], emit: fn(Int, [u8]) fails E) fails E {
+  emit(run, record)
 }
