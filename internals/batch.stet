@@ -40,6 +40,15 @@ pub fn Batch.note_last_key(edit self, key: [u8]) { @last_key_rank = @landmark.ra
 
 // A newcomer's rank, which says whether it has to wait.
 pub inline fn Batch.rank(self, order: Order, key: [u8]) -> u64 {
+  claim if order.is_last_key_copied() and @last_key_rank == @landmark.rank(order.last_key()) {
+    rank.is_waiting(result) == key.less(order.last_key())
+  }
+
+  proof if order.is_last_key_copied() {
+    rank.ranks_follow_keys(@landmark, key, order.last_key())
+    rank.ranks_follow_keys(@landmark, order.last_key(), key)
+  }
+
   ranked = @landmark.rank(key)
   if ranked == @last_key_rank {
     return if order.must_wait(key) { ranked | waiting_bit } else { ranked }

@@ -6,6 +6,8 @@
 // alike are told apart as well as random ones. Any landmark gives the right order, but a distant
 // one gives more ties. Only ranks from the same landmark can be compared.
 
+part proofs/rank
+
 // The low bits are free for saying whose rank it is, and mean nothing to the order.
 pub const index_count = 1 << 10
 const index_mask = u64(index_count - 1)
@@ -24,6 +26,9 @@ pub fn is_waiting(rank: u64) -> Bool { rank >= waiting_bit }
 pub fn is_tie(a: u64, b: u64) -> Bool { (a ^ b) <= index_mask }
 
 const landmark_words = 7
+type WordIndex = Int where 0 <= it < landmark_words
+type BitIndex = Int where 0 <= it < 64
+type Depth = Int where 0 <= it < 64 * landmark_words
 
 // The start of some key, padded with zeros.
 pub type Landmark { words: [u64; landmark_words] }
@@ -36,24 +41,69 @@ pub fn Landmark.of(key: [u8]) -> Landmark {
 
 // The key's rank, with no waiting bit and no index.
 pub inline fn Landmark.rank(self, key: [u8]) -> u64 {
+  claim result == rank_of(self, key)
+
+  // A rank leaves room for both, and with them it still doesn't tie with a vacancy.
+  claim result < waiting_bit and (result & index_mask) == 0
+  claim not is_tie(result | waiting_bit, vacant)
+
   var i = 0, word = word_at(key, 0)
   while i < landmark_words - 1 and word == @words[i] {
+    invariant 0 <= i < landmark_words and word == padded_word(key, 8 * i)
+    invariant parting(self, key, i) == parting(self, key, 0)
+
     i += 1
     word = word_at(key, 8 * i)
   }
 
-  // A key that never parts from the landmark is treated as parting at its last bit.
-  shared = ((word ^ @words[i]) | 1).leading_zeros()
-  rest = (word <<% shared) | (word_at(key, 8 * i + 8) >> 1 >> (63 - shared))
+  rank_at(i, @words[i], word, word_at(key, 8 * i + 8))
+}
+
+// Whatever the landmark, a key that comes later never has a lower rank.
+pub proof fn ranks_follow_keys(landmark: Landmark, a: [u8], b: [u8]) {
+  claim if landmark.rank(a) < landmark.rank(b) { a.less(b) }
+
+  if not a.less(b) { ranks_rise_from(landmark, b, a, 0) }
+}
+
+// So two that don't tie are in their keys' order, whatever their indexes.
+pub proof fn untied_ranks_decide(landmark: Landmark, a: [u8], i: Index, b: [u8], j: Index) {
+  spec (first, second) = (landmark.rank(a) | u64(i), landmark.rank(b) | u64(j))
+  claim if not is_tie(first, second) { (first < second) == a.less(b) }
+
+  ranks_follow_keys(landmark, a, b)
+  ranks_follow_keys(landmark, b, a)
+  indexes_only_break_ties(landmark.rank(a), i, landmark.rank(b), j)
+}
+
+// The rank of a key whose word `i` is the first that isn't the landmark's, or else is the last.
+inline fn rank_at(i: WordIndex, mark: u64, word: u64, next_word: u64) -> u64 {
+  shared = shared_bits(word, mark)
+  pack(64 * i + shared, bits_from(word, next_word, shared))
+}
+
+// A key that never parts from the landmark is treated as parting at its last bit.
+inline fn shared_bits(word: u64, mark: u64) -> BitIndex { ((word ^ mark) | 1).leading_zeros() }
+
+inline fn bits_from(word: u64, next_word: u64, start: BitIndex) -> u64 {
+  (word <<% start) | (next_word >> 1 >> (63 - start))
+}
+
+// `rest` starts with the bit where the key parts, which is 1 if it's above the landmark.
+inline fn pack(depth: Depth, rest: u64) -> u64 {
+  claim result < waiting_bit and (result & index_mask) == 0
+  claim not is_tie(result | waiting_bit, vacant)
 
   // Below the landmark, parting later makes a key larger, and above it smaller.
-  depth = u64(64 * i + shared)
   above = u64(0) -% (rest >> 63)
-  place = ((depth + 1) ^ above) & 0x3ff
+  place = ((u64(depth) + 1) ^ above) & 0x3ff
   (place << 53) | ((rest <<% 1 >> 11) & ~index_mask)
 }
 
 inline fn word_at(key: [u8], at: Size) -> u64 {
+  proved require at % 8 == 0
+  claim result == padded_word(key, at)
+
   if at + 8 <= key.size { return key.load_be64(at) }
   if at >= key.size { return 0 }
   if key.size >= 8 {
