@@ -35,6 +35,20 @@ pub inline fn size_for(length: Size) -> Int {
   max((header_size + length + word_size - 1) / word_size * word_size, min_size)
 }
 
+// Only the bytes from `from` to `to` may differ.
+pub spec fn same_outside(now: Region, was: Region, from: Int, to: Int) -> Bool {
+  now.bytes.size == was.bytes.size and every i in 0..was.bytes.size {
+    if i < from or i >= to { now.bytes[i] == was.bytes[i] }
+  }
+}
+
+// A record with exactly these bytes starts here.
+pub spec fn holds(region: Region, at: Address, bytes: [u8]) -> Bool {
+  at + header_size + bytes.size <= region.bytes.size
+    and region.bytes.load_le32(at) == 2 * bytes.size
+    and every i in 0..bytes.size { region.bytes[at + header_size + i] == bytes[i] }
+}
+
 pub fn is_hole(region: Region, at: Address) -> Bool { (region.bytes.load_le32(at) & 1) == 1 }
 
 // Records
@@ -42,6 +56,9 @@ pub fn is_hole(region: Region, at: Address) -> Bool { (region.bytes.load_le32(at
 // The slack is a leftover that was too small to be a hole, and that the block has absorbed.
 pub inline fn write_record(edit region: Region, at: Address, record: [u8], slack: Int) {
   require header_size + record.size <= region.bytes.size - at
+  claim holds(region, at, record)
+  claim tag(region, at) == Tag { link: nowhere, slack, follows_hole: false }
+  claim same_outside(region, old region, at, at + header_size + record.size)
 
   region.bytes.store_le32(at, u32(record.size) << 1)
   region.bytes.store_le32(at + word_size, pack(Tag { link: nowhere, slack, follows_hole: false }))
@@ -55,9 +72,12 @@ const piece_size = 32
 
 inline fn copy_record(edit to: [u8], from: [u8]) {
   require to.size == from.size
+  claim to == from
 
   if 2 * piece_size < from.size <= short_size {
     for piece in 0..short_size / piece_size {
+      invariant every i in 0..min(piece * piece_size, from.size) { to[i] == from[i] }
+
       at = min(piece * piece_size, from.size - piece_size)
       to[at..at + piece_size].copy_from(from[at..at + piece_size])
     }
@@ -69,11 +89,25 @@ inline fn copy_record(edit to: [u8], from: [u8]) {
 // Moves a record to an address that isn't above its own. It loses its link and its slack, and the
 // bytes between the two addresses are lost too.
 pub inline fn slide_record(edit region: Region, at: Address, to: Address) {
+  spec end = at + header_size + length(old region, at)
+  spec is_record = to <= at and end <= (old region).bytes.size and not is_hole(old region, at)
+  claim if is_record { holds(region, to, (old region).bytes[at + header_size..end]) }
+  claim if is_record {
+    same_outside(region, old region, to, max(at, end - (at - to)))
+  }
+
+  claim tag(region, to) == Tag { link: nowhere, slack: 0, follows_hole: false }
+
   size = header_size + length(region, at)
   if 2 * piece_size < size <= short_size
       and to + short_size <= at <= region.bytes.size - short_size {
     // What's copied past the record's end lands in the gap before `at`.
     for piece in 0..short_size / piece_size {
+      invariant same_outside(region, old region, to, to + piece * piece_size)
+      invariant every i in to..to + piece * piece_size {
+        region.bytes[i] == (old region).bytes[i + at - to]
+      }
+
       region.bytes.copy32(at + piece * piece_size, to + piece * piece_size)
     }
   } else if to != at {
@@ -85,6 +119,8 @@ pub inline fn slide_record(edit region: Region, at: Address, to: Address) {
 }
 
 pub inline fn record(region: Region, at: Address) -> [u8] {
+  claim if not is_hole(region, at) { holds(region, at, result) }
+
   region.bytes[at + header_size..at + header_size + length(region, at)]
 }
 
@@ -111,10 +147,16 @@ pub inline fn size(region: Region, at: Address) -> Int {
 }
 
 pub inline fn set_link(edit region: Region, at: Address, link: Address) {
+  claim tag(region, at) == Tag { ..tag(old region, at), link }
+  claim same_outside(region, old region, at + word_size, at + header_size)
+
   region.bytes.store_le32(at + word_size, pack(Tag { ..tag(region, at), link }))
 }
 
 pub inline fn set_follows_hole(edit region: Region, at: Address, follows_hole: Bool) {
+  claim tag(region, at) == Tag { ..tag(old region, at), follows_hole }
+  claim same_outside(region, old region, at + word_size, at + header_size)
+
   word = region.bytes.load_le32(at + word_size)
   region.bytes.store_le32(at + word_size, (word & ~1) | u32(Int(follows_hole)))
 }
