@@ -182,8 +182,25 @@ fn unpack(word: u32) -> Tag {
 // bytes of a record, and to the last word of its block. `rest` is the word after the first 8 bytes,
 // or the last again if the block is too short for that.
 pub type Remains { at: Address, length: Size, start: u64, rest: u32, end: Address, last: u32 }
+  claim @end == @at + size_for(@length)
+
+// Byte `i` of the record, from what was saved of it or else from the region.
+spec fn Remains.byte(self, region: Region, i: Int) -> u8 {
+  place = @at + header_size + i
+  if @end - word_size <= place < @end { return u8.wrap(@last >> (8 * (place + word_size - @end))) }
+  if 0 <= i < 8 { return u8.wrap(@start >> (8 * i)) }
+  if 8 <= i < 12 { return u8.wrap(@rest >> (8 * (i - 8))) }
+  region.bytes.get(place) else 0
+}
+
+// With this region, these remains are those of a record with exactly these bytes.
+pub spec fn Remains.recover(self, region: Region, bytes: [u8]) -> Bool {
+  @length == bytes.size and every i in 0..bytes.size { @byte(region, i) == bytes[i] }
+}
 
 pub inline fn remains(region: Region, at: Address) -> Remains {
+  claim result.at == at and result.recover(region, record(region, at))
+
   remains_of(region, at, length(region, at))
 }
 
@@ -201,6 +218,8 @@ inline fn remains_of(region: Region, at: Address, length: Size) -> Remains {
 
 // Puts a freed record back for long enough to read it. No record may have been written since.
 pub fn read_remains(edit region: Region, record: Remains, read: fn([u8])) {
+  claim region == old region
+
   hole = remains_of(region, record.at, record.length)
   restore(edit region, record)
   read(region.bytes[record.at + header_size..record.at + header_size + record.length])
@@ -208,6 +227,10 @@ pub fn read_remains(edit region: Region, record: Remains, read: fn([u8])) {
 }
 
 fn restore(edit region: Region, saved: Remains) {
+  spec body = saved.at + header_size
+  claim same_outside(region, old region, body, saved.end)
+  claim every i in 0..saved.end - body { region.bytes[body + i] == saved.byte(old region, i) }
+
   region.bytes.store_le64(saved.at + header_size, saved.start)
   region.bytes.store_le32(min(saved.at + header_size + 8, saved.end - word_size), saved.rest)
   region.bytes.store_le32(saved.end - word_size, saved.last)

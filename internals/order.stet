@@ -48,6 +48,13 @@ pub fn Order.is_last_key_copied(self) -> Bool { @uncopied is none }
 
 // Call this before anything is placed or moved in the region.
 pub fn Order.copy_last_key(edit self, edit region: Region) {
+  claim @is_last_key_copied()
+  claim every record: List<u8> {
+    if old @uncopied is some(remains) and remains.recover(old region, record) {
+      @last_key == @key_of(record) and region == old region
+    }
+  }
+
   remains = @uncopied.take() else return
   block.read_remains(edit region, remains, record => {
     @last_key.clear()
