@@ -1,11 +1,11 @@
 // Finds the smallest hole that's large enough, in a time that doesn't grow with the number of
 // holes.
 //
-// Holes of one size form a ring, which is linked both ways. Each small size has a bin to itself.
-// Larger sizes share 16 bins for each power of two, where the rings' first holes form a digital
-// search tree: the path to a hole spells out the next bits of its size. All the links are kept
-// inside the holes.
+// Holes of one size form a ring, which is linked both ways. A small size's ring is the root of its
+// bin. In a bin of larger sizes, the rings' first holes form a digital search tree: the path to a
+// hole spells out the next bits of its size. All the links are kept inside the holes.
 
+import ./bins { Bin, BinSet, bin_count, large_bin_of, min_large_size, path_of, small_bins }
 import ./block { Address, BlockSize, Region, nowhere, word_size }
 
 // Where a hole keeps its links. Only a large hole has room for the two children.
@@ -14,26 +14,17 @@ const previous = 2 * word_size
 const left = 3 * word_size
 const right = 4 * word_size
 
-const small_bits = 11
-const min_large_size = 1 << small_bits
-const small_bins = min_large_size / word_size
-const split_bits = 4
-const bin_count = small_bins + ((31 - small_bits) << split_bits)
-const group_count = bin_count / 64
-
-type Bin = Int where 0 <= it < bin_count
 type Link = Int where 0 <= it <= (1 << 32) + right
 
-// `occupied` has a bit for each bin that has a hole, in groups of 64, and `occupied_groups` has one
-// for each group that has any.
-pub type Holes { roots: [u32; bin_count], occupied: [u64; group_count], occupied_groups: u64 }
+// A bin is `occupied` if it has a root.
+pub type Holes { roots: [u32; bin_count], occupied: BinSet }
 
 // Where a large size belongs in its bin. `first` starts the ring of that size, if there is one, and
 // `parent` is the address of the link that leads there, or nowhere if the bin's root does.
 type Position { bin: Bin, parent: Link, first: Address }
 
 pub fn Holes.new() -> Holes {
-  Holes { roots: [u32(nowhere); bin_count], occupied: [0; group_count], occupied_groups: 0 }
+  Holes { roots: [u32(nowhere); bin_count], occupied: BinSet.new() }
 }
 
 // Writes a hole into the region, and makes it available.
@@ -47,7 +38,7 @@ pub inline fn Holes.add(edit self, edit region: Region, at: Address, size: Block
   first = root | (u32(at) & mask_if(root == nowhere))
   join_ring(edit region, first, at)
   @roots[bin] = first
-  @mark_occupied(bin)
+  @occupied.add(bin)
 }
 
 pub inline fn Holes.remove(edit self, edit region: Region, at: Address, size: BlockSize) {
@@ -57,7 +48,7 @@ pub inline fn Holes.remove(edit self, edit region: Region, at: Address, size: Bl
   root = @roots[bin]
   is_alone = after == at
   @roots[bin] = (root ^ ((root ^ after) & mask_if(root == at))) & ~mask_if(is_alone)
-  @mark_empty_if(bin, is_alone)
+  @occupied.remove_if(bin, is_alone)
 }
 
 // Asks the cache for the hole of this size that will be used next, and the header after it.
@@ -83,42 +74,11 @@ pub inline fn Holes.best_fit(self, region: Region, size: BlockSize) -> Address? 
     if from == bin_count { return none }
   }
 
-  bin = try @first_occupied(from)
+  bin = try @occupied.first_from(from)
   if bin < small_bins { @roots[bin] } else { smallest_in_tree(region, @roots[bin]) }
 }
 
 fn mask_if(condition: Bool) -> u32 { u32(0) -% u32(Int(condition)) }
-
-// Bins
-
-inline fn large_bin_of(size: BlockSize) -> Bin {
-  require size >= min_large_size
-
-  top_bit = u32(size).bit_width() - 1
-  split = (size >> (top_bit - split_bits)) & ((1 << split_bits) - 1)
-  small_bins + ((top_bit - small_bits) << split_bits) + split
-}
-
-inline fn Holes.first_occupied(self, from: Bin) -> Bin? {
-  group = from / 64
-  in_group = @occupied[group] >> (from % 64)
-  if in_group != 0 { return from + in_group.trailing_zeros() }
-  later_groups = @occupied_groups >> group >> 1
-  if later_groups == 0 { return none }
-  later = group + 1 + later_groups.trailing_zeros()
-  64 * later + @occupied[later].trailing_zeros()
-}
-
-inline fn Holes.mark_occupied(edit self, bin: Bin) {
-  @occupied[bin / 64] |= u64(1) << (bin % 64)
-  @occupied_groups |= u64(1) << (bin / 64)
-}
-
-inline fn Holes.mark_empty_if(edit self, bin: Bin, is_empty: Bool) {
-  in_group = @occupied[bin / 64] ^ (u64(Int(is_empty)) << (bin % 64))
-  @occupied[bin / 64] = in_group
-  @occupied_groups ^= u64(Int(in_group == 0)) << (bin / 64)
-}
 
 // Rings
 
@@ -149,7 +109,7 @@ fn Holes.add_large(edit self, edit region: Region, at: Address, size: BlockSize)
   set_children(edit region, at, nowhere, nowhere)
   if position.parent != nowhere { return set(edit region, position.parent, at) }
   @roots[position.bin] = u32(at)
-  @mark_occupied(position.bin)
+  @occupied.add(position.bin)
 }
 
 fn Holes.remove_large(edit self, edit region: Region, at: Address, size: BlockSize) {
@@ -165,12 +125,7 @@ fn Holes.remove_large(edit self, edit region: Region, at: Address, size: BlockSi
 
   if position.parent != nowhere { return set(edit region, position.parent, heir) }
   @roots[position.bin] = u32(heir)
-  @mark_empty_if(position.bin, heir == nowhere)
-}
-
-// The bits of a size that follow those that chose its bin, at the top of a word.
-fn path_of(size: BlockSize) -> u32 {
-  u32(size) <<% (u32(size) | 1).leading_zeros() <<% (1 + split_bits)
+  @occupied.remove_if(position.bin, heir == nowhere)
 }
 
 fn first_turn(path: u32) -> Int { left + Int(path >> 31) * word_size }

@@ -1,13 +1,5 @@
 import random
 
-test large_bin_of {
-  2048          => 512
-  2172          => 512
-  2176          => 513
-  4096          => 528
-  2_147_483_644 => 831
-}
-
 test "the smallest hole that's large enough is chosen" {
   var region = Region { bytes: List.filled(4000, u8(0)) }, holes = Holes.new()
   expect holes.best_fit(region, 16) is none
