@@ -33,6 +33,54 @@ pub proof fn bins_follow_sizes(a: BlockSize, b: BlockSize) {
   claim if large_bin_of(a) == large_bin_of(b) { path_of(a) < path_of(b) } by bits
 }
 
+// What's left of a size's path, this deep in a tree.
+pub spec fn path_at(size: BlockSize, depth: Int) -> u32 {
+  decreases max(depth, 0)
+
+  if depth <= 0 { path_of(size) } else { path_at(size, depth - 1) <<% 1 }
+}
+
+// Which way the path goes from there: 0 for left, and 1 for right.
+pub spec fn turn(size: Int, depth: Int) -> Int {
+  opaque
+
+  claim 0 <= result <= 1
+
+  if is_large(size) { Int(path_at(size, depth) >> 31) } else { 0 }
+}
+
+// The size's bin, followed by a bit for each turn that leads this deep.
+pub spec fn prefix(size: Int, depth: Int) -> Int {
+  opaque
+
+  decreases max(depth, 0)
+  claim if depth == 0 and is_large(size) { small_bins <= result < bin_count }
+
+  if depth > 0 { return 2 * prefix(size, depth - 1) + turn(size, depth - 1) }
+  if is_large(size) { large_bin_of(size) } else { 0 }
+}
+
+pub spec fn is_large(size: Int) -> Bool { min_large_size <= size < block.max_region_size }
+
+// So at every depth, the sizes to the left are smaller than those to the right.
+pub proof fn prefixes_follow_sizes(a: Int, b: Int, depth: Int) {
+  require is_large(a), is_large(b), a <= b, depth >= 0
+  decreases depth
+  claim prefix(a, depth) <= prefix(b, depth)
+  claim if prefix(a, depth) == prefix(b, depth) { path_at(a, depth) <= path_at(b, depth) }
+
+  if depth > 0 { prefixes_follow_sizes(a, b, depth - 1) } else if a < b { bins_follow_sizes(a, b) }
+}
+
+pub proof fn same_way_down(a: Int, b: Int, depth: Int) {
+  require depth >= 0, prefix(a, depth) == prefix(b, depth)
+  decreases depth
+  claim every above in 0..depth { prefix(a, above) == prefix(b, above) }
+  claim every above in 0..depth { turn(a, above) == turn(b, above) }
+
+  if depth > 0 { same_way_down(a, b, depth - 1) }
+}
+
 // `groups` has a bit for each bin that's in the set, and `summary` has one for each group that has
 // any.
 pub type BinSet { groups: [u64; group_count] = [0; group_count], summary: u64 = 0 }

@@ -42,6 +42,14 @@ pub spec fn same_outside(now: Region, was: Region, from: Int, to: Int) -> Bool {
   }
 }
 
+pub spec fn word(region: Region, at: Int) -> Int {
+  opaque
+
+  claim 0 <= result < 1 << 32
+
+  if 0 <= at <= region.bytes.size - word_size { Int(region.bytes.load_le32(at)) } else { 0 }
+}
+
 // A record with exactly these bytes starts here.
 pub spec fn holds(region: Region, at: Address, bytes: [u8]) -> Bool {
   at + header_size + bytes.size <= region.bytes.size
@@ -243,7 +251,11 @@ pub inline fn write_hole(edit region: Region, at: Address, size: BlockSize) {
   region.bytes.store_le32(at + size - word_size, u32(size))
 }
 
-pub fn hole_size(region: Region, at: Address) -> BlockSize { Int(region.bytes.load_le32(at) >> 1) }
+pub fn hole_size(region: Region, at: Address) -> BlockSize {
+  claim result == word(region, at) / 2
+
+  Int(region.bytes.load_le32(at) >> 1)
+}
 
 // The size of the hole that ends at this address.
 pub fn hole_size_before(region: Region, end: Address) -> BlockSize {

@@ -5,8 +5,14 @@
 // bin. In a bin of larger sizes, the rings' first holes form a digital search tree: the path to a
 // hole spells out the next bits of its size. All the links are kept inside the holes.
 
-import ./bins { Bin, BinSet, bin_count, large_bin_of, min_large_size, path_of, small_bins }
-import ./block { Address, BlockSize, Region, nowhere, word_size }
+part proofs/holes
+
+import ./bins {
+  Bin, BinSet, bin_count, is_large, large_bin_of, min_large_size, path_at, path_of, prefix,
+  small_bins, turn,
+}
+import ./block { Address, BlockSize, Region, max_region_size, nowhere, word, word_size }
+import ./proofs/table { Table }
 
 // Where a hole keeps its links. Only a large hole has room for the two children.
 const next = word_size
@@ -17,14 +23,33 @@ const right = 4 * word_size
 type Link = Int where 0 <= it <= (1 << 32) + right
 
 // A bin is `occupied` if it has a root.
-pub type Holes { roots: [u32; bin_count], occupied: BinSet }
+pub type Holes { roots: [u32; bin_count], occupied: BinSet, model: ProofOnly<Model> }
+
+// The size of the hole that has been added at this address, or 0 if there's none.
+pub spec fn Holes.size_at(self, at: Int) -> Int { @model.size(at) }
+
+// The region's bytes link up exactly those holes.
+pub spec fn Holes.is_valid(self, region: Region) -> Bool {
+  @model.is_laid_out(region)
+    and @model.has_firsts()
+    and @model.has_rings(region)
+    and @model.has_small_roots(@roots)
+    and @model.has_trees(region, @roots)
+    and marks_roots(@occupied, @roots)
+}
 
 // Where a large size belongs in its bin. `first` starts the ring of that size, if there is one, and
 // `parent` is the address of the link that leads there, or nowhere if the bin's root does.
 type Position { bin: Bin, parent: Link, first: Address }
 
 pub fn Holes.new() -> Holes {
-  Holes { roots: [u32(nowhere); bin_count], occupied: BinSet.new() }
+  claim every at in 0..max_region_size { result.size_at(at) == 0 }
+  claim every region: Region {
+    if region.bytes.size <= max_region_size { result.is_valid(region) }
+  }
+
+  spec empty = Model { sizes: :zeros, firsts: :zeros, ages: :zeros, depths: :zeros }
+  Holes { roots: [u32(nowhere); bin_count], occupied: BinSet.new(), model: proof_only(empty) }
 }
 
 // Writes a hole into the region, and makes it available.
@@ -61,12 +86,28 @@ pub inline fn Holes.prefetch(self, region: Region, size: BlockSize) {
 
 // Returns a smallest hole of at least this size, if there is one.
 pub inline fn Holes.best_fit(self, region: Region, size: BlockSize) -> Address? {
+  claim if @is_valid(region) and size > 0 and size % word_size == 0 {
+    if result is some(best) {
+      @size_at(best) >= size
+        and every at in 0..max_region_size { not (size <= @size_at(at) < @size_at(best)) }
+    } else {
+      every at in 0..max_region_size { @size_at(at) < size }
+    }
+  }
+
+  proof if @is_valid(region) { every_hole_is_binned(self, region) }
   var from = size / word_size
   if size >= min_large_size {
     own_bin = large_bin_of(size)
+    proof if @is_valid(region) {
+      all_under_root(@model, region, @roots, own_bin)
+      ordered_around(size, 0)
+    }
+
     root = @roots[own_bin]
     if root != nowhere {
-      best = best_fit_in_tree(region, root, size)
+      best = @best_fit_in_tree(region, root, size)
+      proof if @is_valid(region) and best != nowhere { ordered_around(@size_at(best), 0) }
       if best != nowhere { return best }
     }
 
@@ -75,7 +116,14 @@ pub inline fn Holes.best_fit(self, region: Region, size: BlockSize) -> Address? 
   }
 
   bin = try @occupied.first_from(from)
-  if bin < small_bins { @roots[bin] } else { smallest_in_tree(region, @roots[bin]) }
+  if bin < small_bins { return @roots[bin] }
+  best = @smallest_in_tree(region, @roots[bin])
+  proof if @is_valid(region) {
+    all_under_root(@model, region, @roots, bin)
+    ordered_around(@size_at(best), 0)
+  }
+
+  best
 }
 
 fn mask_if(condition: Bool) -> u32 { u32(0) -% u32(Int(condition)) }
@@ -144,29 +192,120 @@ inline fn Holes.position_of(self, region: Region, size: BlockSize) -> Position {
 
 // The best hole is either on the path that the size spells, or in the last subtree that the path
 // passed on its right, all of whose holes are larger than the size.
-fn best_fit_in_tree(region: Region, root: Address, size: BlockSize) -> Address {
-  var best = nowhere, best_size = block.max_region_size, larger = nowhere
+fn Holes.best_fit_in_tree(self, region: Region, root: Address, size: BlockSize) -> Address {
+  spec is_tree = @model.is_laid_out(region)
+    and @model.has_trees(region, @roots)
+    and is_large(size)
+    and @model.is_on_path(root, size, 0)
+  claim if is_tree and result != nowhere {
+    @model.is_under(@size_at(result), root) and @size_at(result) >= size
+  }
+
+  claim if is_tree {
+    every other in size..max_region_size {
+      if @model.is_under(other, root) { result != nowhere and @size_at(result) <= other }
+    }
+  }
+
+  var best = nowhere, best_size = max_region_size, larger = nowhere
   var hole = root, path = path_of(size)
+  spec var depth = 0
   while hole != nowhere {
+    invariant depth >= 0 and path == path_at(size, depth)
+    invariant if is_tree and hole != nowhere { @model.is_on_path(hole, size, depth) }
+    invariant if is_tree {
+      if best == nowhere {
+        best_size == max_region_size
+      } else {
+        size < best_size and best_size == @size_at(best) and @model.is_under(best_size, root)
+      }
+    }
+
+    invariant if is_tree and larger != nowhere { @model.is_node(larger) }
+    invariant if is_tree {
+      every other in 0..max_region_size {
+        if @model.is_under(other, hole) or @model.is_under(other, larger) {
+          @model.is_under(other, root)
+        }
+      }
+    }
+
+    invariant if is_tree {
+      every other in 0..max_region_size {
+        if @model.is_under(other, larger) { prefix(other, depth) > prefix(size, depth) }
+      }
+    }
+
+    invariant if is_tree {
+      every other in size..best_size {
+        if @model.is_under(other, root) {
+          @model.is_under(other, hole)
+            or @model.is_under(other, larger)
+            or (larger != nowhere and @size_at(larger) < other)
+        }
+      }
+    }
+
     hole_size = block.hole_size(region, hole)
+    prove if is_tree {
+      hole_size == @size_at(hole) and @model.is_under(hole_size, hole)
+    }
+
     if hole_size == size { return hole }
     if size < hole_size < best_size { (best, best_size) = (hole, hole_size) }
     right_child = get(region, hole + right)
+    proof if is_tree {
+      split_at_node(@model, region, @roots, hole)
+      one_step_down(depth)
+      ordered_around(size, depth + 1)
+      if right_child != nowhere { ordered_around(@size_at(right_child), depth) }
+    }
+
+    prove if is_tree { first_turn(path) == left + turn(size, depth) * word_size }
     hole = get(region, hole + first_turn(path))
     if right_child != nowhere and right_child != hole { larger = right_child }
     path = path <<% 1
+    spec depth += 1
   }
 
   if larger == nowhere { return best }
-  smallest = smallest_in_tree(region, larger)
+  smallest = @smallest_in_tree(region, larger)
+  proof if is_tree { ordered_around(size, depth) }
   if block.hole_size(region, smallest) < best_size { smallest } else { best }
 }
 
 // A hole may be smaller than its descendants or larger, so each one on the leftmost path is a
 // candidate.
-fn smallest_in_tree(region: Region, root: Address) -> Address {
+fn Holes.smallest_in_tree(self, region: Region, root: Address) -> Address {
+  spec is_tree =
+    @model.is_laid_out(region) and @model.has_trees(region, @roots) and @model.is_node(root)
+  claim if is_tree { @model.is_under(@size_at(result), root) }
+  claim if is_tree {
+    every other in 0..@size_at(result) { not @model.is_under(other, root) }
+  }
+
+  proof if is_tree { leftmost_is_smaller(@model, region, @roots, root) }
   var smallest = root, hole = get(region, leftmost_link(region, root))
   while hole != nowhere {
+    invariant if is_tree {
+      @model.is_under(@size_at(smallest), root) and (hole == nowhere or @model.is_node(hole))
+    }
+
+    invariant if is_tree {
+      every other in 0..max_region_size {
+        if @model.is_under(other, hole) { @model.is_under(other, root) }
+      }
+    }
+
+    invariant if is_tree {
+      every other in 0..@size_at(smallest) {
+        if @model.is_under(other, root) {
+          hole != nowhere and (@model.is_under(other, hole) or @size_at(hole) < other)
+        }
+      }
+    }
+
+    proof if is_tree { leftmost_is_smaller(@model, region, @roots, hole) }
     if block.hole_size(region, hole) < block.hole_size(region, smallest) { smallest = hole }
     hole = get(region, leftmost_link(region, hole))
   }
@@ -200,5 +339,10 @@ fn set_children(edit region: Region, hole: Address, left_child: Address, right_c
   set(edit region, hole + right, right_child)
 }
 
-fn get(region: Region, link: Link) -> Address { Int(region.bytes.load_le32(link)) }
+fn get(region: Region, link: Link) -> Address {
+  claim result == word(region, link)
+
+  Int(region.bytes.load_le32(link))
+}
+
 fn set(edit region: Region, link: Link, hole: Address) { region.bytes.store_le32(link, u32(hole)) }
