@@ -50,6 +50,13 @@ pub spec fn word(region: Region, at: Int) -> Int {
   if 0 <= at <= region.bytes.size - word_size { Int(region.bytes.load_le32(at)) } else { 0 }
 }
 
+pub proof fn words_outside(now: Region, was: Region, from: Int, to: Int) {
+  require same_outside(now, was, from, to)
+  claim every at in 0..max_region_size {
+    if at + word_size <= from or at >= to { word(now, at) == word(was, at) }
+  }
+}
+
 // A record with exactly these bytes starts here.
 pub spec fn holds(region: Region, at: Address, bytes: [u8]) -> Bool {
   at + header_size + bytes.size <= region.bytes.size
@@ -247,6 +254,16 @@ fn restore(edit region: Region, saved: Remains) {
 // Holes
 
 pub inline fn write_hole(edit region: Region, at: Address, size: BlockSize) {
+  claim if size >= min_size {
+    word(region, at) == 2 * size + 1 and word(region, at + size - word_size) == size
+  }
+
+  claim region.bytes.size == old region.bytes.size and every i in 0..region.bytes.size {
+    at <= i < at + word_size
+      or at + size - word_size <= i < at + size
+      or region.bytes[i] == (old region).bytes[i]
+  }
+
   region.bytes.store_le32(at, (u32(size) << 1) | 1)
   region.bytes.store_le32(at + size - word_size, u32(size))
 }

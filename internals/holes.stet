@@ -5,7 +5,7 @@
 // bin. In a bin of larger sizes, the rings' first holes form a digital search tree: the path to a
 // hole spells out the next bits of its size. All the links are kept inside the holes.
 
-part proofs/holes
+part proofs/holes, proofs/links
 
 import ./bins {
   Bin, BinSet, bin_count, is_large, large_bin_of, min_large_size, path_at, path_of, prefix,
@@ -38,9 +38,33 @@ pub spec fn Holes.is_valid(self, region: Region) -> Bool {
     and marks_roots(@occupied, @roots)
 }
 
+// A hole of this size could go here, inside the region and clear of all the others.
+pub spec fn Holes.has_room(self, region: Region, at: Int, size: Int) -> Bool {
+  at > 0
+    and at + size <= region.bytes.size
+    and size >= block.min_size
+    and size % word_size == 0
+    and @is_clear(at, at + size)
+}
+
+pub spec fn Holes.is_clear(self, from: Int, to: Int) -> Bool {
+  every at in 0..max_region_size { @size_at(at) == 0 or at + @size_at(at) <= from or to <= at }
+}
+
+// The holes are the same as before, except at one address.
+pub spec fn Holes.is_resized(self, was: Holes, at: Int, size: Int) -> Bool {
+  every other in 1..max_region_size {
+    @size_at(other) == if other == at { size } else { was.size_at(other) }
+  }
+}
+
+// Nothing has been written but the first 20 bytes of holes, and their last words.
+pub spec fn Holes.spares(self, now: Region, was: Region) -> Bool { @model.spares(now, was) }
+
 // Where a large size belongs in its bin. `first` starts the ring of that size, if there is one, and
-// `parent` is the address of the link that leads there, or nowhere if the bin's root does.
-type Position { bin: Bin, parent: Link, first: Address }
+// `parent` is the address of the link that leads there, or nowhere if the bin's root does. That
+// link is in the hole `above`.
+type Position { bin: Bin, parent: Link, first: Address, above: ProofOnly<Address> }
 
 pub fn Holes.new() -> Holes {
   claim every at in 0..max_region_size { result.size_at(at) == 0 }
@@ -54,22 +78,29 @@ pub fn Holes.new() -> Holes {
 
 // Writes a hole into the region, and makes it available.
 pub inline fn Holes.add(edit self, edit region: Region, at: Address, size: BlockSize) {
-  block.write_hole(edit region, at, size)
-  if size >= min_large_size { return @add_large(edit region, at, size) }
+  claim if (old self).is_valid(old region) and (old self).has_room(old region, at, size) {
+    @is_valid(region) and @spares(region, old region)
+  }
 
-  // Whether the bin is empty is too hard to predict for a branch.
-  bin = size / word_size
-  root = @roots[bin]
-  first = root | (u32(at) & mask_if(root == nowhere))
-  join_ring(edit region, first, at)
-  @roots[bin] = first
-  @occupied.add(bin)
+  claim @is_resized(old self, at, size)
+
+  spec is_sound = @is_valid(region) and @has_room(region, at, size)
+  block.write_hole(edit region, at, size)
+  proof if is_sound { valid_beside(self, region, old region, at, at + size) }
+  spec marked = region
+  if size >= min_large_size {
+    @add_large(edit region, at, size)
+  } else {
+    @add_small(edit region, at, size)
+  }
+
+  proof if is_sound { marks_are_owned(@model, region, marked, old region, at) }
 }
 
 pub inline fn Holes.remove(edit self, edit region: Region, at: Address, size: BlockSize) {
   if size >= min_large_size { return @remove_large(edit region, at, size) }
   bin = size / word_size
-  after = u32(leave_ring(edit region, at))
+  after = u32(@leave_ring(edit region, at))
   root = @roots[bin]
   is_alone = after == at
   @roots[bin] = (root ^ ((root ^ after) & mask_if(root == at))) & ~mask_if(is_alone)
@@ -130,64 +161,152 @@ fn mask_if(condition: Bool) -> u32 { u32(0) -% u32(Int(condition)) }
 
 // Rings
 
+inline fn Holes.add_small(edit self, edit region: Region, at: Address, size: BlockSize) {
+  require size < min_large_size
+  spec is_sound = (old self).is_valid(old region) and (old self).is_new_hole(old region, at, size)
+  claim if is_sound { @is_valid(region) and @spares(region, old region) }
+  claim @is_resized(old self, at, size)
+
+  // Whether the bin is empty is too hard to predict for a branch.
+  bin = size / word_size
+  root = @roots[bin]
+  first = root | (u32(at) & mask_if(root == nowhere))
+  prove first == if root == nowhere { at } else { Int(root) }
+  @model = proof_only(@model.with_hole(at, size, depth: 0))
+  proof if is_sound { ready_to_join(old self, region, at, size, depth: 0) }
+  @join_ring(edit region, first, at)
+  @roots[bin] = first
+  @occupied.add(bin)
+  proof if is_sound {
+    ring_joined(old self, region, old region, at, size, depth: 0)
+    trees_kept(@model, region, @roots, old @model, old region, old @roots)
+  }
+}
+
 // A hole goes second in its ring, which leaves any tree alone. It starts a ring by being `first`.
-inline fn join_ring(edit region: Region, first: Address, at: Address) {
-  set(edit region, at + next, at)
+inline fn Holes.join_ring(self, edit region: Region, first: Address, at: Address) {
+  claim if @model.can_join(old region, first, at) {
+    @model.is_joined(region, old region, first, at)
+  }
+
+  @set(edit region, at + next, at)
   second = get(region, first + next)
-  set(edit region, at + next, second)
-  set(edit region, at + previous, first)
-  set(edit region, first + next, at)
-  set(edit region, second + previous, at)
+  @set(edit region, at + next, second)
+  @set(edit region, at + previous, first)
+  @set(edit region, first + next, at)
+  @set(edit region, second + previous, at)
 }
 
 // Returns the hole that came next, which is the same one if it was alone.
-inline fn leave_ring(edit region: Region, at: Address) -> Address {
+inline fn Holes.leave_ring(self, edit region: Region, at: Address) -> Address {
   (before, after) = (get(region, at + previous), get(region, at + next))
-  set(edit region, before + next, after)
-  set(edit region, after + previous, before)
+  @set(edit region, before + next, after)
+  @set(edit region, after + previous, before)
   after
 }
 
 // Trees
 
 fn Holes.add_large(edit self, edit region: Region, at: Address, size: BlockSize) {
+  spec is_sound = (old self).is_valid(old region) and (old self).is_new_hole(old region, at, size)
+  claim if is_sound { @is_valid(region) and @spares(region, old region) }
+  claim @is_resized(old self, at, size)
+
   position = @position_of(region, size)
-  if position.first != nowhere { return join_ring(edit region, position.first, at) }
-  join_ring(edit region, at, at)
-  set_children(edit region, at, nowhere, nowhere)
-  if position.parent != nowhere { return set(edit region, position.parent, at) }
-  @roots[position.bin] = u32(at)
+  spec depth = @model.depth_below(position.above)
+  @model = proof_only(@model.with_hole(at, size, depth))
+  proof if is_sound { ready_to_join(old self, region, at, size, depth) }
+  if position.first != nowhere {
+    @join_ring(edit region, position.first, at)
+    proof if is_sound {
+      ring_joined(old self, region, old region, at, size, depth)
+      trees_kept(@model, region, @roots, old @model, old region, @roots)
+    }
+
+    return
+  }
+
+  @join_ring(edit region, at, at)
+  proof if is_sound { ring_joined(old self, region, old region, at, size, depth) }
+  spec joined = region
+  @set_children(edit region, at, nowhere, nowhere)
+  @attach(edit region, position, at)
+  proof if is_sound {
+    prove @spares(joined, old region)
+    prove @spares(region, joined)
+    prove @spares(region, old region)
+    rings_kept(@model, region, @model, joined)
+    leaf_added(@model, region, @roots, old self, old region, position, at, size)
+  }
+}
+
+// Makes a position's link lead to a hole, or nowhere.
+inline fn Holes.attach(edit self, edit region: Region, position: Position, hole: Address) {
+  claim identical(@model, old @model)
+  claim if marks_roots(old @occupied, old @roots) { marks_roots(@occupied, @roots) }
+  claim if position.parent == nowhere {
+    region == old region and every bin in 0..bin_count {
+      @roots[bin] == if bin == position.bin { hole } else { Int((old @roots)[bin]) }
+    }
+  } else {
+    @roots == old @roots
+      and if @model.can_set(old region, position.parent) {
+        @model.is_set(region, old region, position.parent, hole)
+      }
+  }
+
+  if position.parent != nowhere { return @set(edit region, position.parent, hole) }
+  @roots[position.bin] = u32(hole)
   @occupied.add(position.bin)
+  @occupied.remove_if(position.bin, hole == nowhere)
 }
 
 fn Holes.remove_large(edit self, edit region: Region, at: Address, size: BlockSize) {
   position = @position_of(region, size)
-  var heir = leave_ring(edit region, at)
+  var heir = @leave_ring(edit region, at)
   if position.first != at { return }
 
   // Any descendant can take the hole's place, since its size starts with the same bits.
-  if heir == at { heir = detach_leaf(edit region, at) }
+  if heir == at { heir = @detach_leaf(edit region, at) }
   if heir != nowhere {
-    set_children(edit region, heir, get(region, at + left), get(region, at + right))
+    @set_children(edit region, heir, get(region, at + left), get(region, at + right))
   }
 
-  if position.parent != nowhere { return set(edit region, position.parent, heir) }
-  @roots[position.bin] = u32(heir)
-  @occupied.remove_if(position.bin, heir == nowhere)
+  @attach(edit region, position, heir)
 }
 
 fn first_turn(path: u32) -> Int { left + Int(path >> 31) * word_size }
 
 inline fn Holes.position_of(self, region: Region, size: BlockSize) -> Position {
+  claim if @is_valid(region) {
+    @model.is_position(region, @roots, result, size) and result.first == @model.firsts.get(size)
+  }
+
   bin = large_bin_of(size)
   var parent: Link = nowhere, first: Address = @roots[bin], path = path_of(size)
+  spec var above: Address = nowhere
+  proof if @is_valid(region) { all_under_root(@model, region, @roots, bin) }
   while first != nowhere and block.hole_size(region, first) != size {
+    invariant if @is_valid(region) { path == path_at(size, @model.depth_below(above)) }
+    invariant if @is_valid(region) { @model.leads_to(region, @roots, above, parent, first, size) }
+    invariant if @is_valid(region) and @model.is_in_tree(size) { @model.is_under(size, first) }
+
+    proof if @is_valid(region) {
+      split_at_node(@model, region, @roots, first)
+      one_step_down(@model.depth(first))
+    }
+
+    prove if @is_valid(region) {
+      first_turn(path) == left + turn(size, @model.depth(first)) * word_size
+    }
+
+    spec above = first
     parent = first + first_turn(path)
     first = get(region, parent)
     path = path <<% 1
   }
 
-  Position { bin, parent, first }
+  Position { bin, parent, first, above: proof_only(above) }
 }
 
 // The best hole is either on the path that the size spells, or in the last subtree that the path
@@ -314,14 +433,14 @@ fn Holes.smallest_in_tree(self, region: Region, root: Address) -> Address {
 }
 
 // Takes a leaf from below a hole and returns it, or returns nowhere if the hole is a leaf itself.
-fn detach_leaf(edit region: Region, root: Address) -> Address {
+fn Holes.detach_leaf(self, edit region: Region, root: Address) -> Address {
   var parent = leftmost_link(region, root)
   if get(region, parent) == nowhere { return nowhere }
   loop {
     hole = get(region, parent)
     below = leftmost_link(region, hole)
     if get(region, below) == nowhere {
-      set(edit region, parent, nowhere)
+      @set(edit region, parent, nowhere)
       return hole
     }
 
@@ -334,9 +453,20 @@ fn leftmost_link(region: Region, hole: Address) -> Link {
   hole + left + Int(get(region, hole + left) == nowhere) * word_size
 }
 
-fn set_children(edit region: Region, hole: Address, left_child: Address, right_child: Address) {
-  set(edit region, hole + left, left_child)
-  set(edit region, hole + right, right_child)
+fn Holes.set_children(self, edit region: Region, hole: Address, low: Address, high: Address) {
+  claim if @model.is_laid_out(old region) and is_large(@size_at(hole)) {
+    @model.only_links_differ(region, old region)
+      and child(region, hole, 0) == low
+      and child(region, hole, 1) == high
+      and every link in 0..max_region_size {
+        if @model.is_link(link) and link != hole + left and link != hole + right {
+          word(region, link) == word(old region, link)
+        }
+      }
+  }
+
+  @set(edit region, hole + left, low)
+  @set(edit region, hole + right, high)
 }
 
 fn get(region: Region, link: Link) -> Address {
@@ -345,4 +475,9 @@ fn get(region: Region, link: Link) -> Address {
   Int(region.bytes.load_le32(link))
 }
 
-fn set(edit region: Region, link: Link, hole: Address) { region.bytes.store_le32(link, u32(hole)) }
+inline fn Holes.set(self, edit region: Region, link: Link, hole: Address) {
+  claim if @model.can_set(old region, link) { @model.is_set(region, old region, link, hole) }
+
+  region.bytes.store_le32(link, u32(hole))
+  proof if @model.can_set(old region, link) { link_written(@model, region, old region, link) }
+}

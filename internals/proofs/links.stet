@@ -1,0 +1,369 @@
+// Why adding and removing holes keeps their links right.
+
+part of holes
+
+// Writing
+
+spec fn Model.is_ring_link(self, link: Int) -> Bool {
+  @size(link - next) != 0 or @size(link - previous) != 0
+}
+
+spec fn Model.is_tree_link(self, link: Int) -> Bool {
+  is_large(@size(link - left)) or is_large(@size(link - right))
+}
+
+spec fn Model.is_link(self, link: Int) -> Bool { @is_ring_link(link) or @is_tree_link(link) }
+
+// The hole at `at` keeps a size or a link in this byte, or may do.
+spec fn Model.uses(self, at: Int, byte: Int) -> Bool {
+  end = at + @size(at)
+  at <= byte < end and (byte < at + right + word_size or byte >= end - word_size)
+}
+
+spec fn Model.is_spare(self, byte: Int) -> Bool {
+  opaque
+
+  every at in 0..max_region_size { not @uses(at, byte) }
+}
+
+spec fn Model.spares(self, now: Region, was: Region) -> Bool {
+  now.bytes.size == was.bytes.size and every byte in 0..was.bytes.size {
+    if @is_spare(byte) { now.bytes[byte] == was.bytes[byte] }
+  }
+}
+
+spec fn Model.only_links_differ(self, now: Region, was: Region) -> Bool {
+  @is_laid_out(now) and @spares(now, was)
+}
+
+spec fn Model.can_set(self, region: Region, link: Int) -> Bool {
+  @is_laid_out(region) and @is_link(link)
+}
+
+spec fn Model.is_set(self, now: Region, was: Region, link: Int, hole: Int) -> Bool {
+  @only_links_differ(now, was) and word(now, link) == hole and every other in 0..max_region_size {
+    if @is_link(other) and other != link { word(now, other) == word(was, other) }
+  }
+}
+
+proof fn link_written(model: Model, now: Region, was: Region, link: Int) {
+  require model.can_set(was, link), block.same_outside(now, was, link, link + word_size)
+  claim model.only_links_differ(now, was)
+  claim every other in 0..max_region_size {
+    if model.is_link(other) and other != link { word(now, other) == word(was, other) }
+  }
+
+  block.words_outside(now, was, link, link + word_size)
+  at = if model.size(link - next) != 0 {
+    link - next
+  } else if model.size(link - previous) != 0 {
+    link - previous
+  } else if is_large(model.size(link - left)) {
+    link - left
+  } else {
+    link - right
+  }
+
+  prove at + word_size <= link and link + 2 * word_size <= at + model.size(at)
+  prove every other in 0..max_region_size {
+    if other != at and model.size(other) != 0 {
+      other + model.size(other) <= at or at + model.size(at) <= other
+    }
+  }
+
+  prove every byte in link..link + word_size { model.uses(at, byte) and not model.is_spare(byte) }
+}
+
+spec fn Model.same_ring_links(self, now: Region, was: Region) -> Bool {
+  every at in 0..max_region_size {
+    if @size(at) != 0 {
+      word(now, at + next) == word(was, at + next)
+        and word(now, at + previous) == word(was, at + previous)
+    }
+  }
+}
+
+spec fn Model.same_children(self, now: Region, was: Region) -> Bool {
+  every at in 0..max_region_size {
+    if is_large(@size(at)) {
+      child(now, at, 0) == child(was, at, 0) and child(now, at, 1) == child(was, at, 1)
+    }
+  }
+}
+
+// No two links share an address.
+proof fn links_are_apart(model: Model, region: Region) {
+  require model.is_laid_out(region)
+  claim every at in 0..max_region_size {
+    if model.size(at) != 0 {
+      model.size(at + word_size) == 0
+        and model.size(at - word_size) == 0
+        and not model.is_tree_link(at + next)
+        and not model.is_tree_link(at + previous)
+        and at + model.size(at) <= max_region_size
+        and model.size(at) >= block.min_size
+    }
+  }
+}
+
+// Whatever is written clear of the holes leaves them as they were.
+pub proof fn valid_beside(holes: Holes, now: Region, was: Region, from: Int, to: Int) {
+  require holes.is_valid(was), holes.is_clear(from, to), block.same_outside(now, was, from, to)
+  claim holes.is_valid(now)
+
+  block.words_outside(now, was, from, to)
+  links_are_apart(holes.model, was)
+  rings_kept(holes.model, now, holes.model, was)
+  trees_kept(holes.model, now, holes.roots, holes.model, was, holes.roots)
+}
+
+// Rings don't depend on the trees.
+proof fn rings_kept(model: Model, now: Region, earlier: Model, was: Region) {
+  require model.sizes == earlier.sizes, model.firsts == earlier.firsts, model.ages == earlier.ages
+  require earlier.has_rings(was), earlier.has_firsts(), earlier.same_ring_links(now, was)
+  claim model.has_rings(now) and model.has_firsts()
+}
+
+// Trees don't depend on small holes, or on any that isn't first in its ring.
+proof fn trees_kept(
+  model: Model,
+  now: Region,
+  roots: [u32; bin_count],
+  earlier: Model,
+  was: Region,
+  old_roots: [u32; bin_count],
+) {
+  require earlier.has_trees(was, old_roots)
+  require every bin in small_bins..bin_count { roots[bin] == old_roots[bin] }
+  require every size in min_large_size..max_region_size {
+    at = earlier.firsts.get(size)
+    model.firsts.get(size) == at
+      and if at != nowhere {
+        model.size(at) == earlier.size(at)
+          and model.depths.get(size) == earlier.depths.get(size)
+          and child(now, at, 0) == child(was, at, 0)
+          and child(now, at, 1) == child(was, at, 1)
+      }
+  }
+
+  claim model.has_trees(now, roots)
+}
+
+// Adding
+
+// Its sizes have been written, but it isn't linked yet.
+spec fn Holes.is_new_hole(self, region: Region, at: Int, size: Int) -> Bool {
+  @has_room(region, at, size)
+    and word(region, at) == 2 * size + 1
+    and word(region, at + size - word_size) == size
+}
+
+// A hole that goes second takes the first one's age, and that gets a lower one.
+spec fn Model.with_hole(self, at: Int, size: Int, depth: Int) -> Model {
+  first = @firsts.get(size)
+  if first == nowhere {
+    return Model {
+      ..self,
+      sizes: @sizes.set(at, size),
+      firsts: @firsts.set(size, at),
+      depths: @depths.set(size, depth),
+    }
+  }
+
+  ages = @ages.set(at, @ages.get(first)).set(first, @ages.get(first) - 1)
+  Model { ..self, sizes: @sizes.set(at, size), ages }
+}
+
+proof fn marks_are_owned(model: Model, now: Region, marked: Region, was: Region, at: Int) {
+  require model.spares(now, marked),
+    model.size(at) >= block.min_size,
+    marked.bytes.size == was.bytes.size
+  require every byte in 0..was.bytes.size {
+    model.uses(at, byte) or marked.bytes[byte] == was.bytes[byte]
+  }
+
+  claim model.spares(now, was)
+}
+
+spec fn second_after(region: Region, first: Int, at: Int) -> Int {
+  if first == at { at } else { word(region, first + next) }
+}
+
+spec fn Model.can_join(self, region: Region, first: Int, at: Int) -> Bool {
+  @is_laid_out(region)
+    and @size(first) != 0
+    and @size(at) != 0
+    and @size(second_after(region, first, at)) != 0
+}
+
+spec fn Model.is_joined(self, now: Region, was: Region, first: Int, at: Int) -> Bool {
+  second = second_after(was, first, at)
+  @only_links_differ(now, was) and every link in 0..max_region_size {
+    if @is_link(link) {
+      word(now, link)
+        == if link == second + previous or link == first + next {
+          at
+        } else if link == at + previous {
+          first
+        } else if link == at + next {
+          second
+        } else {
+          word(was, link)
+        }
+    }
+  }
+}
+
+proof fn ready_to_join(holes: Holes, region: Region, at: Int, size: Int, depth: Int) {
+  require holes.is_valid(region), holes.is_new_hole(region, at, size)
+
+  spec model = holes.model.with_hole(at, size, depth)
+  claim holes.size_at(at) == 0 and model.has_firsts()
+  claim model.can_join(region, model.firsts.get(size), at)
+
+  links_are_apart(holes.model, region)
+}
+
+proof fn ring_joined(holes: Holes, now: Region, was: Region, at: Int, size: Int, depth: Int) {
+  require holes.is_valid(was), holes.is_new_hole(was, at, size)
+  require holes.model.with_hole(at, size, depth)
+    .is_joined(now, was, holes.model.with_hole(at, size, depth).firsts.get(size), at)
+
+  spec model = holes.model.with_hole(at, size, depth)
+  claim model.has_rings(now)
+  claim model.same_children(now, was)
+
+  ready_to_join(holes, was, at, size, depth)
+  links_are_apart(model, was)
+  first = model.firsts.get(size)
+  second = second_after(was, first, at)
+  prove every other in 0..max_region_size {
+    if model.size(other) != 0 {
+      word(now, other + next)
+          == (if other == first {
+            at
+          } else if other == at {
+            second
+          } else {
+            word(was, other + next)
+          })
+        and word(now, other + previous)
+          == (if other == second {
+            at
+          } else if other == at {
+            first
+          } else {
+            word(was, other + previous)
+          })
+    }
+  }
+
+  prove every other in 0..max_region_size {
+    if model.size(other) != 0 { model.is_in_ring(now, other) }
+  }
+}
+
+spec fn Model.depth_below(self, above: Int) -> Int {
+  if above == nowhere { 0 } else { @depth(above) + 1 }
+}
+
+// The size's path goes from the hole `above`, or from the bin, through the link `parent` to
+// `first`.
+spec fn Model.leads_to(
+  self,
+  region: Region,
+  roots: [u32; bin_count],
+  above: Int,
+  parent: Int,
+  first: Int,
+  size: Int,
+) -> Bool {
+  is_large(size)
+    and (first == nowhere or @is_on_path(first, size, @depth_below(above)))
+    and if above == nowhere {
+      parent == nowhere and first == roots[prefix(size, 0)]
+    } else {
+      @is_on_path(above, size, @depth(above))
+        and @depth(above) >= 0
+        and parent == above + left + turn(size, @depth(above)) * word_size
+        and first == word(region, parent)
+    }
+}
+
+spec fn Model.is_position(
+  self,
+  region: Region,
+  roots: [u32; bin_count],
+  position: Position,
+  size: Int,
+) -> Bool {
+  position.bin == prefix(size, 0)
+    and @leads_to(region, roots, position.above, position.parent, position.first, size)
+}
+
+// Only the position's link has changed, apart from the children of the hole that it now leads to.
+spec fn Model.is_attached(
+  self,
+  now: Region,
+  roots: [u32; bin_count],
+  was: Region,
+  old_roots: [u32; bin_count],
+  parent: Int,
+  size: Int,
+  hole: Int,
+) -> Bool {
+  (every bin in small_bins..bin_count {
+    roots[bin]
+      == if parent == nowhere and bin == prefix(size, 0) { hole } else { Int(old_roots[bin]) }
+  })
+    and every at in 0..max_region_size {
+      if @is_node(at) and at != hole {
+        child(now, at, 0) == (if at + left == parent { hole } else { child(was, at, 0) })
+          and child(now, at, 1) == (if at + right == parent { hole } else { child(was, at, 1) })
+      }
+    }
+}
+
+proof fn leaf_added(
+  model: Model,
+  now: Region,
+  roots: [u32; bin_count],
+  holes: Holes,
+  was: Region,
+  position: Position,
+  at: Int,
+  size: Int,
+) {
+  require holes.is_valid(was),
+    holes.is_new_hole(was, at, size),
+    holes.model.is_position(was, holes.roots, position, size)
+  require position.first == nowhere, holes.model.firsts.get(size) == nowhere
+  require model == holes.model.with_hole(at, size, holes.model.depth_below(position.above))
+  require holes.model.is_attached(now, roots, was, holes.roots, position.parent, size, at)
+  require child(now, at, 0) == nowhere, child(now, at, 1) == nowhere
+  claim model.has_trees(now, roots)
+
+  earlier = holes.model
+  above = position.above
+  links_are_apart(earlier, was)
+  prove earlier.size(at) == 0
+  depth = earlier.depth_below(above)
+  if above != nowhere {
+    bins.same_way_down(size, earlier.size(above), depth - 1)
+    one_step_down(depth - 1)
+  }
+
+  // Nothing was below the new leaf, and all that's above it leads there.
+  prove every other in 0..max_region_size {
+    if earlier.is_in_tree(other) and earlier.depths.get(other) >= depth {
+      prefix(other, depth) != prefix(size, depth)
+    }
+  }
+
+  prove every other in 0..max_region_size {
+    own = earlier.depths.get(other)
+    if earlier.is_in_tree(other) and own < depth and prefix(other, own) == prefix(size, own) {
+      child(now, earlier.firsts.get(other), turn(size, own)) != nowhere
+    }
+  }
+}
