@@ -98,13 +98,24 @@ pub inline fn Holes.add(edit self, edit region: Region, at: Address, size: Block
 }
 
 pub inline fn Holes.remove(edit self, edit region: Region, at: Address, size: BlockSize) {
+  spec is_sound = (old self).is_valid(old region) and size > 0 and (old self).size_at(at) == size
+  claim if is_sound { @is_valid(region) and (old self).spares(region, old region) }
+  claim @is_resized(old self, at, 0)
+
   if size >= min_large_size { return @remove_large(edit region, at, size) }
   bin = size / word_size
+  proof if is_sound { ready_to_leave(self, region, at) }
   after = u32(@leave_ring(edit region, at))
   root = @roots[bin]
   is_alone = after == at
   @roots[bin] = (root ^ ((root ^ after) & mask_if(root == at))) & ~mask_if(is_alone)
+  prove @roots[bin] == if is_alone { 0 } else if root == at { after } else { root }
   @occupied.remove_if(bin, is_alone)
+  @model = proof_only(@model.without_hole(at, after))
+  proof if is_sound {
+    ring_left(old self, region, old region, at)
+    trees_kept(@model, region, @roots, old @model, old region, old @roots)
+  }
 }
 
 // Asks the cache for the hole of this size that will be used next, and the header after it.
@@ -199,6 +210,9 @@ inline fn Holes.join_ring(self, edit region: Region, first: Address, at: Address
 
 // Returns the hole that came next, which is the same one if it was alone.
 inline fn Holes.leave_ring(self, edit region: Region, at: Address) -> Address {
+  claim result == word(old region, at + next)
+  claim if @model.can_leave(old region, at) { @model.has_left(region, old region, at) }
+
   (before, after) = (get(region, at + previous), get(region, at + next))
   @set(edit region, before + next, after)
   @set(edit region, after + previous, before)
@@ -262,17 +276,71 @@ inline fn Holes.attach(edit self, edit region: Region, position: Position, hole:
 }
 
 fn Holes.remove_large(edit self, edit region: Region, at: Address, size: BlockSize) {
+  spec is_sound = (old self).is_valid(old region) and size > 0 and (old self).size_at(at) == size
+  claim if is_sound { @is_valid(region) and (old self).spares(region, old region) }
+  claim @is_resized(old self, at, 0)
+
   position = @position_of(region, size)
-  var heir = @leave_ring(edit region, at)
-  if position.first != at { return }
+  proof if is_sound { ready_to_leave(self, region, at) }
+  after = @leave_ring(edit region, at)
+  proof if is_sound {
+    ring_left(self, region, old region, at)
+    trees_kept(@model, region, @roots, @model, old region, @roots)
+  }
+
+  if position.first != at {
+    @model = proof_only(@model.without_hole(at, after))
+    proof if is_sound {
+      trees_kept(@model, region, @roots, old @model, region, @roots)
+    }
+
+    return
+  }
 
   // Any descendant can take the hole's place, since its size starts with the same bits.
-  if heir == at { heir = @detach_leaf(edit region, at) }
+  spec ringless = region
+  heir = if after == at { @detach_leaf(edit region, at) } else { after }
+  spec detached = region
   if heir != nowhere {
     @set_children(edit region, heir, get(region, at + left), get(region, at + right))
   }
 
+  spec adopted = region
   @attach(edit region, position, heir)
+  prove if is_sound { @spares(adopted, detached) }
+  prove if is_sound { @spares(region, detached) }
+  prove if is_sound { @spares(detached, old region) }
+  prove if is_sound { @spares(region, old region) }
+  prove if is_sound { @model.same_ring_links(region, ringless) }
+  prove if is_sound {
+    @model.is_attached(region, @roots, detached, old @roots, position.parent, size, heir)
+  }
+
+  prove if is_sound { @model.is_position(detached, old @roots, position, size) }
+  @model = proof_only(@model.without_hole(at, after).with_depth(@size_at(heir), @model.depth(at)))
+  proof if is_sound {
+    earlier = old @model
+    rings_kept(@model, region, earlier.without_hole(at, after), ringless)
+    layout_kept(@model, earlier, region)
+    if heir == nowhere {
+      leaf_removed(
+        earlier,
+        region,
+        @roots,
+        detached,
+        old @roots,
+        position.above,
+        position.parent,
+        at,
+      )
+      trees_kept(@model, region, @roots, earlier.without_node(at), region, @roots)
+    } else {
+      pruned = if after == at { earlier.without_node(heir) } else { earlier }
+      layout_kept(pruned, earlier, detached)
+      heir_attached(pruned, region, @roots, detached, old @roots, position, at, heir)
+      trees_kept(@model, region, @roots, pruned.with_heir(at, heir), region, @roots)
+    }
+  }
 }
 
 fn first_turn(path: u32) -> Int { left + Int(path >> 31) * word_size }
@@ -434,22 +502,48 @@ fn Holes.smallest_in_tree(self, region: Region, root: Address) -> Address {
 
 // Takes a leaf from below a hole and returns it, or returns nowhere if the hole is a leaf itself.
 fn Holes.detach_leaf(self, edit region: Region, root: Address) -> Address {
+  spec is_tree =
+    @model.is_laid_out(old region) and @model.has_trees(old region, @roots) and @model.is_node(root)
+  claim if result == nowhere {
+    region == old region and leftmost_child(region, root) == nowhere
+  }
+
+  claim if is_tree and result != nowhere {
+    @model.is_detached(region, old region, @roots, result, root)
+  }
+
   var parent = leftmost_link(region, root)
   if get(region, parent) == nowhere { return nowhere }
+  spec var above = root
   loop {
+    invariant region == old region and word(region, parent) != nowhere
+    invariant parent == above + if child(region, above, 0) == nowhere { right } else { left }
+    invariant if is_tree {
+      @model.is_node(above) and @model.is_under(@size_at(above), root)
+    }
+
     hole = get(region, parent)
+    proof if is_tree { goes_down(@model, region, @roots, root, above, hole) }
     below = leftmost_link(region, hole)
     if get(region, below) == nowhere {
       @set(edit region, parent, nowhere)
+      proof if is_tree {
+        links_are_apart(@model, old region)
+        leaf_removed(@model, region, @roots, old region, @roots, above, parent, hole)
+      }
+
       return hole
     }
 
+    spec above = hole
     parent = below
   }
 }
 
 // The address of a hole's left link if that leads somewhere, and otherwise of its right one.
 fn leftmost_link(region: Region, hole: Address) -> Link {
+  claim result == hole + if child(region, hole, 0) == nowhere { right } else { left }
+
   hole + left + Int(get(region, hole + left) == nowhere) * word_size
 }
 

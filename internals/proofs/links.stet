@@ -367,3 +367,211 @@ proof fn leaf_added(
     }
   }
 }
+
+// Removing
+
+// `after` is the next hole in its ring.
+spec fn Model.without_hole(self, at: Int, after: Int) -> Model {
+  first = @firsts.get(@size(at))
+  heir = if after == at { nowhere } else { after }
+  Model {
+    ..self,
+    sizes: @sizes.set(at, 0),
+    firsts: @firsts.set(@size(at), if first == at { heir } else { first }),
+  }
+}
+
+spec fn Model.with_depth(self, size: Int, depth: Int) -> Model {
+  Model { ..self, depths: @depths.set(size, depth) }
+}
+
+// These two only describe a tree partway through a change, and have no rings to match.
+spec fn Model.without_node(self, at: Int) -> Model {
+  Model { ..self, firsts: @firsts.set(@size(at), nowhere) }
+}
+
+spec fn Model.with_heir(self, at: Int, heir: Int) -> Model {
+  Model {
+    ..self,
+    firsts: @firsts.set(@size(at), nowhere).set(@size(heir), heir),
+    depths: @depths.set(@size(heir), @depth(at)),
+  }
+}
+
+proof fn layout_kept(model: Model, earlier: Model, region: Region) {
+  require earlier.is_laid_out(region)
+  require every at in 0..max_region_size {
+    model.size(at) == 0 or model.size(at) == earlier.size(at)
+  }
+
+  claim model.is_laid_out(region)
+}
+
+spec fn Model.can_leave(self, region: Region, at: Int) -> Bool {
+  @is_laid_out(region)
+    and @size(word(region, at + previous)) != 0
+    and @size(word(region, at + next)) != 0
+}
+
+spec fn Model.has_left(self, now: Region, was: Region, at: Int) -> Bool {
+  (before, after) = (word(was, at + previous), word(was, at + next))
+  @only_links_differ(now, was) and every link in 0..max_region_size {
+    if @is_link(link) {
+      word(now, link)
+        == if link == after + previous {
+          before
+        } else if link == before + next {
+          after
+        } else {
+          word(was, link)
+        }
+    }
+  }
+}
+
+proof fn ready_to_leave(holes: Holes, region: Region, at: Int) {
+  require holes.is_valid(region), holes.size_at(at) != 0
+  claim holes.model.can_leave(region, at) and holes.model.is_in_ring(region, at)
+  claim holes.size_at(at) % word_size == 0 and holes.model.firsts.get(holes.size_at(at)) != nowhere
+  claim if word(region, at + next) == at { holes.model.firsts.get(holes.size_at(at)) == at }
+}
+
+proof fn ring_left(holes: Holes, now: Region, was: Region, at: Int) {
+  require holes.is_valid(was), holes.size_at(at) != 0, holes.model.has_left(now, was, at)
+
+  spec model = holes.model.without_hole(at, word(was, at + next))
+  claim model.is_laid_out(now) and model.has_firsts()
+  claim model.has_rings(now)
+  claim holes.model.same_children(now, was)
+
+  ready_to_leave(holes, was, at)
+  links_are_apart(holes.model, was)
+  layout_kept(model, holes.model, now)
+  (before, after) = (word(was, at + previous), word(was, at + next))
+  prove every other in 0..max_region_size {
+    if model.size(other) != 0 {
+      word(now, other + next) == (if other == before { after } else { word(was, other + next) })
+        and word(now, other + previous)
+          == (if other == after { before } else { word(was, other + previous) })
+    }
+  }
+
+  prove every other in 0..max_region_size {
+    if model.size(other) != 0 { model.is_in_ring(now, other) }
+  }
+}
+
+// The leaf was under `root`, and only the link that led to it has changed.
+spec fn Model.is_detached(
+  self,
+  now: Region,
+  was: Region,
+  roots: [u32; bin_count],
+  leaf: Int,
+  root: Int,
+) -> Bool {
+  @is_node(leaf)
+    and leaf != root
+    and @is_under(@size(leaf), root)
+    and @depth(leaf) > @depth(root)
+    and @only_links_differ(now, was)
+    and @without_node(leaf).has_trees(now, roots)
+    and every link in 0..max_region_size {
+      if @is_link(link) and word(now, link) != word(was, link) {
+        @is_tree_link(link) and word(was, link) == leaf
+      }
+    }
+}
+
+proof fn goes_down(
+  model: Model,
+  region: Region,
+  roots: [u32; bin_count],
+  root: Int,
+  above: Int,
+  at: Int,
+) {
+  require model.has_trees(region, roots),
+    model.is_node(above),
+    model.is_under(model.size(above), root)
+  require at != nowhere, at == leftmost_child(region, above)
+
+  spec parent = above + if child(region, above, 0) == nowhere { right } else { left }
+  claim model.is_node(at)
+    and model.is_under(model.size(at), root)
+    and model.depth(at) > model.depth(root)
+  claim model.leads_to(region, roots, above, parent, at, model.size(at))
+
+  split_at_node(model, region, roots, above)
+  bins.same_way_down(model.size(at), model.size(above), model.depth(above))
+}
+
+proof fn leaf_removed(
+  model: Model,
+  now: Region,
+  roots: [u32; bin_count],
+  was: Region,
+  old_roots: [u32; bin_count],
+  above: Int,
+  parent: Int,
+  at: Int,
+) {
+  require model.is_laid_out(was), model.has_trees(was, old_roots), model.is_node(at)
+  require model.leads_to(was, old_roots, above, parent, at, model.size(at)),
+    leftmost_child(was, at) == nowhere
+  require model.is_attached(now, roots, was, old_roots, parent, model.size(at), nowhere)
+  claim model.without_node(at).has_trees(now, roots)
+
+  links_are_apart(model, was)
+  split_at_node(model, was, old_roots, at)
+  only_parent(model, was, old_roots, above, parent, at)
+  if above != nowhere { one_step_down(model.depth(above)) }
+}
+
+// No other link leads to a node.
+proof fn only_parent(
+  model: Model,
+  region: Region,
+  roots: [u32; bin_count],
+  above: Int,
+  parent: Int,
+  at: Int,
+) {
+  require model.has_trees(region, roots), model.is_node(at)
+  require model.leads_to(region, roots, above, parent, at, model.size(at))
+  claim every other in 0..max_region_size {
+    if model.is_node(other) {
+      (child(region, other, 0) != at or other + left == parent)
+        and (child(region, other, 1) != at or other + right == parent)
+    }
+  }
+
+  claim every bin in small_bins..bin_count {
+    roots[bin] != at or (parent == nowhere and bin == prefix(model.size(at), 0))
+  }
+}
+
+proof fn heir_attached(
+  model: Model,
+  now: Region,
+  roots: [u32; bin_count],
+  was: Region,
+  old_roots: [u32; bin_count],
+  position: Position,
+  at: Int,
+  heir: Int,
+) {
+  require model.is_laid_out(was), model.has_trees(was, old_roots), model.is_node(at)
+  require position.first == at, model.is_position(was, old_roots, position, model.size(at))
+  require heir != at,
+    is_large(model.size(heir)),
+    model.size(heir) == model.size(at) or not model.is_in_tree(model.size(heir))
+  require prefix(model.size(heir), model.depth(at)) == prefix(model.size(at), model.depth(at))
+  require model.is_attached(now, roots, was, old_roots, position.parent, model.size(at), heir)
+  require child(now, heir, 0) == child(was, at, 0), child(now, heir, 1) == child(was, at, 1)
+  claim model.with_heir(at, heir).has_trees(now, roots)
+
+  links_are_apart(model, was)
+  only_parent(model, was, old_roots, position.above, position.parent, at)
+  bins.same_way_down(model.size(heir), model.size(at), model.depth(at))
+}
