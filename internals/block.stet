@@ -7,9 +7,20 @@
 // index entry. It lives in the block, so one hole is all that a newcomer needs. A hole repeats its
 // size at its end so that the record after it can find its start.
 
+part proofs/records
+
+import ./proofs/table { Table }
+
 // Only this package writes a region, so the sizes and links in it are trusted. It has a type of its
-// own so that a caller's bytes can't be passed in its place.
-pub data Region { bytes: List<u8> }
+// own so that a caller's bytes can't be passed in its place. The other fields are only for
+// proofs, and say which records the bytes are meant to hold, and what's in their tags.
+pub data Region {
+  bytes: List<u8>,
+  records: ProofOnly<Records> = proof_only(no_records(0)),
+  links: ProofOnly<Table<Int>> = proof_only(:filled(nowhere)),
+  slacks: ProofOnly<Table<Int>> = proof_only(:filled(0)),
+  follows: ProofOnly<Table<Bool>> = proof_only(:filled(false)),
+}
 
 // Addresses and lengths have 31 bits.
 pub const max_region_size = 1 << 31
@@ -35,36 +46,11 @@ pub inline fn size_for(length: Size) -> Int {
   max((header_size + length + word_size - 1) / word_size * word_size, min_size)
 }
 
-// Only the bytes from `from` to `to` may differ.
-pub spec fn same_outside(now: Region, was: Region, from: Int, to: Int) -> Bool {
-  now.bytes.size == was.bytes.size and every i in 0..was.bytes.size {
-    if i < from or i >= to { now.bytes[i] == was.bytes[i] }
-  }
+pub fn is_hole(region: Region, at: Address) -> Bool {
+  claim result == (word(region, at) % 2 == 1)
+
+  (region.bytes.load_le32(at) & 1) == 1
 }
-
-pub spec fn word(region: Region, at: Int) -> Int {
-  opaque
-
-  claim 0 <= result < 1 << 32
-
-  if 0 <= at <= region.bytes.size - word_size { Int(region.bytes.load_le32(at)) } else { 0 }
-}
-
-pub proof fn words_outside(now: Region, was: Region, from: Int, to: Int) {
-  require same_outside(now, was, from, to)
-  claim every at in 0..max_region_size {
-    if at + word_size <= from or at >= to { word(now, at) == word(was, at) }
-  }
-}
-
-// A record with exactly these bytes starts here.
-pub spec fn holds(region: Region, at: Address, bytes: [u8]) -> Bool {
-  at + header_size + bytes.size <= region.bytes.size
-    and region.bytes.load_le32(at) == 2 * bytes.size
-    and every i in 0..bytes.size { region.bytes[at + header_size + i] == bytes[i] }
-}
-
-pub fn is_hole(region: Region, at: Address) -> Bool { (region.bytes.load_le32(at) & 1) == 1 }
 
 // Records
 
@@ -72,7 +58,7 @@ pub fn is_hole(region: Region, at: Address) -> Bool { (region.bytes.load_le32(at
 pub inline fn write_record(edit region: Region, at: Address, record: [u8], slack: Int) {
   require header_size + record.size <= region.bytes.size - at
   claim holds(region, at, record)
-  claim tag(region, at) == Tag { link: nowhere, slack, follows_hole: false }
+  claim tag_at(region, at) == Tag { link: nowhere, slack, follows_hole: false }
   claim same_outside(region, old region, at, at + header_size + record.size)
 
   region.bytes.store_le32(at, u32(record.size) << 1)
@@ -111,7 +97,7 @@ pub inline fn slide_record(edit region: Region, at: Address, to: Address) {
     same_outside(region, old region, to, max(at, end - (at - to)))
   }
 
-  claim tag(region, to) == Tag { link: nowhere, slack: 0, follows_hole: false }
+  claim tag_at(region, to) == Tag { link: nowhere, slack: 0, follows_hole: false }
 
   size = header_size + length(region, at)
   if 2 * piece_size < size <= short_size
@@ -134,15 +120,34 @@ pub inline fn slide_record(edit region: Region, at: Address, to: Address) {
 }
 
 pub inline fn record(region: Region, at: Address) -> [u8] {
-  claim if not is_hole(region, at) { holds(region, at, result) }
+  claim if region.has(at) { result == region.records.at(at).bytes }
 
   region.bytes[at + header_size..at + header_size + length(region, at)]
 }
 
-pub fn length(region: Region, at: Address) -> Size { Int(region.bytes.load_le32(at) >> 1) }
-pub fn slack(region: Region, at: Address) -> Int { tag(region, at).slack }
-pub fn link(region: Region, at: Address) -> Address { tag(region, at).link }
-pub fn follows_hole(region: Region, at: Address) -> Bool { tag(region, at).follows_hole }
+pub fn length(region: Region, at: Address) -> Size {
+  claim if region.has(at) { result == region.records.at(at).bytes.size }
+
+  Int(region.bytes.load_le32(at) >> 1)
+}
+
+pub fn slack(region: Region, at: Address) -> Int {
+  claim if region.has(at) { result == region.slacks.get(at) }
+
+  tag(region, at).slack
+}
+
+pub fn link(region: Region, at: Address) -> Address {
+  claim if region.has(at) { result == region.links.get(at) }
+
+  tag(region, at).link
+}
+
+pub fn follows_hole(region: Region, at: Address) -> Bool {
+  claim if region.has(at) { result == region.follows.get(at) }
+
+  tag(region, at).follows_hole
+}
 
 // Asks the cache for the first four lines of a record, whose length isn't known until they come.
 pub inline fn prefetch_start(region: Region, at: Address) {
@@ -162,24 +167,36 @@ pub inline fn size(region: Region, at: Address) -> Int {
 }
 
 pub inline fn set_link(edit region: Region, at: Address, link: Address) {
-  claim tag(region, at) == Tag { ..tag(old region, at), link }
-  claim same_outside(region, old region, at + word_size, at + header_size)
+  claim region.links == (old region).links.set(at, link)
+  claim if (old region).has(at) {
+    region.is_relinked(old region) and region.heap() == (old region).heap()
+  }
 
   region.bytes.store_le32(at + word_size, pack(Tag { ..tag(region, at), link }))
+  region.links = proof_only(region.links.set(at, link))
+  proof if (old region).has(at) { tag_written(region, old region, at) }
 }
 
 pub inline fn set_follows_hole(edit region: Region, at: Address, follows_hole: Bool) {
-  claim tag(region, at) == Tag { ..tag(old region, at), follows_hole }
+  claim region.follows == (old region).follows.set(at, follows_hole)
   claim same_outside(region, old region, at + word_size, at + header_size)
+  claim if (old region).has(at) { region.is_sound() }
 
-  word = region.bytes.load_le32(at + word_size)
-  region.bytes.store_le32(at + word_size, (word & ~1) | u32(Int(follows_hole)))
+  packed = region.bytes.load_le32(at + word_size)
+  region.bytes.store_le32(at + word_size, (packed & ~1) | u32(Int(follows_hole)))
+  region.follows = proof_only(region.follows.set(at, follows_hole))
+  prove tag_at(region, at) == Tag { ..tag_at(old region, at), follows_hole }
+  proof if (old region).has(at) { tag_written(region, old region, at) }
 }
 
 // A record's second word. The link and the slack are whole words, so their low bits aren't stored.
-type Tag { link: Int, slack: Int, follows_hole: Bool }
+pub data Tag { link: Int, slack: Int, follows_hole: Bool }
 
-fn tag(region: Region, at: Address) -> Tag { unpack(region.bytes.load_le32(at + word_size)) }
+fn tag(region: Region, at: Address) -> Tag {
+  claim result == tag_at(region, at)
+
+  unpack(region.bytes.load_le32(at + word_size))
+}
 
 fn pack(tag: Tag) -> u32 {
   require 0 <= tag.link < max_region_size, tag.link % word_size == 0
@@ -276,5 +293,7 @@ pub fn hole_size(region: Region, at: Address) -> BlockSize {
 
 // The size of the hole that ends at this address.
 pub fn hole_size_before(region: Region, end: Address) -> BlockSize {
+  claim result == word(region, end - word_size)
+
   region.bytes.load_le32(end - word_size)
 }

@@ -72,7 +72,7 @@ pub fn Holes.new() -> Holes {
     if region.bytes.size <= max_region_size { result.is_valid(region) }
   }
 
-  spec empty = Model { sizes: :zeros, firsts: :zeros, ages: :zeros, depths: :zeros }
+  spec empty = Model { sizes: :filled(0), firsts: :filled(0), ages: :filled(0), depths: :filled(0) }
   Holes { roots: [u32(nowhere); bin_count], occupied: BinSet.new(), model: proof_only(empty) }
 }
 

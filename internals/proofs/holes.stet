@@ -4,7 +4,7 @@ part of holes
 
 // `sizes` has the size of the hole at each address, or 0. The rest say how the holes are linked:
 // which starts each size's ring, the order of the holes in a ring, and how deep each large size is.
-pub spec data Model { sizes: Table, firsts: Table, ages: Table, depths: Table }
+pub spec data Model { sizes: Table<Int>, firsts: Table<Int>, ages: Table<Int>, depths: Table<Int> }
 
 pub spec fn Model.size(self, at: Int) -> Int {
   if 0 < at < max_region_size { @sizes.get(at) } else { 0 }

@@ -1,13 +1,18 @@
-// A number for each number, which is 0 until it's set. Only proofs use it, where a SpecMap's values
-// would be limited to 64 bits.
+// A value for each number. Only proofs use it, where a SpecMap's numbers would be limited to 64
+// bits.
 
-pub spec type Table = zeros | entry(Int, Int, Table)
+pub spec type Table<V: Exact> =
+  | filled(V)
+  | entry(Int, V, Table<V>)
+  | entries(List<Int>, V, Table<V>)
 
-pub spec fn Table.get(self, key: Int) -> Int {
+pub spec fn Table.get(self, key: Int) -> V {
   match self {
-    :zeros => 0
+    :filled(value) => value
     :entry(latest, value, rest) => if key == latest { value } else { rest.get(key) }
+    :entries(keys, value, rest) => if keys.has(key) { value } else { rest.get(key) }
   }
 }
 
-pub spec fn Table.set(self, key: Int, value: Int) -> Table { :entry(key, value, self) }
+pub spec fn Table.set(self, key: Int, value: V) -> Table<V> { :entry(key, value, self) }
+pub spec fn Table.set_all(self, keys: [Int], value: V) -> Table<V> { :entries(keys, value, self) }
