@@ -108,7 +108,12 @@ pub simd fn Workspace.push<E>(edit self, record: [u8], emit: fn(Int, [u8]) fails
   hole = @make_room(record.size, emit)
   @queue.settle(edit @region)
   ranked = @queue.rank(record)
-  @arena.place(edit @region, hole, record)
+  @arena.place(
+    edit @region,
+    hole,
+    record,
+    proof_only(block.Entry { bytes: record, key: [], run: 0 }),
+  )
   @queue.add(edit @region, hole, ranked)
   stats.count_accepted(edit @stats, record.size)
 }

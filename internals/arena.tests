@@ -2,7 +2,7 @@ import random
 
 fn Arena.insert(edit self, edit region: Region, record: [u8]) -> Int? {
   hole = try @find_hole(region, record.size)
-  @place(edit region, hole, record)
+  @place(edit region, hole, record, proof_only(Entry { bytes: record, key: [], run: 0 }))
   hole
 }
 

@@ -575,3 +575,58 @@ proof fn heir_attached(
   only_parent(model, was, old_roots, position.above, position.parent, at)
   bins.same_way_down(model.size(heir), model.size(at), model.depth(at))
 }
+
+// What this means for the rest of the region
+
+// Whatever is written outside the holes leaves them as they were.
+pub proof fn valid_kept(holes: Holes, now: Region, was: Region) {
+  require holes.is_valid(was), now.bytes.size == was.bytes.size
+  require every at in 0..max_region_size {
+    if holes.size_at(at) != 0 { block.same_inside(now, was, at, at + holes.size_at(at)) }
+  }
+
+  claim holes.is_valid(now)
+
+  links_are_apart(holes.model, was)
+  prove every at in 0..max_region_size {
+    size = holes.size_at(at)
+    if size != 0 {
+      word(now, at) == word(was, at)
+        and word(now, at + size - word_size) == word(was, at + size - word_size)
+        and word(now, at + next) == word(was, at + next)
+        and word(now, at + previous) == word(was, at + previous)
+        and (not is_large(size)
+          or child(now, at, 0) == child(was, at, 0) and child(now, at, 1) == child(was, at, 1))
+    }
+  } by {
+    block.words_inside(now, was, at, at + holes.size_at(at))
+  }
+
+  rings_kept(holes.model, now, holes.model, was)
+  trees_kept(holes.model, now, holes.roots, holes.model, was, holes.roots)
+}
+
+pub proof fn spared_between(holes: Holes, now: Region, was: Region, from: Int, to: Int) {
+  require holes.spares(now, was)
+  require every at in 0..max_region_size {
+    end = at + holes.size_at(at)
+    end == at
+      or end <= from
+      or to <= at
+      or (at + right + word_size <= from and to <= end - word_size)
+  }
+
+  claim block.same_inside(now, was, from, to)
+
+  prove every byte in from..to { holes.model.is_spare(byte) }
+}
+
+pub proof fn holes_are_marked(holes: Holes, region: Region) {
+  require holes.is_valid(region)
+  claim every at in 0..max_region_size {
+    size = holes.size_at(at)
+    if size != 0 {
+      word(region, at) == 2 * size + 1 and word(region, at + size - word_size) == size
+    }
+  }
+}
