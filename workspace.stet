@@ -171,11 +171,13 @@ fn Workspace.compact(edit self) {
     from = @arena.start
   }
 
-  moved_bytes = @arena.compact(edit @region, from, (edit region, at) => {
-    @queue.add(edit region, at, @queue.rank(block.record(region, at)))
-  })
+  var sweep = @arena.start_sweep(@region, from)
+  while @arena.slide_next(edit @region, edit sweep) is some(at) {
+    @queue.add(edit @region, at, @queue.rank(block.record(@region, at)))
+  }
 
-  stats.count_compaction(edit @stats, moved_bytes)
+  @arena.finish_sweep(edit @region, sweep)
+  stats.count_compaction(edit @stats, sweep.moved_bytes)
 }
 
 fn Workspace.emit_first<E>(edit self, first: queue.First, emit: fn(Int, [u8]) fails E) fails E {

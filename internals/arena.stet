@@ -266,37 +266,92 @@ inline fn Arena.take_hole(
   proof if is_sound { records_spared(old @holes, region, old region) }
 }
 
-// Slides all the records together, which leaves one hole at the end, and returns how many of their
-// bytes moved. Each record from `from` on loses its link, and `settled` is told where it now is.
-pub fn Arena.compact(
-  edit self,
-  edit region: Region,
-  from: Address,
-  settled: fn(edit Region, Address),
-) -> Int {
+// A compaction slides all the records together, which leaves one hole at the end. It has packed
+// those below `to`, and hasn't yet reached those from `at` on.
+pub type Sweep { at: Address, pub readonly to: Address, pub readonly moved_bytes: Int = 0 }
+
+pub spec fn Arena.is_sweeping(self, region: Region, sweep: Sweep) -> Bool {
+  @is_around(region)
+    and @start <= sweep.to <= sweep.at
+    and @is_packed(region, sweep.to, sweep.at)
+    and @is_tiled(region, sweep.at)
+    and @has_hole_marks(region, sweep.at)
+}
+
+// Until `finish_sweep`, nothing else may be asked of the arena.
+pub fn Arena.start_sweep(self, region: Region, from: Address) -> Sweep {
   require @hole_bytes > 0, from == @start or from == @packed_end
+  claim result.to == from and if @is_valid(region) { @is_sweeping(region, result) }
 
-  var at = from, to = from, moved_bytes = 0
-  while at < @end {
-    if block.is_hole(region, at) {
-      at += block.hole_size(region, at)
-      continue
-    }
+  proof if @is_valid(region) { sweep_started(self, region, from) }
+  Sweep { at: from, to: from }
+}
 
-    length = block.length(region, at)
-    next = at + block.size(region, at)
-    region.bytes.prefetch(next)
-    if to != at { moved_bytes += length }
-    block.slide_record(edit region, at, to)
-    settled(edit region, to)
-    at = next
-    to += block.size_for(length)
+// Slides the next record, which loses its link, and returns where it now is.
+pub inline fn Arena.slide_next(self, edit region: Region, edit sweep: Sweep) -> Address? {
+  spec is_sound = @is_sweeping(old region, old sweep)
+  claim if is_sound {
+    @is_sweeping(region, sweep) and region.heap() == (old region).heap()
+  }
+
+  claim if result is some(to) {
+    to == old sweep.to and if is_sound { is_slid(region, old region, to, sweep.to) }
+  } else {
+    region == old region and sweep.to == old sweep.to and @is_swept(sweep)
+  }
+
+  var at = sweep.at
+  while at < @end and block.is_hole(region, at) {
+    invariant if is_sound { @is_sweeping(region, Sweep { ..sweep, at }) }
+
+    proof if is_sound { hole_passed(self, region, sweep.to, at) }
+    at += block.hole_size(region, at)
+  }
+
+  sweep.at = at
+  if at >= @end { return none }
+  proof if is_sound { hole_passed(self, region, sweep.to, at) }
+  (to, length) = (sweep.to, block.length(region, at))
+  sweep.at += block.size(region, at)
+  sweep.to += block.size_for(length)
+  region.bytes.prefetch(sweep.at)
+  if to != at { sweep.moved_bytes += length }
+  block.slide_record(edit region, at, to)
+  spec bare = region
+  region.records = proof_only(region.records.with_move(at, to))
+  region.links = proof_only(region.links.set(to, block.nowhere))
+  region.slacks = proof_only(region.slacks.set(to, 0))
+  region.follows = proof_only(region.follows.set(to, false))
+  proof if is_sound {
+    prove (old region).bytes[at + header_size..at + header_size + length]
+      == (old region).records.at(at).bytes
+    block.record_kept(region, bare, to, (old region).records.at(at).bytes)
+    block.words_inside(region, bare, to, to + header_size)
+    record_slid(self, region, old region, at, to)
+  }
+
+  to
+}
+
+pub spec fn Arena.is_swept(self, sweep: Sweep) -> Bool { sweep.at >= @end }
+
+pub fn Arena.finish_sweep(edit self, edit region: Region, sweep: Sweep) {
+  require sweep.to + min_size <= @end
+  spec is_sound = (old self).is_sweeping(old region, sweep) and (old self).is_swept(sweep)
+  claim if is_sound {
+    @is_valid(region)
+      and region.heap() == (old region).heap()
+      and every at in sweep.to..max_region_size { not region.records.has(at) }
   }
 
   @holes = Holes.new()
-  @holes.add(edit region, to, @end - to)
-  @hole_bytes = @end - to
+  @holes.add(edit region, sweep.to, @end - sweep.to)
+  @hole_bytes = @end - sweep.to
   @absorbed_bytes = 0
-  @packed_end = to
-  moved_bytes
+  @packed_end = sweep.to
+  @hole_starts = proof_only(:filled(sweep.to))
+  proof if is_sound {
+    sweep_finished(self, region, old self, old region, sweep)
+    records_spared(@holes, region, old region)
+  }
 }

@@ -37,13 +37,14 @@ test "compacting slides the records together, and gives back what they absorbed"
   arena.free(edit region, 20)
   expect arena.hole_bytes == 16 and arena.absorbed_bytes == 12
 
-  var settled = List<Text>()
-  moved_bytes = arena.compact(edit region, 4, (edit compacted, at) => {
-    expect block.link(compacted, at) == block.nowhere and not block.follows_hole(compacted, at)
-    settled.push("{block.record(compacted, at).utf8_lossy()} at {at}")
-  })
+  var settled = List<Text>(), sweep = arena.start_sweep(region, 4)
+  while arena.slide_next(edit region, edit sweep) is some(at) {
+    expect block.link(region, at) == block.nowhere and not block.follows_hole(region, at)
+    settled.push("{block.record(region, at).utf8_lossy()} at {at}")
+  }
 
-  expect settled == ["stays at 4", "moves at 20", "absorbs at 36"] and moved_bytes == 12
+  arena.finish_sweep(edit region, sweep)
+  expect settled == ["stays at 4", "moves at 20", "absorbs at 36"] and sweep.moved_bytes == 12
   expect arena.hole_bytes == 28 and arena.absorbed_bytes == 0
   expect arena.find_hole(region, 0) == 52 and arena.find_hole(region, 20) == 52
 }

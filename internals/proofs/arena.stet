@@ -348,3 +348,180 @@ proof fn freed(
       }
   }
 }
+
+// Compaction
+
+// Records fill all that's below `to`, and there's none from there to `at`.
+spec fn Arena.is_packed(self, region: Region, to: Int, at: Int) -> Bool {
+  opaque
+
+  to % word_size == 0 and (to == @start or region.records.has(@start)) and every other in 0..at {
+    end = region.records.end_of(other)
+    if region.records.has(other) {
+      @start <= other
+        and other % word_size == 0
+        and end <= to
+        and (end == to or region.records.has(end))
+        and region.slacks.get(other) == 0
+        and not region.follows.get(other)
+    }
+  }
+}
+
+spec fn Arena.has_hole_marks(self, region: Region, from: Int) -> Bool {
+  opaque
+
+  every at in from..max_region_size {
+    if @hole_size(at) != 0 { word(region, at) == 2 * @hole_size(at) + 1 }
+  }
+}
+
+proof fn sweep_started(arena: Arena, region: Region, from: Int) {
+  require arena.is_valid(region), from == arena.start or from == arena.packed_end
+  claim arena.is_tiled(region, from) and arena.has_hole_marks(region, from)
+  claim arena.is_packed(region, from, from)
+
+  holes.holes_are_marked(arena.holes, region)
+}
+
+proof fn hole_passed(arena: Arena, region: Region, to: Int, at: Int) {
+  require region.is_sound(),
+    arena.end <= max_region_size,
+    arena.start <= to <= at < arena.end,
+    arena.start > 0
+  require arena.is_packed(region, to, at),
+    arena.is_tiled(region, at),
+    arena.has_hole_marks(region, at)
+
+  spec end = at + arena.hole_size(at)
+  claim region.records.has(at) == (word(region, at) % 2 == 0)
+  claim if region.records.has(at) {
+    region.is_stored(at) and region.slacks.get(at) >= 0
+  } else {
+    at < end
+      and word(region, at) == 2 * (end - at) + 1
+      and arena.is_tiled(region, end)
+      and arena.has_hole_marks(region, end)
+      and arena.is_packed(region, to, end)
+  }
+}
+
+// The same records are held, and those below `to` haven't moved. One more now runs from there to
+// `end`.
+pub spec fn is_slid(now: Region, was: Region, to: Int, end: Int) -> Bool {
+  now.records.has_same_contents(was.records)
+    and to < end
+    and now.records.has(to)
+    and now.links.get(to) == block.nowhere
+    and (every at in to + 1..end { not now.records.has(at) })
+    and every at in 0..to {
+      now.records.numbers.get(at) == was.records.numbers.get(at)
+        and now.links.get(at) == was.links.get(at)
+    }
+}
+
+proof fn record_slid(arena: Arena, now: Region, was: Region, at: Int, to: Int) {
+  require arena.is_around(was), arena.start <= to <= at, was.records.has(at)
+  require arena.is_packed(was, to, at), arena.is_tiled(was, at), arena.has_hole_marks(was, at)
+  require block.holds(now, to, was.records.at(at).bytes)
+  require block.same_outside(
+    now,
+    was,
+    to,
+    max(at, to + header_size + was.records.at(at).bytes.size),
+  )
+  require block.tag_at(now, to) == block.Tag { link: block.nowhere, slack: 0, follows_hole: false }
+  require now.records == was.records.with_move(at, to),
+    now.links == was.links.set(to, block.nowhere)
+  require now.slacks == was.slacks.set(to, 0), now.follows == was.follows.set(to, false)
+
+  spec (next, end) = (block_end(was, at), now.records.end_of(to))
+  claim now.records.at(to) == was.records.at(at) and end <= next
+  claim now.records.is_numbered() and is_slid(now, was, to, end)
+  claim now.is_sound() and now.heap() == was.heap()
+  claim arena.is_packed(now, end, next)
+  claim arena.is_tiled(now, next) and arena.has_hole_marks(now, next)
+
+  prove was.records.end_of(at) <= next <= arena.end
+  prove every other in to..next { other == at or not was.records.has(other) }
+  prove every other in 0..max_region_size {
+    if other != at and was.records.has(other) { was.records.end_of(other) <= to or other >= next }
+  }
+
+  prove every other in 0..max_region_size {
+    if other != to {
+      now.records.has(other) == (other != at and was.records.has(other))
+        and (not now.records.has(other) or now.records.at(other) == was.records.at(other))
+    }
+  }
+
+  block.words_outside(now, was, to, next)
+  prove every other in 0..max_region_size {
+    if now.records.has(other) { now.is_stored(other) }
+  } by {
+    if other != to {
+      block.record_kept(now, was, other, was.records.at(other).bytes)
+    }
+  }
+
+  prove now.records.are_apart()
+  block.same_area(now, was, 0, was.records.start)
+  prove every other in next..max_region_size {
+    arena.block_size(now, other) == arena.block_size(was, other)
+  }
+}
+
+proof fn sweep_finished(arena: Arena, now: Region, earlier: Arena, was: Region, sweep: Sweep) {
+  require earlier.is_sweeping(was, sweep),
+    earlier.is_swept(sweep),
+    arena.has_same_ends(earlier),
+    now.has_same_model(was)
+  require arena.packed_end == sweep.to, sweep.to + min_size <= arena.end
+  require every at in 1..max_region_size {
+    arena.hole_size(at) == if at == sweep.to { arena.end - at } else { 0 }
+  }
+
+  claim every at in sweep.to..max_region_size { not now.records.has(at) }
+  claim arena.is_tiled(now, arena.start) and avoids(arena.holes, now.records)
+  claim arena.is_merged(now)
+
+  prove sweep.at == arena.end
+  prove every at in sweep.to..max_region_size { not was.records.has(at) }
+}
+
+// The queue's writes
+
+pub proof fn valid_after_relinking(arena: Arena, now: Region, was: Region) {
+  require arena.is_valid(was), now.is_relinked(was)
+  claim arena.is_valid(now)
+
+  holes_not_relinked(arena, now, was, arena.start)
+  holes.valid_kept(arena.holes, now, was)
+}
+
+pub proof fn sweeping_after_relinking(arena: Arena, now: Region, was: Region, sweep: Sweep) {
+  require arena.is_sweeping(was, sweep), now.is_relinked(was)
+  claim arena.is_sweeping(now, sweep)
+
+  holes_not_relinked(arena, now, was, sweep.at)
+  prove every at in sweep.at..max_region_size {
+    if arena.hole_size(at) != 0 { word(now, at) == word(was, at) }
+  } by {
+    block.words_inside(now, was, at, at + arena.hole_size(at))
+  }
+}
+
+proof fn holes_not_relinked(arena: Arena, now: Region, was: Region, from: Int) {
+  require now.is_relinked(was), arena.is_tiled(was, from), 0 < was.records.start <= from
+  require every at in 0..from {
+    if was.records.has(at) { at + header_size <= from }
+  }
+
+  claim arena.is_tiled(now, from)
+  claim every at in from..max_region_size {
+    if arena.hole_size(at) != 0 { block.same_inside(now, was, at, at + arena.hole_size(at)) }
+  } by {
+    block.same_unlinked(now, was)
+    prove every byte in at..at + arena.hole_size(at) { was.records.is_unlinked(byte) }
+  }
+}

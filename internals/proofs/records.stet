@@ -63,6 +63,14 @@ pub spec fn Records.with_move(self, at: Int, to: Int) -> Records {
   Records { ..self, places: @places.set(number, to), numbers: @numbers.set(at, 0).set(to, number) }
 }
 
+// The same records are held, though they may have moved.
+pub spec fn Records.has_same_contents(self, was: Records) -> Bool {
+  @start == was.start
+    and @count == was.count
+    and @entries == was.entries
+    and every number in 1..=@count { @is_held(number) == was.is_held(number) }
+}
+
 // Each held record has exactly one place.
 pub spec fn Records.is_numbered(self) -> Bool {
   opaque
