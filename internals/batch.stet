@@ -24,6 +24,12 @@ pub type Batch {
   last_key_rank: u64 = 0,
 }
 
+pub spec fn Batch.knows(self, order: Order) -> Bool {
+  order.has_last_key()
+    and (not order.is_last_key_copied()
+      or @last_key_rank == rank.rank_of(@landmark, order.last.key))
+}
+
 pub fn Batch.new(start: Address, capacity: Index) -> Batch {
   var batch = Batch { start, capacity, landmark: Landmark.of("") }
   batch.note_last_key("")
@@ -40,21 +46,14 @@ pub fn Batch.note_last_key(edit self, key: [u8]) { @last_key_rank = @landmark.ra
 
 // A newcomer's rank, which says whether it has to wait.
 pub inline fn Batch.rank(self, order: Order, key: [u8]) -> u64 {
-  claim if order.is_last_key_copied() and @last_key_rank == @landmark.rank(order.last_key()) {
-    rank.is_waiting(result) == key.less(order.last_key())
+  claim if @knows(order) and order.is_last_key_copied() {
+    result == rank.rank_of(@landmark, key) + if key.less(order.last.key) { waiting_bit } else { 0 }
   }
 
-  proof if order.is_last_key_copied() {
-    rank.ranks_follow_keys(@landmark, key, order.last_key())
-    rank.ranks_follow_keys(@landmark, order.last_key(), key)
-  }
-
+  proof rank.keys_decide(@landmark, key, order.last.key)
   ranked = @landmark.rank(key)
-  if ranked == @last_key_rank {
-    return if order.must_wait(key) { ranked | waiting_bit } else { ranked }
-  }
-
-  ranked | (u64(Int(ranked < @last_key_rank)) << 63)
+  if ranked == @last_key_rank { return rank.marked(ranked, 0, order.must_wait(key)) }
+  rank.marked(ranked, 0, ranked < @last_key_rank)
 }
 
 // Adds a record whose link leads nowhere, and returns true if it's now the first.

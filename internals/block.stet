@@ -225,6 +225,8 @@ spec fn Remains.byte(self, region: Region, i: Int) -> u8 {
   region.bytes.get(place) else 0
 }
 
+pub spec fn Remains.is_at(self, at: Int) -> Bool { @at == at }
+
 // With this region, these remains are those of a record with exactly these bytes.
 pub spec fn Remains.recover(self, region: Region, bytes: [u8]) -> Bool {
   @length == bytes.size and every i in 0..bytes.size { @byte(region, i) == bytes[i] }
@@ -250,7 +252,7 @@ inline fn remains_of(region: Region, at: Address, length: Size) -> Remains {
 
 // Puts a freed record back for long enough to read it. No record may have been written since.
 pub fn read_remains(edit region: Region, record: Remains, read: fn([u8])) {
-  claim region == old region
+  claim identical(region, old region)
 
   hole = remains_of(region, record.at, record.length)
   restore(edit region, record)

@@ -8,6 +8,8 @@
 
 part proofs/rank
 
+import ./block { Entry }
+
 // The low bits are free for saying whose rank it is, and mean nothing to the order.
 pub const index_count = 1 << 10
 const index_mask = u64(index_count - 1)
@@ -19,11 +21,29 @@ pub const waiting_bit: u64 = 1 << 63
 // This comes after every rank, and ties with none.
 pub const vacant = u64.max_value()
 
-pub fn index_of(rank: u64) -> Index { Int(rank & index_mask) }
+pub fn index_of(rank: u64) -> Index {
+  claim result == rank % index_count
+
+  Int(rank & index_mask)
+}
+
 pub fn is_waiting(rank: u64) -> Bool { rank >= waiting_bit }
 
 // If two ranks tie, only the keys themselves can say which comes first.
-pub fn is_tie(a: u64, b: u64) -> Bool { (a ^ b) <= index_mask }
+pub fn is_tie(a: u64, b: u64) -> Bool {
+  claim result == (grade(a) == grade(b)) by bits
+
+  (a ^ b) <= index_mask
+}
+
+// Fills in the two parts that a key's own rank leaves empty.
+pub inline fn marked(rank: u64, index: Index, is_waiting: Bool) -> u64 {
+  claim if rank % index_count == 0 and rank < waiting_bit {
+    result == rank + index + if is_waiting { waiting_bit } else { 0 }
+  } by bits
+
+  rank | u64(index) | (u64(Int(is_waiting)) << 63)
+}
 
 const landmark_words = 7
 type WordIndex = Int where 0 <= it < landmark_words
@@ -63,7 +83,7 @@ pub inline fn Landmark.rank(self, key: [u8]) -> u64 {
 pub proof fn ranks_follow_keys(landmark: Landmark, a: [u8], b: [u8]) {
   claim if landmark.rank(a) < landmark.rank(b) { a.less(b) }
 
-  if not a.less(b) { ranks_rise_from(landmark, b, a, 0) }
+  keys_decide(landmark, a, b)
 }
 
 // So two that don't tie are in their keys' order, whatever their indexes.

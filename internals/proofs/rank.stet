@@ -49,7 +49,44 @@ spec fn rank_from(landmark: Landmark, key: [u8], from: Int) -> u64 {
   rank_at(i, landmark.words[i], padded_word(key, 8 * i), padded_word(key, 8 * i + 8))
 }
 
-spec fn rank_of(landmark: Landmark, key: [u8]) -> u64 { rank_from(landmark, key, 0) }
+pub spec fn rank_of(landmark: Landmark, key: [u8]) -> u64 {
+  opaque
+
+  claim result % index_count == 0 and result < waiting_bit - index_count
+
+  rank_from(landmark, key, 0)
+}
+
+// A rank without its index, as a plain number.
+pub spec fn grade(rank: u64) -> Int { Int(rank) / index_count }
+
+// The grade of a record, while `run` is the current run.
+pub spec fn grade_of(landmark: Landmark, entry: Entry, run: Int) -> Int {
+  grade(rank_of(landmark, entry.key)) + if entry.run > run { grade(waiting_bit) } else { 0 }
+}
+
+pub proof fn grades_decide(landmark: Landmark, a: Entry, b: Entry, run: Int) {
+  require run <= a.run <= run + 1, run <= b.run <= run + 1
+
+  spec (first, second) = (grade_of(landmark, a, run), grade_of(landmark, b, run))
+  claim if first < second {
+    a.is_before(b)
+  } else if first > second {
+    b.is_before(a)
+  } else {
+    a.run == b.run
+  }
+
+  keys_decide(landmark, a.key, b.key)
+}
+
+pub proof fn keys_decide(landmark: Landmark, a: [u8], b: [u8]) {
+  claim if rank_of(landmark, a) < rank_of(landmark, b) { a.less(b) }
+  claim if rank_of(landmark, a) > rank_of(landmark, b) { b.less(a) }
+
+  if not a.less(b) { ranks_rise_from(landmark, b, a, 0) }
+  if not b.less(a) { ranks_rise_from(landmark, a, b, 0) }
+}
 
 spec fn agree_before(a: [u8], b: [u8], end: Int) -> Bool {
   every at in 0..end { padded_byte(a, at) == padded_byte(b, at) }

@@ -63,6 +63,12 @@ pub spec fn Records.with_move(self, at: Int, to: Int) -> Records {
   Records { ..self, places: @places.set(number, to), numbers: @numbers.set(at, 0).set(to, number) }
 }
 
+// No held record comes before this one.
+pub spec fn Records.is_first(self, at: Int) -> Bool {
+  @has(at)
+    and every other in 0..max_region_size { not (@has(other) and @at(other).is_before(@at(at))) }
+}
+
 // The same records are held, though they may have moved.
 pub spec fn Records.has_same_contents(self, was: Records) -> Bool {
   @start == was.start
@@ -290,4 +296,34 @@ pub proof fn heap_written(now: Region, was: Region, from: Int, to: Int) {
 
   sound_beside(now, was)
   same_unlinked(now, was)
+}
+
+pub spec fn long_word(region: Region, at: Int) -> u64 {
+  opaque
+
+  if 0 <= at <= region.bytes.size - 8 { region.bytes.load_le64(at) } else { 0 }
+}
+
+pub proof fn long_words_inside(now: Region, was: Region, from: Int, to: Int) {
+  require same_inside(now, was, from, to)
+  claim every at in 0..max_region_size {
+    if from <= at <= to - 8 { long_word(now, at) == long_word(was, at) }
+  }
+}
+
+// These records are in order, and each links to the next.
+pub spec fn is_chain(links: Table<Int>, records: Records, items: [Int]) -> Bool {
+  opaque
+
+  is_sorted_list(records, items) and every i in 0..items.size {
+    links.get(items[i]) == if i + 1 < items.size { items[i + 1] } else { nowhere }
+  }
+}
+
+pub spec fn is_sorted_list(records: Records, items: [Int]) -> Bool {
+  (every at in items { records.has(at) }) and every j in 0..items.size {
+    every i in 0..j {
+      items[i] != items[j] and not records.at(items[j]).is_before(records.at(items[i]))
+    }
+  }
 }
