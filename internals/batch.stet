@@ -1,11 +1,13 @@
 // Collects newcomers in the region, and then sorts them into a chain all at once. Until then, only
 // the first of them is known.
 
+part proofs/batch
+
 import sorted/numbers
-import ./block { Address, Region, nowhere }
+import ./block { Address, Entry, Region, max_region_size, nowhere }
 import ./chains { Extent }
 import ./order { Order }
-import ./rank { Index, Landmark, index_count, index_of, is_tie, waiting_bit }
+import ./rank { Index, Landmark, grade, grade_of, index_count, index_of, is_tie, waiting_bit }
 
 // An entry holds a rank of eight bytes and an address of four.
 pub const entry_size = 12
@@ -22,6 +24,7 @@ pub type Batch {
   first_rank: u64 = 0,
   landmark: Landmark,
   last_key_rank: u64 = 0,
+  members: ProofOnly<List<Int>> = proof_only([]),  // The entries' addresses.
 }
 
 pub spec fn Batch.knows(self, order: Order) -> Bool {
@@ -112,21 +115,29 @@ inline fn Batch.append(edit self, edit region: Region, at: Address, ranked: u64)
 }
 
 fn Batch.address(self, region: Region, ranked: u64) -> Address {
+  claim if @has_entries(region) and ranked % index_count < @members.size {
+    result == @members[ranked % index_count] and region.records.has(result)
+  }
+
+  prove if 0 <= @start + index_of(ranked) * entry_size + 8 <= region.bytes.size - 4 {
+    block.word(region, @start + index_of(ranked) * entry_size + 8)
+      == region.bytes.load_le32(@start + index_of(ranked) * entry_size + 8)
+  }
+
   region.bytes.load_le32(@start + index_of(ranked) * entry_size + 8)
 }
 
 inline fn Batch.key(self, region: Region, order: Order, ranked: u64) -> [u8] {
+  claim if @can_sort(region, order) and ranked % index_count < @members.size {
+    result == entry_of(@pool(region), ranked).key
+  }
+
   order.key(region, @address(region, ranked))
 }
 
 fn Batch.link_with(edit self, edit region: Region, order: Order, edit ranks: [u64]) {
   if ranks.is_empty() { return }
-  for i in 0..ranks.size {
-    ranks[i] = region.bytes.load_le64(@start + i * entry_size) | u64(i)
-  }
-
-  numbers.sort_u64s(edit ranks)
-  each_tie(edit ranks, (edit tied) => @sort_tied(region, order, edit tied))
+  @sort(region, order, edit ranks)
 
   var last = @first
   for ranked in ranks {
@@ -141,49 +152,212 @@ fn Batch.link_with(edit self, edit region: Region, order: Order, edit ranks: [u6
   if order.is_last_key_copied() { @note_last_key(order.last_key()) }
 }
 
-// Many that tie are far from the landmark, so they're ranked again from one of their own. Many that
-// still tie may share more than a landmark holds, so they're ranked by what comes after that.
-fn Batch.sort_tied(self, region: Region, order: Order, edit tied: [u64]) {
-  if tied.size <= few { return @sort_by_keys(region, order, edit tied) }
-  @sort_afresh(region, order, edit tied, skip: 0)
-  each_tie(edit tied, (edit alike) => {
-    if alike.size <= few { return @sort_by_keys(region, order, edit alike) }
-    var shared = @key(region, order, alike[0]), longest = 0
-    for ranked in alike {
-      key = @key(region, order, ranked)
-      shared = shared.common_prefix(key)
-      longest = max(longest, key.size)
+// Fills `ranks` with an index for each entry, in the order of their records.
+inline fn Batch.sort(self, region: Region, order: Order, edit ranks: [u64]) {
+  spec is_sound = @can_sort(region, order)
+    and @has_ranks(region, order.last.run)
+    and (old ranks).size == @members.size
+  spec pool = @pool(region)
+  claim if is_sound {
+    is_in_order(pool, ranks) and is_permutation(indexes(ranks), range_list(0, ranks.size))
+  }
+
+  for i in 0..ranks.size {
+    invariant if is_sound {
+      every j in 0..i {
+        ranks[j] == index_count * grade_of(@landmark, pool[j], order.last.run) + j
+      }
     }
 
-    if shared.size == longest { return }  // They're all equal.
-    @sort_afresh(region, order, edit alike, skip: shared.size)
-    each_tie(edit alike, (edit still_tied) => @sort_by_keys(region, order, edit still_tied))
-  })
+    ranks[i] = rank.marked(@stored_rank(region, i), i, false)
+  }
+
+  spec unsorted = ranks
+  numbers.sort_u64s(edit ranks)
+  proof if is_sound { sorted_by_first_ranks(self, region, order, ranks, unsorted) }
+  var from = 0
+  while next_tie(ranks, from) is some((start, end)) {
+    invariant from >= 0
+      and if is_sound {
+        is_settled(pool, ranks, from) and has_same_items(ranks, unsorted)
+      }
+
+    spec before = ranks
+    @sort_tied(region, order, edit ranks[start..end])
+    proof if is_sound { tie_settled(pool, ranks, before, from, start, end) }
+    from = end
+  }
+
+  proof if is_sound { all_settled(pool, ranks, from) }
+}
+
+fn Batch.stored_rank(self, region: Region, index: Index) -> u64 {
+  claim result == block.long_word(region, @start + index * entry_size)
+
+  region.bytes.load_le64(@start + index * entry_size)
+}
+
+// Many that tie are far from the landmark, so they're ranked again from one of their own.
+fn Batch.sort_tied(self, region: Region, order: Order, edit tied: [u64]) {
+  spec pool = @pool(region)
+  spec is_sound = @can_sort(region, order) and are_tied(pool, old tied)
+  claim if is_sound { is_in_order(pool, tied) and has_same_items(tied, old tied) }
+
+  if tied.size <= few { return @sort_by_keys(region, order, edit tied) }
+  @sort_afresh(region, order, edit tied, skip: 0)
+  var from = 0
+  while next_tie(tied, from) is some((start, end)) {
+    invariant from >= 0
+      and if is_sound {
+        is_settled(pool, tied, from) and has_same_items(tied, old tied)
+      }
+
+    spec before = tied
+    @sort_alike(region, order, edit tied[start..end])
+    proof if is_sound { tie_settled(pool, tied, before, from, start, end) }
+    from = end
+  }
+
+  proof if is_sound { all_settled(pool, tied, from) }
+}
+
+// Many that still tie may share more than a landmark holds, so they're ranked by what comes after
+// that.
+fn Batch.sort_alike(self, region: Region, order: Order, edit alike: [u64]) {
+  spec pool = @pool(region)
+  spec is_sound = @can_sort(region, order) and are_tied(pool, old alike)
+  claim if is_sound {
+    is_in_order(pool, alike) and has_same_items(alike, old alike)
+  }
+
+  if alike.size <= few { return @sort_by_keys(region, order, edit alike) }
+  var shared = @key(region, order, alike[0]), longest = 0
+  for i, ranked in alike {
+    invariant if is_sound {
+      every j in 0..i {
+        shared.is_prefix_of(entry_of(pool, alike[j]).key)
+          and entry_of(pool, alike[j]).key.size <= longest
+      }
+    }
+
+    key = @key(region, order, ranked)
+    shared = shared.common_prefix(key)
+    longest = max(longest, key.size)
+  }
+
+  if shared.size == longest {
+    prove if is_sound {
+      every ranked in alike { entry_of(pool, ranked).key == shared }
+    }
+
+    return  // They're all equal.
+  }
+
+  prove if is_sound {
+    every ranked in alike { entry_of(pool, ranked).key[..shared.size] == shared }
+  }
+
+  @sort_afresh(region, order, edit alike, skip: shared.size)
+  var from = 0
+  while next_tie(alike, from) is some((start, end)) {
+    invariant from >= 0
+      and if is_sound {
+        is_settled(pool, alike, from) and has_same_items(alike, old alike)
+      }
+
+    spec before = alike
+    @sort_by_keys(region, order, edit alike[start..end])
+    proof if is_sound { tie_settled(pool, alike, before, from, start, end) }
+    from = end
+  }
+
+  proof if is_sound { all_settled(pool, alike, from) }
 }
 
 fn Batch.sort_afresh(self, region: Region, order: Order, edit tied: [u64], skip: Size) {
+  spec pool = @pool(region)
+  spec is_sound =
+    @can_sort(region, order) and are_tied(pool, old tied) and start_alike(pool, old tied, skip)
+  claim if is_sound { is_settled(pool, tied, 0) and has_same_items(tied, old tied) }
+
   landmark = Landmark.of(@key(region, order, tied[tied.size / 2])[skip..])
-  for edit ranked in tied {
-    ranked = landmark.rank(@key(region, order, ranked)[skip..]) | u64(index_of(ranked))
+  for i in 0..tied.size {
+    invariant every j in i..tied.size { tied[j] == (old tied)[j] }
+    invariant if is_sound {
+      every j in 0..i { tied[j] == reranked(pool, landmark, (old tied)[j], skip) }
+    }
+
+    tied[i] =
+      rank.marked(landmark.rank(@key(region, order, tied[i])[skip..]), index_of(tied[i]), false)
   }
 
+  spec unsorted = tied
   numbers.sort_u64s(edit tied)
+  proof if is_sound {
+    sorted_by_new_ranks(pool, landmark, tied, unsorted, old tied, skip)
+  }
 }
 
 fn Batch.sort_by_keys(self, region: Region, order: Order, edit tied: [u64]) {
+  spec pool = @pool(region)
+  claim if @can_sort(region, order) and are_tied(pool, old tied) {
+    is_in_order(pool, tied) and has_same_items(tied, old tied)
+  }
+
+  spec is_sound = @can_sort(region, order) and are_tied(pool, old tied)
+  prove if is_sound {
+    every a in tied {
+      every b in tied {
+        order.is_less(region, @address(region, a), @address(region, b))
+          == entry_of(pool, a).key.less(entry_of(pool, b).key)
+      }
+    }
+  }
+
+  prove if is_sound {
+    is_strict_weak_order(
+      tied,
+      (a, b) => order.is_less(region, @address(region, a), @address(region, b)),
+    )
+  }
+
   tied.sort_with((a, b) => order.is_less(region, @address(region, a), @address(region, b)))
+  prove if is_sound {
+    every a in tied { (old tied).has(a) }
+  }
+
+  prove if is_sound {
+    every j in 0..tied.size {
+      every i in 0..j {
+        not entry_of(pool, tied[j]).key.less(entry_of(pool, tied[i]).key)
+      }
+    }
+  }
 }
 
-// Visits each stretch of two or more sorted ranks that tie.
-inline fn each_tie(edit ranks: [u64], visit: fn(edit [u64])) {
-  var end = 1
-  while end < ranks.size {
-    if is_tie(ranks[end - 1], ranks[end]) {
-      start = end - 1
-      while end < ranks.size and is_tie(ranks[start], ranks[end]) { end += 1 }
-      visit(edit ranks[start..end])
-    }
+// The next stretch of two or more sorted ranks that tie.
+inline fn next_tie(ranks: [u64], from: Size) -> (Size, Size)? {
+  claim if result is some((start, end)) {
+    is_next_tie(ranks, from, start, end)
+  } else {
+    has_no_ties(ranks, from, ranks.size - 1)
+  }
+
+  var end = from + 1
+  while end < ranks.size and not is_tie(ranks[end - 1], ranks[end]) {
+    invariant end > from and has_no_ties(ranks, from, end - 1)
 
     end += 1
   }
+
+  if end >= ranks.size { return none }
+  start = end - 1
+  while end < ranks.size and is_tie(ranks[start], ranks[end]) {
+    invariant start < end <= ranks.size
+      and every i in start..end { grade(ranks[i]) == grade(ranks[start]) }
+
+    end += 1
+  }
+
+  (start, end)
 }

@@ -1,0 +1,236 @@
+// Why a batch comes out in order, with each of its records once.
+
+part of batch
+
+spec fn Batch.has_entries(self, region: Region) -> Bool {
+  @members.size == @entries and every i, at in @members {
+    region.records.has(at) and block.word(region, @start + i * entry_size + 8) == at
+  }
+}
+
+spec fn Batch.has_ranks(self, region: Region, run: Int) -> Bool {
+  every i, at in @members {
+    block.long_word(region, @start + i * entry_size)
+      == index_count * grade_of(@landmark, region.records.at(at), run)
+  }
+}
+
+spec fn Batch.can_sort(self, region: Region, order: Order) -> Bool {
+  order.can_read(region) and @has_entries(region)
+}
+
+// Sorting
+
+// The entries' records, by index.
+spec fn Batch.pool(self, region: Region) -> [Entry] { @members.map(at => region.records.at(at)) }
+
+spec fn entry_of(pool: [Entry], ranked: u64) -> Entry {
+  pool.get(ranked % index_count) else Entry { bytes: [], key: [], run: 0 }
+}
+
+spec fn indexes(ranks: [u64]) -> [Int] { ranks.map(ranked => Int(ranked) % index_count) }
+
+spec fn has_same_items(now: [u64], was: [u64]) -> Bool {
+  is_permutation(indexes(now), indexes(was))
+}
+
+spec fn is_in_order(pool: [Entry], ranks: [u64]) -> Bool {
+  every j in 0..ranks.size {
+    every i in 0..j {
+      not entry_of(pool, ranks[j]).is_before(entry_of(pool, ranks[i]))
+    }
+  }
+}
+
+// They're all in one run, so their keys decide.
+spec fn are_tied(pool: [Entry], ranks: [u64]) -> Bool {
+  every ranked in ranks {
+    ranked % index_count < pool.size and entry_of(pool, ranked).run == entry_of(pool, ranks[0]).run
+  }
+}
+
+// All is in order, apart from any stretches that tie from `from` on.
+spec fn is_settled(pool: [Entry], ranks: [u64], from: Int) -> Bool {
+  (every ranked in ranks { ranked % index_count < pool.size }) and every j in 0..ranks.size {
+    every i in 0..j {
+      (first, second) = (entry_of(pool, ranks[i]), entry_of(pool, ranks[j]))
+      (i < from or grade(ranks[i]) <= grade(ranks[j]))
+        and if i >= from and grade(ranks[i]) == grade(ranks[j]) {
+          first.run == second.run
+        } else {
+          not second.is_before(first)
+        }
+    }
+  }
+}
+
+spec fn has_no_ties(ranks: [u64], from: Int, to: Int) -> Bool {
+  every i in 0..ranks.size - 1 {
+    if from <= i < to { grade(ranks[i]) != grade(ranks[i + 1]) }
+  }
+}
+
+spec fn is_next_tie(ranks: [u64], from: Int, start: Int, end: Int) -> Bool {
+  0 <= from <= start < end <= ranks.size
+    and has_no_ties(ranks, from, start)
+    and (every i in start..end { grade(ranks[i]) == grade(ranks[start]) })
+    and (end == ranks.size or grade(ranks[end]) != grade(ranks[start]))
+}
+
+proof fn all_settled(pool: [Entry], ranks: [u64], from: Int) {
+  require is_settled(pool, ranks, from), has_no_ties(ranks, from, ranks.size - 1)
+  claim is_in_order(pool, ranks)
+
+  prove every j in 0..ranks.size {
+    every i in 0..j {
+      if i >= from { grade(ranks[i]) < grade(ranks[i + 1]) <= grade(ranks[j]) }
+    }
+  }
+}
+
+proof fn tie_settled(pool: [Entry], now: [u64], was: [u64], from: Int, start: Int, end: Int) {
+  require is_settled(pool, was, from), is_next_tie(was, from, start, end), now.size == was.size
+  require every i in 0..was.size { start <= i < end or now[i] == was[i] }
+  require if are_tied(pool, was[start..end]) {
+    is_in_order(pool, now[start..end]) and has_same_items(now[start..end], was[start..end])
+  }
+
+  claim is_settled(pool, now, end)
+  claim has_same_items(now, was)
+
+  prove are_tied(pool, was[start..end])
+  prove indexes(now) == indexes(was[..start]) + indexes(now[start..end]) + indexes(was[end..])
+  prove indexes(was) == indexes(was[..start]) + indexes(was[start..end]) + indexes(was[end..])
+  prove every j in 0..was.size {
+    every i in 0..j {
+      if from <= i < start { grade(was[i]) < grade(was[i + 1]) <= grade(was[j]) }
+    }
+  }
+
+  prove every j in end..was.size { grade(was[start]) < grade(was[end]) <= grade(was[j]) }
+  prove every i in start..end {
+    now[i] % index_count < pool.size
+      and (every j in 0..start { not entry_of(pool, now[i]).is_before(entry_of(pool, was[j])) })
+      and every j in end..was.size { not entry_of(pool, was[j]).is_before(entry_of(pool, now[i])) }
+  } by {
+    source = source_of(now[start..end], was[start..end], i - start)
+    prove entry_of(pool, now[i]) == entry_of(pool, was[start + source])
+  }
+
+  prove every j in start..end {
+    every i in start..j { not entry_of(pool, now[j]).is_before(entry_of(pool, now[i])) }
+  } by {
+    prove not entry_of(pool, now[start..end][j - start])
+      .is_before(entry_of(pool, now[start..end][i - start]))
+  }
+}
+
+// Where an item was, before the items changed places.
+spec fn source_of(now: [u64], was: [u64], i: Int) -> Int {
+  require has_same_items(now, was), 0 <= i < now.size
+  claim 0 <= result < was.size and was[result] % index_count == now[i] % index_count
+
+  indexes(was).find_where(index => index == indexes(now)[i]) else 0
+}
+
+// Any two of these ranks are in the order of their records, or else those are in one run.
+spec fn are_graded(pool: [Entry], ranks: [u64]) -> Bool {
+  every a in ranks {
+    a % index_count < pool.size and every b in ranks {
+      if grade(a) == grade(b) {
+        entry_of(pool, a).run == entry_of(pool, b).run
+      } else {
+        grade(a) > grade(b) or entry_of(pool, a).is_before(entry_of(pool, b))
+      }
+    }
+  }
+}
+
+spec fn is_sort_of(now: [u64], was: [u64]) -> Bool {
+  is_permutation(now, was) and every j in 0..now.size {
+    every i in 0..j { now[i] <= now[j] }
+  }
+}
+
+proof fn sorted_by_grades(pool: [Entry], now: [u64], was: [u64]) {
+  require are_graded(pool, was), is_sort_of(now, was)
+  claim is_settled(pool, now, 0) and has_same_items(now, was)
+
+  prove every i in 0..now.size { was.has(now[i]) }
+}
+
+proof fn sorted_by_first_ranks(batch: Batch, region: Region, order: Order, now: [u64], was: [u64]) {
+  require batch.can_sort(region, order), is_sort_of(now, was), was.size == batch.members.size
+  require every i in 0..was.size {
+    was[i] == index_count * grade_of(batch.landmark, batch.pool(region)[i], order.last.run) + i
+  }
+
+  claim is_settled(batch.pool(region), now, 0) and has_same_items(now, was)
+  claim indexes(was) == range_list(0, was.size)
+
+  (pool, run) = (batch.pool(region), order.last.run)
+  prove every i in 0..was.size {
+    was[i] % index_count == i
+      and run <= pool[i].run <= run + 1
+      and grade(was[i]) == grade_of(batch.landmark, pool[i], run)
+  }
+
+  prove every i in 0..was.size {
+    every j in 0..was.size {
+      if grade(was[i]) == grade(was[j]) {
+        pool[i].run == pool[j].run
+      } else {
+        grade(was[i]) > grade(was[j]) or pool[i].is_before(pool[j])
+      }
+    }
+  } by {
+    rank.grades_decide(batch.landmark, pool[i], pool[j], run)
+  }
+
+  sorted_by_grades(pool, now, was)
+}
+
+spec fn start_alike(pool: [Entry], ranks: [u64], size: Int) -> Bool {
+  size >= 0
+    and (every ranked in ranks { entry_of(pool, ranked).key.size >= size })
+    and every ranked in ranks {
+      entry_of(pool, ranked).key[..size] == entry_of(pool, ranks[0]).key[..size]
+    }
+}
+
+spec fn reranked(pool: [Entry], landmark: Landmark, ranked: u64, skip: Int) -> Int {
+  key = entry_of(pool, ranked).key
+  Int(rank.rank_of(landmark, key[skip.clamp(0, key.size)..])) + Int(ranked) % index_count
+}
+
+proof fn sorted_by_new_ranks(
+  pool: [Entry],
+  landmark: Landmark,
+  now: [u64],
+  unsorted: [u64],
+  was: [u64],
+  skip: Int,
+) {
+  require are_tied(pool, was),
+    start_alike(pool, was, skip),
+    is_sort_of(now, unsorted),
+    unsorted.size == was.size
+  require every i in 0..was.size { unsorted[i] == reranked(pool, landmark, was[i], skip) }
+  claim is_settled(pool, now, 0) and has_same_items(now, was)
+
+  prove every i in 0..was.size { unsorted[i] % index_count == was[i] % index_count }
+  prove indexes(unsorted) == indexes(was)
+  prove every i in 0..was.size {
+    every j in 0..was.size {
+      if grade(unsorted[i]) < grade(unsorted[j]) {
+        entry_of(pool, was[i]).key.less(entry_of(pool, was[j]).key)
+      }
+    }
+  } by {
+    (a, b) = (entry_of(pool, was[i]).key, entry_of(pool, was[j]).key)
+    rank.keys_decide(landmark, a[skip..], b[skip..])
+    less_past(a, b, skip)
+  }
+
+  sorted_by_grades(pool, now, unsorted)
+}
