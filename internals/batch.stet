@@ -17,7 +17,7 @@ const few = 4
 
 // The entries are all the newcomers but `first`, which is nowhere if the batch is empty.
 pub type Batch {
-  start: Address,
+  pub readonly start: Address,
   capacity: Index,
   entries: Index = 0,
   pub readonly first: Address = nowhere,
@@ -27,6 +27,30 @@ pub type Batch {
   members: ProofOnly<List<Int>> = proof_only([]),  // The entries' addresses.
 }
 
+pub spec fn Batch.has(self, at: Int) -> Bool {
+  at != nowhere and (at == @first or @members.has(at))
+}
+
+// Its records are unlinked and rightly ranked, and none comes before the first.
+pub spec fn Batch.is_valid(self, region: Region, run: Int) -> Bool {
+  opaque
+
+  @has_entries(region)
+    and @has_ranks(region, run)
+    and @has_first(region, run)
+    and @start + @capacity * entry_size <= region.records.start
+    and @entries <= @capacity
+}
+
+// The batch writes only its own part of the heap.
+pub spec fn Batch.spares(self, now: Region, was: Region) -> Bool {
+  now.is_relinked(was) and now.area(0, @start) == was.area(0, @start)
+}
+
+pub spec fn Batch.is_ranked(self, ranked: u64, entry: Entry, run: Int) -> Bool {
+  ranked == index_count * grade_of(@landmark, entry, run)
+}
+
 pub spec fn Batch.knows(self, order: Order) -> Bool {
   order.has_last_key()
     and (not order.is_last_key_copied()
@@ -34,6 +58,15 @@ pub spec fn Batch.knows(self, order: Order) -> Bool {
 }
 
 pub fn Batch.new(start: Address, capacity: Index) -> Batch {
+  claim result.start == start and result.is_empty() and every at: Int { not result.has(at) }
+  claim every order: Order {
+    if order.has_last_key() and order.last.key.is_empty() { result.knows(order) }
+  }
+
+  claim every region: Region {
+    if start + capacity * entry_size <= region.records.start { result.is_valid(region, 0) }
+  }
+
   var batch = Batch { start, capacity, landmark: Landmark.of("") }
   batch.note_last_key("")
   batch
@@ -42,7 +75,12 @@ pub fn Batch.new(start: Address, capacity: Index) -> Batch {
 pub fn Batch.is_empty(self) -> Bool { @first == nowhere }
 pub fn Batch.is_full(self) -> Bool { @entries == @capacity }
 
-pub fn Batch.clear(edit self) { (@entries, @first) = (0, nowhere) }
+pub fn Batch.clear(edit self) {
+  claim @is_empty() and @entries == 0 and @members.is_empty()
+
+  (@entries, @first) = (0, nowhere)
+  @members = proof_only([])
+}
 
 // This has to be called when the last key has changed, before the next newcomer is ranked.
 pub fn Batch.note_last_key(edit self, key: [u8]) { @last_key_rank = @landmark.rank(key) }
@@ -67,6 +105,21 @@ pub inline fn Batch.add(
   at: Address,
   ranked: u64,
 ) -> Bool {
+  spec is_sound = (old self).is_valid(old region, order.last.run)
+    and order.can_read(old region)
+    and (old self).can_add(old region, at, ranked, order.last.run)
+  claim if is_sound {
+    @is_valid(region, order.last.run) and @spares(region, old region)
+  }
+
+  claim if is_sound {
+    every other in 0..max_region_size { @has(other) == (other == at or (old self).has(other)) }
+  }
+
+  claim @first == if result { at } else { old @first }
+  claim result or not (old self).is_empty()
+
+  proof if is_sound { compared_with_first(self, region, order, at) }
   if ranked > @first_rank and not @is_empty() {
     @append(edit region, at, ranked)
     return false
@@ -87,31 +140,68 @@ pub inline fn Batch.add(
 
 // Empties the batch by linking its entries behind the first, and returns the chain's extent.
 pub fn Batch.link(edit self, edit region: Region, order: Order) -> Extent {
+  spec is_sound = (old self).is_valid(old region, order.last.run)
+    and order.can_read(old region)
+    and not (old self).is_empty()
+  claim if is_sound {
+    @is_valid(region, order.last.run)
+      and region.is_relinked(old region)
+      and region.heap() == (old region).heap()
+  }
+
+  claim if is_sound {
+    (old self).is_linked(region, old region, result.items)
+      and every at in result.items { at <= result.top }
+  }
+
+  claim if (old self).knows(order) { @knows(order) }
+  claim @is_empty() and every at in 0..max_region_size { not @has(at) }
+
   var top = @first
-  for i in 0..@entries { top = max(top, @address(region, u64(i))) }
+  for i in 0..@entries {
+    invariant top >= @first
+      and if is_sound {
+        every j in 0..i { @members[j] <= top }
+      }
+
+    top = max(top, @address(region, u64(i)))
+  }
+
+  var extent = Extent { length: @entries + 1, top }
 
   // Zeroing a large array would take longer than sorting a small batch.
   if @entries <= 16 {
     var ranks = [u64(0); 16]
-    @link_with(edit region, order, edit ranks[..@entries])
+    extent.items = @link_with(edit region, order, edit ranks[..@entries])
   } else if @entries <= 256 {
     var ranks = [u64(0); 256]
-    @link_with(edit region, order, edit ranks[..@entries])
+    extent.items = @link_with(edit region, order, edit ranks[..@entries])
   } else {
     var ranks = [u64(0); index_count]
-    @link_with(edit region, order, edit ranks[..@entries])
+    extent.items = @link_with(edit region, order, edit ranks[..@entries])
   }
 
-  extent = Extent { length: @entries + 1, top }
   @clear()
   extent
 }
 
 inline fn Batch.append(edit self, edit region: Region, at: Address, ranked: u64) {
+  claim @members == old @members + [at] and @entries == old @entries + 1
+  claim if (old region).is_sound() and @start + @entries * entry_size <= region.records.start {
+    @spares(region, old region) and @is_appended(region, old region, old @entries, at, ranked)
+  }
+
   entry = @start + @entries * entry_size
   region.bytes.store_le64(entry, ranked)
   region.bytes.store_le32(entry + 8, u32(at))
   @entries += 1
+  @members = proof_only(@members + [at])
+  proof if (old region).is_sound() and entry + entry_size <= region.records.start {
+    block.heap_written(region, old region, entry, entry + entry_size)
+    block.same_area(region, old region, 0, @start)
+    block.words_inside(region, old region, 0, entry)
+    block.long_words_inside(region, old region, 0, entry)
+  }
 }
 
 fn Batch.address(self, region: Region, ranked: u64) -> Address {
@@ -135,21 +225,63 @@ inline fn Batch.key(self, region: Region, order: Order, ranked: u64) -> [u8] {
   order.key(region, @address(region, ranked))
 }
 
-fn Batch.link_with(edit self, edit region: Region, order: Order, edit ranks: [u64]) {
-  if ranks.is_empty() { return }
-  @sort(region, order, edit ranks)
+fn Batch.link_with(
+  edit self,
+  edit region: Region,
+  order: Order,
+  edit ranks: [u64],
+) -> ProofOnly<List<Int>> {
+  spec is_sound = (old self).is_valid(old region, order.last.run)
+    and order.can_read(old region)
+    and not (old self).is_empty()
+    and (old ranks).size == old @members.size
+  claim if is_sound {
+    region.is_relinked(old region)
+      and region.heap() == (old region).heap()
+      and @is_linked(region, old region, result)
+  }
 
+  claim if (old self).knows(order) { @knows(order) }
+
+  if ranks.is_empty() { return proof_only([@first]) }
+  @sort(region, order, edit ranks)
+  spec items = @listed(ranks)
+  proof if is_sound { listed_in_order(self, region, order.last.run, ranks) }
   var last = @first
-  for ranked in ranks {
+  for i, ranked in ranks {
+    invariant if is_sound {
+      region.is_relinked(old region) and region.heap() == (old region).heap() and last == items[i]
+    }
+
+    invariant if is_sound {
+      every j in 0..items.size {
+        region.links.get(items[j]) == if j < i { items[j + 1] } else { nowhere }
+      }
+    }
+
+    invariant if is_sound {
+      every at in 0..max_region_size {
+        @has(at) or region.links.get(at) == (old region).links.get(at)
+      }
+    }
+
+    proof if is_sound { entries_kept(self, region, old region) }
     next = @address(region, ranked)
+    prove if is_sound {
+      next == items[i + 1] and @has(last) and region.records.has(last)
+    }
+
     block.set_link(edit region, last, next)
     last = next
   }
 
   // The next newcomers are likely to resemble these, and the middle one is no outlier.
-  if ranks.size <= few { return }
-  @landmark = Landmark.of(@key(region, order, ranks[ranks.size / 2]))
-  if order.is_last_key_copied() { @note_last_key(order.last_key()) }
+  if ranks.size > few {
+    @landmark = Landmark.of(@key(region, order, ranks[ranks.size / 2]))
+    if order.is_last_key_copied() { @note_last_key(order.last_key()) }
+  }
+
+  proof_only(items)
 }
 
 // Fills `ranks` with an index for each entry, in the order of their records.

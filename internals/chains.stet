@@ -23,7 +23,7 @@ pub type SlotCount = Int where 2 <= it <= rank.index_count
 type Node = Int where 1 <= it < 2 * rank.index_count
 
 // How many records a chain has, and an address that none of them is above.
-pub data Extent { length: Size, top: Address }
+pub data Extent { length: Size, top: Address, items: ProofOnly<List<Int>> = proof_only([]) }
 
 // Node n's children are 2n and 2n + 1, and the leaves start at `slots`. The root is the lowest node
 // that's above all the slots that have been used, and its rank is `winner`.

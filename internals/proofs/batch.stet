@@ -19,6 +19,148 @@ spec fn Batch.can_sort(self, region: Region, order: Order) -> Bool {
   order.can_read(region) and @has_entries(region)
 }
 
+spec fn Batch.has_first(self, region: Region, run: Int) -> Bool {
+  if @is_empty() { return @members.is_empty() }
+  first = region.records.at(@first)
+  region.records.has(@first)
+    and region.links.get(@first) == nowhere
+    and @is_ranked(@first_rank, first, run)
+    and (every at in @members {
+      at != @first
+        and region.links.get(at) == nowhere
+        and not region.records.at(at).is_before(first)
+    })
+    and every j in 0..@members.size {
+      every i in 0..j { @members[i] != @members[j] }
+    }
+}
+
+pub spec fn Batch.can_add(self, region: Region, at: Int, ranked: u64, run: Int) -> Bool {
+  region.records.has(at)
+    and region.links.get(at) == nowhere
+    and not @has(at)
+    and @is_ranked(ranked, region.records.at(at), run)
+    and (@is_empty() or not @is_full())
+}
+
+proof fn compared_with_first(batch: Batch, region: Region, order: Order, at: Int) {
+  require batch.is_valid(region, order.last.run), order.can_read(region), region.records.has(at)
+
+  spec newcomer = region.records.at(at)
+  spec first = region.records.at(batch.first)
+  spec ranked = index_count * grade_of(batch.landmark, newcomer, order.last.run)
+  claim if not batch.is_empty() {
+    if ranked == batch.first_rank {
+      newcomer.run == first.run
+    } else if ranked < batch.first_rank {
+      newcomer.is_before(first)
+    } else {
+      first.is_before(newcomer)
+    }
+  }
+
+  if not batch.is_empty() {
+    rank.grades_decide(batch.landmark, newcomer, first, order.last.run)
+  }
+}
+
+spec fn Batch.is_appended(
+  self,
+  now: Region,
+  was: Region,
+  index: Int,
+  at: Int,
+  ranked: u64,
+) -> Bool {
+  block.long_word(now, @start + index * entry_size) == ranked
+    and block.word(now, @start + index * entry_size + 8) == at
+    and every i in 0..index {
+      entry = @start + i * entry_size
+      block.long_word(now, entry) == block.long_word(was, entry)
+        and block.word(now, entry + 8) == block.word(was, entry + 8)
+    }
+}
+
+proof fn entries_kept(batch: Batch, now: Region, was: Region) {
+  require batch.has_entries(was), now.is_relinked(was), now.heap() == was.heap()
+  require batch.start + batch.entries * entry_size <= was.records.start
+  claim batch.has_entries(now)
+
+  block.same_area(now, was, 0, was.records.start)
+  block.words_inside(now, was, 0, was.records.start)
+}
+
+// A batch only depends on its own part of the heap, and its own records.
+pub proof fn batch_kept(batch: Batch, now: Region, was: Region, run: Int) {
+  require batch.is_valid(was, run),
+    was.is_sound(),
+    now.bytes.size == was.bytes.size,
+    now.records.start == was.records.start
+  require now.area(batch.start, was.records.start) == was.area(batch.start, was.records.start)
+  require every at in 0..max_region_size {
+    if batch.has(at) {
+      now.records.has(at)
+        and now.records.at(at) == was.records.at(at)
+        and now.links.get(at) == was.links.get(at)
+    }
+  }
+
+  claim batch.is_valid(now, run)
+
+  block.same_area(now, was, batch.start, was.records.start)
+  block.words_inside(now, was, batch.start, was.records.start)
+  block.long_words_inside(now, was, batch.start, was.records.start)
+  prove every at in batch.members { batch.has(at) }
+}
+
+// Linking
+
+// The batch's records are now a chain that starts with its first, and no other link has changed.
+pub spec fn Batch.is_linked(self, now: Region, was: Region, items: [Int]) -> Bool {
+  block.is_chain(now.links, now.records, items)
+    and items.size > 0
+    and items[0] == @first
+    and every at in 0..max_region_size {
+      items.has(at) == @has(at) and (@has(at) or now.links.get(at) == was.links.get(at))
+    }
+}
+
+spec fn Batch.listed(self, ranks: [u64]) -> [Int] {
+  [Int(@first)] + indexes(ranks).map(index => @members.get(index) else nowhere)
+}
+
+proof fn listed_in_order(batch: Batch, region: Region, run: Int, ranks: [u64]) {
+  require batch.is_valid(region, run), not batch.is_empty(), ranks.size == batch.members.size
+  require is_in_order(batch.pool(region), ranks),
+    is_permutation(indexes(ranks), range_list(0, ranks.size))
+
+  spec items = batch.listed(ranks)
+  claim every i, ranked in ranks {
+    ranked % index_count < ranks.size and items[i + 1] == batch.members[ranked % index_count]
+  }
+
+  claim every at in 0..max_region_size { items.has(at) == batch.has(at) }
+  claim every at in items { region.links.get(at) == nowhere }
+  claim block.is_sorted_list(region.records, items)
+
+  order = indexes(ranks)
+  prove every index in order { 0 <= index < ranks.size }
+  prove every j in 0..order.size {
+    every i in 0..j { order[i] != order[j] }
+  }
+
+  prove every i in 0..order.size {
+    items[i + 1] == batch.members[order[i]]
+      and region.records.at(items[i + 1]) == entry_of(batch.pool(region), ranks[i])
+  }
+
+  prove every i in 1..items.size { items[i] == batch.members[order[i - 1]] }
+  prove every index in 0..ranks.size { items.has(batch.members[index]) } by {
+    prove range_list(0, ranks.size)[index] == index
+    prove order.has(index)
+  }
+}
+
 // Sorting
 
 // The entries' records, by index.
