@@ -327,3 +327,16 @@ pub spec fn is_sorted_list(records: Records, items: [Int]) -> Bool {
     }
   }
 }
+
+pub proof fn heap_in_parts(now: Region, was: Region, middle: Int) {
+  require now.bytes.size == was.bytes.size,
+    now.records.start == was.records.start,
+    0 <= middle <= was.records.start <= was.bytes.size
+  claim (now.heap() == was.heap())
+    == (now.area(0, middle) == was.area(0, middle)
+      and now.area(middle, was.records.start) == was.area(middle, was.records.start))
+
+  same_area(now, was, 0, was.records.start)
+  same_area(now, was, 0, middle)
+  same_area(now, was, middle, was.records.start)
+}
