@@ -5,7 +5,7 @@
 // the slot as its index. Every other node holds the earlier of its two children. The path from a
 // leaf to the root is known in advance, so replaying it takes no branch that's hard to predict.
 
-part proofs/tournament
+part proofs/chains, proofs/tournament
 
 import ./block { Address, Entry, Records, Region, max_region_size, nowhere }
 import ./order { Order }
@@ -45,6 +45,40 @@ pub type Chains {
   nodes: ProofOnly<Table<Int>> = proof_only(:filled(vacant)),
   words: ProofOnly<Words> = proof_only(unknown_words()),
   entrants: ProofOnly<Entrants> = proof_only(no_entrants(0)),
+
+  // The records of each chain, and the slots that are free, the last of which is taken first.
+  lists: ProofOnly<Lists> = proof_only(no_lists()),
+  free_slots: ProofOnly<List<Int>> = proof_only([]),
+}
+
+// Each chain is sorted and is in the tournament, and no record is in two places.
+pub spec fn Chains.is_valid(self, region: Region) -> Bool { @is_valid_but(region, no_slot) }
+
+// The same, while the links of one slot's records are being changed.
+pub spec fn Chains.is_valid_but(self, region: Region, slot: Int) -> Bool {
+  @is_consistent(region, slot) and @are_all_in()
+}
+
+pub spec fn Chains.can_use(self, region: Region, order: Order) -> Bool {
+  order.suits(region.records) and @run() == order.last.run
+}
+
+pub spec fn Chains.run(self) -> Int { @entrants.run }
+pub spec fn Chains.items(self, slot: Int) -> [Int] { @lists.items.get(slot) }
+pub spec fn Chains.slot_of(self, at: Int) -> Int { @lists.owners.get(at) }
+pub spec fn Chains.has(self, at: Int) -> Bool { @slot_of(at) != no_slot }
+
+pub spec fn Chains.is_open(self, slot: Int) -> Bool {
+  0 <= slot < @used and not @free_slots.has(slot)
+}
+
+pub spec fn Chains.has_same_records(self, earlier: Chains) -> Bool {
+  every at in 0..max_region_size { @has(at) == earlier.has(at) }
+}
+
+// No link has changed but those of its own records.
+pub spec fn Chains.relinks_its_own(self, now: Region, was: Region) -> Bool {
+  every at in 0..max_region_size { @has(at) or now.links.get(at) == was.links.get(at) }
 }
 
 // Nodes 0 and 1 are never stored.
@@ -52,23 +86,70 @@ pub fn size_for(slots: SlotCount) -> Size { slots * slot_size + (2 * slots - 2) 
 
 pub fn Chains.new(edit region: Region, slots: SlotCount) -> Chains {
   require slots.is_power_of_two()
+  claim result.end() == size_for(slots)
+    and result.run() == 0
+    and every at: Int { not result.has(at) }
+  claim if (old region).is_sound() and result.end() <= region.records.start {
+    result.is_valid(region) and result.spares(region, old region)
+  }
+
+  vacate(edit region, slots)
+  Chains { slots, root: slots / 2, landmark: Landmark.of("") }
+}
+
+fn vacate(edit region: Region, slots: SlotCount) {
+  spec end = end_of_nodes(slots)
+  claim if (old region).is_sound() and end <= region.records.start {
+    region.is_relinked(old region)
+      and region.area(end, region.records.start) == (old region).area(end, region.records.start)
+      and mirrors(slots, :filled(vacant), unknown_words(), region)
+  }
 
   region.bytes[slots * slot_size..size_for(slots)].fill(0xff)
-  Chains { slots, root: slots / 2, landmark: Landmark.of("") }
+  prove every at in slots * slot_size..=end - node_size { block.long_word(region, at) == vacant }
+  proof if (old region).is_sound() and end <= region.records.start {
+    only_written(slots, region, old region, slots * slot_size, end)
+  }
 }
 
 pub fn Chains.is_empty(self) -> Bool { @winner == vacant }
 
 // These describe the record that's due to come out.
 pub fn Chains.first_slot(self) -> Index { index_of(@winner) }
-pub fn Chains.first(self, region: Region) -> Address { @get(region, @first_slot(), head) }
+
+pub fn Chains.first(self, region: Region) -> Address {
+  claim if @is_consistent(region, no_slot) and not @is_empty() { result == @first_head() }
+
+  proof if @is_consistent(region, no_slot) { winner_is_first(self, region) }
+  @get(region, @first_slot(), head)
+}
+
+pub spec fn Chains.first_head(self) -> Int { @head(@winner % index_count) }
+
 pub fn Chains.first_key_size(self, region: Region) -> Size { @get(region, @first_slot(), key_size) }
 pub fn Chains.first_is_waiting(self) -> Bool { rank.is_waiting(@winner) }
 
-// Returns a slot for a new chain, which then needs `set_head` and `set_extent`.
+// Returns a slot for a new chain, which then needs `set_head`.
 pub fn Chains.open(edit self, edit region: Region, order: Order) -> Index {
+  spec is_sound = (old self).is_valid(old region)
+    and (old self).can_use(old region, order)
+    and order.has_last_key()
+  claim if is_sound {
+    @is_valid(region) and @spares(region, old region) and @run() == (old self).run()
+  }
+
+  claim if is_sound {
+    @has_same_records(old self)
+      and @relinks_its_own(region, old region)
+      and @is_open(result)
+      and @items(result).is_empty()
+  }
+
   if @is_empty() {
+    proof if is_sound { winner_is_first(self, region) }
     (@root, @used, @free) = (@slots / 2, 0, no_slot)
+    @free_slots = proof_only([])
+    proof if is_sound { restarted(self, old self, region) }
   } else if @free == no_slot and @used == @slots {
     @merge_short_chains(edit region, order)
   }
@@ -76,6 +157,7 @@ pub fn Chains.open(edit self, edit region: Region, order: Order) -> Index {
   @take_slot(edit region)
 }
 
+// Makes a slot's chain just this record, whose link leads nowhere.
 pub fn Chains.set_head(
   edit self,
   edit region: Region,
@@ -84,33 +166,80 @@ pub fn Chains.set_head(
   at: Address,
   is_waiting: Bool,
 ) {
-  @set(edit region, slot, head, at)
-  leaf = @rank_head(edit region, order, slot, is_waiting)
-  @replay(edit region, order, slot, leaf)
+  spec is_sound = (old self).is_valid(old region)
+    and (old self).can_use(old region, order)
+    and (old self).is_open(slot)
+    and (old region).records.has(at)
+    and (old region).links.get(at) == nowhere
+    and not (old self).has(at)
+    and is_waiting == ((old region).records.at(at).run > order.last.run)
+  claim if is_sound {
+    @is_valid(region)
+      and @spares(region, old region)
+      and @run() == (old self).run()
+      and @items(slot) == [Int(at)]
+  }
+
+  claim if is_sound {
+    every other in 0..max_region_size {
+      @has(other)
+        == (other == at or (old self).has(other) and not (old self).items(slot).has(other))
+    }
+  }
+
+  extent = Extent { length: 1, top: at, items: proof_only([Int(at)]) }
+  @put_chain(edit region, slot, at, extent)
+  @enter(edit region, order, slot, is_waiting)
 }
 
+// Says what has been linked behind a chain's head.
 pub fn Chains.set_extent(edit self, edit region: Region, slot: Index, extent: Extent) {
-  @set(edit region, slot, length, extent.length)
-  @set(edit region, slot, top, extent.top)
+  spec is_sound = (old self).is_valid_but(old region, slot)
+    and (old self).can_list(old region, slot, extent)
+    and (old self).items(slot).size == 1
+    and (old self).items(slot)[0] == extent.items[0]
+  claim if is_sound { @is_valid(region) and @spares(region, old region) }
+  claim if is_sound {
+    every at in 0..max_region_size { @has(at) == ((old self).has(at) or extent.items.has(at)) }
+  }
+
+  proof if is_sound { chain_of(self, region, slot, slot) }
+  @put_chain(edit region, slot, @get(region, slot, head), extent)
 }
 
 // Removes the first record. Its block has to be intact until this returns.
 pub inline fn Chains.remove_first(edit self, edit region: Region, order: Order) {
+  spec is_sound = (old self).is_consistent(old region, no_slot)
+    and (old self).can_use(old region, order)
+    and not (old self).is_empty()
+  spec removed = (old self).first_head()
+  claim if is_sound {
+    @is_consistent(region, no_slot) and @spares(region, old region) and @run() == (old self).run()
+  }
+
+  claim if is_sound {
+    @is_without_first(old self) and (not @is_empty() or region.links.get(removed) == nowhere)
+  }
+
+  proof if is_sound { winner_is_first(self, region) }
   slot = @first_slot()
   first = @get(region, slot, head)
   next = block.link(region, first)
   var leaf = vacant
   if next == nowhere {
+    proof if is_sound { second_of(self, region, slot) }
     @free_slot(edit region, slot)
   } else {
     // A chain's records are scattered. Asking for each in two early steps hides the cache misses.
     block.prefetch_start(region, block.link(region, next))
     block.prefetch_rest(region, next)
-    @set(edit region, slot, head, next)
-    @set(edit region, slot, length, @get(region, slot, length) - 1)
+    @pass_head(edit region, slot, next)
+    proof if is_sound { second_of(old self, old region, slot) }
     leaf = @rank_head(edit region, order, slot, @first_is_waiting())
+    proof if is_sound { falls_to_wait(order, @landmark, region.records, first, next) }
 
     // A chain's keys rise, apart from one fall where the records that have to wait begin.
+    prove (leaf | waiting_bit) == leaf % waiting_bit + waiting_bit
     if is_tie(leaf, @winner) {
       match order.compare(region, next, first) {
         :equal => return  // The same chain wins again.
@@ -124,8 +253,14 @@ pub inline fn Chains.remove_first(edit self, edit region: Region, order: Order) 
     }
   }
 
+  prove if is_sound {
+    @can_replay(region, order, slot, leaf) and (leaf == vacant) == (next == nowhere)
+  }
+
   @replay(edit region, order, slot, leaf)
   if @ties > 4 * @used + 8 { @move_landmark(edit region, order) }
+  prove if is_sound { @is_consistent(region, no_slot) }
+  proof if is_sound { winner_is_first(self, region) }
 }
 
 // Begins the next run. Every chain has to be waiting for it, so that their order doesn't change.
@@ -174,37 +309,166 @@ pub fn Chains.release_all(edit self, edit region: Region) {
 
 // Forgets all the chains.
 pub fn Chains.clear(edit self, edit region: Region) {
-  region.bytes[@slots * slot_size..size_for(@slots)].fill(0xff)
-  @winner = vacant
+  claim @run() == (old self).run() and every at: Int { not @has(at) }
+  claim if (old self).is_valid(old region) { @is_valid(region) and @spares(region, old region) }
+
+  vacate(edit region, @slots)
+  (@root, @winner, @used, @free) = (@slots / 2, vacant, 0, no_slot)
+  (@nodes, @words) = (proof_only(:filled(vacant)), proof_only(unknown_words()))
+  (@entrants, @lists) = (proof_only(no_entrants(@entrants.run)), proof_only(no_lists()))
+  @free_slots = proof_only([])
 }
 
 // Unlinks the records at or above an address, without reading the chains that have none.
 pub fn Chains.forget_from(edit self, edit region: Region, order: Order, from: Address) {
+  spec is_sound = (old self).is_valid(old region)
+    and (old self).can_use(old region, order)
+    and order.has_last_key()
+  claim if is_sound {
+    @is_valid(region) and @spares(region, old region) and @run() == (old self).run()
+  }
+
+  claim if is_sound {
+    every at in 0..max_region_size { @has(at) == ((old self).has(at) and at < from) }
+  }
+
+  proof if is_sound { winner_is_first(self, region) }
   if @is_empty() { return }
   for slot in 0..@used {
+    invariant if is_sound {
+      @is_ready_to_play(region, order) and @spares(region, old region) and @are_all_in()
+    }
+
+    invariant if is_sound {
+      every at in 0..max_region_size {
+        @slot_of(at)
+          == if (old self).slot_of(at) < slot and at >= from {
+            no_slot
+          } else {
+            (old self).slot_of(at)
+          }
+      }
+    }
+
+    proof if is_sound { chain_of(self, region, slot, no_slot) }
     if @get(region, slot, head) != nowhere and @get(region, slot, top) >= from {
-      var kept = Builder {}, at = @get(region, slot, head)
-      while at != nowhere {
-        next = block.link(region, at)
-        if at < from { kept.add(edit region, at) }
-        at = next
-      }
-
-      var leaf = vacant
-      if kept.first == nowhere {
-        @free_slot(edit region, slot)
-      } else {
-        block.set_link(edit region, kept.last, nowhere)
-        @set(edit region, slot, head, kept.first)
-        @set_extent(edit region, slot, kept.extent)
-        leaf = @rank_head(edit region, order, slot, order.must_wait(order.key(region, kept.first)))
-      }
-
-      @store(edit region, @slots + slot, leaf)
+      @trim_chain(edit region, order, slot, from)
     }
   }
 
   @replay_all(edit region, order)
+}
+
+// Unlinks one chain's records from an address on. The nodes above its leaf are left to the caller.
+fn Chains.trim_chain(edit self, edit region: Region, order: Order, slot: Index, from: Address) {
+  spec is_sound = (old self).is_ready_to_play(old region, order)
+    and (old self).are_all_in()
+    and order.has_last_key()
+    and slot < old @used
+    and (old self).head(slot) != nowhere
+  claim if is_sound {
+    @is_ready_to_play(region, order) and @spares(region, old region) and @are_all_in()
+  }
+
+  claim if is_sound {
+    every at in 0..max_region_size {
+      @slot_of(at)
+        == if (old self).slot_of(at) == slot and at >= from {
+          no_slot
+        } else {
+          (old self).slot_of(at)
+        }
+    }
+  }
+
+  proof if is_sound { chain_of(self, region, slot, no_slot) }
+  kept = @keep_below(edit region, slot, from)
+  proof if is_sound { slot_relinked(self, region, old region, slot) }
+  var leaf = vacant
+  if kept.first == nowhere {
+    @free_slot(edit region, slot)
+  } else {
+    prove if is_sound {
+      @can_list(region, slot, kept.extent) and region.records.has(kept.first)
+    }
+
+    @put_chain(edit region, slot, kept.first, kept.extent)
+    prove if is_sound {
+      @is_mirrored(region) and order.can_read(region) and @head(slot) == kept.first
+    }
+
+    prove if is_sound {
+      region.records.at(kept.first).run == order.run_for(region.records.at(kept.first).key)
+    }
+
+    leaf = @rank_head(edit region, order, slot, order.must_wait(order.key(region, kept.first)))
+  }
+
+  prove if is_sound {
+    @can_replay(region, order, slot, leaf) and (leaf == vacant) == (kept.first == nowhere)
+  }
+
+  @put_leaf(edit region, slot, leaf)
+}
+
+// Links those of a chain's records that are below an address.
+fn Chains.keep_below(self, edit region: Region, slot: Index, from: Address) -> Builder {
+  spec items = @items(slot)
+  spec is_sound = @has_slots(old region, no_slot) and slot < @used
+  claim if is_sound {
+    region.is_relinked(old region)
+      and region.heap() == (old region).heap()
+      and result.is_finished(region)
+  }
+
+  claim if is_sound {
+    every at in 0..max_region_size {
+      result.extent.items.has(at) == (items.has(at) and at < from)
+        and (items.has(at) or region.links.get(at) == (old region).links.get(at))
+    }
+  }
+
+  proof if is_sound { chain_of(self, region, slot, no_slot) }
+  var kept = Builder {}, at = @get(region, slot, head)
+  spec var done = 0
+  while at != nowhere {
+    invariant if is_sound {
+      region.is_relinked(old region)
+        and region.heap() == (old region).heap()
+        and kept.is_valid(region)
+    }
+
+    invariant if is_sound {
+      0 <= done <= items.size and at == (items.get(done) else nowhere)
+    }
+
+    invariant if is_sound {
+      every other in 0..max_region_size {
+        kept.extent.items.has(other) == (items[..done].has(other) and other < from)
+      }
+    }
+
+    invariant if is_sound {
+      every other in 0..max_region_size {
+        kept.extent.items.has(other) or region.links.get(other) == (old region).links.get(other)
+      }
+    }
+
+    proof if is_sound { comes_next(old region, items, done) }
+    prove if is_sound { region.has(at) and not kept.extent.items.has(at) }
+    prove if is_sound {
+      every other in kept.extent.items { items[..done].has(other) }
+    }
+
+    prove if is_sound { kept.can_add(region.records, at) }
+    next = block.link(region, at)
+    if at < from { kept.add(edit region, at) }
+    at = next
+    spec done += 1
+  }
+
+  if kept.first != nowhere { block.set_link(edit region, kept.last, nowhere) }
+  kept
 }
 
 // Links records into a chain. The last one keeps the link that it had.
@@ -215,62 +479,303 @@ type Builder {
 }
 
 inline fn Builder.add(edit self, edit region: Region, at: Address) {
+  spec is_sound = (old region).has(at)
+    and (old self).is_valid(old region)
+    and (old self).can_add((old region).records, at)
+  claim @extent.items == old @extent.items + [Int(at)] and @last == at
+  claim if is_sound {
+    @is_valid(region) and region.is_relinked(old region) and region.heap() == (old region).heap()
+  }
+
+  claim if is_sound {
+    every other in 0..max_region_size {
+      (old @extent.items).has(other) or region.links.get(other) == (old region).links.get(other)
+    }
+  }
+
   if @first == nowhere { @first = at } else { block.set_link(edit region, @last, at) }
   @last = at
-  @extent = Extent { length: @extent.length + 1, top: max(@extent.top, at) }
+  @extent = Extent {
+    length: @extent.length + 1,
+    top: max(@extent.top, at),
+    items: proof_only(@extent.items + [Int(at)]),
+  }
 }
 
 fn Chains.take_slot(edit self, edit region: Region) -> Index {
+  require @free != no_slot or @used < @slots
+  claim if (old self).is_valid(old region) {
+    @is_valid(region)
+      and @spares(region, old region)
+      and @is_open(result)
+      and @items(result).is_empty()
+  }
+
   if @free != no_slot {
     slot = @free
     @free = @get(region, slot, length)
+    @free_slots = proof_only(@free_slots[..max(@free_slots.size - 1, 0)])
     return slot
   }
 
   if @used * @root == @slots {
     @store(edit region, @root, @winner)
     @root /= 2
+    proof if (old self).is_valid(old region) {
+      tree_grown(@tree(), (old self).tree(), @slots, old @root, @used)
+    }
   }
 
+  proof if (old self).is_valid(old region) { one_more_fits(@slots, old @root, @used) }
+  @set(edit region, @used, head, nowhere)
   @used += 1
   @used - 1
 }
 
-fn Chains.free_slot(edit self, edit region: Region, slot: Index) {
+// These three leave the slot's leaf to their caller.
+
+inline fn Chains.free_slot(edit self, edit region: Region, slot: Index) {
+  spec is_sound = (old self).has_slots(old region, slot)
+    and slot < old @used
+    and not (old self).items(slot).is_empty()
+  claim @lists == (old @lists).with_chain(slot, [])
+    and @words.heads == (old @words).heads.set(slot, nowhere)
+  claim if is_sound {
+    @has_slots(region, no_slot) and @spares(region, old region) and @is_relisted(old self, slot)
+  }
+
   @set(edit region, slot, head, nowhere)
   @set(edit region, slot, length, @free)
   @free = slot
+  (@lists, @free_slots) =
+    (proof_only(@lists.with_chain(slot, [])), proof_only(@free_slots + [Int(slot)]))
+  proof if is_sound { relisted(self, old self, region, slot, []) }
+}
+
+inline fn Chains.put_chain(
+  edit self,
+  edit region: Region,
+  slot: Index,
+  first: Address,
+  extent: Extent,
+) {
+  spec is_sound = (old self).has_slots(old region, slot)
+    and (old self).can_list(old region, slot, extent)
+    and first == extent.items[0]
+  claim @lists == (old @lists).with_chain(slot, extent.items)
+    and @words.heads == (old @words).heads.set(slot, first)
+  claim if is_sound {
+    @has_slots(region, no_slot) and @spares(region, old region) and @is_relisted(old self, slot)
+  }
+
+  @set(edit region, slot, head, first)
+  @set(edit region, slot, length, extent.length)
+  @set(edit region, slot, top, extent.top)
+  @lists = proof_only(@lists.with_chain(slot, extent.items))
+  proof if is_sound { relisted(self, old self, region, slot, extent.items) }
+}
+
+inline fn Chains.pass_head(edit self, edit region: Region, slot: Index, next: Address) {
+  spec items = (old self).items(slot)
+  spec is_sound = (old self).has_slots(old region, no_slot)
+    and slot < old @used
+    and items.size > 1
+    and next == items[1]
+  claim @words.heads == (old @words).heads.set(slot, next)
+  claim if is_sound {
+    @has_slots(region, no_slot)
+      and @spares(region, old region)
+      and @is_relisted(old self, slot)
+      and @items(slot) == items[1..]
+  }
+
+  @set(edit region, slot, head, next)
+  @set(edit region, slot, length, @get(region, slot, length) - 1)
+  @lists = proof_only(@lists.with_chain(slot, items[min(items.size, 1)..]))
+  proof if is_sound {
+    second_of(old self, old region, slot)
+    relisted(self, old self, region, slot, items[1..])
+  }
+}
+
+// Puts a chain's head in the tournament.
+inline fn Chains.enter(
+  edit self,
+  edit region: Region,
+  order: Order,
+  slot: Index,
+  is_waiting: Bool,
+) {
+  spec is_sound = (old self).can_play_without(old region, order, slot)
+    and (old self).tree().is_played()
+    and slot < old @used
+    and (old region).records.has((old self).head(slot))
+    and is_waiting == ((old region).records.at((old self).head(slot)).run > order.last.run)
+  claim @words == old @words
+  claim if is_sound {
+    @can_play(region, order) and @tree().is_played() and @spares(region, old region)
+  }
+
+  claim if is_sound {
+    @entrants == (old @entrants).with_slot(slot, true, region.records.at(@head(slot)))
+  }
+
+  leaf = @rank_head(edit region, order, slot, is_waiting)
+  @replay(edit region, order, slot, leaf)
+}
+
+// Sets a leaf, and leaves the nodes above it for `replay_all`.
+inline fn Chains.put_leaf(edit self, edit region: Region, slot: Index, leaf: u64) {
+  spec is_sound = (old self).is_mirrored(old region)
+    and (old self).has_shape()
+    and (old self).tree().has_leaves()
+    and (old self).tree().is_vacant_outside()
+    and slot < old @used
+    and (old self).is_leaf_for(old region, slot, leaf)
+  claim @entrants == (old @entrants).with_slot(slot, leaf != vacant, region.records.at(@head(slot)))
+  claim if is_sound {
+    @keeps(region, old region) and @tree().has_leaves() and @tree().is_vacant_outside()
+  }
+
+  proof if is_sound { slot_is_inside(@slots, @root, @used, slot) }
+  @store(edit region, @slots + slot, leaf)
+  @entrants = proof_only(@entrants.with_slot(slot, leaf != vacant, region.records.at(@head(slot))))
 }
 
 // Links the chains of up to twice the mean length into one. That's more than half of them, and it
 // leaves alone the long ones that earlier merges made.
 fn Chains.merge_short_chains(edit self, edit region: Region, order: Order) {
+  require @free == no_slot and @used == @slots
+  spec is_sound = (old self).is_valid(old region)
+    and (old self).can_use(old region, order)
+    and order.has_last_key()
+  claim if is_sound {
+    @is_valid(region) and @spares(region, old region) and @run() == (old self).run()
+  }
+
+  claim if is_sound {
+    @has_same_records(old self) and @relinks_its_own(region, old region)
+  }
+
+  @withdraw_long_chains(edit region, order)
+  proof if is_sound { winner_is_first(self, region) }
+  is_waiting = @first_is_waiting()
+  merged = @link_entrants(edit region, order)
+  spec emptied = self
+  for slot in 0..@slots {
+    invariant @words == emptied.words
+    invariant if is_sound {
+      @is_consistent(region, no_slot) and @spares(region, old region) and @run() == (old self).run()
+    }
+
+    invariant if is_sound {
+      every done in 0..slot { @head(done) == nowhere or @entrants.is_in.get(done) }
+    }
+
+    proof if is_sound { chain_of(self, region, slot, no_slot) }
+    at = @get(region, slot, head)
+    if at != nowhere {
+      @enter(edit region, order, slot, order.must_wait(order.key(region, at)))
+    }
+  }
+
+  prove if is_sound { @used <= @slots and @is_valid(region) }
+  slot = @take_slot(edit region)
+  prove if is_sound {
+    @can_list(region, slot, merged.extent) and region.records.has(merged.first)
+  }
+
+  prove if is_sound {
+    is_waiting == (region.records.at(merged.first).run > order.last.run)
+  }
+
+  prove if is_sound { @has_slots(region, slot) }
+  @put_chain(edit region, slot, merged.first, merged.extent)
+  prove if is_sound {
+    @can_play_without(region, order, slot) and @tree().is_played() and @head(slot) == merged.first
+  }
+
+  @enter(edit region, order, slot, is_waiting)
+}
+
+// Takes them out of the tournament, though they keep their slots.
+inline fn Chains.withdraw_long_chains(edit self, edit region: Region, order: Order) {
+  claim if (old self).is_valid(old region)
+      and (old self).can_use(old region, order)
+      and old @used == old @slots {
+    @is_consistent(region, no_slot) and @spares(region, old region) and @run() == (old self).run()
+  }
+
+  spec is_sound = @is_valid(region) and @can_use(region, order) and @used == @slots
+  proof if is_sound { winner_is_first(self, region) }
   var total = 0
   for slot in 0..@slots { total += @get(region, slot, length) }
   min_long_length = 2 * total / @slots + 1
   for slot in 0..@slots {
-    if @get(region, slot, length) >= min_long_length { @store(edit region, @slots + slot, vacant) }
+    invariant if is_sound {
+      @is_ready_to_play(region, order) and @spares(region, old region)
+    }
+
+    if @get(region, slot, length) >= min_long_length { @put_leaf(edit region, slot, vacant) }
   }
 
   @replay_all(edit region, order)
-  is_waiting = @first_is_waiting()
-  var merged = Builder {}
-  while not @is_empty() {
-    next = @first(region)
-    @remove_first(edit region, order)
-    merged.add(edit region, next)
+}
+
+// Empties the tournament into one chain, which has no slot yet.
+inline fn Chains.link_entrants(edit self, edit region: Region, order: Order) -> Builder {
+  spec is_sound =
+    (old self).is_consistent(old region, no_slot) and (old self).can_use(old region, order)
+  claim if is_sound {
+    @is_consistent(region, no_slot) and @spares(region, old region) and @run() == (old self).run()
   }
 
-  for slot in 0..@slots {
-    at = @get(region, slot, head)
-    if at != nowhere {
-      @set_head(edit region, order, slot, at, order.must_wait(order.key(region, at)))
+  claim if is_sound {
+    result.is_finished(region)
+      and @is_split_from(old self, result.extent.items)
+      and (old self).relinks_its_own(region, old region)
+  }
+
+  claim if is_sound {
+    if (old self).is_empty() { @free == old @free } else { result.first == (old self).first_head() }
+  }
+
+  var merged = Builder {}
+  while not @is_empty() {
+    invariant if is_sound {
+      @is_consistent(region, no_slot) and @spares(region, old region) and @run() == (old self).run()
+    }
+
+    invariant if is_sound {
+      merged.is_valid(region)
+        and @is_split_from(old self, merged.extent.items)
+        and (old self).relinks_its_own(region, old region)
+    }
+
+    invariant if is_sound { @comes_after(region.records, merged.extent.items) }
+    invariant if is_sound {
+      if merged.first == nowhere {
+        @free == old @free and @winner == old @winner and @words == old @words
+      } else {
+        not (old self).is_empty()
+          and merged.first == (old self).first_head()
+          and (not @is_empty() or region.links.get(merged.last) == nowhere)
+      }
+    }
+
+    proof if is_sound { winner_is_first(self, region) }
+    next = @first(region)
+    prove if is_sound { merged.can_add(region.records, next) }
+    @remove_first(edit region, order)
+    spec unlinked = region
+    merged.add(edit region, next)
+    proof if is_sound {
+      block.heap_in_parts(region, unlinked, @end())
+      chains_kept(self, region, unlinked, no_slot)
     }
   }
 
-  slot = @take_slot(edit region)
-  @set_extent(edit region, slot, merged.extent)
-  @set_head(edit region, order, slot, merged.first, is_waiting)
+  merged
 }
 
 // Ranks are sharpest near the landmark, and only those near the first record are ever close calls.

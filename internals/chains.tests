@@ -10,7 +10,6 @@ test "records come out sorted, however they were chained" (keys: List<u8>, prefi
     at = size_for(4) + 80 * i
     block.write_record(edit region, at, record, 0)
     slot = chains.open(edit region, order)
-    chains.set_extent(edit region, slot, Extent { length: 1, top: at })
     chains.set_head(edit region, order, slot, at, is_waiting: false)
   }
 
