@@ -203,6 +203,8 @@ pub fn Chains.set_extent(edit self, edit region: Region, slot: Index, extent: Ex
     every at in 0..max_region_size { @has(at) == ((old self).has(at) or extent.items.has(at)) }
   }
 
+  claim if is_sound { @first_head() == (old self).first_head() }
+
   proof if is_sound { chain_of(self, region, slot, slot) }
   @put_chain(edit region, slot, @get(region, slot, head), extent)
 }

@@ -15,10 +15,18 @@ pub type Order {
   pub readonly last: ProofOnly<Entry> = proof_only(Entry { bytes: [], key: [], run: 0 }),
 }
 
-pub spec fn Order.is_key(self, entry: Entry) -> Bool {
+pub spec fn Order.key_for(self, record: [u8]) -> [u8] {
   opaque
 
-  entry.bytes.size < max_region_size and entry.key == @key_of(entry.bytes)
+  if record.size < max_region_size { @key_of(record) } else { [] }
+}
+
+pub spec fn Order.is_key(self, entry: Entry) -> Bool {
+  entry.bytes.size < max_region_size and entry.key == @key_for(entry.bytes)
+}
+
+pub spec fn Order.entry_for(self, record: [u8]) -> Entry {
+  Entry { bytes: record, key: @key_for(record), run: @run_for(@key_for(record)) }
 }
 
 // The run that a record with this key belongs to.
@@ -49,7 +57,11 @@ pub fn whole_record(record: [u8]) -> [u8] { record }
 
 pub fn Order.new(take key_of: fn([u8]) -> [u8]) -> Order { Order { key_of } }
 
-pub inline fn Order.key_in(self, record: [u8]) -> [u8] { @key_of(record) }
+pub inline fn Order.key_in(self, record: [u8]) -> [u8] {
+  claim if record.size < max_region_size { result == @key_for(record) }
+
+  @key_of(record)
+}
 
 pub inline fn Order.key(self, region: Region, at: Address) -> [u8] {
   claim if @can_read(region) and region.records.has(at) { result == region.records.at(at).key }

@@ -113,6 +113,36 @@ pub proof fn batch_kept(batch: Batch, now: Region, was: Region, run: Int) {
   prove every at in batch.members { batch.has(at) }
 }
 
+pub proof fn members_of(batch: Batch, region: Region, run: Int) {
+  require batch.is_valid(region, run)
+  claim batch.is_empty() or batch.has(batch.first)
+  claim every at in 0..max_region_size {
+    if batch.has(at) {
+      not batch.is_empty()
+        and region.records.has(at)
+        and region.links.get(at) == nowhere
+        and not region.records.at(at).is_before(region.records.at(batch.first))
+    }
+  }
+
+  claim batch.start <= region.records.start and batch.first < max_region_size
+}
+
+// An empty batch is valid in any run.
+pub proof fn emptied(
+  batch: Batch,
+  now: Region,
+  run: Int,
+  earlier: Batch,
+  was: Region,
+  earlier_run: Int,
+) {
+  require earlier.is_valid(was, earlier_run), now.records.start == was.records.start
+  require batch.is_empty(), batch.start == earlier.start, batch.capacity == earlier.capacity
+  require identical(batch, earlier) or (batch.entries == 0 and batch.members.is_empty())
+  claim batch.is_valid(now, run) and every at in 0..max_region_size { not batch.has(at) }
+}
+
 // Linking
 
 // The batch's records are now a chain that starts with its first, and no other link has changed.

@@ -440,3 +440,31 @@ spec fn Chains.comes_after(self, records: Records, items: [Int]) -> Bool {
     }
   }
 }
+
+// What the queue needs
+
+pub proof fn slot_in_use(chains: Chains, region: Region, slot: Int) {
+  require chains.is_valid(region), 0 <= slot < index_count, not chains.items(slot).is_empty()
+  claim chains.is_open(slot) and every at in 0..max_region_size {
+    chains.items(slot).has(at) == (chains.slot_of(at) == slot)
+  }
+
+  prove slot < chains.used
+
+  chain_of(chains, region, slot, no_slot)
+}
+
+pub proof fn all_are_waiting(chains: Chains, region: Region) {
+  require chains.is_valid(region)
+  require every at in 0..max_region_size {
+    if chains.has(at) { region.records.at(at).run == chains.run() + 1 }
+  }
+
+  claim chains.field().are_all_waiting()
+
+  prove every slot in 0..chains.used {
+    chains.head(slot) == nowhere or chains.has(chains.head(slot))
+  } by {
+    chain_of(chains, region, slot, no_slot)
+  }
+}

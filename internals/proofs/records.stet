@@ -340,3 +340,11 @@ pub proof fn heap_in_parts(now: Region, was: Region, middle: Int) {
   same_area(now, was, 0, middle)
   same_area(now, was, middle, was.records.start)
 }
+
+pub proof fn same_body(now: Region, was: Region, at: Int) {
+  require was.has(at), now.is_relinked(was)
+  claim same_inside(now, was, at + header_size, was.records.end_of(at))
+
+  same_unlinked(now, was)
+  prove every byte in at + header_size..was.records.end_of(at) { was.records.is_unlinked(byte) }
+}
