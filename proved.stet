@@ -1,7 +1,8 @@
-// Uses a workspace as a caller might, so that its claims are proved for an `emit` that can fail.
-// This file has no `pub module` line, so the package's users can't import it.
+// Uses a workspace as a caller might, so that its claims are proved for any key, and for an `emit`
+// that can fail. This file has no `pub module` line, so the package's users
+// can't import it.
 
-import ./workspace { Workspace }
+import ./workspace { Capacity, Workspace }
 
 // Nothing is known of an output. It may accept or refuse any record.
 pub port Output {
@@ -12,6 +13,18 @@ pub data Refused {}
 
 fn write(run: Int, record: [u8]) fails Refused {
   if not Output.accepts(run, record) { fail Refused {} }
+}
+
+// Nothing is known of the keys either. Each record's may be any part of it.
+pub data Key { record: List<u8>, from: Size, to: Size }
+
+fn look_up(record: [u8], keys: [Key]) -> [u8] {
+  key = keys.first_where(key => key.record == record) else return record
+  record.slice(key.from, key.to) else record
+}
+
+pub fn by_key(capacity: Capacity, keys: [Key]) -> Workspace {
+  Workspace.by_key(capacity, look_up(_, keys))
 }
 
 pub fn push(edit sorter: Workspace, record: [u8]) { sorter.push(record, write) }

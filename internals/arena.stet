@@ -5,7 +5,7 @@ part proofs/arena
 
 import ./block { Address, Entry, Region, header_size, max_region_size, min_size, word, word_size }
 import ./holes { Holes }
-import ./proofs/table { Table }
+import ./proofs/table { Numbers }
 
 pub type Arena {
   pub readonly start: Address,
@@ -16,7 +16,7 @@ pub type Arena {
   // them.
   pub readonly packed_end: Address,
   holes: Holes,
-  hole_starts: ProofOnly<Table<Int>>,  // By the address where each hole ends.
+  hole_starts: ProofOnly<Numbers>,  // By the address where each hole ends.
 }
 
 // The region holds its records, and the rest of the arena is holes that the index has.

@@ -432,39 +432,28 @@ fn Batch.sort_afresh(self, region: Region, order: Order, edit tied: [u64], skip:
 
 fn Batch.sort_by_keys(self, region: Region, order: Order, edit tied: [u64]) {
   spec pool = @pool(region)
-  claim if @can_sort(region, order) and are_tied(pool, old tied) {
-    is_in_order(pool, tied) and has_same_items(tied, old tied)
-  }
-
   spec is_sound = @can_sort(region, order) and are_tied(pool, old tied)
-  prove if is_sound {
-    every a in tied {
-      every b in tied {
-        order.is_less(region, @address(region, a), @address(region, b))
-          == entry_of(pool, a).key.less(entry_of(pool, b).key)
-      }
-    }
-  }
+  claim if is_sound { is_in_order(pool, tied) and has_same_items(tied, old tied) }
 
   prove if is_sound {
-    is_strict_weak_order(
-      tied,
-      (a, b) => order.is_less(region, @address(region, a), @address(region, b)),
-    )
+    is_strict_weak_order(tied, (a, b) => @is_less(region, order, a, b))
   }
 
-  tied.sort_with((a, b) => order.is_less(region, @address(region, a), @address(region, b)))
-  prove if is_sound {
-    every a in tied { (old tied).has(a) }
+  tied.sort_with((a, b) => @is_less(region, order, a, b))
+  prove is_permutation(tied, old tied)
+  prove if is_sound { tied.sorted((a, b) => @is_less(region, order, a, b)) }
+  proof if is_sound { sorted_by_keys(self, region, order, tied, old tied) }
+}
+
+fn Batch.is_less(self, region: Region, order: Order, a: u64, b: u64) -> Bool {
+  spec pool = @pool(region)
+  claim if @can_sort(region, order)
+      and a % index_count < pool.size
+      and b % index_count < pool.size {
+    result == entry_of(pool, a).key.less(entry_of(pool, b).key)
   }
 
-  prove if is_sound {
-    every j in 0..tied.size {
-      every i in 0..j {
-        not entry_of(pool, tied[j]).key.less(entry_of(pool, tied[i]).key)
-      }
-    }
-  }
+  order.is_less(region, @address(region, a), @address(region, b))
 }
 
 // The next stretch of two or more sorted ranks that tie.

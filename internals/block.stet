@@ -9,7 +9,7 @@
 
 part proofs/records
 
-import ./proofs/table { Table }
+import ./proofs/table { Numbers, Table }
 
 // Only this package writes a region, so the sizes and links in it are trusted. It has a type of its
 // own so that a caller's bytes can't be passed in its place. The other fields are only for
@@ -17,8 +17,8 @@ import ./proofs/table { Table }
 pub data Region {
   bytes: List<u8>,
   records: ProofOnly<Records> = proof_only(no_records(0)),
-  links: ProofOnly<Table<Int>> = proof_only(:filled(nowhere)),
-  slacks: ProofOnly<Table<Int>> = proof_only(:filled(0)),
+  links: ProofOnly<Numbers> = proof_only(:filled(nowhere)),
+  slacks: ProofOnly<Numbers> = proof_only(:filled(0)),
   follows: ProofOnly<Table<Bool>> = proof_only(:filled(false)),
 }
 

@@ -9,7 +9,7 @@ part proofs/chains, proofs/tournament
 
 import ./block { Address, Entry, Records, Region, max_region_size, nowhere }
 import ./order { Order }
-import ./proofs/table { Table }
+import ./proofs/table { Numbers, Table }
 import ./rank {
   Index, Landmark, grade, grade_of, index_count, index_of, is_tie, vacant, waiting_bit,
 }
@@ -42,7 +42,7 @@ pub type Chains {
   ties: Int = 0,  // Since the landmark was chosen.
 
   // What's stored in the nodes and the slots, and which records the leaves stand for.
-  nodes: ProofOnly<Table<Int>> = proof_only(:filled(vacant)),
+  nodes: ProofOnly<Numbers> = proof_only(:filled(vacant)),
   words: ProofOnly<Words> = proof_only(unknown_words()),
   entrants: ProofOnly<Entrants> = proof_only(no_entrants(0)),
 

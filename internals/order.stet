@@ -21,12 +21,14 @@ pub spec fn Order.key_for(self, record: [u8]) -> [u8] {
   if record.size < max_region_size { @key_of(record) } else { [] }
 }
 
+pub spec fn Order.has_same_keys(self, earlier: Order) -> Bool { identical(@key_of, earlier.key_of) }
+
 pub spec fn Order.is_key(self, entry: Entry) -> Bool {
   entry.bytes.size < max_region_size and entry.key == @key_for(entry.bytes)
 }
 
-pub spec fn Order.entry_for(self, record: [u8]) -> Entry {
-  Entry { bytes: record, key: @key_for(record), run: @run_for(@key_for(record)) }
+pub spec fn Order.entry_for(self, record: [u8], key: [u8]) -> Entry {
+  Entry { bytes: record, key, run: @run_for(key) }
 }
 
 // The run that a record with this key belongs to.

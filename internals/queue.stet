@@ -97,13 +97,13 @@ pub inline fn Queue.settle(edit self, edit region: Region) {
   if not @order.is_last_key_copied() { @copy_last_key(edit region) }
 }
 
-// The rank to add a record with. It's good until the queue next changes.
-pub inline fn Queue.rank(self, record: [u8]) -> u64 {
-  claim if @batch.knows(@order) and @order.is_last_key_copied() and record.size < max_region_size {
-    @is_ranked(result, @order.entry_for(record))
+// The rank to add a record with, given its key. It's good until the queue next changes.
+pub inline fn Queue.rank(self, key: [u8]) -> u64 {
+  claim if @batch.knows(@order) and @order.is_last_key_copied() {
+    @is_ranked(result, @order.entry_for([], key))
   }
 
-  @batch.rank(@order, @order.key_in(record))
+  @batch.rank(@order, key)
 }
 
 // Adds a record whose link leads nowhere.

@@ -406,3 +406,23 @@ proof fn sorted_by_new_ranks(
 
   sorted_by_grades(pool, now, unsorted)
 }
+
+proof fn sorted_by_keys(batch: Batch, region: Region, order: Order, now: [u64], was: [u64]) {
+  require batch.can_sort(region, order), are_tied(batch.pool(region), was), is_permutation(now, was)
+  require now.sorted((a, b) => batch.is_less(region, order, a, b))
+  claim is_in_order(batch.pool(region), now) and has_same_items(now, was)
+
+  pool = batch.pool(region)
+  prove every i in 0..now.size { was.has(now[i]) }
+  prove every i in 0..now.size {
+    now[i] % index_count < pool.size and entry_of(pool, now[i]).run == entry_of(pool, was[0]).run
+  }
+
+  prove every j in 0..now.size {
+    every i in 0..j {
+      not entry_of(pool, now[j]).key.less(entry_of(pool, now[i]).key)
+    }
+  } by {
+    prove not batch.is_less(region, order, now[j], now[i])
+  }
+}

@@ -31,7 +31,7 @@ spec fn Lists.are_owned(self, heads: Table<Int>, used: Int) -> Bool {
 spec fn Lists.are_linked(
   self,
   tops: Table<Int>,
-  links: Table<Int>,
+  links: Numbers,
   records: Records,
   except: Int,
 ) -> Bool {

@@ -312,7 +312,7 @@ pub proof fn long_words_inside(now: Region, was: Region, from: Int, to: Int) {
 }
 
 // These records are in order, and each links to the next.
-pub spec fn is_chain(links: Table<Int>, records: Records, items: [Int]) -> Bool {
+pub spec fn is_chain(links: Numbers, records: Records, items: [Int]) -> Bool {
   opaque
 
   is_sorted_list(records, items) and every i in 0..items.size {

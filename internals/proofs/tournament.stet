@@ -37,7 +37,7 @@ spec fn is_stored(region: Region, at: Int, value: Int) -> Bool {
   value < 0 or block.word(region, at) == value
 }
 
-spec fn mirrors(slots: Int, nodes: Table<Int>, words: Words, region: Region) -> Bool {
+spec fn mirrors(slots: Int, nodes: Numbers, words: Words, region: Region) -> Bool {
   opaque
 
   (every node in 2..2 * slots {
@@ -181,7 +181,7 @@ spec fn Entrants.with_slot(self, slot: Int, is_in: Bool, entry: Entry) -> Entran
 }
 
 spec data Field { slots: Int, landmark: Landmark, entrants: Entrants }
-spec data Tree { field: Field, root: Int, winner: Int, nodes: Table<Int> }
+spec data Tree { field: Field, root: Int, winner: Int, nodes: Numbers }
 
 spec fn Chains.field(self) -> Field {
   Field { slots: @slots, landmark: @landmark, entrants: @entrants }
@@ -398,7 +398,7 @@ spec fn released(value: Int) -> Int {
   if value == vacant { value } else { value % waiting_bit }
 }
 
-spec fn Tree.is_released(self, nodes: Table<Int>, end: Int) -> Bool {
+spec fn Tree.is_released(self, nodes: Numbers, end: Int) -> Bool {
   every node in 2..2 * @field.slots {
     nodes.get(node)
       == if node < end and node != @root and is_under(node, @root) {
