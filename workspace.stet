@@ -213,8 +213,6 @@ pub fn Workspace.drain<E>(edit self, emit: fn(Int, [u8]) fails E) fails E {
   }
 
   while @queue.first(@region) is some(first) {
-    invariant @follows(old self) and @stats.accepted == old @stats.accepted
-
     proof first_is_due(self, first)
     @emit_first(first, emit)
   }
@@ -364,6 +362,8 @@ inline fn Workspace.emit_first<E>(edit self, first: queue.First, emit: fn(Int, [
   @arena.free(edit @region, first.at)
   proof {
     queue.queue_kept(@queue, @region, removed)
+
+    // The last key is still in the freed block, apart from the words that were saved.
     order.still_recoverable(@queue.order, @region, removed, first.at)
     counted_once(
       @output.records,

@@ -215,7 +215,6 @@ inline fn Arena.write(
   }
 
   block.write_record(edit region, at, record, slack)
-  spec bare = region
   region.records = proof_only(region.records.with_record(at, entry))
   region.links = proof_only(region.links.set(at, block.nowhere))
   region.slacks = proof_only(region.slacks.set(at, slack))
@@ -223,8 +222,6 @@ inline fn Arena.write(
   proof if is_clear_of_holes(@holes, old region)
       and entry.bytes == record
       and can_write(@holes, old region, at, end) {
-    block.record_kept(region, bare, at, record)
-    block.words_inside(region, bare, at, end)
     record_written(@holes, region, old region, at, entry, slack)
   }
 }
@@ -239,7 +236,6 @@ inline fn Arena.flag(self, edit region: Region, at: Address, follows_hole: Bool)
   block.set_follows_hole(edit region, at, follows_hole)
   proof if is_clear_of_holes(@holes, old region) and region.records.has(at) {
     holes.valid_beside(@holes, region, old region, at + word_size, at + header_size)
-    block.same_area(region, old region, 0, region.records.start)
   }
 }
 
@@ -283,7 +279,6 @@ pub fn Arena.start_sweep(self, region: Region, from: Address) -> Sweep {
   require @hole_bytes > 0, from == @start or from == @packed_end
   claim result.to == from and if @is_valid(region) { @is_sweeping(region, result) }
 
-  proof if @is_valid(region) { sweep_started(self, region, from) }
   Sweep { at: from, to: from }
 }
 
@@ -302,8 +297,6 @@ pub inline fn Arena.slide_next(self, edit region: Region, edit sweep: Sweep) -> 
 
   var at = sweep.at
   while at < @end and block.is_hole(region, at) {
-    invariant if is_sound { @is_sweeping(region, Sweep { ..sweep, at }) }
-
     proof if is_sound { hole_passed(self, region, sweep.to, at) }
     at += block.hole_size(region, at)
   }
@@ -323,10 +316,7 @@ pub inline fn Arena.slide_next(self, edit region: Region, edit sweep: Sweep) -> 
   region.slacks = proof_only(region.slacks.set(to, 0))
   region.follows = proof_only(region.follows.set(to, false))
   proof if is_sound {
-    prove (old region).bytes[at + header_size..at + header_size + length]
-      == (old region).records.at(at).bytes
     block.record_kept(region, bare, to, (old region).records.at(at).bytes)
-    block.words_inside(region, bare, to, to + header_size)
     record_slid(self, region, old region, at, to)
   }
 

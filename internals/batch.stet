@@ -198,9 +198,6 @@ inline fn Batch.append(edit self, edit region: Region, at: Address, ranked: u64)
   @members = proof_only(@members + [at])
   proof if (old region).is_sound() and entry + entry_size <= region.records.start {
     block.heap_written(region, old region, entry, entry + entry_size)
-    block.same_area(region, old region, 0, @start)
-    block.words_inside(region, old region, 0, entry)
-    block.long_words_inside(region, old region, 0, entry)
   }
 }
 
@@ -267,9 +264,6 @@ fn Batch.link_with(
 
     proof if is_sound { entries_kept(self, region, old region) }
     next = @address(region, ranked)
-    prove if is_sound {
-      next == items[i + 1] and @has(last) and region.records.has(last)
-    }
 
     block.set_link(edit region, last, next)
     last = next
@@ -309,18 +303,11 @@ inline fn Batch.sort(self, region: Region, order: Order, edit ranks: [u64]) {
   proof if is_sound { sorted_by_first_ranks(self, region, order, ranks, unsorted) }
   var from = 0
   while next_tie(ranks, from) is some((start, end)) {
-    invariant from >= 0
-      and if is_sound {
-        is_settled(pool, ranks, from) and has_same_items(ranks, unsorted)
-      }
-
     spec before = ranks
     @sort_tied(region, order, edit ranks[start..end])
     proof if is_sound { tie_settled(pool, ranks, before, from, start, end) }
     from = end
   }
-
-  proof if is_sound { all_settled(pool, ranks, from) }
 }
 
 fn Batch.stored_rank(self, region: Region, index: Index) -> u64 {
@@ -339,18 +326,11 @@ fn Batch.sort_tied(self, region: Region, order: Order, edit tied: [u64]) {
   @sort_afresh(region, order, edit tied, skip: 0)
   var from = 0
   while next_tie(tied, from) is some((start, end)) {
-    invariant from >= 0
-      and if is_sound {
-        is_settled(pool, tied, from) and has_same_items(tied, old tied)
-      }
-
     spec before = tied
     @sort_alike(region, order, edit tied[start..end])
     proof if is_sound { tie_settled(pool, tied, before, from, start, end) }
     from = end
   }
-
-  proof if is_sound { all_settled(pool, tied, from) }
 }
 
 // Many that still tie may share more than a landmark holds, so they're ranked by what comes after
@@ -414,7 +394,6 @@ fn Batch.sort_afresh(self, region: Region, order: Order, edit tied: [u64], skip:
 
   landmark = Landmark.of(@key(region, order, tied[tied.size / 2])[skip..])
   for i in 0..tied.size {
-    invariant every j in i..tied.size { tied[j] == (old tied)[j] }
     invariant if is_sound {
       every j in 0..i { tied[j] == reranked(pool, landmark, (old tied)[j], skip) }
     }
@@ -440,8 +419,6 @@ fn Batch.sort_by_keys(self, region: Region, order: Order, edit tied: [u64]) {
   }
 
   tied.sort_with((a, b) => @is_less(region, order, a, b))
-  prove is_permutation(tied, old tied)
-  prove if is_sound { tied.sorted((a, b) => @is_less(region, order, a, b)) }
   proof if is_sound { sorted_by_keys(self, region, order, tied, old tied) }
 }
 
@@ -465,20 +442,11 @@ inline fn next_tie(ranks: [u64], from: Size) -> (Size, Size)? {
   }
 
   var end = from + 1
-  while end < ranks.size and not is_tie(ranks[end - 1], ranks[end]) {
-    invariant end > from and has_no_ties(ranks, from, end - 1)
-
-    end += 1
-  }
+  while end < ranks.size and not is_tie(ranks[end - 1], ranks[end]) { end += 1 }
 
   if end >= ranks.size { return none }
   start = end - 1
-  while end < ranks.size and is_tie(ranks[start], ranks[end]) {
-    invariant start < end <= ranks.size
-      and every i in start..end { grade(ranks[i]) == grade(ranks[start]) }
-
-    end += 1
-  }
+  while end < ranks.size and is_tie(ranks[start], ranks[end]) { end += 1 }
 
   (start, end)
 }

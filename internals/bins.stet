@@ -112,7 +112,6 @@ pub inline fn BinSet.first_from(self, from: Bin) -> Bin? {
     bit_after_shift(@summary, group, skipped)
   }
 
-  prove every bin in from..64 * later { not @has(bin) } by { cases bin / 64 == group }
   64 * later + @groups[later].trailing_zeros()
 }
 

@@ -77,8 +77,6 @@ inline fn copy_record(edit to: [u8], from: [u8]) {
 
   if 2 * piece_size < from.size <= short_size {
     for piece in 0..short_size / piece_size {
-      invariant every i in 0..min(piece * piece_size, from.size) { to[i] == from[i] }
-
       at = min(piece * piece_size, from.size - piece_size)
       to[at..at + piece_size].copy_from(from[at..at + piece_size])
     }
@@ -104,7 +102,6 @@ pub inline fn slide_record(edit region: Region, at: Address, to: Address) {
       and to + short_size <= at <= region.bytes.size - short_size {
     // What's copied past the record's end lands in the gap before `at`.
     for piece in 0..short_size / piece_size {
-      invariant same_outside(region, old region, to, to + piece * piece_size)
       invariant every i in to..to + piece * piece_size {
         region.bytes[i] == (old region).bytes[i + at - to]
       }

@@ -106,10 +106,6 @@ fn vacate(edit region: Region, slots: SlotCount) {
   }
 
   region.bytes[slots * slot_size..size_for(slots)].fill(0xff)
-  prove every at in slots * slot_size..=end - node_size { block.long_word(region, at) == vacant }
-  proof if (old region).is_sound() and end <= region.records.start {
-    only_written(slots, region, old region, slots * slot_size, end)
-  }
 }
 
 pub fn Chains.is_empty(self) -> Bool { @winner == vacant }
@@ -146,7 +142,6 @@ pub fn Chains.open(edit self, edit region: Region, order: Order) -> Index {
   }
 
   if @is_empty() {
-    proof if is_sound { winner_is_first(self, region) }
     (@root, @used, @free) = (@slots / 2, 0, no_slot)
     @free_slots = proof_only([])
     proof if is_sound { restarted(self, old self, region) }
@@ -296,7 +291,6 @@ pub fn Chains.release_all(edit self, edit region: Region) {
       }
 
       held = @load(region, node)
-      prove (held & ~waiting_bit) == held % waiting_bit
       if held != vacant { @store(edit region, node, held & ~waiting_bit) }
     }
 
@@ -305,7 +299,6 @@ pub fn Chains.release_all(edit self, edit region: Region) {
   }
 
   @entrants = proof_only(Entrants { ..@entrants, run: @entrants.run + 1 })
-  prove if is_sound { first >= 2 * @slots }
   proof if is_sound { all_released(@tree(), (old self).tree()) }
 }
 
@@ -430,7 +423,6 @@ fn Chains.keep_below(self, edit region: Region, slot: Index, from: Address) -> B
     }
   }
 
-  proof if is_sound { chain_of(self, region, slot, no_slot) }
   var kept = Builder {}, at = @get(region, slot, head)
   spec var done = 0
   while at != nowhere {
@@ -594,10 +586,7 @@ inline fn Chains.pass_head(edit self, edit region: Region, slot: Index, next: Ad
   @set(edit region, slot, head, next)
   @set(edit region, slot, length, @get(region, slot, length) - 1)
   @lists = proof_only(@lists.with_chain(slot, items[min(items.size, 1)..]))
-  proof if is_sound {
-    second_of(old self, old region, slot)
-    relisted(self, old self, region, slot, items[1..])
-  }
+  proof if is_sound { relisted(self, old self, region, slot, items[1..]) }
 }
 
 // Puts a chain's head in the tournament.
@@ -793,8 +782,6 @@ fn Chains.move_landmark(edit self, edit region: Region, order: Order) {
       prove every slot in 0..@used { is_under(@slots + slot, @root) } by {
         slot_is_inside(@slots, @root, @used, slot)
       }
-
-      prove @tree().has_leaves()
     }
 
     @landmark = Landmark.of(order.key(region, @first(region)))

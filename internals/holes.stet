@@ -311,7 +311,6 @@ fn Holes.remove_large(edit self, edit region: Region, at: Address, size: BlockSi
   prove if is_sound { @spares(region, detached) }
   prove if is_sound { @spares(detached, old region) }
   prove if is_sound { @spares(region, old region) }
-  prove if is_sound { @model.same_ring_links(region, ringless) }
   prove if is_sound {
     @model.is_attached(region, @roots, detached, old @roots, position.parent, size, heir)
   }
@@ -516,7 +515,6 @@ fn Holes.detach_leaf(self, edit region: Region, root: Address) -> Address {
   if get(region, parent) == nowhere { return nowhere }
   spec var above = root
   loop {
-    invariant region == old region and word(region, parent) != nowhere
     invariant parent == above + if child(region, above, 0) == nowhere { right } else { left }
     invariant if is_tree {
       @model.is_node(above) and @model.is_under(@size_at(above), root)

@@ -66,9 +66,6 @@ pub fn Queue.clear(edit self, edit region: Region) {
   @chains.clear(edit region)
   @batch.clear()
   @batch_slot = no_slot
-  proof if (old self).is_valid(old region) {
-    batch.emptied(@batch, region, @order.last.run, old @batch, old region, @order.last.run)
-  }
 }
 
 // The same, for just the records at or above an address.
@@ -80,11 +77,7 @@ pub fn Queue.forget_from(edit self, edit region: Region, from: Address) {
   }
 
   if not @batch.is_empty() { @chain_batch(edit region) }
-  spec chained = region
   @chains.forget_from(edit region, @order, from)
-  proof if is_sound {
-    batch.emptied(@batch, region, @order.last.run, @batch, chained, @order.last.run)
-  }
 }
 
 // Records can't be ranked, added or moved after a removal until this has been called.
@@ -170,7 +163,6 @@ pub inline fn Queue.remove(edit self, edit region: Region, first: First) {
   proof if is_sound {
     batch.batch_kept(@batch, region, noted, @order.last.run)
     block.same_body(region, noted, first.at)
-    order.still_recoverable(@order, region, noted, first.at)
     prove @chains.is_valid(region) and @has_batch_slot()
   }
 }
@@ -203,10 +195,7 @@ fn Queue.start_run(edit self, edit region: Region) {
   // Sorting the batch now saves changing each of its ranks.
   if not @batch.is_empty() { @chain_batch(edit region) }
   spec chained = region
-  proof if is_sound {
-    chains.all_are_waiting(@chains, region)
-    chains.winner_is_first(@chains, region)
-  }
+  proof if is_sound { chains.all_are_waiting(@chains, region) }
 
   @chains.release_all(edit region)
   proof if is_sound {
@@ -244,7 +233,6 @@ fn Queue.chain_batch(edit self, edit region: Region) {
   chain = @batch.link(edit region, @order)
   spec linked = region
   proof if is_sound {
-    batch.members_of(old @batch, old region, @order.last.run)
     block.heap_in_parts(region, old region, @batch.start)
     chains.chains_kept(@chains, region, old region, @batch_slot)
     prove @chains.can_list(region, @batch_slot, chain)

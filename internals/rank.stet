@@ -91,9 +91,7 @@ pub proof fn untied_ranks_decide(landmark: Landmark, a: [u8], i: Index, b: [u8],
   spec (first, second) = (landmark.rank(a) | u64(i), landmark.rank(b) | u64(j))
   claim if not is_tie(first, second) { (first < second) == a.less(b) }
 
-  ranks_follow_keys(landmark, a, b)
   ranks_follow_keys(landmark, b, a)
-  indexes_only_break_ties(landmark.rank(a), i, landmark.rank(b), j)
 }
 
 // The rank of a key whose word `i` is the first that isn't the landmark's, or else is the last.

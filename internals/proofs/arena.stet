@@ -82,8 +82,6 @@ proof fn no_room_from(arena: Arena, region: Region, size: Int, at: Int) {
   if at < arena.end {
     end = at + arena.block_size(region, at)
     no_room_from(arena, region, size, end)
-    prove region.records.has(at) or end == arena.end or region.records.has(end)
-    prove if region.records.has(end) { block_end(region, end) > end }
   }
 }
 
@@ -106,8 +104,6 @@ proof fn read_header(index: Holes, region: Region, at: Int) {
   require index.is_valid(region), region.is_sound()
   claim if region.records.has(at) { word(region, at) % 2 == 0 }
   claim if index.size_at(at) != 0 { word(region, at) == 2 * index.size_at(at) + 1 }
-
-  holes.holes_are_marked(index, region)
 }
 
 proof fn read_block(arena: Arena, region: Region, at: Int) {
@@ -155,10 +151,6 @@ proof fn records_spared(index: Holes, now: Region, was: Region) {
   } by {
     holes.spared_between(index, now, was, at, was.records.end_of(at))
   }
-
-  block.sound_beside(now, was)
-  holes.spared_between(index, now, was, 0, was.records.start)
-  block.same_area(now, was, 0, was.records.start)
 }
 
 spec fn can_write(index: Holes, region: Region, at: Int, end: Int) -> Bool {
@@ -221,8 +213,6 @@ proof fn forgotten(index: Holes, now: Region, was: Region, at: Int) {
   block.words_inside(now, was, 0, was.bytes.size)
   prove every other in 0..max_region_size {
     if now.records.has(other) { now.is_stored(other) }
-  } by {
-    block.record_kept(now, was, other, was.records.at(other).bytes)
   }
 }
 
@@ -376,14 +366,6 @@ spec fn Arena.has_hole_marks(self, region: Region, from: Int) -> Bool {
   }
 }
 
-proof fn sweep_started(arena: Arena, region: Region, from: Int) {
-  require arena.is_valid(region), from == arena.start or from == arena.packed_end
-  claim arena.is_tiled(region, from) and arena.has_hole_marks(region, from)
-  claim arena.is_packed(region, from, from)
-
-  holes.holes_are_marked(arena.holes, region)
-}
-
 proof fn hole_passed(arena: Arena, region: Region, to: Int, at: Int) {
   require region.is_sound(),
     arena.end <= max_region_size,
@@ -444,9 +426,6 @@ proof fn record_slid(arena: Arena, now: Region, was: Region, at: Int, to: Int) {
 
   prove was.records.end_of(at) <= next <= arena.end
   prove every other in to..next { other == at or not was.records.has(other) }
-  prove every other in 0..max_region_size {
-    if other != at and was.records.has(other) { was.records.end_of(other) <= to or other >= next }
-  }
 
   prove every other in 0..max_region_size {
     if other != to {
@@ -465,7 +444,6 @@ proof fn record_slid(arena: Arena, now: Region, was: Region, at: Int, to: Int) {
   }
 
   prove now.records.are_apart()
-  block.same_area(now, was, 0, was.records.start)
   prove every other in next..max_region_size {
     arena.block_size(now, other) == arena.block_size(was, other)
   }
@@ -484,9 +462,6 @@ proof fn sweep_finished(arena: Arena, now: Region, earlier: Arena, was: Region, 
   claim every at in sweep.to..max_region_size { not now.records.has(at) }
   claim arena.is_tiled(now, arena.start) and avoids(arena.holes, now.records)
   claim arena.is_merged(now)
-
-  prove sweep.at == arena.end
-  prove every at in sweep.to..max_region_size { not was.records.has(at) }
 }
 
 // The queue's writes
@@ -506,8 +481,6 @@ pub proof fn sweeping_after_relinking(arena: Arena, now: Region, was: Region, sw
   holes_not_relinked(arena, now, was, sweep.at)
   prove every at in sweep.at..max_region_size {
     if arena.hole_size(at) != 0 { word(now, at) == word(was, at) }
-  } by {
-    block.words_inside(now, was, at, at + arena.hole_size(at))
   }
 }
 
@@ -520,8 +493,5 @@ proof fn holes_not_relinked(arena: Arena, now: Region, was: Region, from: Int) {
   claim arena.is_tiled(now, from)
   claim every at in from..max_region_size {
     if arena.hole_size(at) != 0 { block.same_inside(now, was, at, at + arena.hole_size(at)) }
-  } by {
-    block.same_unlinked(now, was)
-    prove every byte in at..at + arena.hole_size(at) { was.records.is_unlinked(byte) }
   }
 }

@@ -85,9 +85,6 @@ proof fn entries_kept(batch: Batch, now: Region, was: Region) {
   require batch.has_entries(was), now.is_relinked(was), now.heap() == was.heap()
   require batch.start + batch.entries * entry_size <= was.records.start
   claim batch.has_entries(now)
-
-  block.same_area(now, was, 0, was.records.start)
-  block.words_inside(now, was, 0, was.records.start)
 }
 
 // A batch only depends on its own part of the heap, and its own records.
@@ -107,10 +104,7 @@ pub proof fn batch_kept(batch: Batch, now: Region, was: Region, run: Int) {
 
   claim batch.is_valid(now, run)
 
-  block.same_area(now, was, batch.start, was.records.start)
-  block.words_inside(now, was, batch.start, was.records.start)
   block.long_words_inside(now, was, batch.start, was.records.start)
-  prove every at in batch.members { batch.has(at) }
 }
 
 pub proof fn members_of(batch: Batch, region: Region, run: Int) {
@@ -174,21 +168,13 @@ proof fn listed_in_order(batch: Batch, region: Region, run: Int, ranks: [u64]) {
   claim block.is_sorted_list(region.records, items)
 
   order = indexes(ranks)
-  prove every index in order { 0 <= index < ranks.size }
-  prove every j in 0..order.size {
-    every i in 0..j { order[i] != order[j] }
-  }
 
   prove every i in 0..order.size {
     items[i + 1] == batch.members[order[i]]
       and region.records.at(items[i + 1]) == entry_of(batch.pool(region), ranks[i])
   }
 
-  prove every i in 1..items.size { items[i] == batch.members[order[i - 1]] }
-  prove every index in 0..ranks.size { items.has(batch.members[index]) } by {
-    prove range_list(0, ranks.size)[index] == index
-    prove order.has(index)
-  }
+  prove every index in 0..ranks.size { items.has(batch.members[index]) }
 }
 
 // Sorting
@@ -252,12 +238,6 @@ spec fn is_next_tie(ranks: [u64], from: Int, start: Int, end: Int) -> Bool {
 proof fn all_settled(pool: [Entry], ranks: [u64], from: Int) {
   require is_settled(pool, ranks, from), has_no_ties(ranks, from, ranks.size - 1)
   claim is_in_order(pool, ranks)
-
-  prove every j in 0..ranks.size {
-    every i in 0..j {
-      if i >= from { grade(ranks[i]) < grade(ranks[i + 1]) <= grade(ranks[j]) }
-    }
-  }
 }
 
 proof fn tie_settled(pool: [Entry], now: [u64], was: [u64], from: Int, start: Int, end: Int) {
@@ -270,51 +250,13 @@ proof fn tie_settled(pool: [Entry], now: [u64], was: [u64], from: Int, start: In
   claim is_settled(pool, now, end)
   claim has_same_items(now, was)
 
-  prove are_tied(pool, was[start..end])
   prove indexes(now) == indexes(was[..start]) + indexes(now[start..end]) + indexes(was[end..])
   prove indexes(was) == indexes(was[..start]) + indexes(was[start..end]) + indexes(was[end..])
-  prove every j in 0..was.size {
-    every i in 0..j {
-      if from <= i < start { grade(was[i]) < grade(was[i + 1]) <= grade(was[j]) }
-    }
-  }
 
-  prove every j in end..was.size { grade(was[start]) < grade(was[end]) <= grade(was[j]) }
   prove every i in start..end {
     now[i] % index_count < pool.size
       and (every j in 0..start { not entry_of(pool, now[i]).is_before(entry_of(pool, was[j])) })
       and every j in end..was.size { not entry_of(pool, was[j]).is_before(entry_of(pool, now[i])) }
-  } by {
-    source = source_of(now[start..end], was[start..end], i - start)
-    prove entry_of(pool, now[i]) == entry_of(pool, was[start + source])
-  }
-
-  prove every j in start..end {
-    every i in start..j { not entry_of(pool, now[j]).is_before(entry_of(pool, now[i])) }
-  } by {
-    prove not entry_of(pool, now[start..end][j - start])
-      .is_before(entry_of(pool, now[start..end][i - start]))
-  }
-}
-
-// Where an item was, before the items changed places.
-spec fn source_of(now: [u64], was: [u64], i: Int) -> Int {
-  require has_same_items(now, was), 0 <= i < now.size
-  claim 0 <= result < was.size and was[result] % index_count == now[i] % index_count
-
-  indexes(was).find_where(index => index == indexes(now)[i]) else 0
-}
-
-// Any two of these ranks are in the order of their records, or else those are in one run.
-spec fn are_graded(pool: [Entry], ranks: [u64]) -> Bool {
-  every a in ranks {
-    a % index_count < pool.size and every b in ranks {
-      if grade(a) == grade(b) {
-        entry_of(pool, a).run == entry_of(pool, b).run
-      } else {
-        grade(a) > grade(b) or entry_of(pool, a).is_before(entry_of(pool, b))
-      }
-    }
   }
 }
 
@@ -322,13 +264,6 @@ spec fn is_sort_of(now: [u64], was: [u64]) -> Bool {
   is_permutation(now, was) and every j in 0..now.size {
     every i in 0..j { now[i] <= now[j] }
   }
-}
-
-proof fn sorted_by_grades(pool: [Entry], now: [u64], was: [u64]) {
-  require are_graded(pool, was), is_sort_of(now, was)
-  claim is_settled(pool, now, 0) and has_same_items(now, was)
-
-  prove every i in 0..now.size { was.has(now[i]) }
 }
 
 proof fn sorted_by_first_ranks(batch: Batch, region: Region, order: Order, now: [u64], was: [u64]) {
@@ -358,8 +293,6 @@ proof fn sorted_by_first_ranks(batch: Batch, region: Region, order: Order, now: 
   } by {
     rank.grades_decide(batch.landmark, pool[i], pool[j], run)
   }
-
-  sorted_by_grades(pool, now, was)
 }
 
 spec fn start_alike(pool: [Entry], ranks: [u64], size: Int) -> Bool {
@@ -390,7 +323,6 @@ proof fn sorted_by_new_ranks(
   require every i in 0..was.size { unsorted[i] == reranked(pool, landmark, was[i], skip) }
   claim is_settled(pool, now, 0) and has_same_items(now, was)
 
-  prove every i in 0..was.size { unsorted[i] % index_count == was[i] % index_count }
   prove indexes(unsorted) == indexes(was)
   prove every i in 0..was.size {
     every j in 0..was.size {
@@ -403,8 +335,6 @@ proof fn sorted_by_new_ranks(
     rank.keys_decide(landmark, a[skip..], b[skip..])
     less_past(a, b, skip)
   }
-
-  sorted_by_grades(pool, now, unsorted)
 }
 
 proof fn sorted_by_keys(batch: Batch, region: Region, order: Order, now: [u64], was: [u64]) {

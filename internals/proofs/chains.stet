@@ -165,9 +165,6 @@ proof fn relisted(chains: Chains, earlier: Chains, region: Region, slot: Int, it
   claim chains.is_relisted(earlier, slot)
   claim chains.lists.are_owned(chains.words.heads, earlier.used)
   claim chains.lists.are_linked(chains.words.tops, region.links, region.records, no_slot)
-
-  prove every at in items { 0 < at < max_region_size }
-  prove chains.is_relisted(earlier, slot)
 }
 
 // The chains only depend on their own part of the heap, and their own records.
@@ -176,11 +173,6 @@ pub proof fn chains_kept(chains: Chains, now: Region, was: Region, except: Int) 
   claim chains.is_consistent(now, except)
 
   slots_kept(chains, now, was, except)
-  prove every slot in 0..chains.used {
-    chains.head(slot) == nowhere or chains.has(chains.head(slot))
-  } by {
-    chain_of(chains, was, slot, no_slot)
-  }
 }
 
 pub spec fn Chains.is_untouched(self, now: Region, was: Region, except: Int) -> Bool {
@@ -201,17 +193,11 @@ proof fn slots_kept(chains: Chains, now: Region, was: Region, except: Int) {
   require chains.has_slots(was, no_slot), chains.is_untouched(now, was, except)
   claim chains.has_slots(now, except)
 
-  block.same_area(now, was, 0, chains.end())
-  block.words_inside(now, was, 0, chains.end())
   block.long_words_inside(now, was, 0, chains.end())
   prove every slot in 0..index_count {
     if slot != except { block.is_chain(now.links, now.records, chains.items(slot)) }
   } by {
-    if slot < chains.used {
-      chain_of(chains, was, slot, no_slot)
-    } else {
-      prove chains.items(slot).is_empty()
-    }
+    if slot < chains.used { chain_of(chains, was, slot, no_slot) }
   }
 }
 
@@ -223,7 +209,6 @@ proof fn slot_relinked(chains: Chains, now: Region, was: Region, slot: Int) {
 
   claim chains.has_slots(now, slot) and chains.spares(now, was)
 
-  block.heap_in_parts(now, was, chains.end())
   slots_kept(chains, now, was, slot)
 }
 
@@ -275,8 +260,6 @@ pub proof fn winner_is_first(chains: Chains, region: Region) {
   } by {
     chain_of(chains, region, chains.slot_of(at), no_slot)
   }
-
-  if not chains.is_empty() { chain_of(chains, region, slot, no_slot) }
 }
 
 // Just the first record has gone, and its slot is only out of the tournament if it's now empty.
@@ -353,7 +336,6 @@ proof fn one_more_fits(slots: SlotCount, root: Node, used: Int) {
 
   lowest_level(slots, root)
   level_spans(root, slots, slots / root)
-  prove root == 1 or (root % 2 == 0 and (root / 2).is_power_of_two()) by bits
 }
 
 // The root's sibling has no entrants under it, so the winner stays the same.
@@ -448,10 +430,6 @@ pub proof fn slot_in_use(chains: Chains, region: Region, slot: Int) {
   claim chains.is_open(slot) and every at in 0..max_region_size {
     chains.items(slot).has(at) == (chains.slot_of(at) == slot)
   }
-
-  prove slot < chains.used
-
-  chain_of(chains, region, slot, no_slot)
 }
 
 pub proof fn all_are_waiting(chains: Chains, region: Region) {
@@ -461,10 +439,4 @@ pub proof fn all_are_waiting(chains: Chains, region: Region) {
   }
 
   claim chains.field().are_all_waiting()
-
-  prove every slot in 0..chains.used {
-    chains.head(slot) == nowhere or chains.has(chains.head(slot))
-  } by {
-    chain_of(chains, region, slot, no_slot)
-  }
 }

@@ -173,8 +173,6 @@ proof fn split_at_node(model: Model, region: Region, roots: [u32; bin_count], at
   claim every size in 0..max_region_size {
     if model.is_under(size, high) { turn(size, depth) == 1 }
   }
-
-  one_step_down(depth)
 }
 
 proof fn one_step_down(depth: Int) {
@@ -229,8 +227,6 @@ proof fn leftmost_is_smaller(model: Model, region: Region, roots: [u32; bin_coun
     }
   }
 
-  split_at_node(model, region, roots, at)
-  one_step_down(model.depth(at))
   if below != nowhere { ordered_around(model.size(below), model.depth(at) + 1) }
 }
 

@@ -52,26 +52,6 @@ proof fn link_written(model: Model, now: Region, was: Region, link: Int) {
   claim every other in 0..max_region_size {
     if model.is_link(other) and other != link { word(now, other) == word(was, other) }
   }
-
-  block.words_outside(now, was, link, link + word_size)
-  at = if model.size(link - next) != 0 {
-    link - next
-  } else if model.size(link - previous) != 0 {
-    link - previous
-  } else if is_large(model.size(link - left)) {
-    link - left
-  } else {
-    link - right
-  }
-
-  prove at + word_size <= link and link + 2 * word_size <= at + model.size(at)
-  prove every other in 0..max_region_size {
-    if other != at and model.size(other) != 0 {
-      other + model.size(other) <= at or at + model.size(at) <= other
-    }
-  }
-
-  prove every byte in link..link + word_size { model.uses(at, byte) and not model.is_spare(byte) }
 }
 
 spec fn Model.same_ring_links(self, now: Region, was: Region) -> Bool {
@@ -112,7 +92,6 @@ pub proof fn valid_beside(holes: Holes, now: Region, was: Region, from: Int, to:
   claim holes.is_valid(now)
 
   block.words_outside(now, was, from, to)
-  links_are_apart(holes.model, was)
   rings_kept(holes.model, now, holes.model, was)
   trees_kept(holes.model, now, holes.roots, holes.model, was, holes.roots)
 }
@@ -502,7 +481,6 @@ proof fn goes_down(
     and model.depth(at) > model.depth(root)
   claim model.leads_to(region, roots, above, parent, at, model.size(at))
 
-  split_at_node(model, region, roots, above)
   bins.same_way_down(model.size(at), model.size(above), model.depth(above))
 }
 
@@ -524,7 +502,6 @@ proof fn leaf_removed(
 
   links_are_apart(model, was)
   split_at_node(model, was, old_roots, at)
-  only_parent(model, was, old_roots, above, parent, at)
   if above != nowhere { one_step_down(model.depth(above)) }
 }
 
@@ -587,7 +564,6 @@ pub proof fn valid_kept(holes: Holes, now: Region, was: Region) {
 
   claim holes.is_valid(now)
 
-  links_are_apart(holes.model, was)
   prove every at in 0..max_region_size {
     size = holes.size_at(at)
     if size != 0 {
@@ -598,12 +574,9 @@ pub proof fn valid_kept(holes: Holes, now: Region, was: Region) {
         and (not is_large(size)
           or child(now, at, 0) == child(was, at, 0) and child(now, at, 1) == child(was, at, 1))
     }
-  } by {
-    block.words_inside(now, was, at, at + holes.size_at(at))
   }
 
   rings_kept(holes.model, now, holes.model, was)
-  trees_kept(holes.model, now, holes.roots, holes.model, was, holes.roots)
 }
 
 pub proof fn spared_between(holes: Holes, now: Region, was: Region, from: Int, to: Int) {
@@ -617,8 +590,6 @@ pub proof fn spared_between(holes: Holes, now: Region, was: Region, from: Int, t
   }
 
   claim block.same_inside(now, was, from, to)
-
-  prove every byte in from..to { holes.model.is_spare(byte) }
 }
 
 pub proof fn holes_are_marked(holes: Holes, region: Region) {

@@ -122,7 +122,6 @@ proof fn first_is_chained(queue: Queue, region: Region, at: Int) {
   claim not queue.batch.has(at) and 0 < at < max_region_size
 
   chains.winner_is_first(queue.chains, region)
-  if not queue.batch.is_empty() { chains.slot_in_use(queue.chains, region, queue.batch_slot) }
 }
 
 // A queue only depends on the heap, and on its own records.
@@ -141,8 +140,6 @@ pub proof fn queue_kept(queue: Queue, now: Region, was: Region) {
 
   claim queue.is_valid(now)
 
-  batch.members_of(queue.batch, was, queue.order.last.run)
-  block.heap_in_parts(now, was, queue.batch.start)
   chains.chains_kept(queue.chains, now, was, rank.index_count)
   batch.batch_kept(queue.batch, now, was, queue.order.last.run)
 }

@@ -95,12 +95,6 @@ spec fn agree_before(a: [u8], b: [u8], end: Int) -> Bool {
 proof fn bytes_rise(a: [u8], b: [u8], at: Int) {
   require not b.less(a), 0 <= at, agree_before(a, b, at)
   claim padded_byte(a, at) <= padded_byte(b, at)
-
-  if at < a.size {
-    end = min(at, b.size)
-    prove every i in 0..end { a[i] == b[i] } by { prove padded_byte(a, i) == padded_byte(b, i) }
-    less_past(b, a, end)
-  }
 }
 
 proof fn words_rise(a: [u8], b: [u8], at: Int) {
@@ -135,11 +129,6 @@ proof fn sooner_bit_decides(mark: u64, a: u64, b: u64) {
   claim a != mark and a != b and (a < b) == (a < mark) by bits
 }
 
-proof fn same_start(mark: u64, a: u64, b: u64, shared: BitIndex) {
-  require shared_bits(a, mark) == shared, shared_bits(b, mark) == shared
-  claim (a ^ b) >> (63 - shared) <= 1 by bits
-}
-
 proof fn later_bits_rise(a: u64, after_a: u64, b: u64, after_b: u64, shared: BitIndex) {
   require a < b or (a == b and after_a <= after_b), (a ^ b) >> (63 - shared) <= 1
   claim bits_from(a, after_a, shared) <= bits_from(b, after_b, shared) by { cases shared }
@@ -153,7 +142,6 @@ proof fn rises_in_word(i: WordIndex, mark: u64, a: u64, after_a: u64, b: u64, af
   (in_a, in_b) = (shared_bits(a, mark), shared_bits(b, mark))
   (rest_a, rest_b) = (bits_from(a, after_a, in_a), bits_from(b, after_b, in_b))
   if in_a == in_b {
-    same_start(mark, a, b, in_a)
     later_bits_rise(a, after_a, b, after_b, in_a)
     same_depth(64 * i + in_a, rest_a, rest_b)
   } else if in_a < in_b {
@@ -217,10 +205,4 @@ proof fn ranks_rise_from(landmark: Landmark, a: [u8], b: [u8], i: Int) {
   } else {
     ranks_rise_from(landmark, a, b, i + 1)
   }
-}
-
-proof fn indexes_only_break_ties(a: u64, i: Index, b: u64, j: Index) {
-  require (a & index_mask) == 0, (b & index_mask) == 0
-  claim is_tie(a | u64(i), b | u64(j)) == (a == b) by bits
-  claim if a != b { ((a | u64(i)) < (b | u64(j))) == (a < b) } by bits
 }

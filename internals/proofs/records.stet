@@ -194,12 +194,6 @@ pub spec fn Region.heap(self) -> [u8] { @area(0, @records.start) }
 pub proof fn same_area(now: Region, was: Region, from: Int, to: Int) {
   require now.bytes.size == was.bytes.size, 0 <= from <= to <= was.bytes.size
   claim (now.area(from, to) == was.area(from, to)) == same_inside(now, was, from, to)
-
-  if now.area(from, to) == was.area(from, to) {
-    prove every i in from..to { now.bytes[i] == was.bytes[i] } by {
-      prove now.area(from, to)[i - from] == was.area(from, to)[i - from]
-    }
-  }
 }
 
 // This byte is neither in the heap nor in a record's tag, so the queue never writes it.
@@ -225,11 +219,6 @@ pub proof fn same_unlinked(now: Region, was: Region) {
   claim (now.unlinked() == was.unlinked()) == every i in 0..was.bytes.size {
     if was.records.is_unlinked(i) { now.bytes[i] == was.bytes[i] }
   }
-
-  prove every i in 0..was.bytes.size {
-    (now.unlinked()[i] == was.unlinked()[i])
-      == (not was.records.is_unlinked(i) or now.bytes[i] == was.bytes[i])
-  }
 }
 
 // Nothing has changed but the heap and the records' links.
@@ -253,14 +242,6 @@ proof fn tag_written(now: Region, was: Region, at: Int) {
   claim now.is_sound() and now.unlinked() == was.unlinked() and now.heap() == was.heap()
 
   words_outside(now, was, at + word_size, at + header_size)
-  prove every other in 0..max_region_size {
-    if now.records.has(other) { now.is_stored(other) }
-  } by {
-    record_kept(now, was, other, was.records.at(other).bytes)
-  }
-
-  same_unlinked(now, was)
-  same_area(now, was, 0, was.records.start)
 }
 
 // A write that's clear of every record leaves them all as they were.
@@ -271,13 +252,6 @@ pub proof fn sound_beside(now: Region, was: Region) {
   }
 
   claim now.is_sound()
-
-  prove every at in 0..max_region_size {
-    if now.records.has(at) { now.is_stored(at) }
-  } by {
-    words_inside(now, was, at, was.records.end_of(at))
-    record_kept(now, was, at, was.records.at(at).bytes)
-  }
 }
 
 pub spec fn Region.has_same_model(self, was: Region) -> Bool {
@@ -293,9 +267,6 @@ pub proof fn heap_written(now: Region, was: Region, from: Int, to: Int) {
     same_outside(now, was, from, to),
     to <= was.records.start
   claim now.is_relinked(was)
-
-  sound_beside(now, was)
-  same_unlinked(now, was)
 }
 
 pub spec fn long_word(region: Region, at: Int) -> u64 {
@@ -335,16 +306,9 @@ pub proof fn heap_in_parts(now: Region, was: Region, middle: Int) {
   claim (now.heap() == was.heap())
     == (now.area(0, middle) == was.area(0, middle)
       and now.area(middle, was.records.start) == was.area(middle, was.records.start))
-
-  same_area(now, was, 0, was.records.start)
-  same_area(now, was, 0, middle)
-  same_area(now, was, middle, was.records.start)
 }
 
 pub proof fn same_body(now: Region, was: Region, at: Int) {
   require was.has(at), now.is_relinked(was)
   claim same_inside(now, was, at + header_size, was.records.end_of(at))
-
-  same_unlinked(now, was)
-  prove every byte in at + header_size..was.records.end_of(at) { was.records.is_unlinked(byte) }
 }

@@ -79,12 +79,6 @@ proof fn only_written(slots: Int, now: Region, was: Region, from: Int, to: Int) 
   claim every at in 0..max_region_size {
     if at + 8 <= from or at >= to { block.long_word(now, at) == block.long_word(was, at) }
   }
-
-  block.heap_written(now, was, from, to)
-  block.same_area(now, was, end_of_nodes(slots), was.records.start)
-  block.words_outside(now, was, from, to)
-  block.long_words_inside(now, was, 0, from)
-  block.long_words_inside(now, was, to, was.bytes.size)
 }
 
 // The tree's shape
@@ -149,8 +143,6 @@ proof fn lowest_level(slots: SlotCount, root: Node) {
   claim is_level(root, slots / 2, slots / 2 / root) and is_level(root, slots, slots / root)
 
   prove slots / root == 2 * (slots / 2 / root) and slots % 2 == 0 by bits
-  prove (slots / 2 == root and slots / 2 / root == 1)
-    or ((slots / 2).is_power_of_two() and 2 * root <= slots / 2) by bits
 
   if slots / 2 != root { lowest_level(slots / 2, root) }
 }
@@ -338,8 +330,6 @@ proof fn leaf_changed(tree: Tree, earlier: Tree, slot: Int) {
     if is_under(node, tree.root) and not is_under(tree.field.slots + slot, node) {
       tree.field.sums_up(node, tree.value(node))
     }
-  } by {
-    prove earlier.field.sums_up(node, earlier.value(node))
   }
 }
 
@@ -351,8 +341,6 @@ proof fn node_stored(tree: Tree, earlier: Tree, node: Int, value: Int) {
   claim is_under(node / 2, tree.root) and tree.is_played_below(node / 2)
   claim 2 <= sibling(node) < 2 * tree.field.slots
     and tree.field.sums_up(sibling(node), tree.nodes.get(sibling(node)))
-
-  prove is_under(sibling(node), tree.root) and not is_under(node, sibling(node))
 }
 
 proof fn winner_stored(tree: Tree, earlier: Tree) {
@@ -365,12 +353,6 @@ proof fn winner_stored(tree: Tree, earlier: Tree) {
 proof fn leaves_summed(tree: Tree) {
   require tree.has_leaves(), tree.root < tree.field.slots <= index_count
   claim tree.is_played_from(tree.field.slots)
-
-  prove every node in tree.field.slots..2 * tree.field.slots {
-    tree.field.sums_up(node, tree.value(node))
-  } by {
-    prove tree.value(node) == tree.field.leaf(node - tree.field.slots)
-  }
 }
 
 proof fn leaves_are_stored(tree: Tree) {
@@ -429,6 +411,5 @@ proof fn all_released(tree: Tree, earlier: Tree) {
   } by {
     (now, was) = (tree.value(node), earlier.value(node))
     prove earlier.field.sums_up(node, was) and now == released(was)
-    prove now % index_count == was % index_count and (now == vacant) == (was == vacant)
   }
 }

@@ -46,8 +46,6 @@ proof fn newcomer_placed(waiting: Queue, now: Region, was: Region, at: Int, entr
   require waiting.order.is_key(entry), entry.run == waiting.order.run_for(entry.key)
   claim waiting.is_valid(now) and now.records.has(at) and now.records.at(at) == entry
 
-  arena.record_added(was.records, at, entry)
-  prove waiting.order.suits(now.records)
   queue.queue_kept(waiting, now, was)
 }
 
@@ -71,8 +69,6 @@ proof fn record_moved(waiting: Queue, now: Region, was: Region, to: Int, end: In
     prove was.records.has(source) and was.records.at(source) == now.records.at(at)
   }
 
-  prove waiting.order.suits(now.records)
-
   queue.queue_kept(waiting, now, was)
 }
 
@@ -89,8 +85,6 @@ proof fn still_sorted(now: [Emitted], keys: Order, was: [Emitted], earlier: Orde
     }
 
   claim are_sorted_runs(now, keys)
-
-  prove every out in now { keys.key_for(out.bytes) == earlier.key_for(out.bytes) }
 }
 
 proof fn run_is_right(sorter: Workspace, first: queue.First) {
