@@ -27,5 +27,19 @@ pub fn by_key(capacity: Capacity, keys: [Key]) -> Workspace {
   Workspace.by_key(capacity, look_up(_, keys))
 }
 
-pub fn push(edit sorter: Workspace, record: [u8]) { sorter.push(record, write) }
-pub fn drain(edit sorter: Workspace) { sorter.drain(write) }
+// The workspace's claims are about what `hand_over` passes on, and nothing gets out another way.
+spec fn is_all_handed_over() -> Bool { Output.accepts.calls.size == workspace.hand_over.calls.size }
+
+pub fn push(edit sorter: Workspace, record: [u8]) {
+  claim if succeeds { is_all_handed_over() }
+  claim if fails { is_all_handed_over() }
+
+  sorter.push(record, write)
+}
+
+pub fn drain(edit sorter: Workspace) {
+  claim if succeeds { is_all_handed_over() }
+  claim if fails { is_all_handed_over() }
+
+  sorter.drain(write)
+}

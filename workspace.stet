@@ -42,6 +42,7 @@ pub unique type Workspace {
   // Each run is sorted. Runs are numbered from 0, and the next begins just where a key is smaller.
   claim are_sorted_runs(@emitted(), @queue.order)
 
+  // The statistics count them, and the bytes of the region bear all of this out.
   claim @stats.emitted == @emitted().size and @is_consistent()
 
 // Records are numbered from 1 as they're accepted. Only proofs keep their numbers, and what came
@@ -270,6 +271,9 @@ inline fn Workspace.accept(edit self, hole: block.Address, record: [u8]) {
   proof newcomer_placed(@queue, @region, old @region, hole, entry)
   @queue.add(edit @region, hole, ranked)
   proof arena.valid_after_relinking(@arena, @region, placed)
+
+  // This keeps the search for this proof short.
+  proof counted_never(@output.records, @region.records, old @region.records, hole, entry)
   stats.count_accepted(edit @stats, record.size)
 }
 

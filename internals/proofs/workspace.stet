@@ -116,3 +116,24 @@ proof fn counted_once(
       == was.count(out => out.number == number) + Int(earlier.is_held(number))
   }
 }
+
+proof fn counted_never(
+  emitted: [Emitted],
+  records: block.Records,
+  earlier: block.Records,
+  at: Int,
+  entry: block.Entry,
+) {
+  require records == earlier.with_record(at, entry),
+    at != block.nowhere,
+    every out in emitted { out.number <= earlier.count }
+  require every number in 1..=earlier.count {
+    emitted.count(out => out.number == number) + Int(earlier.is_held(number)) == 1
+  }
+
+  claim every number in 1..=records.count {
+    emitted.count(out => out.number == number) + Int(records.is_held(number)) == 1
+  }
+
+  prove emitted.count(out => out.number == records.count) == 0
+}
