@@ -272,3 +272,31 @@ test "failures of emit don't change what comes out" (seed: u64) {
     expect steady_model == faltering_model and steady.stats == faltering.stats
   }
 }
+
+// What comes out is proved, but not that the calls return or that their statistics are right. The
+// plain workspace can't check those for keys that tie.
+test "streams full of ties end, with true statistics and little copying" (seed: u64) {
+  set_time_limit(120s)
+  var rng = random.new(seed), sizes = List<Int>(), key_bytes = 0, taken_up = 0
+  var workspace = Workspace.by_key(rng.between(2000, 30_000), column(_, 0))
+  prefix = "/".repeat(each(0, 50, 70))
+  (choices, drift) = ([1, 3, 1000][rng.below(3)], rng.between(-1, 1))
+  limit = workspace.max_record_size()
+  for number in 0..1200 {
+    // A key that's cut short is late, and waits for the next run.
+    key = "{prefix}{5000 + drift * number / 8 + rng.below(choices)}"
+    filler = if rng.below(50) == 0 { rng.below(limit - key.size) } else { rng.below(20) }
+    record = concat([key.first_bytes(key.size - Int(rng.chance(0.05))), ",", "x".repeat(filler)])
+    workspace.push(record, (_, outgoing) => sizes.push(outgoing.size))
+    key_bytes += column(record, 0).size
+    taken_up += room_for(record.size)
+    expect workspace.stats.moved_bytes <= 2 * taken_up
+    if rng.below(40) == 0 { _ = workspace.audit() }
+  }
+
+  workspace.drain((_, outgoing) => sizes.push(outgoing.size))
+  totals = workspace.stats
+  expect sizes.size == 1200 and totals.key_bytes_copied == key_bytes
+  expect totals.accepted_bytes == sizes.sum() and totals.emitted_bytes == sizes.sum()
+  expect workspace.audit() == [room_for(limit)]
+}
