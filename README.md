@@ -96,22 +96,43 @@ are averaged over the moments when a record is emitted to make room. Cache misse
 regions slower, up to about 1.5 µs a record at 2 GiB.
 
 ## What's proved, and what isn't
-Proved, for calls that don't panic:
+These are proved for any capacity and any series of calls, with an `emit` that may fail at any time
+and a key that's any part of its record. They're about calls that return or fail, and don't rule out
+a panic or a call that never ends.
+- Every accepted record is either still held or has come out exactly once, with the bytes that it
+  had. After a drain that succeeds, they've all come out.
+- Each run is sorted. Runs are numbered from 0, and a new one begins just where a key is smaller
+  than the one before.
+- What's emitted is the smallest held record that can extend the run, if there is one, and otherwise
+  the smallest of all.
+- A push only emits a record while no one stretch of free space is large enough for the newcomer and
+  its index entry. The heap and the leftovers that records have absorbed don't count as free.
 - A record longer than `max_record_size()` is refused with nothing emitted, and changes only the
-  statistics. Any other push succeeds, unless `emit` fails.
+  statistics. No other push fails unless `emit` does.
 - That limit is at least the capacity less 6 × √capacity + 11 bytes. A push changes neither the limit
-  nor the size of the region.
-- A push emits a record only if its latest search found no hole for the newcomer. That the search
-  never misses a hole is only tested.
-- An attempt to emit a record changes nothing if `emit` fails. That a retry then gives the same
-  output is only tested.
+  nor the size of the region, and every held record is inside the region.
+- If `emit` fails, the call stops and passes the failure on. That record is still held, and the
+  newcomer hasn't been accepted.
+- `stats.accepted` and `stats.emitted` are the true counts.
+- No two holes are left side by side, and the search finds a smallest hole that fits.
 
-Only tested, against plain models and through the built demo and benchmark:
-- Every accepted record comes out exactly once and unchanged, each run is sorted, and what's emitted
-  is always the smallest eligible record.
+Only tested, against plain models and through the built demo and benchmarks:
+- Calls end without a panic, up to the longest record in a region of 2 GiB. Indexes and sums that
+  aren't proved safe are checked at run time.
+- `space()` and the other statistics agree with the region.
+- When the records are slid together, and so that at most two bytes move for each that's taken up.
+- Occupancy, copying and the length of runs. test/occupancy.sh allows half a byte moved for each
+  accepted on bench/main.stet's streams, and test/load.sh allows one on bench/load.stet's.
+- A retry after a failed `emit` gives the same output as if there had been no failure.
 - When no two keys are equal, every emit, every compaction and the use of space are exactly those of
   a plain workspace that searches all its records and holes (tests/plain.tests).
-- The best hole is chosen, holes merge, and the space statistics agree with the region.
-- Occupancy, copying and the length of runs, on the benchmark's streams.
 
-Indexes and sums that aren't proved safe are checked at run time.
+### Reading the proofs
+The rules are the claims in workspace.stet. They're about a log of what was accepted and emitted,
+which only proofs keep, so it costs nothing at run time. A proof only covers the functions that it's
+given, so proved.stet gives it the most general ones: a key that's looked up in any table, and an
+`emit` that may refuse any record. It also shows that `emit` is only called where the log sees it.
+
+Each module in internals/ says what it means to be valid, and each of its functions claims to keep
+that. The definitions and lemmas are in internals/proofs/. To read a module without them, run
+`stet doc internals/chains.stet --code`.

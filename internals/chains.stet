@@ -97,6 +97,7 @@ pub fn Chains.new(edit region: Region, slots: SlotCount) -> Chains {
   Chains { slots, root: slots / 2, landmark: Landmark.of("") }
 }
 
+// Makes every node vacant.
 fn vacate(edit region: Region, slots: SlotCount) {
   spec end = end_of_nodes(slots)
   claim if (old region).is_sound() and end <= region.records.start {
