@@ -14,7 +14,9 @@ fn main() -> u8 {
   limit = sorter.max_record_size()
   var bytes = List.filled(limit + 1, u8(5))
   bytes[limit - 1] = 6
-  sorter.push(bytes, (_, _) => panic("nothing is held")) catch TooLarge { seen.push("refused") }
+  sorter.push(bytes, (run, outgoing) => seen.push(describe(run, outgoing))) catch TooLarge {
+    seen.push("refused")
+  }
 
   // The second and third take the last 32 bytes, and the fourth needs all of the region.
   for record in [bytes[..limit - 32], "c".bytes, "b".bytes, bytes[..limit]] {
