@@ -64,6 +64,17 @@ test "a long newcomer doesn't empty a workspace whose holes are scattered" {
   expect presort(workspace, "a") == "more than eight u v w x y z | a"
 }
 
+test "records that get a little shorter don't keep the old ones' room for good" {
+  // Each of the shorter records needs 16 bytes, and absorbs the other 12 of a longer one's block.
+  var workspace = Workspace.new(4096)
+  for number in 0..2000 {
+    filler = if number < 200 { 12 } else { 0 }
+    workspace.push(number.zero_pad(8) + "x".repeat(filler), (_, _) => {})
+  }
+
+  expect workspace.stats.held() == workspace.arena.size() / 16
+}
+
 test "a record that's too large is refused at once, and the held ones stay" {
   var workspace = Workspace.new(three_records)
   workspace.push("held", (_, _) => panic("there was room"))
