@@ -220,9 +220,11 @@ fn Workspace.push_in_steps(edit self, edit model: Model, record: [u8]) {
       may_emit = false
       model.expect_next(run, outgoing)
     }) catch DiskFull {
-      holes = @audit()
-      expect holes.all(size => size < room_for(record.size))
-      expect holes.sum() - room_for(record.size) <= @arena.size() / 3
+      expect @audit().all(size => size < room_for(record.size))
+
+      // However the rest is wasted, the held records and the newcomer need two thirds of the room.
+      needed = model.held.sum(held => room_for(held.size)) + room_for(record.size)
+      expect 3 * needed > 2 * @arena.size()
       may_emit = true
       continue
     }
@@ -270,6 +272,15 @@ test "each record comes out once, in its turn, and only when room is needed" (se
   workspace.drain((run, record) => model.expect_next(run, record))
   expect model.held.is_empty() and workspace.stats.runs == model.run + 1
   expect workspace.audit() == [room_for(limit)]
+}
+
+test "the region stays well filled when records change from one length to another" (seed: u64) {
+  var rng = random.new(seed), model = Model {}
+  var workspace = Workspace.new(rng.between(200, 1000))
+  for _ in 0..5 {
+    length = rng.below(40)
+    for _ in 0..60 { workspace.push_in_steps(edit model, rng.bytes(length)) }
+  }
 }
 
 test "failures of emit don't change what comes out" (seed: u64) {
