@@ -4,8 +4,8 @@
 - **What does "fit" mean?** Here a newcomer fits if one hole is large enough for it and its index
   entry. Free bytes that are scattered over several holes don't count, since using every one of them
   would mean moving records for nearly every newcomer, and the spec asks for little copying. But
-  once the holes add up to the newcomer plus a third of the records' space, the records are slid
-  together and no more are emitted.
+  once the holes and the absorbed leftovers add up to the newcomer plus a third of the records'
+  space, the records are slid together and no more are emitted.
 - **How much copying is "little"?** The spec gives no number. The design allows two bytes moved for
   each byte of space that's taken up. Short records with one in a hundred of 2 to 32 KiB move 0.93
   for each byte accepted, at 84% occupancy in 1 MiB. Sliding at a half in place of a third would

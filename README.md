@@ -48,8 +48,9 @@ seq 100000 | shuf | tmp/presort --capacity 65536 > tmp/runs.tsv
   tournament tree. Both are in the region, and take about 6 × √capacity bytes: 0.6% of 1 MiB.
 - Most comparisons are between two numbers, which say where each key parts from a nearby one and how
   it goes on. So keys that start alike, for up to 56 bytes, are about as quick as random ones.
-- Records move only when no hole fits, although the holes add up to the newcomer plus a third of the
-  space for records. Then they're slid together, so that one long newcomer needn't empty the region.
+- Records move only when no hole fits, although the holes and the absorbed leftovers add up to the
+  newcomer plus a third of the space for records. Then they're slid together, so that one long
+  newcomer needn't empty the region.
 - Outside the region there are about 4 KiB of fixed state, mostly the roots of the index of holes,
   and a copy of the last key that was emitted. Sorting a batch briefly takes scratch space for its
   1,023 numbers at most.
@@ -86,9 +87,9 @@ tmp/bench 1048576 100
 |-|-:|-:|-:|-:|-:|
 | 4 to 16 bytes | 190 | 100.0% | 49.5% | 0.00 | 0.98 |
 | 20 to 400 bytes | 150 | 97.4% | 91.9% | 0.00 | 1.79 |
-| 4 bytes to 16 KiB | 260 | 84.0% | 82.8% | 0.48 | 1.59 |
-| 8 to 64 bytes, and rarely 16 KiB | 210 | 95.0% | 74.6% | 0.42 | 1.45 |
-| Long and short in phases | 190 | 99.3% | 69.9% | 0.03 | 1.54 |
+| 4 bytes to 16 KiB | 260 | 84.1% | 82.9% | 0.50 | 1.61 |
+| 8 to 64 bytes, and rarely 16 KiB | 210 | 95.1% | 74.7% | 0.43 | 1.47 |
+| Long and short in phases | 190 | 99.3% | 70.0% | 0.03 | 1.54 |
 | 20 to 400 bytes that start alike | 150 | 97.4% | 91.9% | 0.00 | 1.79 |
 
 Occupancy is the share of the region that isn't holes, and payload is the records' own share. Both

@@ -235,7 +235,7 @@ inline fn Workspace.make_room<E>(
     invariant hand_over never failed and Workspace.emit_first never failed
 
     if @arena.find_hole(@region, length) is some(hole) { return hole }
-    if is_worth_compacting(@arena.size(), @arena.hole_bytes, block.size_for(length)) {
+    if is_worth_compacting(@arena.size(), @arena.spare_bytes(), block.size_for(length)) {
       @compact()
     } else {
       @displace_first(length, emit)
@@ -282,8 +282,10 @@ inline fn Workspace.accept(edit self, hole: block.Address, record: [u8]) {
 // records are slid together instead, but only if that leaves a third of the arena free after the
 // newcomer is in. That much has to arrive before it can happen again, so at most two bytes move
 // for each that's taken up.
-fn is_worth_compacting(arena_size: Int, hole_bytes: Int, needed: Int) -> Bool {
-  3 * (hole_bytes - needed) >= arena_size
+//
+// Absorbed leftovers count as spare, since records of one length pass them on to each other.
+fn is_worth_compacting(arena_size: Int, spare_bytes: Int, needed: Int) -> Bool {
+  3 * (spare_bytes - needed) >= arena_size
 }
 
 // Adding the records to the queue afresh is simpler than finding the link that leads to each one,

@@ -72,7 +72,9 @@ test "records that get a little shorter don't keep the old ones' room for good" 
     workspace.push(number.zero_pad(8) + "x".repeat(filler), (_, _) => {})
   }
 
-  expect workspace.stats.held() == workspace.arena.size() / 16
+  // They're slid together while 28 longer ones are left, so only those blocks are still passed on.
+  expect workspace.stats.compactions == 1 and workspace.space().absorbed_bytes == 28 * 12
+  expect workspace.stats.held() == (workspace.arena.size() - 28 * 12) / 16
 }
 
 test "a record that's too large is refused at once, and the held ones stay" {

@@ -65,6 +65,9 @@ pub fn Arena.new(edit region: Region, start: Int, end: Int) -> Arena {
 
 pub fn Arena.size(self) -> Int { @end - @start }
 
+// The size of the hole that a compaction would leave.
+pub fn Arena.spare_bytes(self) -> Int { @hole_bytes + @absorbed_bytes }
+
 // Returns the hole that fits a record of this length best, if any is large enough.
 pub inline fn Arena.find_hole(self, region: Region, length: Size) -> Address? {
   spec needed = block.room_for(length)
@@ -276,7 +279,7 @@ pub spec fn Arena.is_sweeping(self, region: Region, sweep: Sweep) -> Bool {
 
 // Until `finish_sweep`, nothing else may be asked of the arena.
 pub fn Arena.start_sweep(self, region: Region, from: Address) -> Sweep {
-  require @hole_bytes > 0, from == @start or from == @packed_end
+  require @spare_bytes() >= min_size, from == @start or from == @packed_end
   claim result.to == from and if @is_valid(region) { @is_sweeping(region, result) }
 
   Sweep { at: from, to: from }

@@ -42,7 +42,8 @@ fn Plain.add_hole(edit self, at: Int, end: Int) {
 fn Plain.push(edit self, record: [u8], edit output: Output) {
   needed = room_for(record.size)
   while not @holes.any(hole => hole.size >= needed) {
-    if 3 * (@hole_bytes() - needed) >= @end() - @start() { @compact() } else { @emit(edit output) }
+    packed = @held.sum(held => room_for(held.record.size)) + needed
+    if 3 * packed <= 2 * (@end() - @start()) { @compact() } else { @emit(edit output) }
   }
 
   best = @holes.find_min_by(hole => (hole.size < needed, hole.size)) else panic("one fits")
