@@ -39,7 +39,8 @@ pub type Chains {
   used: Int = 0,
   free: Int = no_slot,
   landmark: Landmark,
-  ties: Int = 0,  // Since the landmark was chosen.
+  ties: Int = 0,        // Since the landmark was chosen.
+  head_bytes: Int = 0,  // The total length of the records that were ranked then.
 
   // What's stored in the nodes and the slots, and which records the leaves stand for.
   nodes: ProofOnly<Numbers> = proof_only(:filled(vacant)),
@@ -256,7 +257,7 @@ pub inline fn Chains.remove_first(edit self, edit region: Region, order: Order) 
   }
 
   @replay(edit region, order, slot, leaf)
-  if @ties > 4 * @used + 8 { @move_landmark(edit region, order) }
+  if @is_worth_moving_landmark() { @move_landmark(edit region, order) }
   prove if is_sound { @is_consistent(region, no_slot) }
   proof if is_sound { winner_is_first(self, region) }
 }
@@ -770,13 +771,21 @@ inline fn Chains.link_entrants(edit self, edit region: Region, order: Order) -> 
   merged
 }
 
+// Ties have to have cost more than a move does. It finds each head's key again, and compares those
+// that tie, which may read all of their bytes. Reading this many takes about as long as one tie.
+const bytes_per_tie = 256
+
+fn Chains.is_worth_moving_landmark(self) -> Bool {
+  @ties > 4 * @used + 8 and @ties > @head_bytes / bytes_per_tie
+}
+
 // Ranks are sharpest near the landmark, and only those near the first record are ever close calls.
-// The caller waits until ties have cost more than this does.
 fn Chains.move_landmark(edit self, edit region: Region, order: Order) {
   spec is_sound = (old self).can_play(old region, order) and (old self).tree().is_played()
   claim if is_sound { @keeps(region, old region) and @tree().is_played() }
   claim @words == old @words and @entrants == old @entrants
 
+  var head_bytes = 0
   if not @is_empty() {
     proof if is_sound {
       leaves_are_stored(@tree())
@@ -801,13 +810,14 @@ fn Chains.move_landmark(edit self, edit region: Region, order: Order) {
       if before != vacant {
         leaf = @rank_head(edit region, order, slot, rank.is_waiting(before))
         @store(edit region, @slots + slot, leaf)
+        head_bytes += block.length(region, @get(region, slot, head))
       }
     }
 
     @replay_all(edit region, order)
   }
 
-  @ties = 0
+  (@ties, @head_bytes) = (0, head_bytes)
 }
 
 // Notes the size of the key at the head of a chain, and returns the rank for its leaf.
