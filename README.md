@@ -102,8 +102,8 @@ and a key that's any part of its record. They're about calls that return or fail
 a panic or a call that never ends.
 - Every accepted record is either still held or has come out exactly once, with the bytes that it
   had. After a drain that succeeds, they've all come out.
-- Each run is sorted. Runs are numbered from 0, and a new one begins just where a key is smaller
-  than the one before.
+- Each run is sorted, by the key that you chose. Runs are numbered from 0, and a new one begins just
+  where a key is smaller than the one before.
 - What's emitted is the smallest held record that can extend the run, if there is one, and otherwise
   the smallest of all.
 - A push only emits a record while no one stretch of free space is large enough for the newcomer and
@@ -132,7 +132,8 @@ Only tested, against plain models and through the built demo and benchmarks:
 The rules are the claims in workspace.stet. They're about a log of what was accepted and emitted,
 which only proofs keep, so it costs nothing at run time. A proof only covers the functions that it's
 given, so proved.stet gives it the most general ones: a key that's looked up in any table, and an
-`emit` that may refuse any record. It also shows that `emit` is only called where the log sees it.
+`emit` that may refuse any record. It also shows that `emit` is only called where the log sees it,
+with the run and the bytes that the log records, and that its failure isn't hidden.
 
 Each module in internals/ says what it means to be valid, and each of its functions claims to keep
 that. The definitions and lemmas are in internals/proofs/. To read a module without them, run

@@ -2,6 +2,7 @@
 // that can fail. This file has no `pub module` line, so the package's users
 // can't import it.
 
+import ./internals/block
 import ./workspace { Capacity, Workspace }
 
 // Nothing is known of an output. It may accept or refuse any record.
@@ -29,6 +30,21 @@ pub fn by_key(capacity: Capacity, keys: [Key]) -> Workspace {
 
 // The workspace's claims are about what `hand_over` passes on, and nothing gets out another way.
 spec fn is_all_handed_over() -> Bool { Output.accepts.calls.size == workspace.hand_over.calls.size }
+
+// The caller is given just what the log records, and a refusal isn't hidden.
+pub fn hand_over(
+  run: Int,
+  record: [u8],
+  edit output: ProofOnly<workspace.Output>,
+  records: ProofOnly<block.Records>,
+  at: block.Address,
+) {
+  claim Output.accepts.calls.size == 1
+  claim before Output.accepts(given_run, given) { given_run == run and given == record }
+  claim fails == Output.accepts returned false
+
+  workspace.hand_over(run, record, write, edit output, records, at)
+}
 
 pub fn push(edit sorter: Workspace, record: [u8]) {
   claim if succeeds { is_all_handed_over() }

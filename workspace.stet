@@ -48,7 +48,7 @@ pub unique type Workspace {
 // Records are numbered from 1 as they're accepted. Only proofs keep their numbers, and what came
 // out.
 pub spec data Emitted { number: Int, run: Int, bytes: List<u8> }
-spec data Output { records: List<Emitted> }
+internal spec data Output { records: List<Emitted> }
 
 spec fn are_sorted_runs(records: [Emitted], keys: Order) -> Bool {
   opaque
@@ -96,11 +96,12 @@ spec fn Workspace.is_due(self, number: Int) -> Bool {
   }
 }
 
-// It's the same size, and nothing that had been accepted or emitted has changed.
+// It has the same size and keys, and nothing that had been accepted or emitted has changed.
 pub spec fn Workspace.follows(self, earlier: Workspace) -> Bool {
   @region.bytes.size == earlier.region.bytes.size
     and @arena.start == earlier.arena.start
     and @arena.end == earlier.arena.end
+    and @queue.order.has_same_keys(earlier.queue.order)
     and earlier.emitted().is_prefix_of(@emitted())
     and every number in 1..=earlier.stats.accepted { @accepted(number) == earlier.accepted(number) }
 }
@@ -116,6 +117,11 @@ TooLarge is Shown {
 
 // Makes a workspace that compares whole records, byte by byte.
 pub fn Workspace.new(capacity: Capacity) -> Workspace {
+  claim result.region.bytes.size == capacity
+  claim every record: List<u8> {
+    if record.size < max_region_size { result.key(record) == record }
+  }
+
   Workspace.by_key(capacity, order.whole_record)
 }
 
@@ -123,6 +129,11 @@ pub fn Workspace.new(capacity: Capacity) -> Workspace {
 // equal keys come out in no particular order.
 pub fn Workspace.by_key(capacity: Capacity, take key_of: fn([u8]) -> [u8]) -> Workspace {
   claim result.region.bytes.size == capacity
+
+  // Records are sorted by the key that the caller chose.
+  claim every record: List<u8> {
+    if record.size < max_region_size { result.key(record) == (old key_of)(record) }
+  }
 
   // The limit leaves out only the heaps, one header and any odd bytes at the region's end.
   claim result.max_record_size() >= max(8, capacity - 6 * capacity.isqrt() - 11)
@@ -383,7 +394,8 @@ inline fn Workspace.emit_first<E>(edit self, first: queue.First, emit: fn(Int, [
 }
 
 // Nothing else may call `emit`, since claims can only follow its calls through this function.
-inline fn hand_over<E>(
+// proved.stet has the claims on the call itself.
+internal inline fn hand_over<E>(
   run: Int,
   record: [u8],
   emit: fn(Int, [u8]) fails E,
