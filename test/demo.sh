@@ -41,3 +41,9 @@ status=0
 echo "nine long" | ./presort --capacity 64 2> message || status=$?
 test "$status" = 1
 grep -q "a record of 9 bytes is too large for this workspace, whose limit is 8" message
+
+# The lines that were accepted before a refusal still come out.
+status=0
+printf '%s\n' b a c d "$(printf '%041d' 0)" e | ./presort --capacity 96 > runs 2> message || status=$?
+test "$status" = 1
+printf '0\t%s\n' a b c d | cmp - runs
