@@ -28,6 +28,11 @@ fn print_stats(stats: Stats) {
 }
 
 fn main() -> u8 {
+  // Unless a read or a write fails, no line that was accepted is left in the workspace.
+  claim if not (fails io.Error { .. }) {
+    after Workspace.push returned _ { Workspace.drain returned _ }
+  }
+
   options = cli.read<Presort>("presort") catch e { return cli.report(e) }
   var sorter = Workspace.new(options.capacity), input = io.stdin()
   io.with_stdout(write => {
