@@ -33,7 +33,8 @@ That prints fig, pear, plum and quince as run 0, and then apple and kiwi as run 
 `emit` reads the record straight from the region. If it fails, its failure is passed on, nothing is
 lost, and you can make the same call again.
 
-demo/main.stet presorts the lines of its input:
+Records only come out through `emit`, so drain a workspace even if you stop at a `TooLarge`.
+demo/main.stet does that, as it presorts the lines of its input:
 
 ```sh
 stet build demo/main.stet -o tmp/presort

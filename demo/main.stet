@@ -1,6 +1,6 @@
 import cli
 import io
-import workspace { Capacity, Stats, Workspace }
+import workspace { Capacity, Stats, TooLarge, Workspace }
 
 // Presorts the lines of standard input. Each is printed after its run's number and a tab, and the
 // statistics go to standard error.
@@ -37,7 +37,10 @@ fn main() -> u8 {
   var sorter = Workspace.new(options.capacity), input = io.stdin()
   io.with_stdout(write => {
     while input.read_until('\n') is some(line) {
-      sorter.push(line, (run, record) => write_line(write, run, record))
+      sorter.push(line, (run, record) => write_line(write, run, record)) catch TooLarge(refusal) {
+        sorter.drain((run, record) => write_line(write, run, record))
+        fail refusal
+      }
     }
 
     sorter.drain((run, record) => write_line(write, run, record))
