@@ -111,8 +111,9 @@ a panic or a call that never ends.
   its index entry. The heap and the leftovers that records have absorbed don't count as free.
 - A record longer than `max_record_size()` is refused with nothing emitted, and changes only the
   statistics. No other push fails unless `emit` does.
-- That limit is at least the capacity less 6 × √capacity + 11 bytes. A push changes neither the limit
-  nor the size of the region, and every held record is inside the region.
+- That limit is the longest record that the empty workspace has room for, and is at least the
+  capacity less 6 × √capacity + 11 bytes. A push changes neither the limit nor the size of the region,
+  and every held record is inside the region.
 - If `emit` fails, the call stops and passes the failure on. That record is still held, and the
   newcomer hasn't been accepted.
 - `stats.accepted` and `stats.emitted` are the true counts.

@@ -135,6 +135,11 @@ pub fn Workspace.by_key(capacity: Capacity, take key_of: fn([u8]) -> [u8]) -> Wo
     if record.size < max_region_size { result.key(record) == (old key_of)(record) }
   }
 
+  // A record is within the limit just if there's room for it in the empty workspace.
+  claim every length: Size {
+    (length <= result.max_record_size()) == (block.room_for(length) <= result.arena.size())
+  }
+
   // The limit leaves out only the heaps, one header and any odd bytes at the region's end.
   claim result.max_record_size() >= max(8, capacity - 6 * capacity.isqrt() - 11)
 
