@@ -24,11 +24,11 @@ That prints fig, pear, plum and quince as run 0, and then apple and kiwi as run 
 | Call | What it does |
 |-|-|
 | `Workspace.new(capacity)` | Makes a region of 64 bytes to 2 GiB. Records are compared byte by byte. |
-| `Workspace.by_key(capacity, key_of)` | The same, but compares only the part that `key_of(record)` returns. That's called several times for each record, so keep it quick. |
+| `Workspace.by_key(capacity, key_of)` | The same, but compares only the part that `key_of(record)` returns. That's usually called several times for each record, but any number of times for one that waits among keys like its own, so keep it quick even on a long record. |
 | `push(record, emit)` | Copies a record in, first calling `emit(run, record)` for each one that has to leave. Fails with `TooLarge` if it's longer than `max_record_size()`. |
 | `drain(emit)` | Emits all that's still held. Call it when the input ends. |
 | `space()` | Says how many bytes are now records, overhead, absorbed leftovers, heap and holes. |
-| `stats` | Counts records, runs and bytes copied, and has `mean_occupancy()` and `mean_payload()`. |
+| `stats` | Counts records, runs and bytes moved, and has `mean_occupancy()` and `mean_payload()`. `key_bytes_copied` is an upper bound. |
 
 `emit` reads the record straight from the region. If it fails, its failure is passed on, nothing is
 lost, and you can make the same call again.
@@ -126,6 +126,8 @@ Only tested, against plain models and through the built demo and benchmarks:
 - When the records are slid together, and so that at most two bytes move for each that's taken up.
 - Occupancy, copying and the length of runs. test/occupancy.sh allows half a byte moved for each
   accepted on bench/main.stet's streams, and test/load.sh allows one on bench/load.stet's.
+- Nothing is emitted while the held records and the newcomer would leave a third of the room spare.
+- Long records don't slow down short ones whose keys start differently (test/long_records.stet).
 - A retry after a failed `emit` gives the same output as if there had been no failure.
 - When no two keys are equal, every emit, every compaction and the use of space are exactly those of
   a plain workspace that searches all its records and holes (tests/plain.tests).
