@@ -1,0 +1,61 @@
+import ../store { Store }
+
+pub data Faltered {}
+
+// Keeps runs in memory, notes how it's used, and expects to be called as `Store` says it will be.
+pub data MemoryStore {
+  unread: Map<Int, List<List<u8>>> = Map(),  // What's left of each run that's stored.
+  run_count: Int = 0,
+  given: List<List<u8>> = [],
+  being_read: Set<Int> = Set(),
+  most_read_at_once: Int = 0,
+  calls: Int = 0,
+  failing_calls: List<Int> = [],  // These count from 1.
+  first_run_reads_as: Text? = none,
+  may_discard_unread: Bool = false,
+}
+
+pub fn MemoryStore.most_writes(self) -> Int {
+  var writes = Map<List<u8>, Int>()
+  for record in @given { writes.increment(record) }
+  writes.values().max() else 0
+}
+
+fn MemoryStore.count_call(edit self) fails Faltered {
+  @calls += 1
+  if @failing_calls.has(@calls) { fail Faltered {} }
+}
+
+pub MemoryStore is Store {
+  fn add(edit self, run: Int, record: [u8]) fails Faltered {
+    @count_call()
+    if run == @run_count {
+      @unread[run] = []
+      @run_count += 1
+    }
+
+    expect run == @run_count - 1 and not @being_read.has(run)
+    @unread[run].push(record)
+    @given.push(record)
+  }
+
+  fn read_next(edit self, run: Int) -> List<u8>? fails Faltered {
+    @count_call()
+    if run == 0 and @first_run_reads_as.take() is some(words) { @unread[0] = records_in(words) }
+    @being_read.add(run)
+    @most_read_at_once = max(@most_read_at_once, @being_read.size)
+    if @unread[run].is_empty() { none } else { @unread[run].remove(0) }
+  }
+
+  fn discard(edit self, run: Int) fails Faltered {
+    @count_call()
+    expect @unread.swap_remove(run) is some(left) and (left.is_empty() or @may_discard_unread)
+    @being_read.swap_remove(run)
+  }
+}
+
+pub fn records_in(words: Str) -> List<List<u8>> { words.words().map(word => copy word.bytes) }
+
+pub fn as_words(records: [List<u8>]) -> Text {
+  records.map(record => record.utf8_lossy()).join(" ")
+}
