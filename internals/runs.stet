@@ -29,12 +29,12 @@ pub fn Runs.add<S: Store>(edit self, edit storage: S, run: Int, record: [u8]) fa
   @longest = max(@longest, record.size)
 }
 
-// Returns the run's next record, whose key can't be less than `last_key`, or none at its end.
-pub fn Runs.read_next<S: Store>(edit self, edit storage: S, run: Int, last_key: [u8]) -> List<u8>?
+// Returns the run's next record, which can't come before the `previous` one, or none at its end.
+pub fn Runs.read_next<S: Store>(edit self, edit storage: S, run: Int, previous: [u8]?) -> List<u8>?
     fails DamagedRun | S.Failure {
   if @damage is some(damage) { fail damage }
   next = storage.read_next(run)
-  if not @could_be_next(@all[run], last_key, next) {
+  if not @could_be_next(@all[run], previous, next) {
     @damage = DamagedRun { run }
     fail DamagedRun { run }
   }
@@ -47,7 +47,7 @@ pub fn Runs.read_next<S: Store>(edit self, edit storage: S, run: Int, last_key: 
   next
 }
 
-fn Runs.could_be_next(self, run: Run, last_key: [u8], next: List<u8>?) -> Bool {
+fn Runs.could_be_next(self, run: Run, previous: [u8]?, next: List<u8>?) -> Bool {
   record = next else return run.unread_records == 0
   has_its_size = match run.unread_records {
     0 => false
@@ -55,7 +55,8 @@ fn Runs.could_be_next(self, run: Run, last_key: [u8], next: List<u8>?) -> Bool {
     else => record.size <= run.unread_bytes
   }
 
-  has_its_size and record.size <= @longest and not @order.key_in(record).less(last_key)
+  is_early = previous is some(other) and @order.key_in(record).less(@order.key_in(other))
+  has_its_size and record.size <= @longest and not is_early
 }
 
 pub fn Runs.discard<S: Store>(edit self, edit storage: S, run: Int) fails S.Failure {
