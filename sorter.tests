@@ -1,3 +1,4 @@
+import random { Rng }
 import ./tests/memory_store {
   Faltered, MemoryStore, as_words, countdown, records_in, three_records,
 }
@@ -149,4 +150,76 @@ test "whichever call fails, giving up empties the store" {
 
     expect sorter.stage is :given_up(_) and sorter.store.unread.is_empty()
   }
+}
+
+// They're made of few different bytes, so that many keys tie or start alike. Each record has its
+// number before the comma, which tells its writes from any other's.
+fn uneven_record(edit rng: Rng, number: Int, longest: Int) -> List<u8> {
+  var key = List.filled(rng.below(if rng.chance(0.1) { longest } else { 4 }), u8(0))
+  for _ in 0..min(key.size, 3) {
+    key[rng.below(key.size)] = [u8(0), 1, 0x80, 0xff][rng.below(4)]
+  }
+
+  concat(["{number},", key])
+}
+
+fn retried<E>(edit failures: Int, call: fn() fails Faltered | E) fails E {
+  loop {
+    call() catch Faltered {
+      failures += 1
+      continue
+    }
+
+    return
+  }
+}
+
+test "any stream is sorted within the limits, however many calls fail" (seed: u64) {
+  var rng = random.new(seed)
+  (capacity, width) = (rng.between(64, 400), [2, 3, 4, 64][rng.below(4)])
+  failing_calls = List.filled_by(rng.below(60), _ => rng.between(1, 600))
+  var sorter = Sorter.by_key(capacity, after_comma, MemoryStore { failing_calls }, width)
+  var alone = Workspace.by_key(capacity, after_comma), accepted = List<List<u8>>(), failures = 0
+  longest = rng.between(1, alone.max_record_size() + 10)
+  for number in 0..rng.below(each(12, 200)) {
+    record = uneven_record(edit rng, number, longest)
+    alone.push(record, (_, _) => {}) catch TooLarge {
+      expect sorter.push(record) fails TooLarge { .. }
+      continue
+    }
+
+    retried(edit failures, () => sorter.push(record))
+    accepted.push(record)
+  }
+
+  all_fit = alone.stats.emitted == 0
+  alone.drain((_, _) => {})
+  var emitted = List<List<u8>>(), failed_emits = 0
+  retried(edit failures, () => {
+    // Each failure gives a look at what the merge holds.
+    if sorter.stage is :merging(_, merger) {
+      expect merger.heads.size <= 2 or merger.heads.sum(head => head.record.size) <= capacity
+    }
+
+    sorter.finish(record => {
+      if rng.chance(0.2) {
+        failed_emits += 1
+        fail Faltered {}
+      }
+
+      emitted.push(record)
+    })
+  })
+
+  expect emitted.sorted() == accepted.sorted()
+  expect emitted.map(record => copy after_comma(record)).is_sorted()
+  expect failures == failed_emits + Set.of(failing_calls).count(call => call <= sorter.store.calls)
+  expect finished(edit sorter).is_empty() and sorter.stats().workspace == alone.stats
+
+  longest_accepted = accepted.map(record => record.size).max() else 0
+  at_once = min(width, max(2, capacity / (longest_accepted + 16)))
+  var passes = 1
+  while at_once.pow(passes) < alone.stats.runs { passes += 1 }
+  expect sorter.store.most_writes() <= passes and sorter.store.most_read_at_once <= at_once
+  expect (sorter.store.calls == 0) == all_fit
 }

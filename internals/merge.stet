@@ -11,7 +11,7 @@ import ./runs { Runs }
 
 // A run's smallest record that hasn't been passed on. Its rank settles most comparisons, so a long
 // record isn't searched for its key whenever a short one passes it.
-data Head { run: Size, rank: u64, record: List<u8> }
+pub data Head { run: Size, rank: u64, record: List<u8> }
 
 // What has to be done for the run whose head was just passed on.
 type Chore = nothing | replace(Head) | discard(Size)
@@ -24,7 +24,7 @@ pub type Merge {
   output: Size? = none,  // The last merge has no run of its own, and emits.
   // The smallest is last. A heap would compare two long heads again for each record that passed
   // them, but here only a newcomer is ever compared.
-  heads: List<Head> = [],
+  pub readonly heads: List<Head> = [],
   landmark: Landmark,
   chore: Chore = :nothing,
 }
