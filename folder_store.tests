@@ -1,0 +1,138 @@
+import random
+import system { FakeDisk }
+import ./sorter { Sorter }
+import ./tests/memory_store { countdown, three_records }
+
+fn disk_with_a_file() -> FakeDisk {
+  var disk = FakeDisk.new()
+  disk.files["runs/run-0"] = "someone else's"
+  disk
+}
+
+with Fs, Disk, FileInfo, FileControl = disk_with_a_file()
+
+fn new_store() -> FolderStore { FolderStore.new(grants.writable("runs")) }
+
+fn is_as_found() -> Bool {
+  io.list_names("runs").size == 1
+    and io.read("runs/run-0") == "someone else's"
+    and Fs.open_count() == 0
+}
+
+fn finished(edit sorter: Sorter<FolderStore>) -> List<List<u8>> {
+  var emitted = List<List<u8>>()
+  sorter.finish(record => emitted.push(record))
+  emitted
+}
+
+fn read_all(edit runs: FolderStore, run: Int) -> List<List<u8>> {
+  var records = List<List<u8>>()
+  while runs.read_next(run) is some(record) { records.push(record) }
+  records
+}
+
+test "two sorters share a folder, and leave it as they found it" {
+  var first = Sorter.new(three_records, new_store(), 2)
+  var second = Sorter.new(three_records, new_store(), 2)
+  odd: List<List<u8>> = ["z", [255], "a\nb", [0], [], "a"]
+  for turn, record in countdown() {
+    first.push(record)
+    if odd.get(turn) is some(other) { second.push(other) }
+  }
+
+  expected: List<List<u8>> = [[], [0], "a", "a\nb", "z", [255]]
+  expect finished(edit first) == countdown().reversed()
+  expect finished(edit second) == expected
+  expect is_as_found()
+}
+
+test "a name that's taken is passed over" {
+  var first = new_store(), second = new_store()
+  for _ in 0..2 { Random.below.answer_next(7) }
+  first.add(0, "first")
+  second.add(0, "second")
+  expect (first.files[0].tag, second.files[0].tag) == (7, 8)
+  second.discard(0)
+  expect read_all(edit first, 0) == [copy "first".bytes]
+}
+
+test "records of about a buffer's size read back, wherever they start" {
+  var runs = new_store()
+  sizes = [each(0, 1, buffer_size - 6), buffer_size + each(-9..=1), 0, 3 * buffer_size, 1]
+  records = sizes.map(size => List.filled(size, u8.wrap(size)))
+  for record in records { runs.add(0, record) }
+  expect read_all(edit runs, 0) == records
+}
+
+test "a long record that doesn't fit on the disk leaves nothing of itself" {
+  var runs = new_store()
+  long = List.filled(2 * buffer_size, u8(1))
+  Fs.free_bytes = each(0, 2, buffer_size)
+  expect runs.add(0, long) fails io.Error { reason: :full, .. }
+  expect is_as_found()
+
+  Fs.free_bytes = 3 * buffer_size
+  runs.add(0, long)
+  before = copy Fs.files
+  expect runs.add(0, long) fails io.Error { reason: :full, .. }
+  expect Fs.files == before
+  runs.add(0, "short")
+  expect read_all(edit runs, 0) == [long, copy "short".bytes]
+}
+
+test "a sort that fills the disk can carry on once there's room, or be given up" {
+  gives_up = each(false, true)
+  for room in 0..27 * 6 {
+    var sorter = Sorter.new(three_records, new_store(), 2), pushed = 0
+    Fs.free_bytes = room
+    {
+      for record in countdown() {
+        sorter.push(record)
+        pushed += 1
+      }
+
+      sorter.finish(_ => panic("there's no room for the runs"))
+    } catch io.Error { reason: :full, .. } {}
+
+    if gives_up {
+      sorter.give_up()
+    } else {
+      Fs.free_bytes = 1000
+      for record in countdown()[pushed..] { sorter.push(record) }
+      expect finished(edit sorter) == countdown().reversed()
+    }
+
+    expect is_as_found()
+  }
+}
+
+test "whichever file call fails, a retry loses and repeats nothing" (seed: u64) {
+  var rng = random.new(seed), sorter = Sorter.new(100_000, new_store(), 2)
+  records = List.filled_by(12, i => List.filled([3, 40_000, 70_000][rng.below(3)], u8(20 - i)))
+  Fs.failing_calls = List.filled_by(8, _ => rng.below(25))
+  var pushed = 0, emitted = List<List<u8>>()
+  for _ in 0..=8 {
+    {
+      while pushed < records.size {
+        sorter.push(records[pushed])
+        pushed += 1
+      }
+
+      sorter.finish(record => emitted.push(record))
+    } catch io.Error {}
+  }
+
+  Fs.failing_calls = []  // Any that are left over would fail the look at the folder.
+  expect emitted == records.reversed() and is_as_found()
+}
+
+test "a file that was cut, lengthened or given a wrong length fails the finish" {
+  var sorter = Sorter.new(three_records, new_store(), 3)
+  for record in countdown() { sorter.push(record) }
+  path = "runs/{sorter.store.files[1].name()}"
+  bytes = copy Fs.files[path]
+  Fs.files[path] = each(bytes[..each(0..18)].list(), bytes + bytes, bytes + [0], [255] + bytes[1..])
+  for _ in 0..2 { expect finished(edit sorter) fails DamagedRun { run: 1 } }
+  sorter.give_up()
+  expect is_as_found()
+}
