@@ -1,14 +1,25 @@
 import cli
+import folder_store { FolderStore }
+import grants
 import io
+import sorter { Sorter, Width }
 import workspace { Capacity, Stats, TooLarge, Workspace }
+
+const output_buffer_size = 64 << 10
+const closed_pipe_code = 141
 
 // Presorts the lines of standard input. Each is printed after its run's number and a tab, and the
 // statistics go to standard error.
 data Presort {
   capacity: Capacity = 1 << 20,  // the size of the workspace's region
-}
+  sort: Bool,  // merge the runs, and print just the lines, in order
+  width: Width?,  // the most runs to read at once, in place of 64
+  temp: cli.File?,  // where the runs are kept (the system's temporary folder by default)
+} where sort or (width is none and temp is none), "--width and --temp need --sort"
 
-Presort is cli.Cli { capacity as "--capacity BYTES" }
+Presort is cli.Cli {
+  capacity as "--capacity BYTES", width as "--width N", temp as "--temp FOLDER"
+}
 
 fn write_line(write: fn([u8]) fails io.Error, run: Int, line: [u8]) {
   write("{run}\t")
@@ -27,25 +38,77 @@ fn print_stats(stats: Stats) {
   io.print_error("{stats.accepted_bytes} bytes were accepted, and {stats.moved_bytes} moved")
 }
 
-fn main() -> u8 {
+fn presort_lines(capacity: Capacity) {
   // Unless a read or a write fails, no line that was accepted is left in the workspace.
   claim if not (fails io.Error { .. }) {
     after Workspace.push returned _ { Workspace.drain returned _ }
   }
 
-  options = cli.read<Presort>("presort") catch e { return cli.report(e) }
-  var sorter = Workspace.new(options.capacity), input = io.stdin()
+  var presorter = Workspace.new(capacity), input = io.stdin()
   io.with_stdout(write => {
     while input.read_until('\n') is some(line) {
-      sorter.push(line, (run, record) => write_line(write, run, record)) catch TooLarge(refusal) {
-        sorter.drain((run, record) => write_line(write, run, record))
+      presorter.push(
+        line,
+        (run, record) => write_line(write, run, record),
+      ) catch TooLarge(refusal) {
+        presorter.drain((run, record) => write_line(write, run, record))
         fail refusal
       }
     }
 
-    sorter.drain((run, record) => write_line(write, run, record))
+    presorter.drain((run, record) => write_line(write, run, record))
   })
 
-  print_stats(sorter.stats)
+  print_stats(presorter.stats)
+}
+
+// With `io.with_stdout`, a closed pipe would end the program before it had removed its files.
+fn print_sorted(edit lines: Sorter<FolderStore>) {
+  var buffer = List<u8>()
+  lines.finish(line => {
+    if buffer.size + line.size < output_buffer_size {
+      buffer.extend(line)
+    } else {
+      io.write_stdout(buffer)
+      io.write_stdout(line)
+      buffer.clear()
+    }
+
+    buffer.push('\n')
+  })
+
+  io.write_stdout(buffer)
+}
+
+fn sort_lines(edit lines: Sorter<FolderStore>) {
+  var input = io.stdin()
+  while input.read_until('\n') is some(line) {
+    lines.push(line) catch TooLarge(refusal) {
+      print_sorted(edit lines)
+      fail refusal
+    }
+  }
+
+  print_sorted(edit lines)
+}
+
+fn sort_and_clean_up(options: Presort) {
+  folder = grants.writable(if options.temp is some(temp) { temp.path() } else { io.temp_folder() })
+  var lines =
+    Sorter.new(options.capacity, FolderStore.new(folder), options.width else sorter.default_width)
+  sort_lines(edit lines) catch e {
+    as_cleanup(() => lines.give_up()) catch left { Log.line("couldn't remove a run: {left}") }
+    fail e
+  }
+}
+
+fn main() -> u8 {
+  options = cli.read<Presort>("presort") catch e { return cli.report(e) }
+  if options.sort {
+    sort_and_clean_up(options) catch io.Error { reason: :closed, .. } { return closed_pipe_code }
+  } else {
+    presort_lines(options.capacity)
+  }
+
   0
 }

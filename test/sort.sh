@@ -1,0 +1,76 @@
+#!/bin/sh
+# Runs the built demo with --sort, and has the system's sort judge what it prints.
+set -e
+export LC_ALL=C
+work=$(mktemp -d)
+trap 'rm -r "$work"' EXIT
+stet build demo/main.stet -o "$work/presort"
+cd "$work"
+mkdir runs default
+export TMPDIR="$work/default"
+
+# Takes the exit code that's expected, and a command. It must leave no file behind.
+expect_exit() {
+  expected=$1
+  shift
+  status=0
+  "$@" 2> message || status=$?
+  test "$status" = "$expected" && test -z "$(ls -A runs)$(ls -A default)" && return
+  echo "$* exited with $status, and left $(ls -A runs default)" >&2
+  exit 1
+}
+
+printf '%s\n' d c b a "$(printf '%041d' 0 | tr 0 x)" e > lines
+expect_exit 1 ./presort --sort --capacity 96 < lines > sorted
+printf '%s\n' a b c d | cmp - sorted
+grep -q "a record of 41 bytes is too large for this workspace, whose limit is 40" message
+
+printf 'b\r\n\n\377\n\000\nb\na' > lines
+expect_exit 0 ./presort --sort --capacity 96 --width 2 --temp runs < lines > sorted
+sort lines | cmp - sorted
+test ! -s message
+
+# The folder is only needed for lines that don't all fit.
+expect_exit 0 ./presort --sort --temp missing < lines > sorted
+expect_exit 1 ./presort --sort --capacity 96 --temp missing < lines
+expect_exit 2 ./presort --sort --width 1 < lines
+expect_exit 2 ./presort --width 2 < lines
+
+# These make about 200 runs, which are all read at once.
+seq -w 99999 -1 0 > lines
+(ulimit -n 20; expect_exit 0 ./presort --sort --capacity 8192 --width 1000) < lines > sorted
+sort lines | cmp - sorted
+
+# The files are removed if the output is full, or its reader goes away.
+expect_exit 1 ./presort --sort --capacity 8192 < lines > /dev/full
+mkfifo pipe
+head -n 1 pipe > sorted &
+expect_exit 141 ./presort --sort --capacity 8192 < lines > pipe
+wait
+
+if ! env time -f %M -o peak true; then
+  echo "measuring the memory for two million lines needs GNU time" > "$SKIP_FILE"
+  exit 0
+fi
+
+awk 'BEGIN {
+  srand(1)
+  for (filler = "x"; length(filler) < 32768; ) filler = filler rand()
+  for (i = 0; i < 2000000; i++) {
+    size = rand() < 0.01 ? 2048 + rand() * 30721 : 20 + rand() * 381
+    printf "%09d%s\n", rand() * 1e9, substr(filler, 1, int(size) - 9)
+  }
+}' > lines
+sort lines > expected
+
+# Takes the capacity and the limit on peak memory, in MiB.
+expect_within() {
+  expect_exit 0 env time -f %M -o peak \
+    ./presort --sort --capacity $(($1 << 20)) --temp runs < lines > sorted
+  cmp expected sorted
+  echo "a capacity of $1 MiB took $(cat peak) KiB"
+  test "$(cat peak)" -lt $(($2 << 10))
+}
+
+expect_within 1 12
+expect_within 64 80
