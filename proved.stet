@@ -1,8 +1,12 @@
-// Uses a workspace as a caller might, so that its claims are proved for any key, and for an `emit`
-// that can fail. This file has no `pub module` line, so the package's users
-// can't import it.
+// Uses a workspace and a sorter as a caller might, so that their claims are proved for any key, and
+// for an `emit` and a store that can fail. This file has no `pub module` line, so the package's
+// users can't import it.
 
 import ./internals/block
+import ./internals/merge { RecordLog }
+import ./internals/runs { Runs }
+import ./sorter { Sorter, Width }
+import ./store { Store }
 import ./workspace { Capacity, Workspace }
 
 // Nothing is known of an output. It may accept or refuse any record.
@@ -46,16 +50,92 @@ pub fn hand_over(
   workspace.hand_over(run, record, write, edit output, records, at)
 }
 
-pub fn push(edit sorter: Workspace, record: [u8]) {
+pub fn push(edit presorter: Workspace, record: [u8]) {
   claim if succeeds { is_all_handed_over() }
   claim if fails { is_all_handed_over() }
 
-  sorter.push(record, write)
+  presorter.push(record, write)
 }
 
-pub fn drain(edit sorter: Workspace) {
+pub fn drain(edit presorter: Workspace) {
   claim if succeeds { is_all_handed_over() }
   claim if fails { is_all_handed_over() }
 
-  sorter.drain(write)
+  presorter.drain(write)
 }
+
+// Nothing is known of a store. It may refuse any call, and read back anything.
+pub port Storage {
+  adds(run: Int, record: [u8]) -> Bool
+  reads(run: Int) -> next(List<u8>?) | refused
+  discards(run: Int) -> Bool
+}
+
+pub data AnyStore {}
+
+pub AnyStore is Store {
+  fn add(edit self, run: Int, record: [u8]) fails Refused {
+    if not Storage.adds(run, record) { fail Refused {} }
+  }
+
+  fn read_next(edit self, run: Int) -> List<u8>? fails Refused {
+    :next(record) = Storage.reads(run) else fail Refused {}
+    record
+  }
+
+  fn discard(edit self, run: Int) fails Refused {
+    if not Storage.discards(run) { fail Refused {} }
+  }
+}
+
+pub fn sorter_by_key(capacity: Capacity, keys: [Key], width: Width) -> Sorter<AnyStore> {
+  Sorter.by_key(capacity, look_up(_, keys), AnyStore {}, width)
+}
+
+// The sorter's claims are about what `Runs` and its log record. The store and `emit` are given just
+// that, and their refusals aren't hidden.
+pub fn add(edit stored: Runs, edit storage: AnyStore, run: Int, record: [u8]) {
+  claim Storage.adds.calls.size == 1 and fails == Storage.adds returned false
+  claim before Storage.adds(given_run, given) { given_run == run and given == record }
+
+  stored.add(edit storage, run, record)
+}
+
+pub fn read_next(
+  edit stored: Runs,
+  edit storage: AnyStore,
+  run: Int,
+  previous: [u8]?,
+) -> List<u8>? {
+  require run < stored.all.size, if previous is some(other) { other.size <= stored.longest }
+  claim Storage.reads.calls.size <= 1
+  claim before Storage.reads(given_run) { given_run == run }
+  claim if succeeds {
+    any Storage.reads(_) returned answer { answer is :next(record) and record == result }
+  }
+
+  stored.read_next(edit storage, run, previous)
+}
+
+pub fn discard(edit stored: Runs, edit storage: AnyStore, run: Int) {
+  claim Storage.discards.calls.size == 1 and fails == Storage.discards returned false
+  claim before Storage.discards(given_run) { given_run == run }
+
+  stored.discard(edit storage, run)
+}
+
+pub fn emit_sorted(record: [u8], edit log: ProofOnly<RecordLog>) {
+  claim Output.accepts.calls.size == 1 and fails == Output.accepts returned false
+  claim before Output.accepts(_, given) { given == record }
+
+  merge.hand_over(record, given => write(0, given), edit log)
+}
+
+pub fn push_to_sorter(edit sort: Sorter<AnyStore>, record: [u8]) {
+  claim if succeeds { Storage.adds.calls.size == Runs.add.calls.size }
+  claim Storage.reads never called and Storage.discards never called
+
+  sort.push(record)
+}
+
+pub fn finish(edit sort: Sorter<AnyStore>) { sort.finish(record => write(0, record)) }

@@ -96,6 +96,20 @@ spec fn Workspace.is_due(self, number: Int) -> Bool {
   }
 }
 
+// All that it has emitted is in order, and all that it holds can follow.
+internal spec fn Workspace.has_one_run(self) -> Bool {
+  opaque
+
+  (every i in 1..@emitted().size {
+    not @key(@emitted()[i].bytes).less(@key(@emitted()[i - 1].bytes))
+  })
+    and every number in 1..=@stats.accepted {
+      if @is_held(number) { @is_eligible(@accepted(number)) }
+    }
+}
+
+internal spec fn Workspace.has_keys(self, keys: Order) -> Bool { @queue.order.has_same_keys(keys) }
+
 // It has the same size and keys, and nothing that had been accepted or emitted has changed.
 pub spec fn Workspace.follows(self, earlier: Workspace) -> Bool {
   @region.bytes.size == earlier.region.bytes.size
@@ -229,10 +243,18 @@ pub fn Workspace.drain<E>(edit self, emit: fn(Int, [u8]) fails E) fails E {
     every number in 1..=@stats.accepted { @times_emitted(number) == 1 }
   }
 
+  claim if (old self).has_one_run() { @has_one_run() }
+
   while @queue.first(@region) is some(first) {
+    invariant if (old self).has_one_run() { @has_one_run() }
+
     proof first_is_due(self, first)
+    spec before = self
     @emit_first(first, emit)
+    proof still_one_run(self, before)
   }
+
+  proof none_is_held(self)
 }
 
 // Returns the best hole for a record of this length, as soon as there is one.
@@ -363,6 +385,8 @@ inline fn Workspace.emit_first<E>(edit self, first: queue.First, emit: fn(Int, [
     @stats.held() == (old @stats).held() - 1
       and @run == old @run + Int(first.starts_run)
       and @stats.runs == @run + 1
+      and @emitted().last() is some(out)
+      and out.number == old @region.records.numbers.get(first.at)
   }
 
   run = @run + Int(first.starts_run)

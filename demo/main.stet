@@ -93,6 +93,9 @@ fn sort_lines(edit lines: Sorter<FolderStore>) {
 }
 
 fn sort_and_clean_up(options: Presort) {
+  // Whatever fails, it finishes the sort or gives it up, and either of those removes the files.
+  claim Sorter.finish returned _ or Sorter.give_up called
+
   folder = grants.writable(if options.temp is some(temp) { temp.path() } else { io.temp_folder() })
   var lines =
     Sorter.new(options.capacity, FolderStore.new(folder), options.width else sorter.default_width)

@@ -3,7 +3,10 @@
 // It works in steps that each make one call to the store or to `emit`. A step whose call fails
 // changes nothing, so it can be taken again.
 
+part proofs/merge
+
 import ../store { DamagedRun, Store }
+import ./block { max_region_size }
 import ./order { Order }
 import ./plan { Width }
 import ./rank { Landmark }
@@ -27,9 +30,20 @@ pub type Merge {
   pub readonly heads: List<Head> = [],
   landmark: Landmark,
   chore: Chore = :nothing,
+  start: ProofOnly<Size> = proof_only(0),  // The present merge's first run.
+  pub readonly history: ProofOnly<plan.History>,
 }
 
-pub fn Merge.new(width: Width) -> Merge { Merge { width, landmark: Landmark.of("") } }
+// What has been emitted. Only proofs keep it.
+pub spec data RecordLog { records: List<List<u8>> }
+
+pub fn Merge.new(width: Width, stored: Runs) -> Merge {
+  Merge {
+    width,
+    landmark: Landmark.of(""),
+    history: proof_only(plan.start(width, stored.all.size)),
+  }
+}
 
 // Emits all the stored records in order, and discards their runs.
 pub fn Merge.finish<S: Store, E>(
@@ -37,48 +51,96 @@ pub fn Merge.finish<S: Store, E>(
   edit stored: Runs,
   edit storage: S,
   emit: fn([u8]) fails E,
+  edit log: ProofOnly<RecordLog>,
 ) fails DamagedRun | S.Failure | E {
+  proved require @is_valid(stored, log)
+  claim @is_valid(stored, log)
+  claim @keeps_records(stored, log, old self, old stored, old log)
+  claim if succeeds {
+    @heads.is_empty() and every run in stored.all { not run.is_stored }
+  }
+
+  claim if succeeds {
+    every record: List<u8> { stored.times_unread(record) == 0 }
+  }
+
   loop {
+    invariant @is_valid(stored, log) and @keeps_records(stored, log, old self, old stored, old log)
+
     if @chore is not :nothing {
-      @do_chore(edit stored, edit storage)
+      @do_chore(edit stored, edit storage, log)
     } else if @opened < @end {
-      @open_next(edit stored, edit storage)
+      @open_next(edit stored, edit storage, log)
     } else if not @heads.is_empty() {
-      @pass_on(edit stored, edit storage, emit)
+      @pass_on(edit stored, edit storage, emit, edit log)
     } else if @end < stored.all.size {
-      @begin_next(stored)
+      @begin_next(stored, log)
     } else {
       return
     }
   }
 }
 
-fn Merge.begin_next(edit self, stored: Runs) {
+fn Merge.begin_next(edit self, stored: Runs, log: ProofOnly<RecordLog>) {
+  proved require @is_valid(stored, log), @chore is :nothing, @opened == @end, @heads.is_empty()
+  claim @is_valid(stored, log) and @history.presorted == (old @history).presorted
+
+  @start = proof_only(@end)
   @end += plan.merge_size(stored.all.size - @end, @width)
   @output = if @end < stored.all.size { stored.all.size } else { none }
+  @history =
+    proof_only(if @output is none { @history } else { @history.after_merge(@width, @start, @end) })
+  proof if @output is not none {
+    plan.stays_on_course(old @history, @width, @start, stored.all.size - @start, @end - @start)
+  }
 }
 
-fn Merge.open_next<S: Store>(edit self, edit stored: Runs, edit storage: S)
-    fails DamagedRun | S.Failure {
+fn Merge.open_next<S: Store>(
+  edit self,
+  edit stored: Runs,
+  edit storage: S,
+  log: ProofOnly<RecordLog>,
+) fails DamagedRun | S.Failure {
+  proved require @is_valid(stored, log), @chore is :nothing, @opened < @end
+  claim @is_valid(stored, log)
+  claim @keeps_records(stored, log, old self, old stored, log)
+
   record = stored.read_next(edit storage, @opened, none) else panic("every run has a record")
   @add_head(stored.order, @opened, record)
   @opened += 1
 }
 
-fn Merge.pass_on<S: Store, E>(edit self, edit stored: Runs, edit storage: S, emit: fn([u8]) fails E)
-    fails S.Failure | E {
+fn Merge.pass_on<S: Store, E>(
+  edit self,
+  edit stored: Runs,
+  edit storage: S,
+  emit: fn([u8]) fails E,
+  edit log: ProofOnly<RecordLog>,
+) fails S.Failure | E {
+  proved require @is_valid(stored, log), @chore is :nothing, @opened == @end
+  claim @is_valid(stored, log)
+  claim @keeps_records(stored, log, old self, old stored, old log)
+
   last = @heads.size - 1
   if @output is some(run) {
     stored.add(edit storage, run, @heads[last].record)
   } else {
-    emit(@heads[last].record)
+    hand_over(@heads[last].record, emit, edit log)
   }
 
   @chore = :replace(@heads.remove(last))
 }
 
-fn Merge.do_chore<S: Store>(edit self, edit stored: Runs, edit storage: S)
-    fails DamagedRun | S.Failure {
+fn Merge.do_chore<S: Store>(
+  edit self,
+  edit stored: Runs,
+  edit storage: S,
+  log: ProofOnly<RecordLog>,
+) fails DamagedRun | S.Failure {
+  proved require @is_valid(stored, log)
+  claim @is_valid(stored, log)
+  claim @keeps_records(stored, log, old self, old stored, log)
+
   match @chore {
     :nothing => {}
     :replace(spent) => {
@@ -99,6 +161,21 @@ fn Merge.do_chore<S: Store>(edit self, edit stored: Runs, edit storage: S)
 }
 
 fn Merge.add_head(edit self, keys: Order, run: Size, take record: List<u8>) {
+  proved require are_in_order(@heads, @landmark, keys), record.size < max_region_size
+  claim are_in_order(@heads, @landmark, keys)
+  claim every head in @heads {
+    (old @heads).has(head) or (head.run == run and head.record == old record)
+  }
+
+  claim @heads.size == old @heads.size + 1
+  claim every other: Int {
+    @heads_of(other) == (old self).heads_of(other) + Int(other == run)
+  }
+
+  claim every other: List<u8> {
+    @times_held(other) == (old self).times_held(other) + Int(other == old record)
+  }
+
   key = keys.key_in(record)
   if @heads.is_empty() { @landmark = Landmark.of(key) }
   ranked = @landmark.rank(key)
@@ -107,4 +184,15 @@ fn Merge.add_head(edit self, keys: Order, run: Size, take record: List<u8>) {
   })
 
   @heads.insert(at, Head { run, rank: ranked, record })
+  proof still_in_order(@heads, old @heads, at, @landmark, keys)
+}
+
+// Nothing else may call a sorter's `emit`, since claims can only follow its calls through this
+// function. proved.stet has the claims on the call itself.
+pub inline fn hand_over<E>(record: [u8], emit: fn([u8]) fails E, edit log: ProofOnly<RecordLog>)
+    fails E {
+  claim log.records == if succeeds { (old log).records + [record] } else { (old log).records }
+
+  emit(record)
+  log = proof_only(RecordLog { records: log.records + [record] })
 }

@@ -8,8 +8,9 @@ fn merged(width: Width, text: Str) -> (Text, Text) {
   }
 
   storage.given.clear()
-  var merge = Merge.new(width), emitted = List<List<u8>>()
-  merge.finish(edit stored, edit storage, record => emitted.push(record))
+  var merge = Merge.new(width, stored), emitted = List<List<u8>>()
+  var log: ProofOnly<RecordLog> = proof_only(RecordLog { records: [] })
+  merge.finish(edit stored, edit storage, record => emitted.push(record), edit log)
   expect storage.unread.is_empty() and storage.most_read_at_once <= width
   (as_words(emitted), as_words(storage.given))
 }

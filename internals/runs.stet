@@ -2,9 +2,16 @@
 // Nothing is counted until the store's call has succeeded, so one that fails can be made again.
 
 import ../store { DamagedRun, Store }
+import ./block { max_region_size }
 import ./order { Order }
 
-pub type Run { unread_records: Int = 0, unread_bytes: Int = 0, pub readonly is_stored: Bool = true }
+pub type Run {
+  unread_records: Int = 0,
+  unread_bytes: Int = 0,
+  pub readonly is_stored: Bool = true,
+  // The records that were written, less one from the front for each that has been read back.
+  pub readonly unread: ProofOnly<List<List<u8>>> = proof_only([]),
+}
 
 pub type Runs {
   pub readonly order: Order,
@@ -13,17 +20,63 @@ pub type Runs {
   pub readonly written_bytes: Int = 0,
   pub readonly longest: Size = 0,
   // The store has moved past the record that was wrong, so reading on might find nothing amiss.
-  damage: DamagedRun? = none,
+  pub readonly damage: DamagedRun? = none,
+  // Every record that has passed the checks was the one that was written there.
+  pub readonly is_faithful: ProofOnly<Bool> = proof_only(true),
+  pub readonly written: ProofOnly<List<List<u8>>> = proof_only([]),
+  // Nothing has been read or discarded yet.
+  pub readonly is_only_written: ProofOnly<Bool> = proof_only(true),
+  pub readonly read_below: ProofOnly<Int> = proof_only(0),  // No later run has been asked for.
+}
+  claim every run in @all { run.unread_records == run.unread.size }
+  claim @longest < max_region_size
+  claim @longest == 0 or any record in @written { record.size == @longest }
+  claim @written_records == @written.size and @written_bytes == @written.sum(record => record.size)
+  claim if @is_only_written {
+    @read_below == 0 and (every run in @all { run.is_stored }) and every record: List<u8> {
+      @times_unread(record) == @written.count(other => other == record)
+    }
+  }
+
+pub spec fn Runs.times_unread(self, record: [u8]) -> Int {
+  @all.sum(run => run.unread.count(other => other == record))
+}
+
+// It has the same keys, and any run that's stored still is.
+pub spec fn Runs.follows(self, earlier: Runs) -> Bool {
+  identical(@order, earlier.order) and @all.size >= earlier.all.size and every i, run in @all {
+    run.is_stored == (i >= earlier.all.size or earlier.all[i].is_stored)
+  }
+}
+
+pub spec fn is_in_order(keys: Order, first: [u8], second: [u8]) -> Bool {
+  not keys.key_for(second).less(keys.key_for(first))
 }
 
 pub fn Runs.new(take order: Order) -> Runs { Runs { order } }
 
 // Adds a record to the newest run, or begins the next.
 pub fn Runs.add<S: Store>(edit self, edit storage: S, run: Int, record: [u8]) fails S.Failure {
+  require record.size < max_region_size
+  claim if fails { identical(self, old self) }
+  claim @follows(old self) and @is_faithful == old @is_faithful and @read_below == old @read_below
+  claim if succeeds {
+    @all.size == max(old @all.size, run + 1)
+      and @longest == max(old @longest, record.size)
+      and @written == old @written + [record]
+  }
+
+  claim every i, was in old @all { i == run or @all[i].unread == was.unread }
+  claim every other: List<u8> {
+    @times_unread(other) == (old self).times_unread(other) + Int(succeeds and other == record)
+  }
+
   storage.add(run, record)
   if run == @all.size { @all.push(Run {}) }
   @all[run].unread_records += 1
   @all[run].unread_bytes += record.size
+  @all[run].unread = proof_only(@all[run].unread + [record])
+  @written = proof_only(@written + [record])
   @written_records += 1
   @written_bytes += record.size
   @longest = max(@longest, record.size)
@@ -32,7 +85,32 @@ pub fn Runs.add<S: Store>(edit self, edit storage: S, run: Int, record: [u8]) fa
 // Returns the run's next record, which can't come before the `previous` one, or none at its end.
 pub fn Runs.read_next<S: Store>(edit self, edit storage: S, run: Int, previous: [u8]?) -> List<u8>?
     fails DamagedRun | S.Failure {
+  proved require run < @all.size
+  proved require if previous is some(other) { other.size <= @longest }
+  claim @follows(old self) and @all.size == old @all.size and @longest == old @longest
+  claim if fails { identical(@all, old @all) }
+  claim @read_below <= max(old @read_below, run + 1)
+  claim every i, was in old @all {
+    if was.unread.is_empty() { @all[i].unread.is_empty() }
+  }
+
+  // A run ends just where it should, and is in order.
+  claim if succeeds { (result is none) == (old @all)[run].unread.is_empty() }
+  claim if succeeds and result is some(record) {
+    record.size <= @longest and if previous is some(other) { is_in_order(@order, other, record) }
+  }
+
+  // Once a run has been found damaged, nothing more is read.
+  claim if old @damage is some(damage) { fails and @damage == damage }
+
+  claim if @is_faithful {
+    old @is_faithful and every other: List<u8> {
+      @times_unread(other) + Int(succeeds and result == other) == (old self).times_unread(other)
+    }
+  }
+
   if @damage is some(damage) { fail damage }
+  (@is_only_written, @read_below) = (proof_only(false), proof_only(max(@read_below, run + 1)))
   next = storage.read_next(run)
   if not @could_be_next(@all[run], previous, next) {
     @damage = DamagedRun { run }
@@ -42,6 +120,8 @@ pub fn Runs.read_next<S: Store>(edit self, edit storage: S, run: Int, previous: 
   if next is some(record) {
     @all[run].unread_records -= 1
     @all[run].unread_bytes -= record.size
+    @is_faithful = proof_only(@is_faithful and record == @all[run].unread[0])
+    @all[run].unread = proof_only(@all[run].unread[1..])
   }
 
   next
@@ -60,12 +140,31 @@ fn Runs.could_be_next(self, run: Run, previous: [u8]?, next: List<u8>?) -> Bool 
 }
 
 pub fn Runs.discard<S: Store>(edit self, edit storage: S, run: Int) fails S.Failure {
+  claim if fails { identical(self, old self) }
+  claim identical(self, Runs { ..old self, all: @all, is_only_written: @is_only_written })
+    and @all.size == old @all.size
+  claim every i, was in old @all {
+    @all[i].unread == was.unread
+      and @all[i].is_stored == (was.is_stored and not (succeeds and i == run))
+  }
+
+  claim every other: List<u8> { @times_unread(other) == (old self).times_unread(other) }
+
   storage.discard(run)
   @all[run].is_stored = false
+  @is_only_written = proof_only(false)
 }
 
 pub fn Runs.discard_all<S: Store>(edit self, edit storage: S) fails S.Failure {
+  claim if succeeds {
+    every run in @all { not run.is_stored }
+  }
+
+  claim identical(self, Runs { ..old self, all: @all, is_only_written: @is_only_written })
+
   for run in 0..@all.size {
+    invariant @all.size == old @all.size and every i in 0..run { not @all[i].is_stored }
+
     if @all[run].is_stored { @discard(edit storage, run) }
   }
 }

@@ -137,3 +137,29 @@ proof fn counted_never(
 
   prove emitted.count(out => out.number == records.count) == 0
 }
+
+proof fn still_one_run(now: Workspace, was: Workspace) {
+  require now.follows(was), now.stats.accepted == was.stats.accepted
+  require now.emitted().size == was.emitted().size + 1,
+    was.is_due(now.emitted()[was.emitted().size].number)
+  claim if was.has_one_run() { now.has_one_run() }
+
+  out = now.emitted()[was.emitted().size]
+  prove now.emitted() == was.emitted() + [out]
+  prove every number in 1..=now.stats.accepted {
+    if now.is_held(number) { was.is_held(number) }
+  }
+
+  prove every number in 1..=now.stats.accepted {
+    now.key(now.accepted(number)) == was.key(was.accepted(number))
+  }
+
+  prove every other in now.emitted() { now.key(other.bytes) == was.key(other.bytes) }
+}
+
+proof fn none_is_held(sorter: Workspace) {
+  require every at in 0..max_region_size { not sorter.queue.has(at) }
+  claim every number in 1..=sorter.stats.accepted { not sorter.is_held(number) } by {
+    prove not sorter.region.records.has(sorter.region.records.places.get(number))
+  }
+}

@@ -1,0 +1,134 @@
+// How a merge, its runs and what it has emitted agree.
+
+part of merge
+
+pub spec fn Merge.is_valid(self, stored: Runs, log: RecordLog) -> Bool {
+  @is_on_course(stored)
+    and @tracks(stored)
+    and are_in_order(@heads, @landmark, stored.order)
+    and log.is_sorted(stored.order)
+    and @can_extend(log, stored)
+}
+
+// The present merge is the one that the plan's history ends with.
+spec fn Merge.is_on_course(self, stored: Runs) -> Bool {
+  @start <= @opened <= @end <= stored.all.size
+    and @end - @start <= @width
+    and stored.read_below <= @end
+    and @heads.size + Int(@chore is not :nothing) <= @opened - @start
+    and @history.is_within_limit(@width)
+    and @history.is_on_course(@width, @end)
+    and if @output is some(run) {
+      @end < run
+        and @history.writes.size == run + 1
+        and (stored.all.size == run + 1
+          or (stored.all.size == run and (@opened < @end or not @heads.is_empty())))
+    } else {
+      @history.writes.size == stored.all.size and (@end == 0 or @end == stored.all.size)
+    }
+}
+
+// A run that has been opened has one head or the chore, until all of it has been passed on and it's
+// discarded.
+spec fn Merge.tracks(self, stored: Runs) -> Bool {
+  (every head in @heads {
+    @start <= head.run < @opened and head.record.size <= stored.longest
+  })
+    and (every i, run in stored.all {
+      @heads_of(i) + Int(@chore.is_for(i)) == Int(i < @opened and run.is_stored)
+        and (run.is_stored or (i < @opened and run.unread.is_empty()))
+    })
+    and match @chore {
+      :nothing => true
+      :replace(spent) => @start <= spent.run < @opened and spent.record.size <= stored.longest
+      :discard(i) =>
+        @start <= i < @opened and stored.all.get(i) is some(run) and run.unread.is_empty()
+    }
+}
+
+spec fn Chore.is_for(self, run: Int) -> Bool {
+  match self {
+    :nothing => false
+    :replace(spent) => spent.run == run
+    :discard(ended) => ended == run
+  }
+}
+
+pub spec fn Merge.heads_of(self, run: Int) -> Int { @heads.count(head => head.run == run) }
+
+spec fn are_in_order(heads: [Head], landmark: Landmark, keys: Order) -> Bool {
+  (every head in heads {
+    head.record.size < max_region_size
+      and head.rank == rank.rank_of(landmark, keys.key_for(head.record))
+  })
+    and every j in 0..heads.size {
+      every i in 0..j { runs.is_in_order(keys, heads[j].record, heads[i].record) }
+    }
+}
+
+pub spec fn RecordLog.is_sorted(self, keys: Order) -> Bool {
+  every i in 1..@records.size { runs.is_in_order(keys, @records[i - 1], @records[i]) }
+}
+
+// Only the last merge emits, and nothing that it has yet to emit is smaller than what it has.
+spec fn Merge.can_extend(self, log: RecordLog, stored: Runs) -> Bool {
+  last = log.records.last() else return true
+  @output is none
+    and @opened == stored.all.size
+    and (every head in @heads { runs.is_in_order(stored.order, last, head.record) })
+    and if @chore is :replace(spent) { spent.record == last }
+}
+
+pub spec fn RecordLog.times(self, record: [u8]) -> Int { @records.count(other => other == record) }
+
+pub spec fn Merge.times_held(self, record: [u8]) -> Int {
+  @heads.count(head => head.record == record)
+}
+
+// Unless the store has changed a record, each has only moved between the runs, the heads and the
+// log.
+pub spec fn Merge.keeps_records(
+  self,
+  stored: Runs,
+  log: RecordLog,
+  earlier: Merge,
+  earlier_runs: Runs,
+  earlier_log: RecordLog,
+) -> Bool {
+  identical(stored.order, earlier_runs.order)
+    and stored.longest == earlier_runs.longest
+    and @width == earlier.width
+    and @history.presorted == earlier.history.presorted
+    and if stored.is_faithful {
+      earlier_runs.is_faithful and every record: List<u8> {
+        stored.times_unread(record) + @times_held(record) + log.times(record)
+          == earlier_runs.times_unread(record)
+            + earlier.times_held(record)
+            + earlier_log.times(record)
+      }
+    }
+}
+
+spec fn Head.is_before(self, other: Head, keys: Order) -> Bool {
+  @rank < other.rank or (@rank == other.rank and not runs.is_in_order(keys, other.record, @record))
+}
+
+proof fn still_in_order(now: [Head], was: [Head], at: Int, landmark: Landmark, keys: Order) {
+  require are_in_order(was, landmark, keys), 0 <= at <= was.size, now.size == was.size + 1
+  require now == was[..at] + [now[at]] + was[at..], are_in_order([now[at]], landmark, keys)
+  require at == 0 or now[at].is_before(was[at - 1], keys)
+  require at == was.size or not now[at].is_before(was[at], keys)
+  claim are_in_order(now, landmark, keys)
+
+  key = keys.key_for(now[at].record)
+  if at > 0 {
+    rank.keys_decide(landmark, key, keys.key_for(was[at - 1].record))
+  }
+
+  if at < was.size {
+    rank.keys_decide(landmark, key, keys.key_for(was[at].record))
+  }
+
+  prove every i in 0..at { runs.is_in_order(keys, now[at].record, was[i].record) }
+  prove every i in at..was.size { runs.is_in_order(keys, was[i].record, now[at].record) }
+}
