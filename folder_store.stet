@@ -17,12 +17,12 @@ pub unique type FolderStore {
   folder: Writable,
   files: Map<Int, RunFile> = Map(),
   writer: Writer? = none,
+  longest: Size = 0,
 }
 
 type RunFile {
   run: Int,
   tag: Int,  // This tells its name from those of other sorters' files.
-  longest: Size = 0,
   read_to: Size = 0,
   buffer: List<u8> = [],
   buffer_at: Size = 0,
@@ -49,13 +49,12 @@ pub FolderStore is Store {
       fail e
     }
 
-    edit entry = @files[run]
-    entry.longest = max(entry.longest, record.size)
+    @longest = max(@longest, record.size)
   }
 
   fn read_next(edit self, run: Int) -> List<u8>? fails io.Error | DamagedRun uses files {
     if @writer?.run == run { @close_writer() }
-    @files[run].read_next(@folder)
+    @files[run].read_next(edit @folder, @longest)
   }
 
   fn discard(edit self, run: Int) fails io.Error uses files {
@@ -127,22 +126,32 @@ fn RunFile.name(self) -> Text { "run-{@run}-{@tag.hex(12)}" }
 
 // A file that ends inside a record is damaged. So is one with a length that was never written,
 // which mustn't decide how much is allocated.
-fn RunFile.read_next(edit self, folder: Writable) -> List<u8>? {
+fn RunFile.read_next(edit self, edit folder: Writable, longest: Size) -> List<u8>? {
   @load(folder, @read_to, length_size)
   header = @buffered(@read_to)
   if header.is_empty() { return none }
   length = Int(header.le32(0) else fail DamagedRun { run: @run })
-  if length > @longest { fail DamagedRun { run: @run } }
+  if length > longest { fail DamagedRun { run: @run } }
   start = @read_to + length_size
   record = if length <= buffer_size {
     @load(folder, start, length)
     copy @buffered(start).first_items(length)
   } else {
-    folder.readable.read_bytes_at(@name(), start, length)
+    read_long(folder.open(@name(), :read, none), start, length, longest)
   }
 
   if record.size < length { fail DamagedRun { run: @run } }
   @read_to = start + length
+  record
+}
+
+// Every long record is given the same room, so that it can reuse an earlier one's. The allocator
+// would keep freed blocks of other sizes, beyond the merge's limit on memory.
+fn read_long(file: io.File, at: Size, length: Size, longest: Size) -> List<u8> {
+  var record = List<u8>()
+  record.reserve_exact(longest)
+  record.grow_to(length, 0)
+  record.truncate(file.read_at(at, edit record))
   record
 }
 
