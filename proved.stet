@@ -139,3 +139,4 @@ pub fn push_to_sorter(edit sort: Sorter<AnyStore>, record: [u8]) {
 }
 
 pub fn finish(edit sort: Sorter<AnyStore>) { sort.finish(record => write(0, record)) }
+pub fn give_up(edit sort: Sorter<AnyStore>) { sort.give_up() }

@@ -100,7 +100,7 @@ pub fn Sorter.new(capacity: Capacity, take store: S, width: Width = default_widt
 
   claim result.width == width and result.input.records.is_empty()
 
-  Sorter.by_key(capacity, order.whole_record, store, width)
+  Sorter.around(Workspace.new(capacity), store, width)
 }
 
 // Makes a sorter that compares only the part of each record that `key_of` returns. Records with
@@ -117,13 +117,18 @@ pub fn Sorter.by_key(
 
   claim result.width == width and result.input.records.is_empty()
 
-  presorter = Workspace.by_key(capacity, key_of)
+  Sorter.around(Workspace.by_key(capacity, key_of), store, width)
+}
+
+fn Sorter.around(take presorter: Workspace, take store: S, width: Width) -> Sorter<S> {
+  proved require presorter.stats.accepted == 0
+
   Sorter {
     store,
     width,
     max_record_size: presorter.max_record_size(),
+    runs: Runs.new(presorter.order()),
     stage: :presorting(presorter),
-    runs: Runs.new(Order.new(key_of)),
   }
 }
 
@@ -181,7 +186,7 @@ pub fn Sorter.finish<S: Store, E>(edit self, emit: fn([u8]) fails E)
   if not @did_all_fit { @begin_merging() }
   match edit @stage {
     :presorting(presorter) => {
-      emit_all(edit presorter, emit, edit @output)
+      emit_all(edit presorter, emit, edit @output, proof_only(@runs.order))
       proof all_came_out(presorter, @input)
     }
     :merging(_, merger) => merger.finish(edit @runs, edit @store, emit, edit @output)
@@ -190,10 +195,16 @@ pub fn Sorter.finish<S: Store, E>(edit self, emit: fn([u8]) fails E)
 }
 
 // If nothing has had to leave the workspace, all of its records are in one run.
-fn emit_all<E>(edit presorter: Workspace, emit: fn([u8]) fails E, edit output: ProofOnly<RecordLog>)
-    fails E {
+fn emit_all<E>(
+  edit presorter: Workspace,
+  emit: fn([u8]) fails E,
+  edit output: ProofOnly<RecordLog>,
+  keys: ProofOnly<Order>,
+) fails E {
+  proved require presorter.has_keys(keys)
   proved require has_logged(output, presorter.emitted()), presorter.has_one_run()
   claim has_logged(output, presorter.emitted()) and presorter.has_one_run()
+  claim output.is_sorted(keys) by { one_run_is_sorted(presorter, output, keys) }
   claim presorter.follows(old presorter)
     and presorter.stats.accepted == old presorter.stats.accepted
   claim if succeeds {

@@ -177,6 +177,9 @@ pub fn Workspace.by_key(capacity: Capacity, take key_of: fn([u8]) -> [u8]) -> Wo
 // The length of the longest record that `push` accepts.
 pub fn Workspace.max_record_size(self) -> Int { @arena.size() - block.header_size }
 
+// A sorter merges by the same keys.
+internal fn Workspace.order(self) -> Order { @queue.order }
+
 pub fn Workspace.space(self) -> Space {
   record_bytes = @stats.held_bytes()
   absorbed_bytes = @arena.absorbed_bytes
@@ -407,6 +410,8 @@ inline fn Workspace.emit_first<E>(edit self, first: queue.First, emit: fn(Int, [
   stats.count_emitted(edit @stats, run, length, first.key_size)
   @arena.free(edit @region, first.at)
   proof {
+    // The sorter's proofs follow a closure through here, and need the help.
+    order.still_suits(@queue.order, @region.records, removed.records, first.at)
     queue.queue_kept(@queue, @region, removed)
 
     // The last key is still in the freed block, apart from the words that were saved.

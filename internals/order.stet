@@ -45,6 +45,11 @@ pub spec fn Order.suits(self, records: Records) -> Bool {
   }
 }
 
+pub proof fn still_suits(order: Order, now: Records, was: Records, at: Int) {
+  require order.suits(was), now == was.without_record(at)
+  claim order.suits(now)
+}
+
 pub spec fn Order.can_read(self, region: Region) -> Bool {
   region.is_sound() and @suits(region.records)
 }

@@ -17,6 +17,13 @@ spec fn has_logged(output: RecordLog, emitted: [workspace.Emitted]) -> Bool {
   output.records == emitted.map(out => out.bytes)
 }
 
+proof fn one_run_is_sorted(presorter: Workspace, output: RecordLog, keys: Order) {
+  require presorter.has_one_run(), presorter.has_keys(keys), has_logged(output, presorter.emitted())
+  claim output.is_sorted(keys)
+
+  prove every out in presorter.emitted() { presorter.key(out.bytes) == keys.key_for(out.bytes) }
+}
+
 // The workspace counts records by their numbers, and the sorter by their bytes.
 proof fn all_came_out(presorter: Workspace, input: RecordLog) {
   require has_accepted(presorter, input)
