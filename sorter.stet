@@ -212,6 +212,7 @@ fn emit_all<E>(
   }
 
   presorter.drain((_, record) => {
+    // The two logs grow in step.
     invariant has_logged(output, presorter.emitted())
 
     merge.hand_over(record, emit, edit output)

@@ -249,8 +249,6 @@ pub fn Workspace.drain<E>(edit self, emit: fn(Int, [u8]) fails E) fails E {
   claim if (old self).has_one_run() { @has_one_run() }
 
   while @queue.first(@region) is some(first) {
-    invariant if (old self).has_one_run() { @has_one_run() }
-
     proof first_is_due(self, first)
     spec before = self
     @emit_first(first, emit)

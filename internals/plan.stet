@@ -28,6 +28,7 @@ pub fn merge_size(waiting: Size, width: Width) -> Size {
   var goal = 1
   spec var exponent = 0
   while goal <= (waiting - 1) / width {
+    // The goal ends as the largest power of the width that's below the number waiting.
     invariant exponent >= 0 and goal == width.power(exponent)
     invariant goal == 1 or width <= goal < waiting
 

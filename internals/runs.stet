@@ -163,8 +163,6 @@ pub fn Runs.discard_all<S: Store>(edit self, edit storage: S) fails S.Failure {
   claim identical(self, Runs { ..old self, all: @all, is_only_written: @is_only_written })
 
   for run in 0..@all.size {
-    invariant @all.size == old @all.size and every i in 0..run { not @all[i].is_stored }
-
     if @all[run].is_stored { @discard(edit storage, run) }
   }
 }

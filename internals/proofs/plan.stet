@@ -73,14 +73,6 @@ spec fn exponent_below(width: Int, count: Int) -> Int {
   if width < 2 or count <= width { 0 } else { exponent_below(width, (count - 1) / width + 1) + 1 }
 }
 
-proof fn exponent_is_right(width: Int, count: Int) {
-  require width >= 2, count >= 2
-  decreases count
-  claim is_power_below(width, exponent_below(width, count), count)
-
-  if count > width { exponent_is_right(width, (count - 1) / width + 1) }
-}
-
 proof fn powers_rise(width: Int, low: Int, high: Int) {
   require width >= 2, 0 <= low <= high
   decreases high
@@ -94,7 +86,6 @@ proof fn only_power_below(width: Int, count: Int, exponent: Int) {
   claim every other: Size {
     if is_power_below(width, other, count) { other == exponent }
   } by {
-    powers_rise(width, other, other)
     if count != 1 and other < exponent { powers_rise(width, other + 1, exponent) }
     if count != 1 and other > exponent { powers_rise(width, exponent + 1, other) }
   }
@@ -104,8 +95,6 @@ pub proof fn starts_on_course(width: Int, runs: Int) {
   require width >= 2, runs >= 0
   claim start(width, runs).is_on_course(width, 0) and start(width, runs).writes.size == runs
   claim start(width, runs).is_within_limit(width)
-
-  if runs > width { exponent_is_right(width, runs) }
 }
 
 pub proof fn stays_on_course(history: History, width: Width, first: Int, waiting: Size, size: Int) {
@@ -120,12 +109,9 @@ pub proof fn stays_on_course(history: History, width: Width, first: Int, waiting
   spec next = history.after_merge(width, first, first + size)
   claim next.is_on_course(width, first + size) and next.is_within_limit(width)
 
-  goal = width.power(history.later)
   powers_rise(width, history.later, history.later)
-  prove history.later >= 1
-  prove size == min(width, waiting - goal + 1)
-  prove history.writes.size - history.boundary < goal
-  prove most_in(history.writes, first, first + size) <= history.pass
+
+  // This pass has made fewer runs than it will leave, so the merge takes none of them.
+  prove history.writes.size - history.boundary < width.power(history.later)
   powers_rise(width, most_in(history.writes, first, first + size), history.pass - 1 + history.later)
-  prove next.is_within_limit(width)
 }

@@ -32,12 +32,7 @@ proof fn all_came_out(presorter: Workspace, input: RecordLog) {
     presorter.emitted().map(out => out.bytes).count(other => other == record) == input.times(record)
   } by {
     same_count(presorter.emitted(), input.records, record)
-    counts_bytes(presorter.emitted(), record)
   }
-}
-
-proof fn counts_bytes(emitted: [workspace.Emitted], record: [u8]) {
-  claim emitted.map(out => out.bytes).count(other => other == record) == times_in(emitted, record)
 }
 
 proof fn same_count(emitted: [workspace.Emitted], accepted: [List<u8>], record: [u8]) {
@@ -51,7 +46,6 @@ proof fn same_count(emitted: [workspace.Emitted], accepted: [List<u8>], record: 
 
   if emitted.find_where(out => out.number == accepted.size) is some(at) {
     rest = emitted.without(at)
-    prove rest.count(out => out.number == accepted.size) == 0
     same_count(rest, accepted[..accepted.size - 1], record)
   }
 }

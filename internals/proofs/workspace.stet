@@ -146,15 +146,10 @@ proof fn still_one_run(now: Workspace, was: Workspace) {
 
   out = now.emitted()[was.emitted().size]
   prove now.emitted() == was.emitted() + [out]
-  prove every number in 1..=now.stats.accepted {
-    if now.is_held(number) { was.is_held(number) }
-  }
 
   prove every number in 1..=now.stats.accepted {
     now.key(now.accepted(number)) == was.key(was.accepted(number))
   }
-
-  prove every other in now.emitted() { now.key(other.bytes) == was.key(other.bytes) }
 }
 
 proof fn none_is_held(sorter: Workspace) {
