@@ -4,6 +4,9 @@
 - **Should a run carry a checksum?** A run is checked for its order and for its numbers of records
   and bytes, as the ticket asks. So a store that reads 25, 26, 27 back as 25, 26, 28 isn't caught,
   and 28 is emitted. A checksum would catch that at the run's end, for one more pass over each byte.
+- **Should the demo remove its files when a signal stops it?** It does on every failure, and when its
+  output is closed, but Ctrl-C or a kill leaves them. Catching signals brings in Stet's larger
+  runtime, which made the demo about 15% slower without `--sort`, and that has to keep its speed.
 
 ## Rules that must always hold
 A workspace:
@@ -52,3 +55,11 @@ A sorter:
 - Runs are numbered from 0 with no gaps, and each is complete before the next begins.
 - A newcomer whose key equals the last one emitted joins the current run.
 - A workspace can be used again after a drain, and carries on with the same run where it can.
+- A sorter's merged runs take the numbers after its workspace's, and a `DamagedRun` may name one.
+- A run is also damaged if it reads back a record that's longer than any that was stored.
+- Finishing again after a success emits nothing. After giving up, a push or a finish fails with
+  `Closed`, even if the store failed to discard a run. Giving up again discards the rest.
+- The folder store doesn't create its folder. Its files are private to the user, and are named
+  `run-`, the run's number, a dash and a random tag.
+- With `--sort` the demo prints no statistics, and exits quietly with 141 if its output is closed.
+  It refuses `--width` and `--temp` without `--sort`.

@@ -3,7 +3,7 @@
 A Stet package that presorts a stream of records of uneven lengths into long sorted runs, by
 replacement selection in one region of memory. When a newcomer needs room, the smallest record that
 can still extend the current run is emitted. On random input, a run is about twice as long as what
-the region holds.
+the region holds. Its [sorter](#sorting) stores those runs, and merges them into one order.
 
 Add it to your program with `stet add PATH/TO/THIS/FOLDER local/workspace`.
 
@@ -13,9 +13,9 @@ import local/workspace { Workspace }
 fn show(run: Int, record: [u8]) { Console.print("{run} {record.utf8_lossy()}") }
 
 fn main() {
-  var sorter = Workspace.new(96)  // This has room for three short records.
-  for word in "pear fig plum apple quince kiwi".words() { sorter.push(word, show) }
-  sorter.drain(show)
+  var presorter = Workspace.new(96)  // This has room for three short records.
+  for word in "pear fig plum apple quince kiwi".words() { presorter.push(word, show) }
+  presorter.drain(show)
 }
 ```
 
@@ -41,6 +41,53 @@ stet build demo/main.stet -o tmp/presort
 seq 100000 | shuf | tmp/presort --capacity 65536 > tmp/runs.tsv
 ```
 
+## Sorting
+A sorter keeps a workspace's runs in a store, and merges them when you finish. This one keeps them
+as files in the folder `runs`, which has to exist.
+
+```stet
+import grants
+import local/workspace/folder_store { FolderStore }
+import local/workspace/sorter { Sorter }
+
+fn print_sorted(edit words: Sorter<FolderStore>) {
+  for word in "pear fig plum apple quince kiwi".words() { words.push(word) }
+  words.finish(word => Console.print(word.utf8_lossy()))
+}
+
+fn main() {
+  var words = Sorter.new(96, FolderStore.new(grants.writable("runs")))
+  print_sorted(edit words) catch e {
+    words.give_up()  // A sorter that's just dropped leaves its runs behind.
+    fail e
+  }
+}
+```
+
+| Call | What it does |
+|-|-|
+| `Sorter.new(capacity, store, width)` | Makes a sorter that reads at most `width` runs at once. That's at least 2, and 64 if you leave it out. |
+| `Sorter.by_key(capacity, key_of, store, width)` | The same, with a key as for a workspace. |
+| `push(record)` | Copies a record in. Fails with `TooLarge` if it's longer than `max_record_size()`, and with `Closed` once you've begun to finish or given up. |
+| `finish(emit)` | Calls `emit(record)` for each record in order, and leaves no run stored. Fails with `DamagedRun { run }` if one reads back out of order, or with the wrong number of records or bytes. |
+| `give_up()` | Ends the sort at any time, and discards its runs. |
+| `stats()` | Has the `workspace`'s statistics, and `written_records` and `written_bytes`. |
+| `store` | The store, in case it has to be mended before a retry. |
+
+If the store or `emit` fails, its failure is passed on, and you can make the same call again with
+nothing lost or repeated. If all the records fit in the workspace, the store is never called.
+
+The folder store takes records of any bytes, and can share its folder with other files and other
+sorters. To use it, add `may use Random, files` below the package's entry in your package.stet. A
+store of your own needs no grant. Give it `add`, `read_next` and `discard`, as store.stet describes
+and test/no_files.sh shows.
+
+The demo sorts its input with `--sort`, and also takes `--width N` and `--temp FOLDER`:
+
+```sh
+seq 100000 | shuf | tmp/presort --sort --capacity 65536 > tmp/sorted.txt
+```
+
 ## How it works
 - A record takes its own length plus 8 bytes for its header and index entry, rounded up to a
   multiple of 4, and at least 16. It goes in the smallest hole that fits. A leftover of under 16
@@ -55,6 +102,11 @@ seq 100000 | shuf | tmp/presort --capacity 65536 > tmp/runs.tsv
 - Outside the region there are about 4 KiB of fixed state, mostly the roots of the index of holes,
   and a copy of the last key that was emitted. Sorting a batch briefly takes scratch space for its
   1,023 numbers at most.
+- A sorter frees the region before it merges. It then holds one record from each of W runs, and the
+  one that it last passed on. W is the capacity divided by (the longest record's length + 16), but
+  at least 2 and at most the width. The folder store adds 64 KiB for each run that's in use.
+- If there are more than W runs, the first pass merges just enough to leave a power of W. The last
+  pass goes straight to `emit`.
 
 ## Measurements
 All of these are on one core of a shared machine, where a time can vary by a factor of two.
@@ -97,7 +149,12 @@ Occupancy is the share of the region that isn't holes, and payload is the record
 are averaged over the moments when a record is emitted to make room. Cache misses make larger
 regions slower, up to about 1.5 µs a record at 2 GiB.
 
+The demo's `--sort` takes 2 to 3 seconds on two million lines like the first load's, or 765 MB, with
+its files in the system's cache. Its peak memory is 3.2 MiB with a capacity of 1 MiB, and 65 MiB with
+64 MiB.
+
 ## What's proved, and what isn't
+### The workspace
 These are proved for any capacity and any series of calls, with an `emit` that may fail at any time
 and a key that's any part of its record. They're about calls that return or fail, and don't rule out
 a panic or a call that never ends.
@@ -132,12 +189,39 @@ Only tested, against plain models and through the built demo and benchmarks:
 - When no two keys are equal, every emit, every compaction and the use of space are exactly those of
   a plain workspace that searches all its records and holes (tests/plain.tests).
 
+### The sorter
+These are proved on the same terms, with a store that may fail at any call and read back anything.
+- Nothing is ever emitted out of order.
+- After a finish that succeeds, every accepted record has come out exactly once, unchanged, however
+  many calls failed. If the store was used, that has two conditions: the store was given just what
+  the workspace emitted, which is only tested, and it didn't change a record in a way that passes
+  the checks on a run's order and size.
+- Unless you give up, a run is only discarded once as many records as were written to it have been
+  read back and passed on. After a merge or a `give_up` that succeeds, no run is left.
+- No more runs are being read at once than the width.
+- A merge has at most W records waiting, and none is longer than the longest that was stored.
+- The merges are planned so that no record is written more than P times, the least number from 1 up
+  for which W to the power P is at least the number of runs that the workspace stored.
+- No push is accepted once finishing has begun.
+
+Only tested:
+- A finish ends, and succeeds if the store and `emit` do. A damaged run fails it, and every retry.
+- The store is given each record that the workspace emits, and is never called if they all fit.
+- A finish reaches the store and `emit` only through the functions that the claims follow.
+- The refusal of a long record, the statistics, and the number of times that a store really sees
+  each record.
+- All of the folder store, on a simulated disk that fills up and fails.
+- The demo's output, its peak memory and the removal of its files (test/sort.sh), and that only the
+  folder store needs a grant (test/no_files.sh).
+- The longest records in a region of 2 GiB, by slow/largest_sort.stet, which is run by hand.
+
 ### Reading the proofs
-The rules are the claims in workspace.stet. They're about a log of what was accepted and emitted,
-which only proofs keep, so it costs nothing at run time. A proof only covers the functions that it's
-given, so proved.stet gives it the most general ones: a key that's looked up in any table, and an
-`emit` that may refuse any record. It also shows that `emit` is only called where the log sees it,
-with the run and the bytes that the log records, and that its failure isn't hidden.
+The rules are the claims in workspace.stet and sorter.stet. They're about logs of what was accepted,
+stored and emitted, which only proofs keep, so they cost nothing at run time. A proof only covers the
+functions that it's given, so proved.stet gives it the most general ones: a key that's looked up in
+any table, and an `emit` and a store that may refuse any call. It also shows that those are given
+what the logs record, that their failures aren't hidden there, and that a workspace only calls `emit`
+where its log sees it.
 
 Each module in internals/ says what it means to be valid, and each of its functions claims to keep
 that. The definitions and lemmas are in internals/proofs/. To read a module without them, run
