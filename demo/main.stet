@@ -81,6 +81,9 @@ fn print_sorted(edit lines: Sorter<FolderStore>) {
 }
 
 fn sort_lines(edit lines: Sorter<FolderStore>) {
+  // The lines that were accepted are printed, even if one is refused.
+  claim if succeeds or (fails TooLarge { .. }) { Sorter.finish returned _ }
+
   var input = io.stdin()
   while input.read_until('\n') is some(line) {
     lines.push(line) catch TooLarge(refusal) {
