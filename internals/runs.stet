@@ -85,6 +85,7 @@ pub fn Runs.add<S: Store>(edit self, edit storage: S, run: Int, record: [u8]) fa
 // Returns the run's next record, which can't come before the `previous` one, or none at its end.
 pub fn Runs.read_next<S: Store>(edit self, edit storage: S, run: Int, previous: [u8]?) -> List<u8>?
     fails DamagedRun | S.Failure {
+  require run < @all.size
   proved require run < @all.size
   proved require if previous is some(other) { other.size <= @longest }
   claim @follows(old self) and @all.size == old @all.size and @longest == old @longest
