@@ -1,12 +1,13 @@
 # Notes
 
 ## Open questions about the spec
-- **Should a run carry a checksum?** A run is checked for its order and for its numbers of records
-  and bytes, as the ticket asks. So a store that reads 25, 26, 27 back as 25, 26, 28 isn't caught,
-  and 28 is emitted. A checksum would catch that at the run's end, for one more pass over each byte.
-- **Should the demo remove its files when a signal stops it?** It does on every failure, and when its
-  output is closed, but Ctrl-C or a kill leaves them. Catching signals brings in Stet's larger
-  runtime, which made the demo about 15% slower without `--sort`, and that has to keep its speed.
+- **May a merge hold more than the capacity, to read as many runs as the width?** The ticket on the
+  width asks for that many always, but doesn't lift rule 11. They clash when long records are in many
+  runs: five runs of one 40-byte record each would need 200 bytes, with a capacity of 96. Rule 11 is
+  kept there, so such a merge is narrower, and records are written more often, though never beyond
+  the earlier limit. A run can only be read once, so that's decided beforehand, as if the runs'
+  longest records would all be held together, which they may never be. One giant seldom matters, but
+  a capacity of 1 MiB still merges only about 32 runs that each have a record of 32 KiB.
 
 ## Rules that must always hold
 A workspace:
@@ -26,11 +27,14 @@ A sorter:
    many failed calls were retried. Nothing is ever emitted out of order, whatever the store does.
 8. Unless the caller gives up, no run is discarded until all its records have been emitted or stored
    in another. Finishing or giving up, once it succeeds, leaves no run stored.
-9. No more runs are read at once than the width.
+9. No more runs are read at once than the width. A merge is only kept below the width by rule 11,
+   when the longest records of its runs, one from each, would add up to more than the capacity.
 10. If a workspace would have emitted nothing before its drain, the store is never called. Otherwise
     no record is written more than P times, the least number from 1 up for which W to the power P is
-    at least the workspace's number of runs. W is the capacity divided by (the longest accepted
-    record's length + 16), rounded down, but at least 2 and at most the width.
+    at least the workspace's number of runs. W is the width, unless the longest records of some runs,
+    no more of them than the width, add up to more than the capacity. Then it's the most runs for
+    which they never do, but at least 2. So it's never less than the earlier limit's W, which was the
+    capacity divided by (the longest accepted record's length + 16), from 2 up to the width.
 11. A merge holds records of at most the capacity in all, or two records if that's more, in place of
     the region. Beyond that it has one record's copy, a few numbers for each run, and 64 KiB for each
     open file.
@@ -57,9 +61,13 @@ A sorter:
 - A workspace can be used again after a drain, and carries on with the same run where it can.
 - A sorter's merged runs take the numbers after its workspace's, and a `DamagedRun` may name one.
 - A run is also damaged if it reads back a record that's longer than any that was stored.
+- Runs carry no checksum, so a store that changes a record and keeps its run's order and size isn't
+  caught. The exception is when records that it has lengthened would break rule 11. Then the finish
+  fails, and names the first run that read back a record longer than any that was written to it.
 - Finishing again after a success emits nothing. After giving up, a push or a finish fails with
   `Closed`, even if the store failed to discard a run. Giving up again discards the rest.
 - The folder store doesn't create its folder. Its files are private to the user, and are named
   `run-`, the run's number, a dash and a random tag.
 - With `--sort` the demo prints no statistics, and exits quietly with 141 if its output is closed.
   It refuses `--width` and `--temp` without `--sort`.
+- The demo leaves its files behind when a signal stops it.
