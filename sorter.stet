@@ -11,7 +11,7 @@ part internals/proofs/sorter
 import ./internals/block { max_region_size }
 import ./internals/merge { Merge, RecordLog }
 import ./internals/order { Order }
-import ./internals/plan
+import ./internals/plan { Plan }
 import ./internals/runs { Runs }
 import ./store { DamagedRun, Store }
 import ./workspace { Capacity, TooLarge, Workspace }
@@ -60,9 +60,10 @@ pub unique type Sorter<S: Store> {
 
   // A merge keeps to the limits on writing and memory.
   claim if @stage is :merging(stats, merger) {
-    merger.width == min(@width, max(2, stats.capacity / (@runs.longest + 16)))
-      and merger.history.is_within_limit(merger.width)
-      and merger.heads.size <= merger.width
+    min(@width, max(2, stats.capacity / (@runs.longest + 16))) <= merger.plan.sure_width <= @width
+      and merger.plan.history.is_within_limit(merger.plan.sure_width)
+      and merger.heads.size <= @width
+      and (merger.heads.size <= 2 or merger.heads.sum(head => head.record.size) <= stats.capacity)
       and every head in merger.heads { head.record.size <= @runs.longest }
   }
 
@@ -229,9 +230,7 @@ fn Sorter.begin_merging(edit self) fails S.Failure {
   @was_all_stored = proof_only(@runs.written == presorter.emitted().map(out => out.bytes))
   proof all_came_out(presorter, @input)
   stats = presorter.stats
-  width = plan.usable_width(@width, stats.capacity, @runs.longest)
-  proof plan.starts_on_course(width, @runs.all.size)
-  @stage = :merging(stats, Merge.new(width, @runs))
+  @stage = :merging(stats, Merge.new(Plan.new(@width, stats.capacity, @runs.longests())))
 }
 
 // Ends the sort, and discards its runs. Even if the store fails, the sort can't be taken up again,

@@ -35,11 +35,51 @@ test "two runs are merged with one write of each record" {
 }
 
 test "nine runs are merged within the width" {
-  (width, read_at_once, writes) = each((3, 3, 2), (2, 2, 4), (64, 5, 2))
+  (width, read_at_once, writes) = each((3, 3, 2), (2, 2, 4), (64, 9, 1))
   var sorter = sorter_of(countdown(), width)
   expect finished(edit sorter) == countdown().reversed()
   expect sorter.stats().workspace.runs == 9
   expect sorter.store.most_read_at_once == read_at_once and sorter.store.most_writes() == writes
+}
+
+test "nine runs of short records are written once" {
+  var sorter = sorter_of(countdown())
+  expect finished(edit sorter) == countdown().reversed()
+  expect (sorter.stats().written_records, sorter.stats().written_bytes) == (27, 54)
+}
+
+fn giant() -> List<u8> { "z".repeat(40).into_bytes() }
+
+// These make ten runs, and the first has just the giant.
+fn giant_and_countdown() -> List<List<u8>> { [giant()] + countdown() }
+
+test "one giant doesn't narrow the merge" {
+  (records, run_count) = each((giant_and_countdown(), 10), (countdown() + [giant()], 9))
+  var sorter = sorter_of(records, each(64, 10))
+  expect finished(edit sorter) == countdown().reversed() + [giant()]
+  expect sorter.stats().workspace.runs == run_count and sorter.store.most_read_at_once == run_count
+  expect (sorter.stats().written_records, sorter.stats().written_bytes) == (28, 94)
+}
+
+test "ten runs with a giant take as few passes as the width allows" {
+  (width, writes) = each((9, 2), (4, 2), (3, 3), (2, 4))
+  var sorter = sorter_of(giant_and_countdown(), width)
+  expect finished(edit sorter) == countdown().reversed() + [giant()]
+  expect sorter.store.most_read_at_once == width and sorter.store.most_writes() == writes
+}
+
+test "a giant among a hundred thousand short records" {
+  set_time_limit(120s)
+  (width, writes) = each((64, 1), (8, 2))
+  long = "z".repeat(30_000).into_bytes()
+  numbers = List.filled_by(100_000, i => (i + 1).zero_pad(6).into_bytes())
+  var sorter = Sorter.new(65536, MemoryStore {}, width)
+  for record in [long] + numbers.reversed() { sorter.push(record) }
+  expect finished(edit sorter) == numbers + [long]
+  expect sorter.stats().workspace.runs == 26 and sorter.store.most_writes() == writes
+  if width == 64 {
+    expect (sorter.stats().written_records, sorter.stats().written_bytes) == (100_001, 630_000)
+  }
 }
 
 fn after_comma(record: [u8]) -> [u8] { record.cut(',').1 else "" }
@@ -50,6 +90,17 @@ test "records can be sorted by a key inside them" {
   expect as_words(finished(edit sorter)) == "6, 4,a 4,a 2,b 5,c 1,d 3,e"
 }
 
+test "a giant whose key is at its end waits among the other runs' records" {
+  var sorter = Sorter.by_key(three_records, after_comma, MemoryStore {})
+  records = records_in("{"z".repeat(38)},5 a,9 b,8 c,7 d,6 e,5 f,4 g,3 h,2 i,1")
+  for record in records { sorter.push(record) }
+  emitted = finished(edit sorter)
+  expect as_words(emitted.map(record => copy after_comma(record))) == "1 2 3 4 5 5 6 7 8 9"
+  expect emitted.sorted() == records.sorted() and sorter.stats().workspace.runs == 3
+  expect (sorter.stats().written_records, sorter.stats().written_bytes) == (10, 67)
+}
+
+// Three of them wouldn't fit in the capacity, and that limit outranks the width.
 test "the longest records are merged two at a time, and a longer one is refused" {
   var sorter = sorter_of([])
   for letter in ["e", "d"] { sorter.push(letter.repeat(40)) }
@@ -73,6 +124,17 @@ test "a damaged run fails the finish, and every retry" {
   sorter.store.may_discard_unread = true
   sorter.give_up()
   expect sorter.store.unread.is_empty()
+}
+
+test "a damaged run is named in a merge with a giant" {
+  var sorter = sorter_of(giant_and_countdown()), emitted = List<List<u8>>()
+  expect as_words(sorter.store.unread[1]) == "25 26 27"
+  sorter.store.unread[1] = records_in("25 26")
+  for _ in 0..2 {
+    expect sorter.finish(record => emitted.push(record)) fails DamagedRun { run: 1 }
+  }
+
+  expect emitted == countdown().reversed()[..26]
 }
 
 test "a record that's out of order in the last merge isn't emitted" {
@@ -116,10 +178,13 @@ fn emit_unless_due(edit emitted: List<List<u8>>, edit calls_left: Int, record: [
 }
 
 test "whichever call fails, it can be made again" {
-  for failing in 1..=store_calls + 27 {
-    var sorter = Sorter.new(three_records, MemoryStore { failing_calls: [failing] }, 2)
-    var emitted = List<List<u8>>(), emits_left = failing - store_calls, failures = 0
-    for record in countdown() {
+  // With the giant and a width of 64, it's 28 adds, 38 reads and 10 discards.
+  (records, width, calls, writes) =
+    each((countdown(), 2, store_calls, 87), (giant_and_countdown(), 64, 76, 28))
+  for failing in 1..=calls + records.size {
+    var sorter = Sorter.new(three_records, MemoryStore { failing_calls: [failing] }, width)
+    var emitted = List<List<u8>>(), emits_left = failing - calls, failures = 0
+    for record in records {
       sorter.push(record) catch Faltered {
         failures += 1
         sorter.push(record)
@@ -131,8 +196,10 @@ test "whichever call fails, it can be made again" {
       emitted.append(finished(edit sorter))
     }
 
-    expect failures == 1 and emitted == countdown().reversed()
-    expect sorter.store.unread.is_empty() and sorter.stats().written_records == 87
+    expect failures == 1
+      and emitted == records.sorted()
+      and sorter.store.calls == calls + Int(failing <= calls)
+    expect sorter.store.unread.is_empty() and sorter.stats().written_records == writes
   }
 }
 
@@ -174,16 +241,28 @@ fn retried<E>(edit failures: Int, call: fn() fails Faltered | E) fails E {
   }
 }
 
+// Notes the length of each run's longest record.
+fn measure(edit longests: Map<Int, Int>, run: Int, record: [u8]) {
+  longests[run] = max(longests.get(run) else 0, record.size)
+}
+
+fn passes(at_once: Int, run_count: Int) -> Int {
+  var count = 1
+  while at_once.pow(count) < run_count { count += 1 }
+  count
+}
+
 test "any stream is sorted within the limits, however many calls fail" (seed: u64) {
   var rng = random.new(seed)
   (capacity, width) = (rng.between(64, 400), [2, 3, 4, 64][rng.below(4)])
   failing_calls = List.filled_by(rng.below(60), _ => rng.between(1, 600))
   var sorter = Sorter.by_key(capacity, after_comma, MemoryStore { failing_calls }, width)
   var alone = Workspace.by_key(capacity, after_comma), accepted = List<List<u8>>(), failures = 0
+  var longests = Map<Int, Int>()
   longest = rng.between(1, alone.max_record_size() + 10)
   for number in 0..rng.below(each(12, 200)) {
     record = uneven_record(edit rng, number, longest)
-    alone.push(record, (_, _) => {}) catch TooLarge {
+    alone.push(record, (run, outgoing) => measure(edit longests, run, outgoing)) catch TooLarge {
       expect sorter.push(record) fails TooLarge { .. }
       continue
     }
@@ -193,7 +272,7 @@ test "any stream is sorted within the limits, however many calls fail" (seed: u6
   }
 
   all_fit = alone.stats.emitted == 0
-  alone.drain((_, _) => {})
+  alone.drain((run, outgoing) => measure(edit longests, run, outgoing))
   var emitted = List<List<u8>>(), failed_emits = 0
   retried(edit failures, () => {
     // Each failure gives a look at what the merge holds.
@@ -216,10 +295,15 @@ test "any stream is sorted within the limits, however many calls fail" (seed: u6
   expect failures == failed_emits + Set.of(failing_calls).count(call => call <= sorter.store.calls)
   expect finished(edit sorter).is_empty() and sorter.stats().workspace == alone.stats
 
+  // It's the width, unless that many runs' longest records could be more than the capacity.
+  var at_once = width
+  while at_once > 2 and longests.values().sorted().last_items(at_once).sum() > capacity {
+    at_once -= 1
+  }
+
   longest_accepted = accepted.map(record => record.size).max() else 0
-  at_once = min(width, max(2, capacity / (longest_accepted + 16)))
-  var passes = 1
-  while at_once.pow(passes) < alone.stats.runs { passes += 1 }
-  expect sorter.store.most_writes() <= passes and sorter.store.most_read_at_once <= at_once
+  expect at_once >= min(width, capacity / (longest_accepted + 16))
+  expect sorter.store.most_writes() <= passes(at_once, alone.stats.runs)
+  expect all_fit or min(at_once, alone.stats.runs) <= sorter.store.most_read_at_once <= width
   expect (sorter.store.calls == 0) == all_fit
 }

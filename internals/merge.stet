@@ -8,7 +8,7 @@ part proofs/merge
 import ../store { DamagedRun, Store }
 import ./block { max_region_size }
 import ./order { Order }
-import ./plan { Width }
+import ./plan { Plan }
 import ./rank { Landmark }
 import ./runs { Runs }
 
@@ -20,10 +20,10 @@ pub data Head { run: Size, rank: u64, record: List<u8> }
 type Chore = nothing | replace(Head) | discard(Size)
 
 pub type Merge {
-  pub readonly width: Width,
-  // The runs below `opened` have been read from, and the present merge takes those below `end`.
+  pub readonly plan: Plan,
+  // The runs below `opened` have been read from, and the present merge ends with the last that the
+  // plan has taken.
   opened: Size = 0,
-  end: Size = 0,
   output: Size? = none,  // The last merge has no run of its own, and emits.
   // The smallest is last. A heap would compare two long heads again for each record that passed
   // them, but here only a newcomer is ever compared.
@@ -31,19 +31,12 @@ pub type Merge {
   landmark: Landmark,
   chore: Chore = :nothing,
   start: ProofOnly<Size> = proof_only(0),  // The present merge's first run.
-  pub readonly history: ProofOnly<plan.History>,
 }
 
 // What has been emitted. Only proofs keep it.
 pub spec data RecordLog { records: List<List<u8>> }
 
-pub fn Merge.new(width: Width, stored: Runs) -> Merge {
-  Merge {
-    width,
-    landmark: Landmark.of(""),
-    history: proof_only(plan.start(width, stored.all.size)),
-  }
-}
+pub fn Merge.new(take planned: Plan) -> Merge { Merge { plan: planned, landmark: Landmark.of("") } }
 
 // Emits all the stored records in order, and discards their runs.
 pub fn Merge.finish<S: Store, E>(
@@ -69,11 +62,11 @@ pub fn Merge.finish<S: Store, E>(
 
     if @chore is not :nothing {
       @do_chore(edit stored, edit storage, log)
-    } else if @opened < @end {
+    } else if @opened < @plan.taken {
       @open_next(edit stored, edit storage, log)
     } else if not @heads.is_empty() {
       @pass_on(edit stored, edit storage, emit, edit log)
-    } else if @end < stored.all.size {
+    } else if @plan.taken < stored.all.size {
       @begin_next(stored, log)
     } else {
       return
@@ -82,17 +75,15 @@ pub fn Merge.finish<S: Store, E>(
 }
 
 fn Merge.begin_next(edit self, stored: Runs, log: ProofOnly<RecordLog>) {
-  proved require @is_valid(stored, log), @chore is :nothing, @opened == @end, @heads.is_empty()
-  claim @is_valid(stored, log) and @history.presorted == (old @history).presorted
+  proved require @is_valid(stored, log),
+    @chore is :nothing,
+    @opened == @plan.taken,
+    @heads.is_empty()
+  claim @is_valid(stored, log) and @plan.follows(old @plan)
 
-  @start = proof_only(@end)
-  @end += plan.merge_size(stored.all.size - @end, @width)
-  @output = if @end < stored.all.size { stored.all.size } else { none }
-  @history =
-    proof_only(if @output is none { @history } else { @history.after_merge(@width, @start, @end) })
-  proof if @output is not none {
-    plan.stays_on_course(old @history, @width, @start, stored.all.size - @start, @end - @start)
-  }
+  @start = proof_only(@plan.taken)
+  @plan.take_next()
+  @output = if @plan.taken < stored.all.size { stored.all.size } else { none }
 }
 
 fn Merge.open_next<S: Store>(
@@ -101,7 +92,7 @@ fn Merge.open_next<S: Store>(
   edit storage: S,
   log: ProofOnly<RecordLog>,
 ) fails DamagedRun | S.Failure {
-  proved require @is_valid(stored, log), @chore is :nothing, @opened < @end
+  proved require @is_valid(stored, log), @chore is :nothing, @opened < @plan.taken
   claim @is_valid(stored, log)
   claim @keeps_records(stored, log, old self, old stored, log)
 
@@ -117,7 +108,7 @@ fn Merge.pass_on<S: Store, E>(
   emit: fn([u8]) fails E,
   edit log: ProofOnly<RecordLog>,
 ) fails S.Failure | E {
-  proved require @is_valid(stored, log), @chore is :nothing, @opened == @end
+  proved require @is_valid(stored, log), @chore is :nothing, @opened == @plan.taken
   claim @is_valid(stored, log)
   claim @keeps_records(stored, log, old self, old stored, old log)
 

@@ -1,14 +1,14 @@
 import ../tests/memory_store { MemoryStore, as_words, records_in }
 
 // Merges runs that have bars between them. It shows what's emitted, and then what's written again.
-fn merged(width: Width, text: Str) -> (Text, Text) {
+fn merged(width: plan.Width, text: Str) -> (Text, Text) {
   var stored = Runs.new(Order.new(order.whole_record)), storage = MemoryStore {}
   for run, words in text.split('|').list() {
     for record in records_in(words) { stored.add(edit storage, run, record) }
   }
 
   storage.given.clear()
-  var merge = Merge.new(width, stored), emitted = List<List<u8>>()
+  var merge = Merge.new(Plan.new(width, 96, stored.longests())), emitted = List<List<u8>>()
   var log: ProofOnly<RecordLog> = proof_only(RecordLog { records: [] })
   merge.finish(edit stored, edit storage, record => emitted.push(record), edit log)
   expect storage.unread.is_empty() and storage.most_read_at_once <= width

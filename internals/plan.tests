@@ -1,9 +1,13 @@
-test usable_width {
-  64, 96, 2              => 5
-  3, 96, 2               => 3
-  64, 96, 40             => 2
-  64, 1 << 20, 32 << 10  => 31
-  Int.max_value(), 96, 0 => 6
+test sure_width {
+  64, 96, []                    => 64
+  64, 96, [2, 2, 40, 2]         => 64
+  3, 96, [2, 2, 40, 2]          => 3
+  64, 96, [40, 8, 40, 8]        => 64
+  64, 96, [40, 8, 1, 40, 8]     => 4
+  64, 96, [2, 40, 40, 2, 40]    => 2
+  64, 96, [90, 90, 90]          => 2
+  64, 1 << 20, [32 << 10; 435]  => 32
+  Int.max_value(), 96, [0; 200] => Int.max_value()
 }
 
 test merge_size {

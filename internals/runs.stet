@@ -8,6 +8,7 @@ import ./order { Order }
 pub type Run {
   unread_records: Int = 0,
   unread_bytes: Int = 0,
+  pub readonly longest: Size = 0,
   pub readonly is_stored: Bool = true,
   // The records that were written, less one from the front for each that has been read back.
   pub readonly unread: ProofOnly<List<List<u8>>> = proof_only([]),
@@ -55,6 +56,8 @@ pub spec fn is_in_order(keys: Order, first: [u8], second: [u8]) -> Bool {
 
 pub fn Runs.new(take order: Order) -> Runs { Runs { order } }
 
+pub fn Runs.longests(self) -> List<Size> { @all.map(run => run.longest) }
+
 // Adds a record to the newest run, or begins the next.
 pub fn Runs.add<S: Store>(edit self, edit storage: S, run: Int, record: [u8]) fails S.Failure {
   require record.size < max_region_size
@@ -75,6 +78,7 @@ pub fn Runs.add<S: Store>(edit self, edit storage: S, run: Int, record: [u8]) fa
   if run == @all.size { @all.push(Run {}) }
   @all[run].unread_records += 1
   @all[run].unread_bytes += record.size
+  @all[run].longest = max(@all[run].longest, record.size)
   @all[run].unread = proof_only(@all[run].unread + [record])
   @written = proof_only(@written + [record])
   @written_records += 1

@@ -12,19 +12,20 @@ pub spec fn Merge.is_valid(self, stored: Runs, log: RecordLog) -> Bool {
 
 // The present merge is the one that the plan's history ends with.
 spec fn Merge.is_on_course(self, stored: Runs) -> Bool {
-  @start <= @opened <= @end <= stored.all.size
-    and @end - @start <= @width
-    and stored.read_below <= @end
+  @start <= @opened <= @plan.taken <= stored.all.size
+    and @plan.taken - @start <= @plan.width
+    and stored.read_below <= @plan.taken
     and @heads.size + Int(@chore is not :nothing) <= @opened - @start
-    and @history.is_within_limit(@width)
-    and @history.is_on_course(@width, @end)
+    and @plan.history.is_within_limit(@plan.sure_width)
+    and @plan.history.is_on_course(@plan.sure_width, @plan.taken)
     and if @output is some(run) {
-      @end < run
-        and @history.writes.size == run + 1
+      @plan.taken < run
+        and @plan.history.writes.size == run + 1
         and (stored.all.size == run + 1
-          or (stored.all.size == run and (@opened < @end or not @heads.is_empty())))
+          or (stored.all.size == run and (@opened < @plan.taken or not @heads.is_empty())))
     } else {
-      @history.writes.size == stored.all.size and (@end == 0 or @end == stored.all.size)
+      @plan.history.writes.size == stored.all.size
+        and (@plan.taken == 0 or @plan.taken == stored.all.size)
     }
 }
 
@@ -97,8 +98,7 @@ pub spec fn Merge.keeps_records(
 ) -> Bool {
   identical(stored.order, earlier_runs.order)
     and stored.longest == earlier_runs.longest
-    and @width == earlier.width
-    and @history.presorted == earlier.history.presorted
+    and @plan.follows(earlier.plan)
     and if stored.is_faithful {
       earlier_runs.is_faithful and every record: List<u8> {
         stored.times_unread(record) + @times_held(record) + log.times(record)

@@ -2,6 +2,12 @@
 
 part of plan
 
+// It's a plan for the same sort.
+pub spec fn Plan.follows(self, earlier: Plan) -> Bool {
+  (@width, @capacity, @sure_width) == (earlier.width, earlier.capacity, earlier.sure_width)
+    and @history.presorted == earlier.history.presorted
+}
+
 // `writes` has the most times that any record of each run has been written. The first `presorted`
 // runs came from the workspace. The present pass merges runs below `boundary`, and `later` passes
 // follow it.
