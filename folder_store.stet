@@ -22,7 +22,8 @@ pub unique type FolderStore {
 
 type RunFile {
   run: Int,
-  tag: Int,  // This tells its name from those of other sorters' files.
+  tag: Int,        // This tells its name from those of other sorters' files.
+  room: Size = 0,  // The length of its longest record, if any is too long for a buffer.
   read_to: Size = 0,
   buffer: List<u8> = [],
   buffer_at: Size = 0,
@@ -50,6 +51,7 @@ pub FolderStore is Store {
     }
 
     @longest = max(@longest, record.size)
+    if record.size > buffer_size { @files[run].room = max(@files[run].room, record.size) }
   }
 
   fn read_next(edit self, run: Int) -> List<u8>? fails io.Error | DamagedRun uses files {
@@ -137,7 +139,7 @@ fn RunFile.read_next(edit self, edit folder: Writable, longest: Size) -> List<u8
     @load(folder, start, length)
     copy @buffered(start).first_items(length)
   } else {
-    read_long(folder.open(@name(), :read, none), start, length, longest)
+    read_long(folder.open(@name(), :read, none), start, length, max(length, @room))
   }
 
   if record.size < length { fail DamagedRun { run: @run } }
@@ -145,11 +147,12 @@ fn RunFile.read_next(edit self, edit folder: Writable, longest: Size) -> List<u8
   record
 }
 
-// Every long record is given the same room, so that it can reuse an earlier one's. The allocator
-// would keep freed blocks of other sizes, beyond the merge's limit on memory.
-fn read_long(file: io.File, at: Size, length: Size, longest: Size) -> List<u8> {
+// A run's long records are all given the same room, so that each can reuse an earlier one's. The
+// allocator would keep freed blocks of other sizes, beyond the merge's limit on memory. That limit
+// only allows for each run's own longest record, so the room mustn't come from another run's.
+fn read_long(file: io.File, at: Size, length: Size, room: Size) -> List<u8> {
   var record = List<u8>()
-  record.reserve_exact(longest)
+  record.reserve_exact(room)
   record.grow_to(length, 0)
   record.truncate(file.read_at(at, edit record))
   record

@@ -74,3 +74,15 @@ expect_within() {
 
 expect_within 1 12
 expect_within 64 80
+
+# Giants don't make each of the other runs take as much room for its own long lines.
+awk 'BEGIN {
+  srand(1)
+  for (filler = "x"; length(filler) < 4000000; ) filler = filler filler
+  for (i = 0; i < 9000; i++) {
+    size = i % 3000 == 300 ? 4000000 : 66000 + rand() * 34000
+    printf "%09d%s\n", rand() * 1e9, substr(filler, 1, int(size) - 9)
+  }
+}' > lines
+sort lines > expected
+expect_within 16 34
