@@ -75,6 +75,20 @@ expect_within() {
 expect_within 1 12
 expect_within 64 80
 
+# With a giant in the middle, the last merge still reads all the workspace's runs, so no line is
+# written twice. Their files are listed while the demo waits for its output to be read.
+{ printf 5; head -c 5999999 /dev/zero | tr '\0' z; echo; } > giant
+{ head -n 1000000 lines; cat giant; tail -n +1000001 lines; } > with_giant
+mv with_giant lines
+sort lines > expected
+{ dd bs=1 count=1 2> /dev/null; ls runs > listed; cat; } < pipe > sorted &
+expect_exit 0 ./presort --sort --capacity 16777216 --temp runs < lines > pipe
+wait
+cmp expected sorted
+cut -d - -f 2 listed | sort -n > numbers
+test "$(wc -l < numbers)" -gt 20
+seq 0 "$(tail -n 1 numbers)" | cmp - numbers
+
 # Giants don't make each of the other runs take as much room for its own long lines.
 awk 'BEGIN {
   srand(1)
