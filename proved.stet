@@ -106,6 +106,7 @@ pub fn read_next(
   edit storage: AnyStore,
   run: Int,
   previous: [u8]?,
+  room: Int,
 ) -> List<u8>? {
   require run < stored.all.size, if previous is some(other) { other.size <= stored.longest }
   claim Storage.reads.calls.size <= 1
@@ -114,7 +115,7 @@ pub fn read_next(
     any Storage.reads(_) returned answer { answer is :next(record) and record == result }
   }
 
-  stored.read_next(edit storage, run, previous)
+  stored.read_next(edit storage, run, previous, room)
 }
 
 pub fn discard(edit stored: Runs, edit storage: AnyStore, run: Int) {

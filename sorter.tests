@@ -137,6 +137,25 @@ test "a damaged run is named in a merge with a giant" {
   expect emitted == countdown().reversed()[..26]
 }
 
+test "a change that keeps a run's order and size isn't caught" {
+  words = each("25 26 28", "2 266 27")
+  var sorter = sorter_of(giant_and_countdown())
+  sorter.store.unread[1] = records_in(words)
+  expect finished(edit sorter) == (countdown()[3..] + records_in(words) + [giant()]).sorted()
+}
+
+// The runs' longest records take 40 + 7 × 8 bytes, which leaves no room for one to grow. Whether
+// it's read first or last, its own run is the one that's named.
+test "a record that the store has lengthened can't take the merge past the capacity" {
+  run = each(1..=6)
+  var sorter = sorter_of([giant()] + countdown()[..21].map(record => record + "......".bytes))
+  stored = records_in(as_words(sorter.store.unread[run]))
+  sorter.store.unread[run] = [stored[0] + ".".bytes, copy stored[1][..7], stored[2]]
+  for _ in 0..2 {
+    expect sorter.finish(_ => panic("nothing should be emitted")) fails DamagedRun { run }
+  }
+}
+
 test "a record that's out of order in the last merge isn't emitted" {
   var sorter = sorter_of(records_in("f e d c b a")), emitted = List<List<u8>>()
   sorter.store.first_run_reads_as = "e d f"
@@ -305,5 +324,5 @@ test "any stream is sorted within the limits, however many calls fail" (seed: u6
   expect at_once >= min(width, capacity / (longest_accepted + 16))
   expect sorter.store.most_writes() <= passes(at_once, alone.stats.runs)
   expect all_fit or min(at_once, alone.stats.runs) <= sorter.store.most_read_at_once <= width
-  expect (sorter.store.calls == 0) == all_fit
+  expect (sorter.store.calls == 0) == all_fit and sorter.store.most_held <= capacity
 }

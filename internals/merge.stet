@@ -28,6 +28,7 @@ pub type Merge {
   // The smallest is last. A heap would compare two long heads again for each record that passed
   // them, but here only a newcomer is ever compared.
   pub readonly heads: List<Head> = [],
+  held: Size = 0,  // The length of all the heads' records.
   landmark: Landmark,
   chore: Chore = :nothing,
   start: ProofOnly<Size> = proof_only(0),  // The present merge's first run.
@@ -96,7 +97,8 @@ fn Merge.open_next<S: Store>(
   claim @is_valid(stored, log)
   claim @keeps_records(stored, log, old self, old stored, log)
 
-  record = stored.read_next(edit storage, @opened, none) else panic("every run has a record")
+  record =
+    stored.read_next(edit storage, @opened, none, @room()) else panic("every run has a record")
   @add_head(stored.order, @opened, record)
   @opened += 1
 }
@@ -119,6 +121,7 @@ fn Merge.pass_on<S: Store, E>(
     hand_over(@heads[last].record, emit, edit log)
   }
 
+  @held -= @heads[last].record.size
   @chore = :replace(@heads.remove(last))
 }
 
@@ -136,7 +139,7 @@ fn Merge.do_chore<S: Store>(
     :nothing => {}
     :replace(spent) => {
       run = spent.run
-      match take stored.read_next(edit storage, run, spent.record) {
+      match take stored.read_next(edit storage, run, spent.record, @room()) {
         some(record) => {
           @add_head(stored.order, run, record)
           @chore = :nothing
@@ -149,6 +152,11 @@ fn Merge.do_chore<S: Store>(
       @chore = :nothing
     }
   }
+}
+
+// How long another head may be.
+fn Merge.room(self) -> Int {
+  if @heads.size < 2 { max_region_size } else { @plan.capacity - @held }
 }
 
 fn Merge.add_head(edit self, keys: Order, run: Size, take record: List<u8>) {
@@ -174,6 +182,7 @@ fn Merge.add_head(edit self, keys: Order, run: Size, take record: List<u8>) {
     if head.rank == ranked { key.less(keys.key_in(head.record)) } else { ranked < head.rank }
   })
 
+  @held += record.size
   @heads.insert(at, Head { run, rank: ranked, record })
   proof still_in_order(@heads, old @heads, at, @landmark, keys)
 }

@@ -22,6 +22,8 @@ pub type Runs {
   pub readonly longest: Size = 0,
   // The store has moved past the record that was wrong, so reading on might find nothing amiss.
   pub readonly damage: DamagedRun? = none,
+  // The first run that read back a record longer than any that was written to it.
+  pub readonly stretched: DamagedRun? = none,
   // Every record that has passed the checks was the one that was written there.
   pub readonly is_faithful: ProofOnly<Bool> = proof_only(true),
   pub readonly written: ProofOnly<List<List<u8>>> = proof_only([]),
@@ -87,8 +89,14 @@ pub fn Runs.add<S: Store>(edit self, edit storage: S, run: Int, record: [u8]) fa
 }
 
 // Returns the run's next record, which can't come before the `previous` one, or none at its end.
-pub fn Runs.read_next<S: Store>(edit self, edit storage: S, run: Int, previous: [u8]?) -> List<u8>?
-    fails DamagedRun | S.Failure {
+// The caller has `room` for it, unless the store has made records longer than they were.
+pub fn Runs.read_next<S: Store>(
+  edit self,
+  edit storage: S,
+  run: Int,
+  previous: [u8]?,
+  room: Int,
+) -> List<u8>? fails DamagedRun | S.Failure {
   require run < @all.size
   proved require run < @all.size
   proved require if previous is some(other) { other.size <= @longest }
@@ -103,6 +111,11 @@ pub fn Runs.read_next<S: Store>(edit self, edit storage: S, run: Int, previous: 
   claim if succeeds { (result is none) == (old @all)[run].unread.is_empty() }
   claim if succeeds and result is some(record) {
     record.size <= @longest and if previous is some(other) { is_in_order(@order, other, record) }
+  }
+
+  claim if old @stretched is not none { @stretched == old @stretched }
+  claim if succeeds and result is some(record) {
+    record.size <= if @stretched is none { @all[run].longest } else { room }
   }
 
   // Once a run has been found damaged, nothing more is read.
@@ -123,6 +136,12 @@ pub fn Runs.read_next<S: Store>(edit self, edit storage: S, run: Int, previous: 
   }
 
   if next is some(record) {
+    if record.size > @all[run].longest and @stretched is none { @stretched = DamagedRun { run } }
+    if record.size > room and @stretched is some(damage) {
+      @damage = damage
+      fail damage
+    }
+
     @all[run].unread_records -= 1
     @all[run].unread_bytes -= record.size
     @is_faithful = proof_only(@is_faithful and record == @all[run].unread[0])

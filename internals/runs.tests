@@ -6,8 +6,8 @@ fn read_back(written: Str, stored: Str) -> Text {
   var storage = MemoryStore { first_run_reads_as: stored }
   for record in records_in(written) { runs.add(edit storage, 0, record) }
   loop {
-    next = runs.read_next(edit storage, 0, (seen.last() else "").bytes) catch DamagedRun {
-      expect runs.read_next(edit storage, 0, none) fails DamagedRun { run: 0 }
+    next = runs.read_next(edit storage, 0, (seen.last() else "").bytes, 40) catch DamagedRun {
+      expect runs.read_next(edit storage, 0, none, 40) fails DamagedRun { run: 0 }
       return "{seen.join(" ")}!"
     }
 
@@ -38,8 +38,8 @@ test "a call that the store fails isn't counted" {
   expect runs.all.is_empty()
   runs.add(edit storage, 0, "fig")
   expect (runs.written_records, runs.written_bytes, runs.longest) == (1, 3, 3)
-  expect runs.read_next(edit storage, 0, none) fails Faltered {}
-  expect runs.read_next(edit storage, 0, none) is some(record) and record == "fig"
+  expect runs.read_next(edit storage, 0, none, 40) fails Faltered {}
+  expect runs.read_next(edit storage, 0, none, 40) is some(record) and record == "fig"
   expect runs.discard_all(edit storage) fails Faltered {}
   runs.discard_all(edit storage)
   expect storage.unread.is_empty()

@@ -7,8 +7,9 @@ pub data MemoryStore {
   unread: Map<Int, List<List<u8>>> = Map(),  // What's left of each run that's stored.
   run_count: Int = 0,
   given: List<List<u8>> = [],
-  being_read: Set<Int> = Set(),
+  being_read: Map<Int, Int> = Map(),  // The length of the record that each last gave.
   most_read_at_once: Int = 0,
+  most_held: Int = 0,  // The most that those have added up to, when there were more than two.
   calls: Int = 0,
   failing_calls: List<Int> = [],  // These count from 1.
   first_run_reads_as: Text? = none,
@@ -42,9 +43,11 @@ pub MemoryStore is Store {
   fn read_next(edit self, run: Int) -> List<u8>? fails Faltered {
     @count_call()
     if run == 0 and @first_run_reads_as.take() is some(words) { @unread[0] = records_in(words) }
-    @being_read.add(run)
+    next: List<u8>? = if @unread[run].is_empty() { none } else { @unread[run].remove(0) }
+    @being_read[run] = next?.size else 0
     @most_read_at_once = max(@most_read_at_once, @being_read.size)
-    if @unread[run].is_empty() { none } else { @unread[run].remove(0) }
+    if @being_read.size > 2 { @most_held = max(@most_held, @being_read.values().sum()) }
+    next
   }
 
   fn discard(edit self, run: Int) fails Faltered {
