@@ -26,7 +26,8 @@ pub fn Plan.new(width: Width, capacity: Size, take longests: List<Size>) -> Plan
 // Takes the next merge's runs from the queue. Unless that empties it, the merge's own run joins it.
 pub fn Plan.take_next(edit self) {
   (first, waiting) = (@taken, @longests.size - @taken)
-  size = merge_size(waiting, @sure_width)
+  most = fitting(@width, @capacity, @longests[first..])
+  size = if most == waiting { waiting } else { min(most, surplus(waiting, @sure_width)) }
   @taken += size
   if size < waiting {
     @longests.push(@longests[first..@taken].max() else panic("a merge has runs"))
@@ -54,15 +55,13 @@ fn fitting(width: Width, capacity: Size, longests: [Size]) -> Size {
   longests.size
 }
 
-// How many of the waiting runs the next merge takes. The first pass merges just enough of them to
-// leave a power of the width, so that it writes as few as it can. Every merge after that is full.
-pub fn merge_size(waiting: Size, width: Width) -> Size {
-  require waiting >= 1
-  claim 1 <= result <= min(waiting, width) and (result == waiting) == (waiting <= width)
+// How many of the waiting runs would have to become one, to leave a power of the width. No merge
+// takes more, so that the first pass writes as few as it can.
+fn surplus(waiting: Size, width: Width) -> Size {
+  require waiting > width
+  claim 2 <= result < waiting
   claim every later: Size {
-    if is_power_below(width, later, waiting) {
-      result == min(width, waiting - width.power(later) + 1)
-    }
+    if is_power_below(width, later, waiting) { result == waiting - width.power(later) + 1 }
   }
 
   var goal = 1
@@ -77,5 +76,5 @@ pub fn merge_size(waiting: Size, width: Width) -> Size {
   }
 
   proof only_power_below(width, waiting, exponent)
-  min(width, waiting - goal + 1)
+  waiting - goal + 1
 }

@@ -1,3 +1,5 @@
+import random
+
 test sure_width {
   64, 96, []                    => 64
   64, 96, [2, 2, 40, 2]         => 64
@@ -10,26 +12,63 @@ test sure_width {
   Int.max_value(), 96, [0; 200] => Int.max_value()
 }
 
-test merge_size {
-  1, 2                  => 1
-  9, 2                  => 2
-  9, 3                  => 3
-  10, 3                 => 2
-  26, 3                 => 3
-  65, 64                => 2
-  1000, Int.max_value() => 1000
+// How many runs each merge takes.
+fn merge_sizes(width: Width, longests: [Size]) -> List<Int> {
+  var planned = Plan.new(width, 96, longests), sizes = List<Int>()
+  while planned.taken < planned.longests.size {
+    first = planned.taken
+    planned.take_next()
+    sizes.push(planned.taken - first)
+  }
+
+  sizes
+}
+
+test merge_sizes {
+  2, [0]                              => [1]
+  2, [0; 9]                           => [2, 2, 2, 2, 2, 2, 2, 2]
+  3, [0; 9]                           => [3, 3, 3, 3]
+  3, [0; 10]                          => [2, 3, 3, 3, 3]
+  3, [0; 26]                          => [3, 3, 3, 3, 3, 3, 3, 3, 2, 3, 3, 3, 3]
+  64, [0; 65]                         => [2, 64]
+  Int.max_value(), [0; 1000]          => [1000]
+  64, [40; 5]                         => [2, 2, 2, 2]
+  64, [40, 40, 40, 2, 2, 2, 2, 2]     => [2, 7]
+  64, [2, 2, 2, 2, 2, 2, 2, 2, 2, 95] => [3, 5, 2, 2, 2]
+}
+
+fn passes(width: Int, count: Int) -> Int {
+  var needed = 1
+  while width.pow(needed) < count { needed += 1 }
+  needed
+}
+
+// Follows a plan, and returns the most times that a record is written.
+fn most_writes(width: Width, longests: [Size]) -> Int {
+  var queue = longests.map(longest => (longest, 1))
+  for size in merge_sizes(width, longests) {
+    (lengths, writes) = (queue[..size].map(run => run.0), queue[..size].map(run => run.1))
+    expect size <= width and (size <= 2 or lengths.sum() <= 96)
+    if size == queue.size { return writes.sorted()[size - 1] }
+    queue = queue[size..] + [(lengths.sorted()[size - 1], writes.sorted()[size - 1] + 1)]
+  }
+
+  panic("the last merge takes all that's left")
 }
 
 test "no run is written more often than the passes allow" {
   width = each(2..=7)
   for count in 1..=350 {
-    var writes = List.filled(count, 1), passes = 1
-    while width.pow(passes) < count { passes += 1 }
-    loop {
-      size = merge_size(writes.size, width)
-      expect size <= width and writes.all(times => times <= passes)
-      if size == writes.size { break }
-      writes = writes[size..] + [(writes[..size].max() else panic("a merge has runs")) + 1]
-    }
+    expect most_writes(width, List.filled(count, 0)) <= passes(width, count)
   }
+}
+
+test "runs with long records keep to the limits on memory and writing" (seed: u64) {
+  var rng = random.new(seed)
+  (width, share) = (each(2, 3, 5, 64), each(0.02, 0.2, 0.9))
+  longests: List<Size> =
+    List.filled_by(rng.between(1, 300), _ => rng.below(if rng.chance(share) { 96 } else { 4 }))
+  var at_once = width
+  while at_once > 2 and longests.sorted().last_items(at_once).sum() > 96 { at_once -= 1 }
+  expect most_writes(width, longests) <= passes(at_once, longests.size)
 }
