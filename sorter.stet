@@ -60,8 +60,10 @@ pub unique type Sorter<S: Store> {
 
   // A merge keeps to the limits on writing and memory.
   claim if @stage is :merging(stats, merger) {
-    min(@width, max(2, stats.capacity / (@runs.longest + 16))) <= merger.plan.sure_width <= @width
-      and merger.plan.history.is_within_limit(merger.plan.sure_width)
+    merger.plan.is_within_limit(min(@width, max(2, stats.capacity / (@runs.longest + 16))))
+      and merger.plan.is_within_limit(
+        plan.sure_width(@width, stats.capacity, merger.plan.longests[..merger.plan.presorted()])
+      )
       and merger.heads.size <= @width
       and (merger.heads.size <= 2 or merger.heads.sum(head => head.record.size) <= stats.capacity)
       and every head in merger.heads { head.record.size <= @runs.longest }

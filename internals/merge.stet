@@ -21,9 +21,10 @@ type Chore = nothing | replace(Head) | discard(Size)
 
 pub type Merge {
   pub readonly plan: Plan,
-  // The runs below `opened` have been read from, and the present merge ends with the last that the
-  // plan has taken.
+  begun: Size = 0,  // How many of the plan's merges have begun.
+  // The runs below `opened` have been read from, and the present merge takes those below `end`.
   opened: Size = 0,
+  end: Size = 0,
   output: Size? = none,  // The last merge has no run of its own, and emits.
   // The smallest is last. A heap would compare two long heads again for each record that passed
   // them, but here only a newcomer is ever compared.
@@ -63,11 +64,11 @@ pub fn Merge.finish<S: Store, E>(
 
     if @chore is not :nothing {
       @do_chore(edit stored, edit storage, log)
-    } else if @opened < @plan.taken {
+    } else if @opened < @end {
       @open_next(edit stored, edit storage, log)
     } else if not @heads.is_empty() {
       @pass_on(edit stored, edit storage, emit, edit log)
-    } else if @plan.taken < stored.all.size {
+    } else if @end < stored.all.size {
       @begin_next(stored, log)
     } else {
       return
@@ -76,15 +77,13 @@ pub fn Merge.finish<S: Store, E>(
 }
 
 fn Merge.begin_next(edit self, stored: Runs, log: ProofOnly<RecordLog>) {
-  proved require @is_valid(stored, log),
-    @chore is :nothing,
-    @opened == @plan.taken,
-    @heads.is_empty()
-  claim @is_valid(stored, log) and @plan.follows(old @plan)
+  proved require @is_valid(stored, log), @chore is :nothing, @opened == @end, @heads.is_empty()
+  claim @is_valid(stored, log) and identical(@plan, old @plan)
 
-  @start = proof_only(@plan.taken)
-  @plan.take_next()
-  @output = if @plan.taken < stored.all.size { stored.all.size } else { none }
+  @start = proof_only(@end)
+  @end = @plan.ends[@begun]
+  @begun += 1
+  @output = if @end < stored.all.size { stored.all.size } else { none }
 }
 
 fn Merge.open_next<S: Store>(
@@ -93,7 +92,7 @@ fn Merge.open_next<S: Store>(
   edit storage: S,
   log: ProofOnly<RecordLog>,
 ) fails DamagedRun | S.Failure {
-  proved require @is_valid(stored, log), @chore is :nothing, @opened < @plan.taken
+  proved require @is_valid(stored, log), @chore is :nothing, @opened < @end
   claim @is_valid(stored, log)
   claim @keeps_records(stored, log, old self, old stored, log)
 
@@ -110,7 +109,7 @@ fn Merge.pass_on<S: Store, E>(
   emit: fn([u8]) fails E,
   edit log: ProofOnly<RecordLog>,
 ) fails S.Failure | E {
-  proved require @is_valid(stored, log), @chore is :nothing, @opened == @plan.taken
+  proved require @is_valid(stored, log), @chore is :nothing, @opened == @end
   claim @is_valid(stored, log)
   claim @keeps_records(stored, log, old self, old stored, old log)
 

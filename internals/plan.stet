@@ -1,5 +1,5 @@
-// Decides how many runs to merge at a time. The runs wait in a queue: a merge takes the oldest, and
-// its own run joins the back.
+// Decides how many runs to merge at a time. The runs wait in a queue: a merge takes from its front,
+// and its own run joins the back. The last merge takes all that's left, and makes no run.
 
 part proofs/plan
 
@@ -9,31 +9,45 @@ pub type Width = Int where it >= 2
 pub type Plan {
   pub readonly width: Width,
   pub readonly capacity: Size,
-  pub readonly sure_width: Width,
-  // The length of each run's longest record, even if its merge has yet to make it.
+  // The length of each run's longest record: the workspace's runs, and then those of the merges.
   pub readonly longests: List<Size>,
-  pub readonly taken: Size = 0,  // The runs from here on are waiting.
-  pub readonly history: ProofOnly<History>,
+  pub readonly ends: List<Size> = [],  // Where each merge's runs end, and the next one's begin.
+  passes: Int = 1,
 }
 
-pub fn Plan.new(width: Width, capacity: Size, take longests: List<Size>) -> Plan {
-  sure = sure_width(width, capacity, longests)
-  proof starts_on_course(sure, longests.size)
-  history: ProofOnly<History> = proof_only(start(sure, longests.size))
-  Plan { width, capacity, sure_width: sure, longests, history }
-}
-
-// Takes the next merge's runs from the queue. Unless that empties it, the merge's own run joins it.
-pub fn Plan.take_next(edit self) {
-  (first, waiting) = (@taken, @longests.size - @taken)
-  most = fitting(@width, @capacity, @longests[first..])
-  size = if most == waiting { waiting } else { min(most, surplus(waiting, @sure_width)) }
-  @taken += size
-  if size < waiting {
-    @longests.push(@longests[first..@taken].max() else panic("a merge has runs"))
-    proof stays_on_course(@history, @sure_width, first, waiting, size)
-    @history = proof_only(@history.after_merge(@sure_width, first, @taken))
+// Full passes are the fewest, but most of the first may not be needed. So it merges just enough
+// runs to need no more passes than that, and writes as few as it can.
+pub fn Plan.new(width: Width, capacity: Size, longests: [Size]) -> Plan {
+  var best = Plan.draft(width, capacity, longests, longests.size)
+  var too_few = 0, enough = longests.size
+  while too_few + 1 < enough {
+    middle = (too_few + enough) / 2
+    shorter = Plan.draft(width, capacity, longests, middle)
+    if shorter.passes <= best.passes {
+      (best, enough) = (shorter, middle)
+    } else {
+      too_few = middle
+    }
   }
+
+  best
+}
+
+// Each merge takes as many runs as it has room for, but none that its own pass has made. The first
+// pass stops after `first_pass` runs, and the others are full.
+fn Plan.draft(width: Width, capacity: Size, longests: [Size], first_pass: Size) -> Plan {
+  var queue = copy longests, ends = List<Size>(), taken = 0, pass_end = first_pass, passes = 1
+  while fitting(width, capacity, queue[taken..]) < queue.size - taken {
+    // A run that's left over waits for the next pass.
+    if pass_end - taken < 2 { (pass_end, passes) = (queue.size, passes + 1) }
+    end = taken + fitting(width, capacity, queue[taken..pass_end])
+    queue.push(queue[taken..end].max() else panic("a merge has runs"))
+    ends.push(end)
+    taken = end
+  }
+
+  ends.push(queue.size)
+  Plan { width, capacity, longests: queue, ends, passes }
 }
 
 // How many runs any merge has room for, whichever they are. Merging doesn't lower that, since its
@@ -53,28 +67,4 @@ fn fitting(width: Width, capacity: Size, longests: [Size]) -> Size {
   }
 
   longests.size
-}
-
-// How many of the waiting runs would have to become one, to leave a power of the width. No merge
-// takes more, so that the first pass writes as few as it can.
-fn surplus(waiting: Size, width: Width) -> Size {
-  require waiting > width
-  claim 2 <= result < waiting
-  claim every later: Size {
-    if is_power_below(width, later, waiting) { result == waiting - width.power(later) + 1 }
-  }
-
-  var goal = 1
-  spec var exponent = 0
-  while goal <= (waiting - 1) / width {
-    // The goal ends as the largest power of the width that's below the number waiting.
-    invariant exponent >= 0 and goal == width.power(exponent)
-    invariant goal == 1 or width <= goal < waiting
-
-    goal *= width
-    spec exponent += 1
-  }
-
-  proof only_power_below(width, waiting, exponent)
-  waiting - goal + 1
 }

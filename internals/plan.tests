@@ -14,14 +14,8 @@ test sure_width {
 
 // How many runs each merge takes.
 fn merge_sizes(width: Width, longests: [Size]) -> List<Int> {
-  var planned = Plan.new(width, 96, longests), sizes = List<Int>()
-  while planned.taken < planned.longests.size {
-    first = planned.taken
-    planned.take_next()
-    sizes.push(planned.taken - first)
-  }
-
-  sizes
+  ends = Plan.new(width, 96, longests).ends
+  List.filled_by(ends.size, i => ends[i] - if i == 0 { 0 } else { ends[i - 1] })
 }
 
 test merge_sizes {
@@ -34,7 +28,7 @@ test merge_sizes {
   Int.max_value(), [0; 1000]          => [1000]
   64, [40; 5]                         => [2, 2, 2, 2]
   64, [40, 40, 40, 2, 2, 2, 2, 2]     => [2, 7]
-  64, [2, 2, 2, 2, 2, 2, 2, 2, 2, 95] => [3, 5, 2, 2, 2]
+  64, [2, 2, 2, 2, 2, 2, 2, 2, 2, 95] => [9, 2]
 }
 
 fn passes(width: Int, count: Int) -> Int {
@@ -60,6 +54,17 @@ test "no run is written more often than the passes allow" {
   width = each(2..=7)
   for count in 1..=350 {
     expect most_writes(width, List.filled(count, 0)) <= passes(width, count)
+  }
+}
+
+test "without long records, the first pass leaves a power of the width, and the others are full" {
+  width = each(2..=7)
+  for count in width + 1..=350 {
+    goal = width.pow(passes(width, count) - 1)
+    sizes = merge_sizes(width, List.filled(count, 0))
+    later = (goal - 1) / (width - 1)
+    expect sizes.last_items(later).all(size => size == width)
+    expect sizes.size - later == (count - goal).ceil_div(width - 1)
   }
 }
 

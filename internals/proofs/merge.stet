@@ -10,22 +10,24 @@ pub spec fn Merge.is_valid(self, stored: Runs, log: RecordLog) -> Bool {
     and @can_extend(log, stored)
 }
 
-// The present merge is the one that the plan's history ends with.
+// The present merge is one of the plan's, and the runs are those that it has made so far.
 spec fn Merge.is_on_course(self, stored: Runs) -> Bool {
-  @start <= @opened <= @plan.taken <= stored.all.size
-    and @plan.taken - @start <= @plan.width
-    and stored.read_below <= @plan.taken
+  @start <= @opened <= @end <= stored.all.size
+    and @end - @start <= @plan.width
+    and stored.read_below <= @end
     and @heads.size + Int(@chore is not :nothing) <= @opened - @start
-    and @plan.history.is_within_limit(@plan.sure_width)
-    and @plan.history.is_on_course(@plan.sure_width, @plan.taken)
+    and @begun <= @plan.ends.size
+    and @end == @plan.start_of(@begun)
+    and (@end == 0 or @start == @plan.start_of(@begun - 1))
     and if @output is some(run) {
-      @plan.taken < run
-        and @plan.history.writes.size == run + 1
+      @end < run
+        and @begun < @plan.ends.size
+        and run == @plan.presorted() + @begun - 1
         and (stored.all.size == run + 1
-          or (stored.all.size == run and (@opened < @plan.taken or not @heads.is_empty())))
+          or (stored.all.size == run and (@opened < @end or not @heads.is_empty())))
     } else {
-      @plan.history.writes.size == stored.all.size
-        and (@plan.taken == 0 or @plan.taken == stored.all.size)
+      stored.all.size == @plan.presorted() + max(@begun - 1, 0)
+        and (@end == 0 or @end == stored.all.size)
     }
 }
 
@@ -98,7 +100,7 @@ pub spec fn Merge.keeps_records(
 ) -> Bool {
   identical(stored.order, earlier_runs.order)
     and stored.longest == earlier_runs.longest
-    and @plan.follows(earlier.plan)
+    and identical(@plan, earlier.plan)
     and if stored.is_faithful {
       earlier_runs.is_faithful and every record: List<u8> {
         stored.times_unread(record) + @times_held(record) + log.times(record)
