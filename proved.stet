@@ -95,8 +95,10 @@ pub fn sorter_by_key(capacity: Capacity, keys: [Key], width: Width) -> Sorter<An
 // The sorter's claims are about what `Runs` and its log record. The store and `emit` are given just
 // that, and their refusals aren't hidden.
 pub fn add(edit stored: Runs, edit storage: AnyStore, run: Int, record: [u8]) {
+  spec number = (old stored).all.get(run)?.number else run
+
   claim Storage.adds.calls.size == 1 and fails == Storage.adds returned false
-  claim before Storage.adds(given_run, given) { given_run == run and given == record }
+  claim before Storage.adds(given_run, given) { given_run == number and given == record }
 
   stored.add(edit storage, run, record)
 }
@@ -110,7 +112,7 @@ pub fn read_next(
 ) -> List<u8>? {
   require run < stored.all.size, if previous is some(other) { other.size <= stored.longest }
   claim Storage.reads.calls.size <= 1
-  claim before Storage.reads(given_run) { given_run == run }
+  claim before Storage.reads(given_run) { given_run == (old stored).all[run].number }
   claim if succeeds {
     any Storage.reads(_) returned answer { answer is :next(record) and record == result }
   }
@@ -120,7 +122,7 @@ pub fn read_next(
 
 pub fn discard(edit stored: Runs, edit storage: AnyStore, run: Int) {
   claim Storage.discards.calls.size == 1 and fails == Storage.discards returned false
-  claim before Storage.discards(given_run) { given_run == run }
+  claim before Storage.discards(given_run) { given_run == (old stored).all[run].number }
 
   stored.discard(edit storage, run)
 }

@@ -61,9 +61,11 @@ pub unique type Sorter<S: Store> {
   // A merge keeps to the limits on writing and memory.
   claim if @stage is :merging(stats, merger) {
     merger.plan.is_within_limit(min(@width, max(2, stats.capacity / (@runs.longest + 16))))
-      and merger.plan.is_within_limit(
-        plan.sure_width(@width, stats.capacity, merger.plan.longests[..merger.plan.presorted()])
-      )
+      and (every at_once in 2..=@width {
+        if plan.any_fit(at_once, stats.capacity, merger.plan.longests[..merger.plan.presorted()]) {
+          merger.plan.is_within_limit(at_once)
+        }
+      })
       and merger.heads.size <= @width
       and (merger.heads.size <= 2 or merger.heads.sum(head => head.record.size) <= stats.capacity)
       and every head in merger.heads { head.record.size <= @runs.longest }
@@ -232,6 +234,10 @@ fn Sorter.begin_merging(edit self) fails S.Failure {
   @was_all_stored = proof_only(@runs.written == presorter.emitted().map(out => out.bytes))
   proof all_came_out(presorter, @input)
   stats = presorter.stats
+
+  // Runs whose longest records can't all be held together are merged first, and with each other.
+  // That leaves fewer such runs, so the later merges can be wider.
+  if plan.is_crowded(@width, stats.capacity, @runs.longests()) { @runs.put_longest_first() }
   @stage = :merging(stats, Merge.new(Plan.new(@width, stats.capacity, @runs.longests())))
 }
 

@@ -113,6 +113,35 @@ test "the longest records are merged two at a time, and a longer one is refused"
   expect sorter.store.most_read_at_once == 2 and sorter.store.most_writes() == 3
 }
 
+// Descending records of three bytes, with a giant at the start, in the middle and near the end.
+fn three_giants(short_runs: Int) -> List<List<u8>> {
+  var records = List.filled_by(3 * short_runs, i => (900 - i).zero_pad(3).into_bytes())
+  for at in [short_runs - 1, short_runs / 2, 0] {
+    records.insert(3 * at, "{900 - 3 * at}".pad_end(40, 'z').into_bytes())
+  }
+
+  records
+}
+
+test "giants that can't all be held are merged with each other first" {
+  (width, short_runs) = each((4, 9), (8, 4), (8, 30))
+  records = three_giants(short_runs)
+  var sorter = sorter_of(records, width)
+  expect finished(edit sorter) == records.sorted()
+  expect sorter.store.most_writes() == 2 and sorter.store.most_held <= three_records
+  expect sorter.store.most_read_at_once == min(width, sorter.stats().workspace.runs - 1)
+}
+
+test "a damaged run keeps its number when the giants' runs go first" {
+  var sorter = sorter_of(three_giants(9), 4)
+  run = each(0..sorter.store.run_count - 1)
+  sorter.store.unread[run].clear()
+  for _ in 0..2 { expect finished(edit sorter) fails DamagedRun { run } }
+  sorter.store.may_discard_unread = true
+  sorter.give_up()
+  expect sorter.store.unread.is_empty()
+}
+
 test "a damaged run fails the finish, and every retry" {
   var sorter = sorter_of(countdown(), each(3, 64)), emitted = List<List<u8>>()
   sorter.store.first_run_reads_as = each("25 26", "26 25 27", "25 26 27 27", "25 26 277", "")

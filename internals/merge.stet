@@ -1,4 +1,4 @@
-// Merges the stored runs, the oldest first, into longer ones, until one merge can emit them all.
+// Merges the stored runs, from the first on, into longer ones, until one merge can emit them all.
 //
 // It works in steps that each make one call to the store or to `emit`. A step whose call fails
 // changes nothing, so it can be taken again.

@@ -50,11 +50,9 @@ fn Plan.draft(width: Width, capacity: Size, longests: [Size], first_pass: Size) 
   Plan { width, capacity, longests: queue, ends, passes }
 }
 
-// How many runs any merge has room for, whichever they are. Merging doesn't lower that, since its
-// run's longest record is that of one of the runs that it replaces.
-pub fn sure_width(width: Width, capacity: Size, longests: [Size]) -> Width {
-  count = fitting(width, capacity, longests.sorted_by(longest => -longest))
-  if count == longests.size { width } else { count }
+// Whether there are runs that the width would let be merged together, and the capacity wouldn't.
+pub fn is_crowded(width: Width, capacity: Size, longests: [Size]) -> Bool {
+  fitting(width, capacity, longests.sorted_by(longest => -longest)) < min(width, longests.size)
 }
 
 // How many of these runs one merge has room for, from the first on. It holds a record of each, and

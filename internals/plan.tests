@@ -1,15 +1,18 @@
 import random
 
-test sure_width {
-  64, 96, []                    => 64
-  64, 96, [2, 2, 40, 2]         => 64
-  3, 96, [2, 2, 40, 2]          => 3
-  64, 96, [40, 8, 40, 8]        => 64
-  64, 96, [40, 8, 1, 40, 8]     => 4
-  64, 96, [2, 40, 40, 2, 40]    => 2
-  64, 96, [90, 90, 90]          => 2
-  64, 1 << 20, [32 << 10; 435]  => 32
-  Int.max_value(), 96, [0; 200] => Int.max_value()
+test is_crowded {
+  64, 96, []                    => false
+  64, 96, [2, 2, 40, 2]         => false
+  3, 96, [2, 2, 40, 2]          => false
+  64, 96, [40, 8, 40, 8]        => false
+  4, 96, [40, 8, 1, 40, 8]      => false
+  5, 96, [40, 8, 1, 40, 8]      => true
+  3, 96, [2, 40, 40, 2, 40]     => true
+  2, 96, [90, 90, 90]           => false
+  3, 96, [90, 90, 90]           => true
+  32, 1 << 20, [32 << 10; 435]  => false
+  33, 1 << 20, [32 << 10; 435]  => true
+  Int.max_value(), 96, [0; 200] => false
 }
 
 // How many runs each merge takes.

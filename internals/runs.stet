@@ -1,11 +1,15 @@
 // Makes all of a sorter's calls to its store, and checks what's read back against what was written.
 // Nothing is counted until the store's call has succeeded, so one that fails can be made again.
+//
+// Callers give a run by its place in `all`. That's the number that the store knows it by, unless
+// the runs have been reordered.
 
 import ../store { DamagedRun, Store }
 import ./block { max_region_size }
 import ./order { Order }
 
 pub type Run {
+  pub readonly number: Size,
   unread_records: Int = 0,
   unread_bytes: Int = 0,
   pub readonly longest: Size = 0,
@@ -32,6 +36,9 @@ pub type Runs {
   pub readonly read_below: ProofOnly<Int> = proof_only(0),  // No later run has been asked for.
 }
   claim every run in @all { run.unread_records == run.unread.size }
+  claim every run in @all {
+    run.number < @all.size and @all.count(other => other.number == run.number) == 1
+  }
   claim @longest < max_region_size
   claim @longest == 0 or any record in @written { record.size == @longest }
   claim @written_records == @written.size and @written_bytes == @written.sum(record => record.size)
@@ -60,6 +67,13 @@ pub fn Runs.new(take order: Order) -> Runs { Runs { order } }
 
 pub fn Runs.longests(self) -> List<Size> { @all.map(run => run.longest) }
 
+pub fn Runs.put_longest_first(edit self) {
+  proved require @is_only_written
+  claim identical(self, Runs { ..old self, all: @all }) and is_permutation(@all, old @all)
+
+  @all.sort_by_int(run => -run.longest)
+}
+
 // Adds a record to the newest run, or begins the next.
 pub fn Runs.add<S: Store>(edit self, edit storage: S, run: Int, record: [u8]) fails S.Failure {
   require record.size < max_region_size
@@ -76,8 +90,8 @@ pub fn Runs.add<S: Store>(edit self, edit storage: S, run: Int, record: [u8]) fa
     @times_unread(other) == (old self).times_unread(other) + Int(succeeds and other == record)
   }
 
-  storage.add(run, record)
-  if run == @all.size { @all.push(Run {}) }
+  storage.add(if run == @all.size { run } else { @all[run].number }, record)
+  if run == @all.size { @all.push(Run { number: run }) }
   @all[run].unread_records += 1
   @all[run].unread_bytes += record.size
   @all[run].longest = max(@all[run].longest, record.size)
@@ -129,14 +143,18 @@ pub fn Runs.read_next<S: Store>(
 
   if @damage is some(damage) { fail damage }
   (@is_only_written, @read_below) = (proof_only(false), proof_only(max(@read_below, run + 1)))
-  next = storage.read_next(run)
+  number = @all[run].number
+  next = storage.read_next(number)
   if not @could_be_next(@all[run], previous, next) {
-    @damage = DamagedRun { run }
-    fail DamagedRun { run }
+    @damage = DamagedRun { run: number }
+    fail DamagedRun { run: number }
   }
 
   if next is some(record) {
-    if record.size > @all[run].longest and @stretched is none { @stretched = DamagedRun { run } }
+    if record.size > @all[run].longest and @stretched is none {
+      @stretched = DamagedRun { run: number }
+    }
+
     if record.size > room and @stretched is some(damage) {
       @damage = damage
       fail damage
@@ -174,7 +192,7 @@ pub fn Runs.discard<S: Store>(edit self, edit storage: S, run: Int) fails S.Fail
 
   claim every other: List<u8> { @times_unread(other) == (old self).times_unread(other) }
 
-  storage.discard(run)
+  storage.discard(@all[run].number)
   @all[run].is_stored = false
   @is_only_written = proof_only(false)
 }

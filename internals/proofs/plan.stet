@@ -12,3 +12,8 @@ pub spec fn Plan.start_of(self, merge: Int) -> Int { @ends.get(merge - 1) else 0
 pub spec fn Plan.is_within_limit(self, at_once: Int) -> Bool {
   @ends.size == 1 or at_once.power(@passes) < @presorted()
 }
+
+// Any `count` of these runs have room in one merge.
+pub spec fn any_fit(count: Int, capacity: Int, longests: [Size]) -> Bool {
+  longests.sorted().last_items(count).sum() <= capacity
+}
