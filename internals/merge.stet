@@ -17,7 +17,7 @@ import ./runs { Runs }
 pub data Head { run: Size, rank: u64, record: List<u8> }
 
 // What has to be done for the run whose head was just passed on.
-type Chore = nothing | replace(Head) | discard(Size)
+type Chore = nothing | replace(Box<Head>) | discard(Size)
 
 pub type Merge {
   pub readonly plan: Plan,
@@ -27,8 +27,9 @@ pub type Merge {
   end: Size = 0,
   output: Size? = none,  // The last merge has no run of its own, and emits.
   // The smallest is last. A heap would compare two long heads again for each record that passed
-  // them, but here only a newcomer is ever compared.
-  pub readonly heads: List<Head> = [],
+  // them, but here only a newcomer is ever compared. They're boxed so that it has few bytes to move
+  // aside, even among thousands.
+  pub readonly heads: List<Box<Head>> = [],
   held: Size = 0,  // The length of all the heads' records.
   landmark: Landmark,
   chore: Chore = :nothing,
@@ -98,7 +99,7 @@ fn Merge.open_next<S: Store>(
 
   record =
     stored.read_next(edit storage, @opened, none, @room()) else panic("every run has a record")
-  @add_head(stored.order, @opened, record)
+  @add_head(stored.order, Box.of(Head { run: @opened, rank: 0, record }))
   @opened += 1
 }
 
@@ -140,8 +141,11 @@ fn Merge.do_chore<S: Store>(
       run = spent.run
       match take stored.read_next(edit storage, run, spent.record, @room()) {
         some(record) => {
-          @add_head(stored.order, run, record)
-          @chore = :nothing
+          // Reusing the box saves an allocation for each record.
+          :replace(reused) = replace(edit @chore, :nothing) else panic("the chore hasn't changed")
+          var head = reused
+          head.record = record
+          @add_head(stored.order, head)
         }
         none => @chore = :discard(run)
       }
@@ -158,31 +162,33 @@ fn Merge.room(self) -> Int {
   if @heads.size < 2 { max_region_size } else { @plan.capacity - @held }
 }
 
-fn Merge.add_head(edit self, keys: Order, run: Size, take record: List<u8>) {
-  proved require are_in_order(@heads, @landmark, keys), record.size < max_region_size
+// Ranks a head, and puts it in its place.
+fn Merge.add_head(edit self, keys: Order, take new: Box<Head>) {
+  proved require are_in_order(@heads, @landmark, keys), new.record.size < max_region_size
   claim are_in_order(@heads, @landmark, keys)
   claim every head in @heads {
-    (old @heads).has(head) or (head.run == run and head.record == old record)
+    (old @heads).has(head) or (head.run == (old new).run and head.record == (old new).record)
   }
 
   claim @heads.size == old @heads.size + 1
   claim every other: Int {
-    @heads_of(other) == (old self).heads_of(other) + Int(other == run)
+    @heads_of(other) == (old self).heads_of(other) + Int(other == (old new).run)
   }
 
   claim every other: List<u8> {
-    @times_held(other) == (old self).times_held(other) + Int(other == old record)
+    @times_held(other) == (old self).times_held(other) + Int(other == (old new).record)
   }
 
-  key = keys.key_in(record)
+  key = keys.key_in(new.record)
   if @heads.is_empty() { @landmark = Landmark.of(key) }
   ranked = @landmark.rank(key)
   at = @heads.partition_point(head => {
     if head.rank == ranked { key.less(keys.key_in(head.record)) } else { ranked < head.rank }
   })
 
-  @held += record.size
-  @heads.insert(at, Head { run, rank: ranked, record })
+  new.rank = ranked
+  @held += new.record.size
+  @heads.insert(at, new)
   proof still_in_order(@heads, old @heads, at, @landmark, keys)
 }
 

@@ -92,10 +92,11 @@ pub fn Runs.add<S: Store>(edit self, edit storage: S, run: Int, record: [u8]) fa
 
   storage.add(if run == @all.size { run } else { @all[run].number }, record)
   if run == @all.size { @all.push(Run { number: run }) }
-  @all[run].unread_records += 1
-  @all[run].unread_bytes += record.size
-  @all[run].longest = max(@all[run].longest, record.size)
-  @all[run].unread = proof_only(@all[run].unread + [record])
+  edit newest = @all[run]
+  newest.unread_records += 1
+  newest.unread_bytes += record.size
+  newest.longest = max(newest.longest, record.size)
+  newest.unread = proof_only(newest.unread + [record])
   @written = proof_only(@written + [record])
   @written_records += 1
   @written_bytes += record.size

@@ -59,7 +59,7 @@ spec fn Chore.is_for(self, run: Int) -> Bool {
 
 pub spec fn Merge.heads_of(self, run: Int) -> Int { @heads.count(head => head.run == run) }
 
-spec fn are_in_order(heads: [Head], landmark: Landmark, keys: Order) -> Bool {
+spec fn are_in_order(heads: [Box<Head>], landmark: Landmark, keys: Order) -> Bool {
   (every head in heads {
     head.record.size < max_region_size
       and head.rank == rank.rank_of(landmark, keys.key_for(head.record))
@@ -115,7 +115,13 @@ spec fn Head.is_before(self, other: Head, keys: Order) -> Bool {
   @rank < other.rank or (@rank == other.rank and not runs.is_in_order(keys, other.record, @record))
 }
 
-proof fn still_in_order(now: [Head], was: [Head], at: Int, landmark: Landmark, keys: Order) {
+proof fn still_in_order(
+  now: [Box<Head>],
+  was: [Box<Head>],
+  at: Int,
+  landmark: Landmark,
+  keys: Order,
+) {
   require are_in_order(was, landmark, keys), 0 <= at <= was.size, now.size == was.size + 1
   require now == was[..at] + [now[at]] + was[at..], are_in_order([now[at]], landmark, keys)
   require at == 0 or now[at].is_before(was[at - 1], keys)
