@@ -58,15 +58,16 @@ pub unique type Sorter<S: Store> {
   claim @stage is :given_up(_)
     or every i, run in @runs.all { not run.is_stored or @runs.read_below - i <= @width }
 
-  // A merge keeps to the limits on writing and memory.
+  // A merge keeps to the limit on writing: that of the width, unless the runs' longest records
+  // wouldn't fit together, and never more than if every run had the longest of all.
+  claim if @stage is :merging(stats, Merge { plan: planned, .. }) {
+    planned.is_within_limit(plan.sure_width(@width, stats.capacity, planned.presorted_longests()))
+      and planned.is_within_limit(min(@width, max(2, stats.capacity / (@runs.longest + 16))))
+  }
+
+  // It holds records of at most the capacity in all, or two records.
   claim if @stage is :merging(stats, merger) {
-    merger.plan.is_within_limit(min(@width, max(2, stats.capacity / (@runs.longest + 16))))
-      and (every at_once in 2..=@width {
-        if plan.any_fit(at_once, stats.capacity, merger.plan.longests[..merger.plan.presorted()]) {
-          merger.plan.is_within_limit(at_once)
-        }
-      })
-      and merger.heads.size <= @width
+    merger.heads.size <= @width
       and (merger.heads.size <= 2 or merger.heads.sum(head => head.record.size) <= stats.capacity)
       and every head in merger.heads { head.record.size <= @runs.longest }
   }
@@ -81,7 +82,9 @@ pub unique type Sorter<S: Store> {
       } else {
         @output.records.is_empty()
       }
-    :merging(_, merger) => @is_closed and merger.is_valid(@runs, @output)
+    :merging(stats, merger) => @is_closed
+      and merger.is_valid(@runs, @output)
+      and (merger.plan.width, merger.plan.capacity) == (@width, stats.capacity)
     :given_up(_) => @is_closed
   }
 
@@ -238,7 +241,10 @@ fn Sorter.begin_merging(edit self) fails S.Failure {
   // Runs whose longest records can't all be held together are merged first, and with each other.
   // That leaves fewer such runs, so the later merges can be wider.
   if plan.is_crowded(@width, stats.capacity, @runs.longests()) { @runs.put_longest_first() }
-  @stage = :merging(stats, Merge.new(Plan.new(@width, stats.capacity, @runs.longests())))
+  longests = @runs.longests()
+  planned = Plan.new(@width, stats.capacity, longests)
+  proof plan.is_no_worse(planned, @width, stats.capacity, longests, @runs.longest)
+  @stage = :merging(stats, Merge.new(planned))
 }
 
 // Ends the sort, and discards its runs. Even if the store fails, the sort can't be taken up again,

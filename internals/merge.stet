@@ -79,8 +79,10 @@ pub fn Merge.finish<S: Store, E>(
 
 fn Merge.begin_next(edit self, stored: Runs, log: ProofOnly<RecordLog>) {
   proved require @is_valid(stored, log), @chore is :nothing, @opened == @end, @heads.is_empty()
+  proved require @end < stored.all.size
   claim @is_valid(stored, log) and identical(@plan, old @plan)
 
+  proof plan.merge_is_sound(@plan, @begun)
   @start = proof_only(@end)
   @end = @plan.ends[@begun]
   @begun += 1
@@ -101,6 +103,7 @@ fn Merge.open_next<S: Store>(
     stored.read_next(edit storage, @opened, none, @room()) else panic("every run has a record")
   @add_head(stored.order, Box.of(Head { run: @opened, rank: 0, record }))
   @opened += 1
+  proof if stored.stretched is none { heads_fit(@heads, @plan.longests, @start, @end) }
 }
 
 fn Merge.pass_on<S: Store, E>(
@@ -146,6 +149,7 @@ fn Merge.do_chore<S: Store>(
           var head = reused
           head.record = record
           @add_head(stored.order, head)
+          proof if stored.stretched is none { heads_fit(@heads, @plan.longests, @start, @end) }
         }
         none => @chore = :discard(run)
       }
@@ -170,7 +174,9 @@ fn Merge.add_head(edit self, keys: Order, take new: Box<Head>) {
     (old @heads).has(head) or (head.run == (old new).run and head.record == (old new).record)
   }
 
-  claim @heads.size == old @heads.size + 1
+  claim @heads.size == old @heads.size + 1 and @held == old @held + (old new).record.size
+  claim @heads.sum(head => head.record.size)
+    == (old @heads).sum(head => head.record.size) + (old new).record.size
   claim every other: Int {
     @heads_of(other) == (old self).heads_of(other) + Int(other == (old new).run)
   }

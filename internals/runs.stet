@@ -39,7 +39,7 @@ pub type Runs {
   claim every run in @all {
     run.number < @all.size and @all.count(other => other.number == run.number) == 1
   }
-  claim @longest < max_region_size
+  claim @longest < max_region_size and every run in @all { run.longest <= @longest }
   claim @longest == 0 or any record in @written { record.size == @longest }
   claim @written_records == @written.size and @written_bytes == @written.sum(record => record.size)
   claim if @is_only_written {
@@ -52,10 +52,11 @@ pub spec fn Runs.times_unread(self, record: [u8]) -> Int {
   @all.sum(run => run.unread.count(other => other == record))
 }
 
-// It has the same keys, and any run that's stored still is.
+// It has the same keys, its runs have the same numbers, and any that's stored still is.
 pub spec fn Runs.follows(self, earlier: Runs) -> Bool {
   identical(@order, earlier.order) and @all.size >= earlier.all.size and every i, run in @all {
     run.is_stored == (i >= earlier.all.size or earlier.all[i].is_stored)
+      and run.number == if i < earlier.all.size { earlier.all[i].number } else { i }
   }
 }
 
@@ -70,6 +71,7 @@ pub fn Runs.longests(self) -> List<Size> { @all.map(run => run.longest) }
 pub fn Runs.put_longest_first(edit self) {
   proved require @is_only_written
   claim identical(self, Runs { ..old self, all: @all }) and is_permutation(@all, old @all)
+  claim every other: List<u8> { @times_unread(other) == (old self).times_unread(other) }
 
   @all.sort_by_int(run => -run.longest)
 }
@@ -82,10 +84,12 @@ pub fn Runs.add<S: Store>(edit self, edit storage: S, run: Int, record: [u8]) fa
   claim if succeeds {
     @all.size == max(old @all.size, run + 1)
       and @longest == max(old @longest, record.size)
+      and @all[run].longest == max((old @all).get(run)?.longest else 0, record.size)
       and @written == old @written + [record]
   }
 
-  claim every i, was in old @all { i == run or @all[i].unread == was.unread }
+  claim @stretched == old @stretched
+  claim every i, was in old @all { i == run or identical(@all[i], was) }
   claim every other: List<u8> {
     @times_unread(other) == (old self).times_unread(other) + Int(succeeds and other == record)
   }
@@ -119,7 +123,7 @@ pub fn Runs.read_next<S: Store>(
   claim if fails { identical(@all, old @all) }
   claim @read_below <= max(old @read_below, run + 1)
   claim every i, was in old @all {
-    if was.unread.is_empty() { @all[i].unread.is_empty() }
+    @all[i].longest == was.longest and if was.unread.is_empty() { @all[i].unread.is_empty() }
   }
 
   // A run ends just where it should, and is in order.
@@ -187,8 +191,7 @@ pub fn Runs.discard<S: Store>(edit self, edit storage: S, run: Int) fails S.Fail
   claim identical(self, Runs { ..old self, all: @all, is_only_written: @is_only_written })
     and @all.size == old @all.size
   claim every i, was in old @all {
-    @all[i].unread == was.unread
-      and @all[i].is_stored == (was.is_stored and not (succeeds and i == run))
+    identical(@all[i], Run { ..was, is_stored: was.is_stored and not (succeeds and i == run) })
   }
 
   claim every other: List<u8> { @times_unread(other) == (old self).times_unread(other) }

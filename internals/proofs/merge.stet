@@ -5,6 +5,7 @@ part of merge
 pub spec fn Merge.is_valid(self, stored: Runs, log: RecordLog) -> Bool {
   @is_on_course(stored)
     and @tracks(stored)
+    and @is_within_capacity(stored)
     and are_in_order(@heads, @landmark, stored.order)
     and log.is_sorted(stored.order)
     and @can_extend(log, stored)
@@ -12,23 +13,63 @@ pub spec fn Merge.is_valid(self, stored: Runs, log: RecordLog) -> Bool {
 
 // The present merge is one of the plan's, and the runs are those that it has made so far.
 spec fn Merge.is_on_course(self, stored: Runs) -> Bool {
-  @start <= @opened <= @end <= stored.all.size
-    and @end - @start <= @plan.width
+  @start <= @opened <= @end <= stored.all.size <= @plan.longests.size
     and stored.read_below <= @end
     and @heads.size + Int(@chore is not :nothing) <= @opened - @start
+    and @plan.is_sound()
     and @begun <= @plan.ends.size
-    and @end == @plan.start_of(@begun)
-    and (@end == 0 or @start == @plan.start_of(@begun - 1))
+    and @end == plan.start_of(@plan.ends, @begun)
+    and plan.has_room(@plan.width, @plan.capacity, @plan.longests[@start..@end])
     and if @output is some(run) {
-      @end < run
-        and @begun < @plan.ends.size
+      0 < @begun < @plan.ends.size
         and run == @plan.presorted() + @begun - 1
+        and plan.is_merge(@plan.longests, @plan.writes, @start, @end, run)
         and (stored.all.size == run + 1
           or (stored.all.size == run and (@opened < @end or not @heads.is_empty())))
+    } else if @begun == 0 {
+      stored.all.size == @plan.presorted() and not @plan.ends.is_empty()
     } else {
-      stored.all.size == @plan.presorted() + max(@begun - 1, 0)
-        and (@end == 0 or @end == stored.all.size)
+      @end == @plan.longests.size
     }
+}
+
+// The plan has the lengths of the workspace's runs. Unless the store has lengthened a record, no
+// head or later run is longer than it allows for.
+spec fn Merge.is_within_capacity(self, stored: Runs) -> Bool {
+  @held == @heads.sum(head => head.record.size)
+    and (@heads.size <= 2 or @held <= @plan.capacity)
+    and (every i, run in stored.all {
+      if i < @plan.presorted() {
+        run.longest == @planned_longest(i)
+      } else {
+        stored.stretched is not none or run.longest <= @planned_longest(i)
+      }
+    })
+    and if stored.stretched is none {
+      every head in @heads { head.record.size <= @planned_longest(head.run) }
+    }
+}
+
+spec fn Merge.planned_longest(self, run: Int) -> Int { @plan.longests.get(run) else 0 }
+
+// Heads of different runs are no longer in all than those runs' longest records.
+proof fn heads_fit(heads: [Box<Head>], longests: [Size], start: Int, end: Int) {
+  require 0 <= start <= end <= longests.size
+  require every head in heads {
+    start <= head.run < end and head.record.size <= longests[head.run]
+  }
+
+  require every run in start..end { heads.count(head => head.run == run) <= 1 }
+  decreases end
+  claim heads.sum(head => head.record.size) <= longests[start..end].sum()
+
+  if start < end {
+    if heads.find_where(head => head.run == end - 1) is some(at) {
+      heads_fit(heads.without(at), longests, start, end - 1)
+    } else {
+      heads_fit(heads, longests, start, end - 1)
+    }
+  }
 }
 
 // A run that has been opened has one head or the chore, until all of it has been passed on and it's
