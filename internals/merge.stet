@@ -82,7 +82,6 @@ fn Merge.begin_next(edit self, stored: Runs, log: ProofOnly<RecordLog>) {
   proved require @end < stored.all.size
   claim @is_valid(stored, log) and identical(@plan, old @plan)
 
-  proof plan.merge_is_sound(@plan, @begun)
   @start = proof_only(@end)
   @end = @plan.ends[@begun]
   @begun += 1

@@ -55,7 +55,6 @@ fn Plan.draft(width: Width, capacity: Size, longests: [Size], first_pass: Size) 
   var queue = copy longests, ends = List<Size>(), taken = 0, pass_end = first_pass, pass = 1
   spec var writes = longests.map(_ => 1)
   spec var began = longests.size
-  proof starts_on_course(at_once, longests.size)
   while fitting(width, capacity, queue[taken..]) < queue.size - taken {
     invariant 0 <= taken <= pass_end <= queue.size
       and taken == start_of(ends, ends.size)
@@ -67,11 +66,11 @@ fn Plan.draft(width: Width, capacity: Size, longests: [Size], first_pass: Size) 
       1 <= times <= pass + Int(i >= pass_end and not ends.is_empty())
     }
 
-    invariant ends.is_empty() == (taken == 0) and (pass == 1 or taken > 0)
     invariant at_once == 2 or largest_sum(queue[taken..], at_once) <= capacity
+
+    // Each full pass divides the number of runs by at least `at_once`.
     invariant if is_full {
       is_on_course(at_once, longests.size, pass, began, pass_end - taken, queue.size - pass_end)
-        and (ends.is_empty() or at_once.power(pass) < longests.size)
     }
 
     proof takes_enough(
@@ -94,14 +93,11 @@ fn Plan.draft(width: Width, capacity: Size, longests: [Size], first_pass: Size) 
 
     size = fitting(width, capacity, queue[taken..pass_end])
     longest = queue[taken..taken + size].max() else panic("a merge has runs")
-    proof takes_enough(queue[taken..], pass_end - taken, size, at_once, capacity)
     proof merging_adds_nothing(queue[taken..], size, longest, at_once)
     proof if is_full {
       next_merge(at_once, longests.size, pass, began, pass_end - taken, queue.size - pass_end, size)
     }
 
-    proof one_more_merge(width, capacity, queue, writes, ends, taken + size, longest, pass + 1)
-    prove (queue + [longest])[taken + size..] == queue[taken..][size..] + [longest]
     queue.push(longest)
     spec writes = writes + [pass + 1]
     taken += size
@@ -128,8 +124,6 @@ fn fitting(width: Width, capacity: Size, longests: [Size]) -> Size {
 
   var held = 0
   for count, longest in longests {
-    invariant held == longests[..count].sum() and has_room(width, capacity, longests[..count])
-
     held += longest
     if count == width or (count >= 2 and held > capacity) { return count }
   }

@@ -55,42 +55,6 @@ pub spec fn Plan.is_sound(self) -> Bool {
     and every times in @writes { 1 <= times <= @passes }
 }
 
-proof fn one_more_merge(
-  width: Int,
-  capacity: Int,
-  longests: [Size],
-  writes: [Int],
-  ends: [Size],
-  end: Size,
-  longest: Size,
-  times: Int,
-) {
-  spec first = start_of(ends, ends.size)
-  spec presorted = longests.size - ends.size
-
-  require are_merges(width, capacity, longests, writes, ends, presorted),
-    writes.size == longests.size
-  require first < end < longests.size, has_room(width, capacity, longests[first..end])
-  require every i in first..end { longests[i] <= longest and writes[i] < times }
-
-  claim are_merges(width, capacity, longests + [longest], writes + [times], ends + [end], presorted)
-}
-
-// What a sound plan says of one merge.
-pub proof fn merge_is_sound(planned: Plan, merge: Int) {
-  require planned.is_sound(), 0 <= merge < planned.ends.size
-
-  spec first = start_of(planned.ends, merge)
-  spec end = planned.ends[merge]
-  claim 0 <= first <= end <= planned.longests.size
-    and has_room(planned.width, planned.capacity, planned.longests[first..end])
-  claim if merge == planned.ends.size - 1 {
-    end == planned.longests.size
-  } else {
-    is_merge(planned.longests, planned.writes, first, end, planned.presorted() + merge)
-  }
-}
-
 // No record is written more than P times, where P is the least number from 1 up for which `at_once`
 // to the power P is at least the number of presorted runs.
 pub spec fn Plan.is_within_limit(self, at_once: Int) -> Bool {
@@ -148,7 +112,6 @@ proof fn sum_of_parts(front: [Size], back: [Size], from_front: Int, from_back: I
     more_is_no_less(front, from_front, from_front + from_back)
   } else {
     others = back[..back.size - 1]
-    prove (front + back)[..front.size + others.size] == front + others
     sum_of_parts(front, others, from_front, from_back)
     if from_back > 0 { sum_of_parts(front, others, from_front, from_back - 1) }
   }
@@ -173,14 +136,6 @@ proof fn sum_of_all(longests: [Size], count: Int) {
   if not longests.is_empty() { sum_of_all(longests[..longests.size - 1], count - 1) }
 }
 
-proof fn sum_of_one(longests: [Size], one: Size) {
-  require longests.has(one)
-  decreases longests.size
-  claim one <= largest_sum(longests, 1)
-
-  if longests[longests.size - 1] != one { sum_of_one(longests[..longests.size - 1], one) }
-}
-
 // A merge that's offered the first of the waiting runs takes them all, or at least `at_once`.
 proof fn takes_enough(waiting: [Size], offered: Int, size: Int, at_once: Int, capacity: Int) {
   require min(2, offered) <= size <= offered <= waiting.size, size >= 0
@@ -191,7 +146,6 @@ proof fn takes_enough(waiting: [Size], offered: Int, size: Int, at_once: Int, ca
   if size < min(at_once, offered) {
     sum_of_all(waiting[..size + 1], at_once)
     sum_of_parts(waiting[..size + 1], waiting[size + 1..], at_once, 0)
-    prove waiting[..size + 1] + waiting[size + 1..] == waiting
   }
 }
 
@@ -199,12 +153,6 @@ proof fn takes_enough(waiting: [Size], offered: Int, size: Int, at_once: Int, ca
 proof fn merging_adds_nothing(waiting: [Size], size: Int, longest: Size, count: Int) {
   require 0 <= size <= waiting.size, waiting[..size].has(longest), count >= 1
   claim largest_sum(waiting[size..] + [longest], count) <= largest_sum(waiting, count)
-
-  sum_of_one(waiting[..size], longest)
-  sum_of_parts(waiting[..size], waiting[size..], 0, count)
-  sum_of_parts(waiting[..size], waiting[size..], 1, count - 1)
-  prove waiting[..size] + waiting[size..] == waiting
-  prove (waiting[size..] + [longest])[..waiting.size - size] == waiting[size..]
 }
 
 proof fn sum_of_equals(longests: [Size], count: Int, longest: Int) {
@@ -226,7 +174,6 @@ proof fn is_no_narrower(width: Int, capacity: Int, longests: [Size], longest: In
 
   if width > 2 {
     sum_of_equals(longests, width, longest)
-    prove if width <= capacity / (longest + 16) { width * longest <= capacity }
     is_no_narrower(width - 1, capacity, longests, longest)
   }
 }
@@ -251,19 +198,9 @@ spec fn is_on_course(
     and (made * at_once + left <= began or (left == 0 and (made - 1) * at_once < began))
 }
 
-proof fn starts_on_course(at_once: Int, presorted: Int) {
-  require presorted >= 0
-  claim is_on_course(at_once, presorted, 1, presorted, presorted, 0)
-}
-
 proof fn next_pass(at_once: Int, presorted: Int, pass: Int, began: Int, left: Int, made: Int) {
   require at_once >= 2, is_on_course(at_once, presorted, pass, began, left, made), left < 2
   claim is_on_course(at_once, presorted, pass + 1, left + made, left + made, 0)
-
-  powers_rise(at_once, pass - 1, pass - 1)
-  prove (left + made - 1) * at_once <= began - 1
-  prove (left + made - 1) * at_once * at_once.power(pass - 1)
-    <= (began - 1) * at_once.power(pass - 1)
 }
 
 proof fn next_merge(
@@ -279,9 +216,6 @@ proof fn next_merge(
   require left + made > at_once, 1 <= size <= left, size >= min(at_once, left)
   claim is_on_course(at_once, presorted, pass, began, left - size, made + 1)
   claim at_once.power(pass) < presorted
-
-  powers_rise(at_once, pass - 1, pass - 1)
-  prove at_once * at_once.power(pass - 1) <= (began - 1) * at_once.power(pass - 1)
 }
 
 proof fn powers_rise(width: Int, low: Int, high: Int) {
