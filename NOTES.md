@@ -27,8 +27,7 @@ A sorter:
    many failed calls were retried. Nothing is ever emitted out of order, whatever the store does.
 8. Unless the caller gives up, no run is discarded until all its records have been emitted or stored
    in another. Finishing or giving up, once it succeeds, leaves no run stored.
-9. No more runs are read at once than the width. A merge is only kept below the width by rule 11,
-   when the longest records of its runs, one from each, would add up to more than the capacity.
+9. No more runs are read at once than the width.
 10. If a workspace would have emitted nothing before its drain, the store is never called. Otherwise
     no record is written more than P times, the least number from 1 up for which W to the power P is
     at least the workspace's number of runs. W is the width, unless the longest records of some runs,
@@ -59,11 +58,14 @@ A sorter:
 - Runs are numbered from 0 with no gaps, and each is complete before the next begins.
 - A newcomer whose key equals the last one emitted joins the current run.
 - A workspace can be used again after a drain, and carries on with the same run where it can.
+- A merge takes as many runs as the width, unless fewer are needed, or their longest records, one
+  from each, would add up to more than the capacity. If any runs' could, those with the longest are
+  merged first. That plan is a good one, but isn't always the best that memory allows.
 - A sorter's merged runs take the numbers after its workspace's, and a `DamagedRun` may name one.
 - A run is also damaged if it reads back a record that's longer than any that was stored.
 - Runs carry no checksum, so a store that changes a record and keeps its run's order and size isn't
-  caught. The exception is when records that it has lengthened would break rule 11. Then the finish
-  fails, and names the first run that read back a record longer than any that was written to it.
+  caught. But if records that it has lengthened would break rule 11, the finish fails, and names the
+  first run that read back a record longer than any that was written to it.
 - Finishing again after a success emits nothing. After giving up, a push or a finish fails with
   `Closed`, even if the store failed to discard a run. Giving up again discards the rest.
 - The folder store doesn't create its folder. Its files are private to the user, and are named

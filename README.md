@@ -66,7 +66,7 @@ fn main() {
 
 | Call | What it does |
 |-|-|
-| `Sorter.new(capacity, store, width)` | Makes a sorter that reads at most `width` runs at once. That's at least 2, and 64 if you leave it out. |
+| `Sorter.new(capacity, store, width)` | Makes a sorter that merges `width` runs at once, [memory allowing](#how-many-runs-are-merged-at-once). That's at least 2, and 64 if you leave it out. |
 | `Sorter.by_key(capacity, key_of, store, width)` | The same, with a key as for a workspace. |
 | `push(record)` | Copies a record in. Fails with `TooLarge` if it's longer than `max_record_size()`, and with `Closed` once you've begun to finish or given up. |
 | `finish(emit)` | Calls `emit(record)` for each record in order, and leaves no run stored. Fails with `DamagedRun { run }` if one reads back out of order, or with the wrong number of records or bytes. |
@@ -76,6 +76,9 @@ fn main() {
 
 If the store or `emit` fails, its failure is passed on, and you can make the same call again with
 nothing lost or repeated. If all the records fit in the workspace, the store is never called.
+
+Runs carry no checksum, so a store that changes a record and keeps its run's order and size isn't
+caught, unless it makes records too long: longer than any that was stored, or than a merge can hold.
 
 The folder store takes records of any bytes, and can share its folder with other files and other
 sorters. To use it, add `may use Random, files` below the package's entry in your package.stet. A
@@ -87,6 +90,25 @@ The demo sorts its input with `--sort`, and also takes `--width N` and `--temp F
 ```sh
 seq 100000 | shuf | tmp/presort --sort --capacity 65536 > tmp/sorted.txt
 ```
+
+It removes its files when it ends or fails, but leaves them behind when a signal stops it.
+
+### How many runs are merged at once
+As many as the width, even with a giant among the records. So if the workspace makes no more runs
+than the width, each record is written to the store once. With more, none is written more than P
+times, the least number for which the width to the power P is at least the number of runs.
+
+The exception is for memory. A merge holds a record from each of its runs, and never more than the
+capacity in all, or two records if that's more. So it takes fewer runs if their longest records, one
+from each, would add up to more than the capacity. P is then counted with W in place of the width,
+where W is the most runs whose longest records always fit together, and at least 2. That's never
+less than the capacity divided by (the longest record's length + 16).
+
+| Capacity | Runs, with a width of 64 | Merged at once |
+|-|-|-|
+| 16 MiB | 30 with records of up to 32 KiB, and one or two records of 6 MB | All 30 |
+| 16 MiB | The same, with a record of 6 MB in three of them | Two of those three, and then all that's left |
+| 1 MiB | 435 with records of up to 32 KiB | About 32 |
 
 ## How it works
 - A record takes its own length plus 8 bytes for its header and index entry, rounded up to a
@@ -102,11 +124,13 @@ seq 100000 | shuf | tmp/presort --sort --capacity 65536 > tmp/sorted.txt
 - Outside the region there are about 4 KiB of fixed state, mostly the roots of the index of holes,
   and a copy of the last key that was emitted. Sorting a batch briefly takes scratch space for its
   1,023 numbers at most.
-- A sorter frees the region before it merges. It then holds one record from each of W runs, and the
-  one that it last passed on. W is the capacity divided by (the longest record's length + 16), but
-  at least 2 and at most the width. The folder store adds 64 KiB for each run that's in use.
-- If there are more than W runs, the first pass merges just enough to leave a power of W. The last
-  pass goes straight to `emit`.
+- A sorter frees the region before it merges. It then holds one record from each run that it reads,
+  and the one that it last passed on. The folder store adds 64 KiB for each run that's in use.
+- The merges are planned beforehand, from the length of each run's longest record. If one merge can't
+  take all the runs, the first pass merges just enough for the rest to need no more passes than if it
+  had merged them all. The last pass goes straight to `emit`.
+- If the runs' longest records could crowd a merge, the runs with the longest go first, so that they
+  are merged with each other and leave room in later merges.
 
 ## Measurements
 All of these are on one core of a shared machine, where a time can vary by a factor of two.
@@ -151,7 +175,8 @@ regions slower, up to about 1.5 µs a record at 2 GiB.
 
 The demo's `--sort` takes 2 to 3 seconds on two million lines like the first load's, or 765 MB, with
 its files in the system's cache. Its peak memory is 3.2 MiB with a capacity of 1 MiB, and 65 MiB with
-64 MiB.
+64 MiB. With a line of 6 MB among them and a capacity of 16 MiB, it writes each line once, takes no
+longer, and peaks at 29 MiB.
 
 ## What's proved, and what isn't
 ### The workspace
@@ -199,9 +224,13 @@ These are proved on the same terms, with a store that may fail at any call and r
 - Unless you give up, a run is only discarded once as many records as were written to it have been
   read back and passed on. After a merge or a `give_up` that succeeds, no run is left.
 - No more runs are being read at once than the width.
-- A merge has at most W records waiting, and none is longer than the longest that was stored.
+- The records that wait in a merge add up to at most the capacity, or are at most two, and none is
+  longer than the longest that was stored. Once the store has read back a record longer than any in
+  its run, that sum is checked on every read.
 - The merges are planned so that no record is written more than P times, the least number from 1 up
-  for which W to the power P is at least the number of runs that the workspace stored.
+  for which W to the power P is at least the number of runs that the workspace stored. W is the
+  width, if that many runs' longest records always fit in the capacity, and otherwise as
+  [above](#how-many-runs-are-merged-at-once).
 - No push is accepted once finishing has begun.
 
 Only tested:
@@ -210,6 +239,7 @@ Only tested:
 - A finish reaches the store and `emit` only through the functions that the claims follow.
 - The refusal of a long record, the statistics, and the number of times that a store really sees
   each record.
+- The first pass is no longer than it needs to be, and runs that crowd a merge are merged first.
 - All of the folder store, on a simulated disk that fills up and fails.
 - The demo's output, its peak memory and the removal of its files (test/sort.sh), and that only the
   folder store needs a grant (test/no_files.sh).
