@@ -94,7 +94,7 @@ pub fn Runs.add<S: Store>(edit self, edit storage: S, run: Int, record: [u8]) fa
     @times_unread(other) == (old self).times_unread(other) + Int(succeeds and other == record)
   }
 
-  storage.add(if run == @all.size { run } else { @all[run].number }, record)
+  storage.add(@all.get(run)?.number else run, record)
   if run == @all.size { @all.push(Run { number: run }) }
   edit newest = @all[run]
   newest.unread_records += 1
