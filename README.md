@@ -193,9 +193,9 @@ a panic or a call that never ends.
   its index entry. The heap and the leftovers that records have absorbed don't count as free.
 - A record longer than `max_record_size()` is refused with nothing emitted, and changes only the
   statistics. No other push fails unless `emit` does.
-- That limit is the longest record that the empty workspace has room for, and is at least the
-  capacity less 6 × √capacity + 11 bytes. A push changes neither the limit nor the size of the region,
-  and every held record is inside the region.
+- That limit is the longest record that the empty workspace has room for, and is within
+  6 × √capacity + 11 bytes of the capacity. A push changes neither the limit nor the size of the
+  region, and every held record is inside the region.
 - If `emit` fails, the call stops and passes the failure on. That record is still held, and the
   newcomer hasn't been accepted.
 - `stats.accepted` and `stats.emitted` are the true counts.
@@ -205,11 +205,13 @@ Only tested, against plain models and through the built demo and benchmarks:
 - Calls end without a panic, up to the longest record in a region of 2 GiB. Indexes and sums that
   aren't proved safe are checked at run time.
 - `space()` and the other statistics agree with the region.
-- When the records are slid together, and so that at most two bytes move for each that's taken up.
+- Records are only slid together when that's worth it, so at most two bytes move for each byte of
+  space that's taken up.
 - Occupancy, copying and the length of runs. test/occupancy.sh allows half a byte moved for each
   accepted on bench/main.stet's streams, and test/load.sh allows one on bench/load.stet's.
 - Nothing is emitted while the held records and the newcomer would leave a third of the room spare.
-- Long records don't slow down short ones whose keys start differently (test/long_records.stet).
+- Long records don't slow down short ones whose keys start differently. test/long_records.stet only
+  tries long records that sort last, and REVIEWS.md has a case where others do, by minutes.
 - A retry after a failed `emit` gives the same output as if there had been no failure.
 - When no two keys are equal, every emit, every compaction and the use of space are exactly those of
   a plain workspace that searches all its records and holes (tests/plain.tests).
@@ -218,29 +220,32 @@ Only tested, against plain models and through the built demo and benchmarks:
 These are proved on the same terms, with a store that may fail at any call and read back anything.
 - Nothing is ever emitted out of order.
 - After a finish that succeeds, every accepted record has come out exactly once, unchanged, however
-  many calls failed. If the store was used, that has two conditions: the store was given just what
-  the workspace emitted, which is only tested, and it didn't change a record in a way that passes
-  the checks on a run's order and size.
+  many calls failed. If the store was used, that assumes two things. The sorter gave it just what the
+  workspace emitted, which is only tested. And it read back no changed record that the checks on a
+  run's order and size missed.
 - Unless you give up, a run is only discarded once as many records as were written to it have been
-  read back and passed on. After a merge or a `give_up` that succeeds, no run is left.
+  read back and passed on.
+- After a `give_up` that succeeds, or a finish that succeeds in merging, the store has discarded
+  every run that it accepted a record for. That doesn't cover what a failed call leaves in a store.
 - No more runs are being read at once than the width.
-- The records that wait in a merge add up to at most the capacity, or are at most two, and none is
-  longer than the longest that was stored. Once the store has read back a record longer than any in
-  its run, that sum is checked on every read.
-- The merges are planned so that no record is written more than P times, the least number from 1 up
-  for which W to the power P is at least the number of runs that the workspace stored. W is the
-  width, if that many runs' longest records always fit in the capacity, and otherwise as
-  [above](#how-many-runs-are-merged-at-once).
+- The records that wait in a merge add up to at most the capacity, or there are at most two. None is
+  longer than the longest that was stored. If the store reads back a record longer than any in its
+  run, that sum is checked on every read from then on.
+- The merges are planned so that no record is written more than the P times given
+  [above](#how-many-runs-are-merged-at-once). P comes from the width only where memory allows.
 - No push is accepted once finishing has begun.
 
 Only tested:
 - A finish ends, and succeeds if the store and `emit` do. A damaged run fails it, and every retry.
 - The store is given each record that the workspace emits, and is never called if they all fit.
 - A finish reaches the store and `emit` only through the functions that the claims follow.
-- The refusal of a long record, the statistics, and the number of times that a store really sees
-  each record.
+- Until finishing begins, a push refuses a record that's too long, and accepts any other unless the
+  store fails.
+- The capacity that a merge keeps to is the one that you gave. The proofs take it from the statistics.
+- The statistics, and the number of times that a store really sees each record.
 - The first pass is no longer than it needs to be, and runs that crowd a merge are merged first.
-- All of the folder store, on a simulated disk that fills up and fails.
+- All of the folder store, on a simulated disk that fills up and fails. REVIEWS.md has a case where
+  it leaves a file behind.
 - The demo's output, its peak memory and the removal of its files (test/sort.sh), and that only the
   folder store needs a grant (test/no_files.sh).
 - The longest records in a region of 2 GiB, by slow/largest_sort.stet, which is run by hand.
