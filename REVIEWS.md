@@ -70,3 +70,72 @@ same size gave wrong lines and exit code 0, and a signal left the demo's files b
   sort. Each failed with the run's name, printed nothing out of order, and left no file.
 - The demo piped into itself, with both sharing a folder through a link. Input that's a folder,
   closed, partly read, or a file in /proc.
+
+## 2027-01-08, a second review, of 6cba9dd
+This looked where the first didn't, and found two more bugs: a panic that loses a whole sort, and
+wide merges that have become slower. The code hasn't changed, so the first review's two are open too.
+
+### Bugs
+**1. After a push fails on a full disk, pushing a different record makes the sorter panic.** This goes
+in folder_store.tests:
+
+```stet
+test "a push may follow a different one that failed" {
+  var sorter = Sorter.new(200_000, new_store())
+  sorter.push(List.filled(120_000, u8('n')))
+  sorter.push(List.filled(120_000, u8('a')))
+  Fs.free_bytes = 0
+  expect sorter.push(List.filled(120_000, u8('b'))) fails io.Error { reason: :full, .. }
+  Fs.free_bytes = 1_000_000
+  sorter.push("z")
+  expect finished(edit sorter).size == 3
+}
+```
+
+- Right: the `a`s, the `n`s and `z` come out. All three were accepted, so rule 7 of NOTES.md covers
+  them, and by rule 13 the call that failed has done nothing. README.md says that a failed push can be
+  made again, and not that it must be. A caller may well skip that record, or put it off.
+- Seen: `z` is accepted, and the finish panics at folder_store.stet:43, with "a run is complete before
+  it's read". Nothing is emitted. If the `b`s are pushed again before `z`, all is well.
+- It happens on a real disk too, with 150,000 `a`s and a built caller under `prlimit --fsize=130000`.
+  That exits with 101 before its `catch` can give up, so run 0's file stays.
+- The records needn't be long. A capacity of 96, with `m` and then 24 bytes of each letter, panics in
+  the same way if the disk has no room to create run 1's file.
+
+**2. A wide merge of short lines with many ties takes 2.5 times as long as before the last ticket.**
+
+```sh
+shuf -r -i 10-99 -n 20000000 > lines
+time tmp/presort --sort --capacity 16384 --width 10000 < lines > sorted
+```
+
+- Right: at most 11.5 s, which is what 283f1a4 takes. There's no giant, and the ticket says that such
+  sorts must not get slower.
+- Seen: the right output, after 28 s, and 30 s on a second try. It makes 10,133 runs. A width of 2,000
+  takes 11 s, and the default 9 s, so this only hurts those who ask for many thousands.
+- With 100 million such lines and a capacity of 65536, a width of 100,000 takes 239 s, where the
+  default takes 37 s. That one is no worse than before the ticket (280 s).
+
+### For the owner to decide
+- **With long records of many sizes, a merge takes about 40% more memory than rule 11 suggests.** A
+  caller with one buffer pushed 600 records of 100 KB to 30 MB, spread evenly on a log scale, with a
+  capacity of 64 MiB. Its peak grew by 94 MiB while pushing, and by 131 MiB once it had finished, where
+  the rule allows about 95. With 3,000 of 65 KB to 2 MB and 16 MiB it was 25 MiB, and not 19. That's
+  the process's resident memory, and not what the merge holds. It matters under a hard limit.
+- **README.md's way of cleaning up doesn't work in a task that's canceled or past its deadline.** Its
+  example calls `give_up()` in a `catch`. Inside `tasks.within`, that failed with "it was stopped" and
+  left 105 files, until it was called again outside. The demo uses `as_cleanup`, which README.md
+  doesn't mention.
+
+### What else was tried, and was right
+- 4,000 generated sorts on a store in memory, skipping each push that failed, with keys that are the
+  whole record, its end, empty, or not part of it. The statistics agreed with the store.
+- Bursts of failing calls on the simulated disk, with each call retried. On a real disk, sorts that
+  a deadline cut off up to 140 times, and that were taken up again each time.
+- The demo with input or output that stalls for 130 s, pipes that don't block, a full or closed output,
+  and its output sent to its own input file. Limits of 4 to 10 open files, and one on a file's size.
+  A `--temp` that's missing, a file, or not UTF-8. Each sorted, or failed with a message, and left no
+  file.
+- Times for 20 million lines with few distinct values, mostly blank, in a sawtooth, falling, or from two
+  interleaved sources, and for 100 million of four kinds in 1 GiB. None took over 0.5 µs a line.
+- Eleven other sorts without a giant, timed against 283f1a4. None was slower beyond the noise.
