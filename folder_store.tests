@@ -136,3 +136,16 @@ test "a file that was cut, lengthened or given a wrong length fails the finish" 
   sorter.give_up()
   expect is_as_found()
 }
+
+fn letters(letter: u8) -> List<u8> { List.filled(120_000, letter) }
+
+test "a push that failed on a full disk can be skipped" {
+  var sorter = Sorter.new(200_000, new_store())
+  for letter in "na".bytes { sorter.push(letters(letter)) }
+  Fs.free_bytes = 0
+  expect sorter.push(letters('b')) fails io.Error { reason: :full, .. }
+  Fs.free_bytes = 1_000_000
+  sorter.push("z")
+  expect finished(edit sorter) == [letters('a'), letters('n'), copy "z".bytes]
+  expect is_as_found()
+}
