@@ -149,3 +149,65 @@ test "a push that failed on a full disk can be skipped" {
   expect finished(edit sorter) == [letters('a'), letters('n'), copy "z".bytes]
   expect is_as_found()
 }
+
+fn retried(call: fn() fails io.Error | DamagedRun | sorter.Closed) {
+  loop {
+    call() catch io.Error { continue }
+    return
+  }
+}
+
+// Finishes or gives up, as often as it takes.
+fn expect_to_end(edit sorter: Sorter<FolderStore>, accepted: [List<u8>], gives_up: Bool) {
+  var emitted = List<List<u8>>()
+  if gives_up {
+    retried(() => sorter.give_up())
+  } else {
+    retried(() => sorter.finish(record => emitted.push(record)))
+    expect emitted == accepted.sorted()
+  }
+}
+
+// Lets some calls to the disk work, and then fails the next few.
+fn outage(working: Int, failing: Int) -> List<Int> { [working] + List.filled(failing - 1, 0) }
+
+test "wherever an outage begins, a sort that skips its failed pushes has all the rest" {
+  set_time_limit(120s)
+  (capacity, records) =
+    each((200_000, "nab".bytes.map(letters) + [copy "z".bytes]), (three_records, countdown()))
+  (failing, gives_up) = (each(1..=4), each(false, true))
+  var working = 0
+  loop {
+    var sorter = Sorter.new(capacity, new_store()), accepted = List<List<u8>>()
+    Fs.failing_calls = outage(working, failing)
+    for record in records {
+      sorter.push(record) catch io.Error { continue }
+      accepted.push(record)
+    }
+
+    expect_to_end(edit sorter, accepted, gives_up)
+    if Fs.failing_calls.size == failing { break }  // The sort ended before the outage began.
+    working += 1
+  }
+}
+
+// Some records fill the workspace or the store's buffer, and others fit in what those leave.
+test "whatever fails, and whatever is pushed next, the accepted records come out" (seed: u64) {
+  var rng = random.new(seed), accepted = List<List<u8>>()
+  (capacity, sizes) = each((three_records, [1, 1, 24]), (100_000, [1, 40_000, 70_000]))
+  var sorter = Sorter.new(capacity, new_store(), rng.between(2, 4))
+  for _ in 0..rng.below(25) {
+    record = List.filled(sizes[rng.below(3)], u8(rng.below(8)))
+    Fs.failing_calls = if rng.chance(0.4) { outage(rng.below(10), rng.between(1, 4)) } else { [] }
+    Fs.free_bytes = if rng.chance(0.2) { rng.below(capacity) } else { 1 << 30 }
+    for _ in 0..rng.between(1, 2) {
+      sorter.push(record) catch io.Error { continue }
+      accepted.push(record)
+      break
+    }
+  }
+
+  Fs.free_bytes = 1 << 30
+  Fs.failing_calls = [1, 2, 3].flat_map(_ => outage(rng.below(30), rng.between(1, 4)))
+  expect_to_end(edit sorter, accepted, gives_up: rng.chance(0.2))
+}
