@@ -23,8 +23,9 @@ A workspace:
 
 A sorter:
 
-7. A finished sort has emitted every accepted record exactly once, unchanged and in order, however
-   many failed calls were retried. Nothing is ever emitted out of order, whatever the store does.
+7. A finished sort has emitted every accepted record exactly once, unchanged and in order, whichever
+   calls failed, and whether or not a failed push was made again. Nothing is ever emitted out of
+   order, whatever the store does.
 8. Unless the caller gives up, no run is discarded until all its records have been emitted or stored
    in another. Finishing or giving up, once it succeeds, leaves no run stored.
 9. No more runs are read at once than the width.

@@ -75,7 +75,9 @@ fn main() {
 | `store` | The store, in case it has to be mended before a retry. |
 
 If the store or `emit` fails, its failure is passed on, and you can make the same call again with
-nothing lost or repeated. If all the records fit in the workspace, the store is never called.
+nothing lost or repeated. A push that fails hasn't accepted its record. After one, you may make it
+again, push any other record, finish or give up. If all the records fit in the workspace, the store
+is never called.
 
 Runs carry no checksum, so a store that changes a record and keeps its run's order and size isn't
 caught, unless it makes records too long: longer than any that was stored, or than a merge can hold.

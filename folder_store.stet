@@ -39,9 +39,9 @@ pub fn FolderStore.new(take folder: Writable) -> FolderStore { FolderStore { fol
 pub FolderStore is Store {
   fn add(edit self, run: Int, record: [u8]) fails io.Error uses Random, files {
     is_first = not @files.has(run)
-    if is_first { @begin(run) }
-    edit writer = @writer else panic("a run is complete before it's read")
-    writer.add(run, record) catch e {
+    if @writer?.run != run { @open_writer(run) }
+    edit writer = @writer else panic("the run's writer is open")
+    writer.add(record) catch e {
       // If this fails too, a retry uses the empty file.
       if is_first {
         as_cleanup(() => @discard(run)) catch _ {}
@@ -66,12 +66,20 @@ pub FolderStore is Store {
   }
 }
 
-fn FolderStore.begin(edit self, run: Int) {
+// A run's file may have been closed for a next run that then failed to begin, so it's opened again.
+fn FolderStore.open_writer(edit self, run: Int) {
   @close_writer()
-  var entry = RunFile { run, tag: Random.below(1 << 48) }
-  var writer = Writer { run, file: create(edit @folder, edit entry) }
+  var writer = if @files.get(run) is some(entry) {
+    file = @folder.open(entry.name(), :write, none)
+    Writer { run, size: file.size(), file }
+  } else {
+    var entry = RunFile { run, tag: Random.below(1 << 48) }
+    file = create(edit @folder, edit entry)
+    @files[run] = entry
+    Writer { run, file }
+  }
+
   writer.buffer.reserve_exact(buffer_size)
-  @files[run] = entry
   @writer = writer
 }
 
@@ -95,9 +103,7 @@ fn FolderStore.close_writer(edit self) {
 }
 
 // Whatever can fail comes before the record is counted.
-fn Writer.add(edit self, run: Int, record: [u8]) {
-  require run == @run
-
+fn Writer.add(edit self, record: [u8]) {
   needed = length_size + record.size
   if @buffer.size + needed > buffer_size { @flush() }
   if needed <= buffer_size {

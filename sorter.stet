@@ -2,7 +2,7 @@
 // runs, which go to a store, and are merged when the input ends.
 //
 // Push each record, and then finish. If the store or `emit` fails, the failure is passed on, and
-// the same call can be made again with nothing lost or repeated.
+// the same call can be made again with nothing lost or repeated. A failed push can also be skipped.
 
 pub module
 

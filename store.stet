@@ -7,7 +7,8 @@ pub module
 // and before it's read. A run is read once, in order, though several are read side by side, while
 // another is being added to.
 //
-// A call that fails must have done nothing, since the sorter will make it again.
+// A call that fails must have done nothing. The sorter may make it again, or go on as if it had
+// never been made. So if a run's first `add` fails, the run before it may still get more records.
 pub trait Store: Owned {
   type Failure
 
