@@ -211,3 +211,13 @@ test "whatever fails, and whatever is pushed next, the accepted records come out
   Fs.failing_calls = [1, 2, 3].flat_map(_ => outage(rng.below(30), rng.between(1, 4)))
   expect_to_end(edit sorter, accepted, gives_up: rng.chance(0.2))
 }
+
+test "a short outage during a push leaves no file" {
+  var sorter = Sorter.new(100_000, new_store(), 2)
+  twos = List.filled(70_000, u8(2))
+  sorter.push(twos)
+  Fs.failing_calls = outage(3, 3)
+  expect sorter.push(List.filled(70_000, u8(1))) fails io.Error { .. }
+  if each(true, false) { sorter.give_up() } else { expect finished(edit sorter) == [twos] }
+  expect is_as_found()
+}
