@@ -171,7 +171,7 @@ fn expect_to_end(edit sorter: Sorter<FolderStore>, accepted: [List<u8>], gives_u
 // Lets some calls to the disk work, and then fails the next few.
 fn outage(working: Int, failing: Int) -> List<Int> { [working] + List.filled(failing - 1, 0) }
 
-test "wherever an outage begins, a sort that skips its failed pushes has all the rest" {
+test "wherever an outage begins, skipping the failed pushes loses no other, and leaves no file" {
   set_time_limit(120s)
   (capacity, records) =
     each((200_000, "nab".bytes.map(letters) + [copy "z".bytes]), (three_records, countdown()))
@@ -186,13 +186,16 @@ test "wherever an outage begins, a sort that skips its failed pushes has all the
     }
 
     expect_to_end(edit sorter, accepted, gives_up)
-    if Fs.failing_calls.size == failing { break }  // The sort ended before the outage began.
+    did_outage_begin = Fs.failing_calls.size < failing
+    Fs.failing_calls = []
+    expect is_as_found()
+    if not did_outage_begin { break }
     working += 1
   }
 }
 
 // Some records fill the workspace or the store's buffer, and others fit in what those leave.
-test "whatever fails, and whatever is pushed next, the accepted records come out" (seed: u64) {
+test "whatever fails and whatever follows, no record is lost and no file is left" (seed: u64) {
   var rng = random.new(seed), accepted = List<List<u8>>()
   (capacity, sizes) = each((three_records, [1, 1, 24]), (100_000, [1, 40_000, 70_000]))
   var sorter = Sorter.new(capacity, new_store(), rng.between(2, 4))
@@ -210,6 +213,8 @@ test "whatever fails, and whatever is pushed next, the accepted records come out
   Fs.free_bytes = 1 << 30
   Fs.failing_calls = [1, 2, 3].flat_map(_ => outage(rng.below(30), rng.between(1, 4)))
   expect_to_end(edit sorter, accepted, gives_up: rng.chance(0.2))
+  Fs.failing_calls = []
+  expect is_as_found()
 }
 
 test "a short outage during a push leaves no file" {
