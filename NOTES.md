@@ -27,7 +27,8 @@ A sorter:
    calls failed, and whether or not a failed push was made again. Nothing is ever emitted out of
    order, whatever the store does.
 8. Unless the caller gives up, no run is discarded until all its records have been emitted or stored
-   in another. Finishing or giving up, once it succeeds, leaves no run stored.
+   in another. Finishing or giving up, once it succeeds, leaves no run stored and none of the sort's
+   files, whatever failed before. If one can't be removed, the call fails, and can be made again.
 9. No more runs are read at once than the width.
 10. If a workspace would have emitted nothing before its drain, the store is never called. Otherwise
     no record is written more than P times, the least number from 1 up for which W to the power P is
@@ -41,7 +42,8 @@ A sorter:
 12. A run that reads back out of order, or with more or fewer records or bytes than were written,
     fails the finish with an error that names it, and so does every retry.
 13. The folder store touches no file but its own, and a call of it that fails has done nothing, even
-    on a full disk. A program that doesn't use it needs no access to files.
+    on a full disk, apart from what it couldn't undo and leaves for rule 8. A program that doesn't
+    use it needs no access to files.
 
 ## Other rules
 - A newcomer fits if one hole is large enough for it and its index entry. Free bytes that are
@@ -69,6 +71,8 @@ A sorter:
   first run that read back a record longer than any that was written to it.
 - Finishing again after a success emits nothing. After giving up, a push or a finish fails with
   `Closed`, even if the store failed to discard a run. Giving up again discards the rest.
+- What a failed push left in the store is discarded last, so a finish that fails over it has already
+  emitted every record.
 - The folder store doesn't create its folder. Its files are private to the user, and are named
   `run-`, the run's number, a dash and a random tag.
 - With `--sort` the demo prints no statistics, and exits quietly with 141 if its output is closed.

@@ -85,7 +85,11 @@ caught, unless it makes records too long: longer than any that was stored, or th
 The folder store takes records of any bytes, and can share its folder with other files and other
 sorters. To use it, add `may use Random, files` below the package's entry in your package.stet. A
 store of your own needs no grant. Give it `add`, `read_next` and `discard`, as store.stet describes
-and test/no_files.sh shows.
+and test/no_files.sh shows. If a failed `add` can leave something behind, give it `discard_leftovers`
+too, and if it wraps the folder store, pass that call on.
+
+Once finishing or giving up has succeeded, none of the sort's files is left, whatever failed before.
+If one can't be removed, the call fails, and making it again removes it.
 
 The demo sorts its input with `--sort`, and also takes `--width N` and `--temp FOLDER`:
 
@@ -228,7 +232,7 @@ These are proved on the same terms, with a store that may fail at any call and r
 - Unless you give up, a run is only discarded once as many records as were written to it have been
   read back and passed on.
 - After a `give_up` that succeeds, or a finish that succeeds in merging, the store has discarded
-  every run that it accepted a record for. That doesn't cover what a failed call leaves in a store.
+  every run that it accepted a record for. Removing what a failed `add` left is only tested.
 - No more runs are being read at once than the width.
 - The records that wait in a merge add up to at most the capacity, or there are at most two. None is
   longer than the longest that was stored. If the store reads back a record longer than any in its
@@ -246,8 +250,8 @@ Only tested:
 - The capacity that a merge keeps to is the one that you gave. The proofs take it from the statistics.
 - The statistics, and the number of times that a store really sees each record.
 - The first pass is no longer than it needs to be, and runs that crowd a merge are merged first.
-- All of the folder store, on a simulated disk that fills up and fails. REVIEWS.md has a case where
-  it leaves a file behind.
+- All of the folder store, on a simulated disk that fills up and fails. Failed pushes are made again
+  or skipped, and no file is left.
 - The demo's output, its peak memory and the removal of its files (test/sort.sh), and that only the
   folder store needs a grant (test/no_files.sh).
 - The longest records in a region of 2 GiB, by slow/largest_sort.stet, which is run by hand.

@@ -42,7 +42,7 @@ pub FolderStore is Store {
     if @writer?.run != run { @open_writer(run) }
     edit writer = @writer else panic("the run's writer is open")
     writer.add(record) catch e {
-      // If this fails too, a retry uses the empty file.
+      // If this fails too, the file stays for the run's next `add`, or for `discard_leftovers`.
       if is_first {
         as_cleanup(() => @discard(run)) catch _ {}
       }
@@ -63,6 +63,10 @@ pub FolderStore is Store {
     @folder.remove(@files[run].name(), durable: false)
     if @writer?.run == run { @writer = none }
     @files.swap_remove(run)
+  }
+
+  fn discard_leftovers(edit self) fails io.Error uses files {
+    for run in @files.keys() { @discard(run) }
   }
 }
 

@@ -226,3 +226,23 @@ test "a short outage during a push leaves no file" {
   if each(true, false) { sorter.give_up() } else { expect finished(edit sorter) == [twos] }
   expect is_as_found()
 }
+
+test "a leftover file that can't be removed fails the call, until it can" {
+  var sorter = Sorter.new(100_000, new_store()), emitted = List<List<u8>>()
+  twos = List.filled(70_000, u8(2))
+  sorter.push(twos)
+  Fs.failing_calls = outage(3, 5)
+  expect sorter.push(List.filled(70_000, u8(1))) fails io.Error { .. }
+  if each(true, false) {
+    for _ in 0..2 { expect sorter.give_up() fails io.Error { .. } }
+    sorter.give_up()
+  } else {
+    for _ in 0..2 {
+      expect sorter.finish(record => emitted.push(record)) fails io.Error { .. }
+    }
+
+    expect emitted == [twos] and finished(edit sorter).is_empty()
+  }
+
+  expect is_as_found()
+}

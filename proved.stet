@@ -69,6 +69,7 @@ pub port Storage {
   adds(run: Int, record: [u8]) -> Bool
   reads(run: Int) -> next(List<u8>?) | refused
   discards(run: Int) -> Bool
+  discards_leftovers() -> Bool
 }
 
 pub data AnyStore {}
@@ -85,6 +86,10 @@ pub AnyStore is Store {
 
   fn discard(edit self, run: Int) fails Refused {
     if not Storage.discards(run) { fail Refused {} }
+  }
+
+  fn discard_leftovers(edit self) fails Refused {
+    if not Storage.discards_leftovers() { fail Refused {} }
   }
 }
 
@@ -125,6 +130,13 @@ pub fn discard(edit stored: Runs, edit storage: AnyStore, run: Int) {
   claim before Storage.discards(given_run) { given_run == (old stored).all[run].number }
 
   stored.discard(edit storage, run)
+}
+
+pub fn discard_leftovers(edit stored: Runs, edit storage: AnyStore) {
+  claim Storage.discards_leftovers.calls.size == Int(old stored.may_have_leftovers)
+  claim fails == Storage.discards_leftovers returned false
+
+  stored.discard_leftovers(edit storage)
 }
 
 pub fn emit_sorted(record: [u8], edit log: ProofOnly<RecordLog>) {

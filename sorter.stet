@@ -187,6 +187,8 @@ pub fn Sorter.finish<S: Store, E>(edit self, emit: fn([u8]) fails E)
     every run in @runs.all { not run.is_stored }
   }
 
+  claim if succeeds { not @runs.may_have_leftovers }
+
   if not @is_closed {
     (@is_closed, @did_all_fit) = (true, @stage.stats().emitted == 0)
   }
@@ -200,6 +202,8 @@ pub fn Sorter.finish<S: Store, E>(edit self, emit: fn([u8]) fails E)
     :merging(_, merger) => merger.finish(edit @runs, edit @store, emit, edit @output)
     :given_up(_) => fail Closed {}
   }
+
+  @runs.discard_leftovers(edit @store)
 }
 
 // If nothing has had to leave the workspace, all of its records are in one run.
@@ -252,10 +256,11 @@ fn Sorter.begin_merging(edit self) fails S.Failure {
 pub fn Sorter.give_up(edit self) fails S.Failure {
   claim @stage is :given_up(_)
   claim if succeeds {
-    every run in @runs.all { not run.is_stored }
+    not @runs.may_have_leftovers and every run in @runs.all { not run.is_stored }
   }
 
   @is_closed = true
   @stage = :given_up(@stage.stats())
   @runs.discard_all(edit @store)
+  @runs.discard_leftovers(edit @store)
 }

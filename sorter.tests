@@ -267,6 +267,20 @@ test "whichever call fails, giving up empties the store" {
   }
 }
 
+// This store has no `discard_leftovers`, and refuses to discard a run that it never began.
+test "a store isn't asked about a run whose first record it refused" {
+  var sorter = Sorter.new(three_records, MemoryStore { failing_calls: [1] })
+  for word in "c b a".words() { sorter.push(word) }
+  expect sorter.push("d") fails Faltered {}
+  if each(true, false) {
+    sorter.give_up()
+  } else {
+    expect as_words(finished(edit sorter)) == "a b c"
+  }
+
+  expect sorter.store.calls == 1
+}
+
 // They're made of few different bytes, so that many keys tie or start alike. Each record has its
 // number before the comma, which tells its writes from any other's.
 fn uneven_record(edit rng: Rng, number: Int, longest: Int) -> List<u8> {

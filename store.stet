@@ -20,6 +20,10 @@ pub trait Store: Owned {
 
   // Forgets a run. If the sort is being given up, that may be one that's half written or half read.
   discard(edit self, run: Int) fails Self.Failure
+
+  // Removes whatever a failed `add` couldn't undo, such as an empty file. Only a sort in which one
+  // failed calls this, at its end, when every run has been discarded. A store may leave it out.
+  discard_leftovers(edit self) fails Self.Failure {}
 }
 
 // A run that read back out of order, or with more or fewer records or bytes than were written.

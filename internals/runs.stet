@@ -28,6 +28,8 @@ pub type Runs {
   pub readonly damage: DamagedRun? = none,
   // The first run that read back a record longer than any that was written to it.
   pub readonly stretched: DamagedRun? = none,
+  // An `add` has failed, and the store hasn't since discarded what that left.
+  pub readonly may_have_leftovers: Bool = false,
   // Every record that has passed the checks was the one that was written there.
   pub readonly is_faithful: ProofOnly<Bool> = proof_only(true),
   pub readonly written: ProofOnly<List<List<u8>>> = proof_only([]),
@@ -79,7 +81,11 @@ pub fn Runs.put_longest_first(edit self) {
 // Adds a record to the newest run, or begins the next.
 pub fn Runs.add<S: Store>(edit self, edit storage: S, run: Int, record: [u8]) fails S.Failure {
   require record.size < max_region_size
-  claim if fails { identical(self, old self) }
+  claim if fails {
+    identical(self, Runs { ..old self, may_have_leftovers: true })
+  }
+
+  claim @may_have_leftovers == (old @may_have_leftovers or fails)
   claim @follows(old self) and @is_faithful == old @is_faithful and @read_below == old @read_below
   claim if succeeds {
     @all.size == max(old @all.size, run + 1)
@@ -94,7 +100,11 @@ pub fn Runs.add<S: Store>(edit self, edit storage: S, run: Int, record: [u8]) fa
     @times_unread(other) == (old self).times_unread(other) + Int(succeeds and other == record)
   }
 
-  storage.add(@all.get(run)?.number else run, record)
+  storage.add(@all.get(run)?.number else run, record) catch e {
+    @may_have_leftovers = true
+    fail e
+  }
+
   if run == @all.size { @all.push(Run { number: run }) }
   edit newest = @all[run]
   newest.unread_records += 1
@@ -211,4 +221,12 @@ pub fn Runs.discard_all<S: Store>(edit self, edit storage: S) fails S.Failure {
   for run in 0..@all.size {
     if @all[run].is_stored { @discard(edit storage, run) }
   }
+}
+
+// This comes last, once every run has been discarded.
+pub fn Runs.discard_leftovers<S: Store>(edit self, edit storage: S) fails S.Failure {
+  claim identical(self, Runs { ..old self, may_have_leftovers: fails })
+
+  if @may_have_leftovers { storage.discard_leftovers() }
+  @may_have_leftovers = false
 }
