@@ -39,3 +39,26 @@ for option in "" --sort; do
 done
 
 seq -w 1 300000 | cmp - printed
+
+# Takes a capacity, its limit on lines, and the limit on peak memory in MiB. The lines are on both
+# sides of that limit and of the reader's buffer, and come from a file and from a pipe.
+expect_at_capacity() {
+  for option in "" --sort; do
+    for rest in '\nlater\n' '\n' ''; do
+      { echo first; xs "$2"; printf "$rest"; } > lines
+      ./presort --capacity "$1" $option < lines > printed 2> /dev/null
+      sort lines > expected
+      cut -f 2 printed | sort | cmp - expected
+
+      { echo first; xs "$2"; echo; } > accepted
+      for excess in 1 2 65530 65536 40000000; do
+        { cat accepted; xs $(($2 + excess)); printf "$rest"; } > lines
+        expect_refusal $(($2 + excess)) "$2" "$3" --capacity "$1" $option < lines
+        cat lines 2> /dev/null | expect_refusal $(($2 + excess)) "$2" "$3" --capacity "$1" $option
+      done
+    done
+  done
+}
+
+expect_at_capacity 64 8 8
+expect_at_capacity 1048576 1042424 16
