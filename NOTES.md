@@ -75,6 +75,7 @@ A sorter:
   emitted every record.
 - The folder store doesn't create its folder. Its files are private to the user, and are named
   `run-`, the run's number, a dash and a random tag.
+- The demo reads a refused line to its end, so that the message has its true length.
 - With `--sort` the demo prints no statistics, and exits quietly with 141 if its output is closed.
   It refuses `--width` and `--temp` without `--sort`.
 - The demo leaves its files behind when a signal stops it.

@@ -97,7 +97,8 @@ The demo sorts its input with `--sort`, and also takes `--width N` and `--temp F
 seq 100000 | shuf | tmp/presort --sort --capacity 65536 > tmp/sorted.txt
 ```
 
-It removes its files when it ends or fails, but leaves them behind when a signal stops it.
+It removes its files when it ends or fails, but leaves them behind when a signal stops it. With or
+without `--sort`, its memory depends on the capacity, however long a line it has to refuse.
 
 ### How many runs are merged at once
 As many as the width, even with a giant among the records. So if the workspace makes no more runs
@@ -252,8 +253,8 @@ Only tested:
 - The first pass is no longer than it needs to be, and runs that crowd a merge are merged first.
 - All of the folder store, on a simulated disk that fills up and fails. Failed pushes are made again
   or skipped, and no file is left.
-- The demo's output, its peak memory and the removal of its files (test/sort.sh), and that only the
-  folder store needs a grant (test/no_files.sh).
+- The demo's output, its peak memory and the removal of its files (test/sort.sh and test/refused.sh),
+  and that only the folder store needs a grant (test/no_files.sh).
 - The longest records in a region of 2 GiB, by slow/largest_sort.stet, which is run by hand.
 
 ### Reading the proofs

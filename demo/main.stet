@@ -21,6 +21,29 @@ Presort is cli.Cli {
   capacity as "--capacity BYTES", width as "--width N", temp as "--temp FOLDER"
 }
 
+// Passes each line to `push`. One that's longer than `max_size` is refused, and is never held
+// whole.
+fn read_lines<E>(max_size: Size, push: fn([u8]) fails E | TooLarge) fails TooLarge | io.Error | E {
+  var input = io.stdin()
+  loop {
+    next = input.read_until('\n', max_size + 1) catch io.Error { reason: :too_large, .. } {
+      fail TooLarge { size: skip_line(edit input), max_size }
+    }
+
+    push(next else return)
+  }
+}
+
+// Reads up to the end of the line, and returns its length.
+fn skip_line(edit input: io.Reader) -> Size {
+  start = input.position()
+  while input.fill(1) > 0 and input.buffered()[0] != '\n' {
+    input.skip(input.buffered().find_or_end('\n'))
+  }
+
+  input.position() - start
+}
+
 fn write_line(write: fn([u8]) fails io.Error, run: Int, line: [u8]) {
   write("{run}\t")
   write(line)
@@ -44,16 +67,13 @@ fn presort_lines(capacity: Capacity) {
     after Workspace.push returned _ { Workspace.drain returned _ }
   }
 
-  var presorter = Workspace.new(capacity), input = io.stdin()
+  var presorter = Workspace.new(capacity)
   io.with_stdout(write => {
-    while input.read_until('\n') is some(line) {
-      presorter.push(
-        line,
-        (run, record) => write_line(write, run, record),
-      ) catch TooLarge(refusal) {
-        presorter.drain((run, record) => write_line(write, run, record))
-        fail refusal
-      }
+    read_lines(presorter.max_record_size(), line => {
+      presorter.push(line, (run, record) => write_line(write, run, record))
+    }) catch TooLarge(refusal) {
+      presorter.drain((run, record) => write_line(write, run, record))
+      fail refusal
     }
 
     presorter.drain((run, record) => write_line(write, run, record))
@@ -84,12 +104,9 @@ fn sort_lines(edit lines: Sorter<FolderStore>) {
   // The lines that were accepted are printed, even if one is refused.
   claim if succeeds or (fails TooLarge { .. }) { Sorter.finish returned _ }
 
-  var input = io.stdin()
-  while input.read_until('\n') is some(line) {
-    lines.push(line) catch TooLarge(refusal) {
-      print_sorted(edit lines)
-      fail refusal
-    }
+  read_lines(lines.max_record_size(), line => lines.push(line)) catch TooLarge(refusal) {
+    print_sorted(edit lines)
+    fail refusal
   }
 
   print_sorted(edit lines)
