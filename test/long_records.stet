@@ -5,12 +5,21 @@ import random { Rng }
 import workspace { Workspace }
 
 const capacity = 16 << 20
-const long_bytes = 15 << 20
 const short_count = 60_000
 
 // The short records' keys. The first three often tie, each in its own way.
-type Keys = long_prefix | repeated | long_middle | rising | random
-type Order = whole | to_tab
+type Keys = long_prefix | repeated | long_middle | rising | falling | random
+type Order = whole | to_tab | from_tab
+
+// Where the long records sort among the short ones, and the letter that their keys are made of.
+table Place | letter: Str {
+  first     | "#"
+  middle    | "m"
+  last      | "z"
+}
+
+// The long records leave `spare` bytes of the capacity.
+data Stream { keys: Keys, order: Order, place: Place, longs: Int, spare: Int }
 
 fn Keys.key(self, edit rng: Rng, number: Int) -> Text {
   late = number + rng.below(1000)
@@ -19,30 +28,39 @@ fn Keys.key(self, edit rng: Rng, number: Int) -> Text {
     :repeated => (late / 20).zero_pad(9)
     :long_middle => "{(late / 2000).zero_pad(9)}/a/shared/path/{rng.below(1_000_000)}"
     :rising => late.zero_pad(9)
+    :falling => (short_count - number).zero_pad(9)
     :random => "{rng.below(1_000_000_000)}"
   }
 }
 
 fn up_to_tab(record: [u8]) -> [u8] { record[..record.find_or_end('\t')] }
+fn after_tab(record: [u8]) -> [u8] { record.cut('\t').1 else record }
 
-// The long records are equal, have no tab and come last in order. They're pushed far enough apart
-// to be in different chains.
-fn time_taken(keys: Keys, order: Order, shorts: Int, longs: Int) -> Duration {
+// The long records are equal, and have their tab near the end. A few short ones start like them,
+// and have the same key as what's after it. All of those are pushed far enough apart to be in
+// different chains.
+fn Stream.time_taken(self, shorts: Int, longs: Int) -> Duration {
   var rng = random.new(1)
-  var sorter = match order {
+  var sorter = match @order {
     :whole => Workspace.new(capacity)
     :to_tab => Workspace.by_key(capacity, up_to_tab)
+    :from_tab => Workspace.by_key(capacity, after_tab)
   }
 
-  long = List.filled(long_bytes, u8('z'))
+  twin = @place.letter.repeat(64)
+  var long = List.filled((capacity - @spare) / @longs - twin.size - 1, twin[0])
+  long.extend("\t{twin}")
   start = Clock.monotonic()
   for number in 0..short_count {
     if number % 1100 == 0 and number / 1100 < longs {
-      sorter.push(long[..long_bytes / longs], (_, _) => {})
+      sorter.push(long, (_, _) => {})
+    } else if number % 1100 == 0 and number / 1100 < longs + 3 {
+      sorter.push(twin, (_, _) => {})
     }
 
     if number < shorts {
-      sorter.push(keys.key(edit rng, number), (_, _) => {})
+      side = if @place is :middle and rng.chance(0.5) { "y" } else { "" }
+      sorter.push(side + @keys.key(edit rng, number), (_, _) => {})
     }
   }
 
@@ -50,10 +68,10 @@ fn time_taken(keys: Keys, order: Order, shorts: Int, longs: Int) -> Duration {
   Clock.monotonic() - start
 }
 
-fn is_slowed(keys: Keys, order: Order, longs: Int) -> Bool {
-  apart = time_taken(keys, order, short_count, 0) + time_taken(keys, order, 0, longs)
-  together = time_taken(keys, order, short_count, longs)
-  Console.print("{keys.name}, {order.name}, {longs} long: {apart} apart, {together} together")
+fn Stream.is_slowed(self) -> Bool {
+  apart = @time_taken(short_count, 0) + @time_taken(0, @longs)
+  together = @time_taken(short_count, @longs)
+  Console.print("{self}: {apart} apart, {together} together")
   together > apart * 5
 }
 
@@ -61,9 +79,16 @@ fn main() -> u8 {
   var status = u8(0)
   for keys in Keys.all {
     for order in Order.all {
-      for longs in [1, 2, 20] {
-        // A busy machine can spoil any one timing.
-        if [1, 2, 3].all(_ => is_slowed(keys, order, longs)) { status = 1 }
+      for place in Place.all {
+        for longs in [1, 2, 20] {
+          // The second leaves room for the heap and a few hundred short records.
+          for spare in [1 << 20, 32 << 10] {
+            stream = Stream { keys, order, place, longs, spare }
+
+            // A busy machine can spoil any one timing.
+            if [1, 2, 3].all(_ => stream.is_slowed()) { status = 1 }
+          }
+        }
       }
     }
   }
