@@ -19,7 +19,8 @@ A workspace:
 5. A record that's too large for the empty workspace is refused at once, with nothing emitted, and no
    other record is ever refused.
 6. The records and their ordering heap stay inside the one region, which stays well filled with
-   little copying.
+   little copying. Long records don't slow down short ones whose keys start differently, wherever
+   the long ones sort.
 
 A sorter:
 

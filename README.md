@@ -125,12 +125,15 @@ less than the capacity divided by (the longest record's length + 16).
   tournament tree. Both are in the region, and take about 6 × √capacity bytes: 0.6% of 1 MiB.
 - Most comparisons are between two numbers, which say where each key parts from a nearby one and how
   it goes on. So keys that start alike, for up to 56 bytes, are about as quick as random ones.
+- If those numbers tie and a record is long, the heap remembers which came first, so it doesn't read
+  the two again whenever another passes by.
 - Records move only when no hole fits, although the holes and the absorbed leftovers add up to the
   newcomer plus a third of the space for records. Then they're slid together, so that one long
   newcomer needn't empty the region.
 - Outside the region there are about 4 KiB of fixed state, mostly the roots of the index of holes,
   and a copy of the last key that was emitted. Sorting a batch briefly takes scratch space for its
-  1,023 numbers at most.
+  1,023 numbers at most. Once long records have tied, their verdicts take 32 bytes for each of the
+  heap's slots, of which there are 1,024 at most.
 - A sorter frees the region before it merges. It then holds one record from each run that it reads,
   and the one that it last passed on. The folder store adds 64 KiB for each run that's in use.
 - The merges are planned beforehand, from the length of each run's longest record. If one merge can't
@@ -217,8 +220,8 @@ Only tested, against plain models and through the built demo and benchmarks:
 - Occupancy, copying and the length of runs. test/occupancy.sh allows half a byte moved for each
   accepted on bench/main.stet's streams, and test/load.sh allows one on bench/load.stet's.
 - Nothing is emitted while the held records and the newcomer would leave a third of the room spare.
-- Long records don't slow down short ones whose keys start differently. test/long_records.stet only
-  tries long records that sort last, and REVIEWS.md has a case where others do, by minutes.
+- Long records don't slow down short ones whose keys start differently, wherever the long ones sort
+  (test/long_records.stet and test/speed.sh).
 - A retry after a failed `emit` gives the same output as if there had been no failure.
 - When no two keys are equal, every emit, every compaction and the use of space are exactly those of
   a plain workspace that searches all its records and holes (tests/plain.tests).

@@ -324,3 +324,18 @@ test "streams full of ties end, with true statistics and little copying" (seed: 
   expect totals.accepted_bytes == sizes.sum() and totals.emitted_bytes == sizes.sum()
   expect workspace.audit() == [room_for(limit)]
 }
+
+// All the ranks tie, so the heap keeps a verdict whenever one of two records is long.
+test "long records that start alike come out in their turn" (seed: u64) {
+  var rng = random.new(seed), model = Model {}
+  var workspace = Workspace.new(rng.between(5000, 30_000))
+  for _ in 0..60 {
+    filler = [0, 0, 2048, 3000][rng.below(4)]
+    record = concat(["/".repeat(64), "{rng.below(20)}", List.filled(filler, u8(rng.below(2)))])
+    workspace.push(record, (run, outgoing) => model.expect_next(run, outgoing))
+    model.held.push(record)
+  }
+
+  workspace.drain((run, record) => model.expect_next(run, record))
+  expect model.held.is_empty()
+}

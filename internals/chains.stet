@@ -7,12 +7,14 @@
 
 part proofs/chains, proofs/tournament
 
+import hint
 import ./block { Address, Entry, Records, Region, max_region_size, nowhere }
 import ./order { Order }
 import ./proofs/table { Numbers, Table }
 import ./rank {
   Index, Landmark, grade, grade_of, index_count, index_of, is_tie, vacant, waiting_bit,
 }
+import ./verdicts { Verdicts }
 
 // The words of a slot. A free slot has no head, and its `length` leads to the next that's free.
 const head = 0
@@ -41,6 +43,7 @@ pub type Chains {
   landmark: Landmark,
   ties: Int = 0,        // Since the landmark was chosen.
   head_bytes: Int = 0,  // The total length of the records that were ranked then.
+  verdicts: Verdicts = Verdicts.new(),
 
   // What's stored in the nodes and the slots, and which records the leaves stand for.
   nodes: ProofOnly<Numbers> = proof_only(:filled(vacant)),
@@ -311,6 +314,7 @@ pub fn Chains.clear(edit self, edit region: Region) {
 
   vacate(edit region, @slots)
   (@root, @winner, @used, @free) = (@slots / 2, vacant, 0, no_slot)
+  @verdicts = Verdicts.new()
   (@nodes, @words) = (proof_only(:filled(vacant)), proof_only(unknown_words()))
   (@entrants, @lists) = (proof_only(no_entrants(@entrants.run)), proof_only(no_lists()))
   @free_slots = proof_only([])
@@ -632,6 +636,7 @@ inline fn Chains.put_leaf(edit self, edit region: Region, slot: Index, leaf: u64
 
   proof if is_sound { slot_is_inside(@slots, @root, @used, slot) }
   @store(edit region, @slots + slot, leaf)
+  @verdicts.forget(slot)
   @entrants = proof_only(@entrants.with_slot(slot, leaf != vacant, region.records.at(@head(slot))))
 }
 
@@ -856,6 +861,7 @@ inline fn Chains.replay(edit self, edit region: Region, order: Order, slot: Inde
 
   claim @entrants == (old @entrants).with_slot(slot, leaf != vacant, region.records.at(@head(slot)))
 
+  @verdicts.forget(slot)
   @entrants = proof_only(@entrants.with_slot(slot, leaf != vacant, region.records.at(@head(slot))))
   proof if is_sound {
     slot_is_inside(@slots, @root, @used, slot)
@@ -949,7 +955,7 @@ inline fn Chains.earlier(edit self, region: Region, order: Order, a: u64, b: u64
   spec is_sound = (old self).can_play(region, order)
     and (old self).field().is_leaf(a)
     and (old self).field().is_leaf(b)
-  claim if is_sound { @field().is_earlier(result, a, b) }
+  claim if is_sound { @field().is_earlier(result, a, b) and @has_true_verdicts() }
 
   proof if is_sound and a != vacant and b != vacant {
     rank.grades_decide(@landmark, @field().entry(a), @field().entry(b), @entrants.run)
@@ -958,19 +964,37 @@ inline fn Chains.earlier(edit self, region: Region, order: Order, a: u64, b: u64
   if is_tie(a, b) { @break_tie(region, order, a, b) } else { min(a, b) }
 }
 
+// Two records that are shorter than this in all are quick enough to compare again.
+const long_tie_bytes = 2048
+
 fn Chains.break_tie(edit self, region: Region, order: Order, a: u64, b: u64) -> u64 {
-  spec is_sound = (old self).can_play(region, order)
-    and (old self).field().is_leaf(a)
-    and (old self).field().is_leaf(b)
-  claim if is_sound and grade(a) == grade(b) {
-    result == if a != vacant and @field().entry(b).key.less(@field().entry(a).key) { b } else { a }
-  }
+  claim if (old self).can_break_tie(region, order, a, b) { @has_broken_tie(result, a, b) }
 
   if a == vacant { return vacant }
+  record_a = block.record(region, @get(region, index_of(a), head))
+  record_b = block.record(region, @get(region, index_of(b), head))
+  if record_a.size + record_b.size >= long_tie_bytes {
+    hint.cold_path()
+    return @break_long_tie(region, order, a, b)
+  }
+
+  @ties += 1
+  if order.key_in(record_b).less(order.key_in(record_a)) { b } else { a }
+}
+
+fn Chains.break_long_tie(edit self, region: Region, order: Order, a: u64, b: u64) -> u64 {
+  claim if (old self).can_break_tie(region, order, a, b) and a != vacant {
+    @has_broken_tie(result, a, b)
+  }
+
+  if @verdicts.has_beaten(index_of(a), index_of(b)) { return a }
+  if @verdicts.has_beaten(index_of(b), index_of(a)) { return b }
   @ties += 1
   is_second =
     order.is_less(region, @get(region, index_of(b), head), @get(region, index_of(a), head))
-  if is_second { b } else { a }
+  (winner, loser) = if is_second { (b, a) } else { (a, b) }
+  @verdicts.note(index_of(winner), index_of(loser))
+  winner
 }
 
 fn Chains.address_of(self, node: Node) -> Int { @slots * slot_size + (node - 2) * node_size }

@@ -69,6 +69,7 @@ spec fn Chains.has_slots(self, region: Region, except: Int) -> Bool {
 spec fn Chains.is_consistent(self, region: Region, except: Int) -> Bool {
   @has_slots(region, except)
     and are_heads(@entrants, @words.heads, @used, region.records, no_slot)
+    and @has_true_verdicts()
     and @tree().is_played()
 }
 

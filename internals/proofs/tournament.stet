@@ -275,12 +275,15 @@ spec fn are_heads(
   }
 }
 
+spec fn Chains.has_true_verdicts(self) -> Bool { @verdicts.are_true(@entrants.entries) }
+
 spec fn Chains.can_play_without(self, region: Region, order: Order, slot: Int) -> Bool {
   @is_mirrored(region)
     and @has_shape()
     and order.suits(region.records)
     and @entrants.run == order.last.run
     and are_heads(@entrants, @words.heads, @used, region.records, slot)
+    and @has_true_verdicts()
 }
 
 spec fn Chains.can_play(self, region: Region, order: Order) -> Bool {
@@ -299,6 +302,17 @@ spec fn Chains.can_replay(self, region: Region, order: Order, slot: Int, leaf: I
 }
 
 // Playing
+
+spec fn Chains.can_break_tie(self, region: Region, order: Order, a: u64, b: u64) -> Bool {
+  @can_play(region, order) and @field().is_leaf(a) and @field().is_leaf(b) and grade(a) == grade(b)
+}
+
+spec fn Chains.has_broken_tie(self, best: Int, a: Int, b: Int) -> Bool {
+  (winner, loser) = (@field().entry(best), @field().entry(if best == a { b } else { a }))
+  (best == a or best == b)
+    and (a == vacant or not loser.key.less(winner.key))
+    and @has_true_verdicts()
+}
 
 proof fn parent_summed(field: Field, node: Int, own: Int, rival: Int, best: Int) {
   require 2 <= node < 2 * field.slots <= 2 * index_count,
