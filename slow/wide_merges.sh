@@ -27,3 +27,9 @@ expect_quick() {
 }
 
 seq 10 99 | expect_quick "two digits"
+seq 0 9 | expect_quick "one digit"
+
+# Each of these is in many runs, but seldom twice in one.
+awk 'BEGIN { for (i = 0; i < 94 * 94; i++) printf "%c%c\n", 33 + int(i / 94), 33 + i % 94 }' |
+  expect_quick "any two characters"
+seq 100000 999999 | expect_quick "six digits"
