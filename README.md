@@ -136,6 +136,8 @@ less than the capacity divided by (the longest record's length + 16).
   heap's slots, of which there are 1,024 at most.
 - A sorter frees the region before it merges. It then holds one record from each run that it reads,
   and the one that it last passed on. The folder store adds 64 KiB for each run that's in use.
+- A merge keeps its records sorted in groups of under 256, so each costs little more at a width of
+  10,000 than at 64.
 - The merges are planned beforehand, from the length of each run's longest record. If one merge can't
   take all the runs, the first pass merges just enough for the rest to need no more passes than if it
   had merged them all. The last pass goes straight to `emit`.

@@ -68,8 +68,9 @@ pub unique type Sorter<S: Store> {
   // It holds records of at most the capacity in all, or two records.
   claim if @stage is :merging(stats, merger) {
     merger.heads.size <= @width
-      and (merger.heads.size <= 2 or merger.heads.sum(head => head.record.size) <= stats.capacity)
-      and every head in merger.heads { head.record.size <= @runs.longest }
+      and (merger.heads.size <= 2
+        or merger.heads.all().sum(head => head.record.size) <= stats.capacity)
+      and every head in merger.heads.all() { head.record.size <= @runs.longest }
   }
 
   // Its parts agree.

@@ -339,7 +339,8 @@ test "any stream is sorted within the limits, however many calls fail" (seed: u6
   retried(edit failures, () => {
     // Each failure gives a look at what the merge holds.
     if sorter.stage is :merging(_, merger) {
-      expect merger.heads.size <= 2 or merger.heads.sum(head => head.record.size) <= capacity
+      expect merger.heads.size <= 2
+        or merger.heads.groups.flatten().sum(head => head.record.size) <= capacity
     }
 
     sorter.finish(record => {

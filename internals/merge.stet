@@ -7,14 +7,10 @@ part proofs/merge
 
 import ../store { DamagedRun, Store }
 import ./block { max_region_size }
+import ./heads { Head, Heads }
 import ./order { Order }
 import ./plan { Plan }
-import ./rank { Landmark }
 import ./runs { Runs }
-
-// A run's smallest record that hasn't been passed on. Its rank settles most comparisons, so a long
-// record isn't searched for its key whenever a short one passes it.
-pub data Head { run: Size, rank: u64, record: List<u8> }
 
 // What has to be done for the run whose head was just passed on.
 type Chore = nothing | replace(Box<Head>) | discard(Size)
@@ -26,12 +22,8 @@ pub type Merge {
   opened: Size = 0,
   end: Size = 0,
   output: Size? = none,  // The last merge has no run of its own, and emits.
-  // The smallest is last. A heap would compare two long heads again for each record that passed
-  // them, but here only a newcomer is ever compared. They're boxed so that it has few bytes to move
-  // aside, even among thousands.
-  pub readonly heads: List<Box<Head>> = [],
+  pub readonly heads: Heads = Heads.new(),
   held: Size = 0,  // The length of all the heads' records.
-  landmark: Landmark,
   chore: Chore = :nothing,
   start: ProofOnly<Size> = proof_only(0),  // The present merge's first run.
 }
@@ -39,7 +31,7 @@ pub type Merge {
 // What has been emitted. Only proofs keep it.
 pub spec data RecordLog { records: List<List<u8>> }
 
-pub fn Merge.new(take planned: Plan) -> Merge { Merge { plan: planned, landmark: Landmark.of("") } }
+pub fn Merge.new(take planned: Plan) -> Merge { Merge { plan: planned } }
 
 // Emits all the stored records in order, and discards their runs.
 pub fn Merge.finish<S: Store, E>(
@@ -102,7 +94,7 @@ fn Merge.open_next<S: Store>(
     stored.read_next(edit storage, @opened, none, @room()) else panic("every run has a record")
   @add_head(stored.order, Box.of(Head { run: @opened, rank: 0, record }))
   @opened += 1
-  proof if stored.stretched is none { heads_fit(@heads, @plan.longests, @start, @end) }
+  proof if stored.stretched is none { heads_fit(@heads.all(), @plan.longests, @start, @end) }
 }
 
 fn Merge.pass_on<S: Store, E>(
@@ -116,15 +108,15 @@ fn Merge.pass_on<S: Store, E>(
   claim @is_valid(stored, log)
   claim @keeps_records(stored, log, old self, old stored, old log)
 
-  last = @heads.size - 1
+  record = @heads.smallest().record
   if @output is some(run) {
-    stored.add(edit storage, run, @heads[last].record)
+    stored.add(edit storage, run, record)
   } else {
-    hand_over(@heads[last].record, emit, edit log)
+    hand_over(record, emit, edit log)
   }
 
-  @held -= @heads[last].record.size
-  @chore = :replace(@heads.remove(last))
+  @held -= record.size
+  @chore = :replace(@heads.remove_smallest())
 }
 
 fn Merge.do_chore<S: Store>(
@@ -148,7 +140,9 @@ fn Merge.do_chore<S: Store>(
           var head = reused
           head.record = record
           @add_head(stored.order, head)
-          proof if stored.stretched is none { heads_fit(@heads, @plan.longests, @start, @end) }
+          proof if stored.stretched is none {
+            heads_fit(@heads.all(), @plan.longests, @start, @end)
+          }
         }
         none => @chore = :discard(run)
       }
@@ -165,36 +159,13 @@ fn Merge.room(self) -> Int {
   if @heads.size < 2 { max_region_size } else { @plan.capacity - @held }
 }
 
-// Ranks a head, and puts it in its place.
 fn Merge.add_head(edit self, keys: Order, take new: Box<Head>) {
-  proved require are_in_order(@heads, @landmark, keys), new.record.size < max_region_size
-  claim are_in_order(@heads, @landmark, keys)
-  claim every head in @heads {
-    (old @heads).has(head) or (head.run == (old new).run and head.record == (old new).record)
-  }
+  proved require @heads.is_in_order(keys), new.record.size < max_region_size
+  claim @heads.is_in_order(keys) and @heads.has_gained(old @heads, old new)
+  claim @held == old @held + (old new).record.size
 
-  claim @heads.size == old @heads.size + 1 and @held == old @held + (old new).record.size
-  claim @heads.sum(head => head.record.size)
-    == (old @heads).sum(head => head.record.size) + (old new).record.size
-  claim every other: Int {
-    @heads_of(other) == (old self).heads_of(other) + Int(other == (old new).run)
-  }
-
-  claim every other: List<u8> {
-    @times_held(other) == (old self).times_held(other) + Int(other == (old new).record)
-  }
-
-  key = keys.key_in(new.record)
-  if @heads.is_empty() { @landmark = Landmark.of(key) }
-  ranked = @landmark.rank(key)
-  at = @heads.partition_point(head => {
-    if head.rank == ranked { key.less(keys.key_in(head.record)) } else { ranked < head.rank }
-  })
-
-  new.rank = ranked
   @held += new.record.size
-  @heads.insert(at, new)
-  proof still_in_order(@heads, old @heads, at, @landmark, keys)
+  @heads.add(keys, new)
 }
 
 // Nothing else may call a sorter's `emit`, since claims can only follow its calls through this

@@ -6,7 +6,7 @@ pub spec fn Merge.is_valid(self, stored: Runs, log: RecordLog) -> Bool {
   @is_on_course(stored)
     and @tracks(stored)
     and @is_within_capacity(stored)
-    and are_in_order(@heads, @landmark, stored.order)
+    and @heads.is_in_order(stored.order)
     and log.is_sorted(stored.order)
     and @can_extend(log, stored)
 }
@@ -36,7 +36,7 @@ spec fn Merge.is_on_course(self, stored: Runs) -> Bool {
 // The plan has the lengths of the workspace's runs. Unless the store has lengthened a record, no
 // head or later run is longer than it allows for.
 spec fn Merge.is_within_capacity(self, stored: Runs) -> Bool {
-  @held == @heads.sum(head => head.record.size)
+  @held == @heads.all().sum(head => head.record.size)
     and (@heads.size <= 2 or @held <= @plan.capacity)
     and (every i, run in stored.all {
       if i < @plan.presorted() {
@@ -46,7 +46,7 @@ spec fn Merge.is_within_capacity(self, stored: Runs) -> Bool {
       }
     })
     and if stored.stretched is none {
-      every head in @heads { head.record.size <= @planned_longest(head.run) }
+      every head in @heads.all() { head.record.size <= @planned_longest(head.run) }
     }
 }
 
@@ -75,7 +75,7 @@ proof fn heads_fit(heads: [Box<Head>], longests: [Size], start: Int, end: Int) {
 // A run that has been opened has one head or the chore, until all of it has been passed on and it's
 // discarded.
 spec fn Merge.tracks(self, stored: Runs) -> Bool {
-  (every head in @heads {
+  (every head in @heads.all() {
     @start <= head.run < @opened and head.record.size <= stored.longest
   })
     and (every i, run in stored.all {
@@ -98,17 +98,7 @@ spec fn Chore.is_for(self, run: Int) -> Bool {
   }
 }
 
-pub spec fn Merge.heads_of(self, run: Int) -> Int { @heads.count(head => head.run == run) }
-
-spec fn are_in_order(heads: [Box<Head>], landmark: Landmark, keys: Order) -> Bool {
-  (every head in heads {
-    head.record.size < max_region_size
-      and head.rank == rank.rank_of(landmark, keys.key_for(head.record))
-  })
-    and every j in 0..heads.size {
-      every i in 0..j { runs.is_in_order(keys, heads[j].record, heads[i].record) }
-    }
-}
+pub spec fn Merge.heads_of(self, run: Int) -> Int { @heads.all().count(head => head.run == run) }
 
 pub spec fn RecordLog.is_sorted(self, keys: Order) -> Bool {
   every i in 1..@records.size { runs.is_in_order(keys, @records[i - 1], @records[i]) }
@@ -119,14 +109,14 @@ spec fn Merge.can_extend(self, log: RecordLog, stored: Runs) -> Bool {
   last = log.records.last() else return true
   @output is none
     and @opened == stored.all.size
-    and (every head in @heads { runs.is_in_order(stored.order, last, head.record) })
+    and (every head in @heads.all() { runs.is_in_order(stored.order, last, head.record) })
     and if @chore is :replace(spent) { spent.record == last }
 }
 
 pub spec fn RecordLog.times(self, record: [u8]) -> Int { @records.count(other => other == record) }
 
 pub spec fn Merge.times_held(self, record: [u8]) -> Int {
-  @heads.count(head => head.record == record)
+  @heads.all().count(head => head.record == record)
 }
 
 // Unless the store has changed a record, each has only moved between the runs, the heads and the
@@ -150,34 +140,4 @@ pub spec fn Merge.keeps_records(
             + earlier_log.times(record)
       }
     }
-}
-
-spec fn Head.is_before(self, other: Head, keys: Order) -> Bool {
-  @rank < other.rank or (@rank == other.rank and not runs.is_in_order(keys, other.record, @record))
-}
-
-proof fn still_in_order(
-  now: [Box<Head>],
-  was: [Box<Head>],
-  at: Int,
-  landmark: Landmark,
-  keys: Order,
-) {
-  require are_in_order(was, landmark, keys), 0 <= at <= was.size, now.size == was.size + 1
-  require now == was[..at] + [now[at]] + was[at..], are_in_order([now[at]], landmark, keys)
-  require at == 0 or now[at].is_before(was[at - 1], keys)
-  require at == was.size or not now[at].is_before(was[at], keys)
-  claim are_in_order(now, landmark, keys)
-
-  key = keys.key_for(now[at].record)
-  if at > 0 {
-    rank.keys_decide(landmark, key, keys.key_for(was[at - 1].record))
-  }
-
-  if at < was.size {
-    rank.keys_decide(landmark, key, keys.key_for(was[at].record))
-  }
-
-  prove every i in 0..at { runs.is_in_order(keys, now[at].record, was[i].record) }
-  prove every i in at..was.size { runs.is_in_order(keys, was[i].record, now[at].record) }
 }
