@@ -38,8 +38,9 @@ pub fn FolderStore.new(take folder: Writable) -> FolderStore { FolderStore { fol
 
 pub FolderStore is Store {
   fn add(edit self, run: Int, record: [u8]) fails io.Error uses Random, files {
-    is_first = not @files.has(run)
-    if @writer?.run != run { @open_writer(run) }
+    is_open = @writer?.run == run
+    is_first = not is_open and not @files.has(run)
+    if not is_open { @open_writer(run) }
     edit writer = @writer else panic("the run's writer is open")
     writer.add(record) catch e {
       // If this fails too, the file stays for the run's next `add`, or for `discard_leftovers`.
