@@ -630,6 +630,7 @@ inline fn Chains.put_leaf(edit self, edit region: Region, slot: Index, leaf: u64
     and slot < old @used
     and (old self).is_leaf_for(old region, slot, leaf)
   claim @entrants == (old @entrants).with_slot(slot, leaf != vacant, region.records.at(@head(slot)))
+  claim if (old self).has_true_verdicts() { @has_true_verdicts() }
   claim if is_sound {
     @keeps(region, old region) and @tree().has_leaves() and @tree().is_vacant_outside()
   }
@@ -787,7 +788,10 @@ fn Chains.is_worth_moving_landmark(self) -> Bool {
 // Ranks are sharpest near the landmark, and only those near the first record are ever close calls.
 fn Chains.move_landmark(edit self, edit region: Region, order: Order) {
   spec is_sound = (old self).can_play(old region, order) and (old self).tree().is_played()
-  claim if is_sound { @keeps(region, old region) and @tree().is_played() }
+  claim if is_sound {
+    @keeps(region, old region) and @tree().is_played() and @has_true_verdicts()
+  }
+
   claim @words == old @words and @entrants == old @entrants
 
   var head_bytes = 0
@@ -899,7 +903,9 @@ fn Chains.replay_all(edit self, edit region: Region, order: Order) {
   spec is_sound = (old self).can_play(old region, order)
     and (old self).tree().has_leaves()
     and (old self).tree().is_vacant_outside()
-  claim if is_sound { @keeps(region, old region) and @tree().is_played() }
+  claim if is_sound {
+    @keeps(region, old region) and @tree().is_played() and @has_true_verdicts()
+  }
 
   var first = @slots / 2, count = @slots / 2 / @root
   proof if is_sound {
@@ -908,7 +914,10 @@ fn Chains.replay_all(edit self, edit region: Region, order: Order) {
   }
 
   while count > 0 {
-    invariant if is_sound { @keeps(region, old region) and @tree().is_vacant_outside() }
+    invariant if is_sound {
+      @keeps(region, old region) and @tree().is_vacant_outside() and @has_true_verdicts()
+    }
+
     invariant if is_sound {
       count >= 0
         and 2 * first <= @slots
@@ -925,6 +934,7 @@ fn Chains.replay_all(edit self, edit region: Region, order: Order) {
         @keeps(region, old region)
           and @tree().is_vacant_outside()
           and @tree().is_played_from(2 * first)
+          and @has_true_verdicts()
       }
 
       invariant if is_sound {
