@@ -1,13 +1,7 @@
 # Notes
 
 ## Open questions about the spec
-- **May a merge hold more than the capacity, to read as many runs as the width?** The ticket on the
-  width asks for that many always, but doesn't lift rule 11. They clash when long records are in many
-  runs: five runs of one 40-byte record each would need 200 bytes, with a capacity of 96. Rule 11 is
-  kept there, so such a merge is narrower, and records are written more often, though never beyond
-  the earlier limit. A run can only be read once, so that's decided beforehand, as if the runs'
-  longest records would all be held together, which they may never be. One giant seldom matters, but
-  a capacity of 1 MiB still merges only about 32 runs that each have a record of 32 KiB.
+None.
 
 ## Rules that must always hold
 A workspace:
@@ -38,8 +32,8 @@ A sorter:
     which they never do, but at least 2. So it's never less than the earlier limit's W, which was the
     capacity divided by (the longest accepted record's length + 16), from 2 up to the width.
 11. A merge holds records of at most the capacity in all, or two records if that's more, in place of
-    the region. Beyond that it has one record's copy, a few numbers for each run, and 64 KiB for each
-    open file.
+    the region, and never more in order to reach the width. Beyond that it has one record's copy, a
+    few numbers for each run, and 64 KiB for each open file.
 12. A run that reads back out of order, or with more or fewer records or bytes than were written,
     fails the finish with an error that names it, and so does every retry.
 13. The folder store touches no file but its own, and a call of it that fails has done nothing, even
@@ -65,6 +59,7 @@ A sorter:
 - A merge takes as many runs as the width, unless fewer are needed, or their longest records, one
   from each, would add up to more than the capacity. If any runs' could, those with the longest are
   merged first. That plan is a good one, but isn't always the best that memory allows.
+- A wide merge takes about as long for each record as a narrow one, however many keys tie.
 - A sorter's merged runs take the numbers after its workspace's, and a `DamagedRun` may name one.
 - A run is also damaged if it reads back a record that's longer than any that was stored.
 - Runs carry no checksum, so a store that changes a record and keeps its run's order and size isn't

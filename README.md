@@ -132,7 +132,7 @@ less than the capacity divided by (the longest record's length + 16).
   newcomer needn't empty the region.
 - Outside the region there are about 4 KiB of fixed state, mostly the roots of the index of holes,
   and a copy of the last key that was emitted. Sorting a batch briefly takes scratch space for its
-  1,023 numbers at most. Once long records have tied, their verdicts take 32 bytes for each of the
+  1,023 numbers at most. Once long records have tied, their verdicts take a few numbers for each of the
   heap's slots, of which there are 1,024 at most.
 - A sorter frees the region before it merges. It then holds one record from each run that it reads,
   and the one that it last passed on. The folder store adds 64 KiB for each run that's in use.
@@ -256,6 +256,7 @@ Only tested:
 - The capacity that a merge keeps to is the one that you gave. The proofs take it from the statistics.
 - The statistics, and the number of times that a store really sees each record.
 - The first pass is no longer than it needs to be, and runs that crowd a merge are merged first.
+- Wide merges take about as long as narrow ones (test/speed.sh, and slow/wide_merges.sh by hand).
 - All of the folder store, on a simulated disk that fills up and fails. Failed pushes are made again
   or skipped, and no file is left.
 - The demo's output, its peak memory and the removal of its files (test/sort.sh and test/refused.sh),

@@ -1,4 +1,5 @@
 # Reviews
+The four bugs below have since been fixed, and so has the demo's memory on a line that it refuses.
 
 ## 2027-01-08, of c8b3fb5
 Two bugs were found: minutes of work for what should take a second, and a file that's left behind.
