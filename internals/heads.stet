@@ -59,7 +59,6 @@ pub inline fn Heads.smallest(self) -> read Box<Head> {
   require not @is_empty()
   claim result == @all()[@size - 1]
 
-  proof around(@groups, @groups.size - 1)
   last_of(@groups[@groups.size - 1])
 }
 
@@ -89,7 +88,7 @@ pub inline fn Heads.add(edit self, keys: Order, take new: Box<Head>) {
   at = @groups[index].partition_point(head => head.is_after(ranked, key, keys))
   new.rank = ranked
   spec place = joined(@groups[..index]).size + at
-  proof between_groups(@groups, index)
+  proof around(@groups, index)
   @insert(index, at, new)
   proof still_in_order(@all(), (old self).all(), place, @landmark, keys)
 }

@@ -42,25 +42,13 @@ proof fn still_in_order(
   prove every i in at..was.size { runs.is_in_order(keys, was[i].record, now[at].record) }
 }
 
-// The groups on either side of one are as they were, whatever is done to it.
-proof fn around(groups: [List<Box<Head>>], index: Int) {
-  require 0 <= index < groups.size
-  claim joined(groups) == joined(groups[..index]) + groups[index] + joined(groups[index + 1..])
-
-  flat_map_join(groups[..index], groups[index..], group => group)
-  flat_map_join([groups[index]], groups[index + 1..], group => group)
-}
-
 spec fn joined(groups: [List<Box<Head>>]) -> [Box<Head>] { groups.flat_map(group => group) }
 
-// A group comes just after the last head of the one before it.
-proof fn between_groups(groups: [List<Box<Head>>], index: Int) {
+// A group's heads lie between those of the groups on either side of it.
+proof fn around(groups: [List<Box<Head>>], index: Int) {
   require 0 <= index < groups.size
   claim joined(groups) == joined(groups[..index]) + groups[index] + joined(groups[index + 1..])
   claim if index > 0 {
     joined(groups[..index]) == joined(groups[..index - 1]) + groups[index - 1]
   }
-
-  around(groups, index)
-  if index > 0 { around(groups[..index], index - 1) }
 }
