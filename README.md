@@ -132,8 +132,8 @@ less than the capacity divided by (the longest record's length + 16).
   newcomer needn't empty the region.
 - Outside the region there are about 4 KiB of fixed state, mostly the roots of the index of holes,
   and a copy of the last key that was emitted. Sorting a batch briefly takes scratch space for its
-  1,023 numbers at most. Once long records have tied, their verdicts take a few numbers for each of the
-  heap's slots, of which there are 1,024 at most.
+  1,023 numbers at most. Once long records have tied, their verdicts take a few numbers for each of
+  the heap's slots, of which there are 1,024 at most.
 - A sorter frees the region before it merges. It then holds one record from each run that it reads,
   and the one that it last passed on. The folder store adds 64 KiB for each run that's in use.
 - A merge keeps its records sorted in groups of under 256, so each costs little more at a width of

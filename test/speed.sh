@@ -49,5 +49,6 @@ expect_equal_giants_to_be_quick 6000000 1450000 67108864
 # These make about 8,000 runs, and their ties mustn't slow down a merge that takes them all.
 # slow/wide_merges.sh has larger cases.
 shuf -r -i 0-9 -n 7000000 > digits
-expect_like "digits --sort --capacity 8192 --temp ." "digits --sort --capacity 8192 --temp . --width 10000"
+narrow="digits --sort --capacity 8192 --temp ."
+expect_like "$narrow" "$narrow --width 10000"
 sort digits | cmp - printed
