@@ -7,7 +7,6 @@
 
 part proofs/chains, proofs/tournament
 
-import hint
 import ./block { Address, Entry, Records, Region, max_region_size, nowhere }
 import ./order { Order }
 import ./proofs/table { Numbers, Table }
@@ -983,11 +982,7 @@ fn Chains.break_tie(edit self, region: Region, order: Order, a: u64, b: u64) -> 
   if a == vacant { return vacant }
   record_a = block.record(region, @get(region, index_of(a), head))
   record_b = block.record(region, @get(region, index_of(b), head))
-  if record_a.size + record_b.size >= long_tie_bytes {
-    hint.cold_path()
-    return @break_long_tie(region, order, a, b)
-  }
-
+  if record_a.size + record_b.size >= long_tie_bytes { return @break_long_tie(region, order, a, b) }
   @ties += 1
   if order.key_in(record_b).less(order.key_in(record_a)) { b } else { a }
 }

@@ -4,7 +4,6 @@
 // and comparing their keys each time would make that record as slow as the long one. A head loses
 // to just one of those that it ties with, so one verdict for each slot is enough.
 
-import hint
 import ./block { Entry }
 import ./proofs/table { Table }
 import ./rank { Index }
@@ -71,7 +70,6 @@ pub inline fn Verdicts.forget(edit self, slot: Index) {
   }
 
   if slot < @standings.size {
-    hint.cold_path()
     @standings[slot] = Standing { changes: @standings[slot].changes + 1 }
   }
 }
