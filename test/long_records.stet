@@ -68,8 +68,8 @@ fn Stream.time_taken(self, shorts: Int, longs: Int) -> Duration {
   Clock.monotonic() - start
 }
 
-fn Stream.is_slowed(self) -> Bool {
-  apart = @time_taken(short_count, 0) + @time_taken(0, @longs)
+fn Stream.is_slowed(self, shorts_alone: Duration) -> Bool {
+  apart = shorts_alone + @time_taken(0, @longs)
   together = @time_taken(short_count, @longs)
   Console.print("{self}: {apart} apart, {together} together")
   together > apart * 5
@@ -80,13 +80,14 @@ fn main() -> u8 {
   for keys in Keys.all {
     for order in Order.all {
       for place in Place.all {
+        shorts_alone = Stream { keys, order, place, longs: 1, spare: 0 }.time_taken(short_count, 0)
         for longs in [1, 2, 20] {
           // The second leaves room for the heap and a few hundred short records.
           for spare in [1 << 20, 32 << 10] {
             stream = Stream { keys, order, place, longs, spare }
 
             // A busy machine can spoil any one timing.
-            if [1, 2, 3].all(_ => stream.is_slowed()) { status = 1 }
+            if [1, 2, 3].all(_ => stream.is_slowed(shorts_alone)) { status = 1 }
           }
         }
       }
