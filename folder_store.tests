@@ -1,7 +1,8 @@
 import random
 import system { FakeDisk }
+import tasks
 import ./sorter { Sorter }
-import ./tests/memory_store { countdown, three_records }
+import ./tests/memory_store { as_words, countdown, six_words, three_records }
 
 fn disk_with_a_file() -> FakeDisk {
   var disk = FakeDisk.new()
@@ -43,6 +44,32 @@ test "two sorters share a folder, and leave it as they found it" {
   expected: List<List<u8>> = [[], [0], "a", "a\nb", "z", [255]]
   expect finished(edit first) == countdown().reversed()
   expect finished(edit second) == expected
+  expect is_as_found()
+}
+
+test "a push fails if the folder is missing, and can be made again once it's there" {
+  var sorter = Sorter.new(three_records, FolderStore.new(grants.writable("later")))
+  for word in six_words()[..3] { sorter.push(word) }
+  var message = ""
+  sorter.push("apple") catch io.Error(e) { message = "{e}" }
+  expect message.contains("no such file or folder")
+
+  io.make_folders("later")
+  for word in six_words()[3..] { sorter.push(word) }
+  expect as_words(finished(edit sorter)) == "apple fig kiwi pear plum quince"
+  expect io.list_names("later").is_empty()
+}
+
+test "a task that's past its deadline can give up, but only as a cleanup" {
+  var sorter = Sorter.new(three_records, new_store())
+  _ = tasks.within(1s, () => {
+    for word in six_words() { sorter.push(word) }
+    expect tasks.sleep(2s) is :timed_out
+    expect finished(edit sorter) fails io.Error { .. }
+    if each(false, true) { expect sorter.give_up() fails io.Error { .. } }
+    as_cleanup(() => sorter.give_up())
+  })
+
   expect is_as_found()
 }
 

@@ -1,6 +1,6 @@
 import random { Rng }
 import ./tests/memory_store {
-  Faltered, MemoryStore, as_words, countdown, records_in, three_records,
+  Faltered, MemoryStore, as_words, countdown, records_in, six_words, three_records,
 }
 
 type TestSorter = Sorter<MemoryStore>
@@ -29,7 +29,7 @@ test "records that all fit are sorted without the store" {
 }
 
 test "two runs are merged with one write of each record" {
-  var sorter = sorter_of(records_in("pear fig plum apple quince kiwi"))
+  var sorter = sorter_of(six_words())
   expect as_words(finished(edit sorter)) == "apple fig kiwi pear plum quince"
   expect sorter.stats().workspace.runs == 2 and sorter.store.most_writes() == 1
 }
@@ -279,6 +279,60 @@ test "a store isn't asked about a run whose first record it refused" {
   }
 
   expect sorter.store.calls == 1
+}
+
+// A store that has a `discard_leftovers`, and notes all of its calls.
+data NotingStore { runs: MemoryStore, calls: List<Text> = [] }
+
+NotingStore is Store {
+  fn add(edit self, run: Int, record: [u8]) fails Faltered {
+    @calls.push("add {run}")
+    @runs.add(run, record)
+  }
+
+  fn read_next(edit self, run: Int) -> List<u8>? fails Faltered {
+    @calls.push("read_next {run}")
+    @runs.read_next(run)
+  }
+
+  fn discard(edit self, run: Int) fails Faltered {
+    @calls.push("discard {run}")
+    @runs.discard(run)
+  }
+
+  fn discard_leftovers(edit self) fails Faltered { @calls.push("discard_leftovers") }
+}
+
+fn sort_six_words(does_first_add_fail: Bool) -> Sorter<NotingStore> {
+  runs = MemoryStore { failing_calls: if does_first_add_fail { [1] } else { [] } }
+  var sorter = Sorter.new(three_records, NotingStore { runs }), emitted = List<List<u8>>()
+  for word in six_words() {
+    if does_first_add_fail and word == "apple" { expect sorter.push(word) fails Faltered {} }
+    sorter.push(word)
+  }
+
+  sorter.finish(record => emitted.push(record))
+  expect as_words(emitted) == "apple fig kiwi pear plum quince"
+  sorter
+}
+
+test "leftovers are only discarded if an add failed, and then once, after the runs" {
+  did_add_fail = each(false, true)
+  calls = sort_six_words(did_add_fail).store.calls
+  expect calls.has("discard 0") and calls.has("discard 1")
+  expect calls.count(call => call == "discard_leftovers") == Int(did_add_fail)
+  expect (calls.last() == "discard_leftovers") == did_add_fail
+}
+
+test "a finished sort can be finished again and given up, without calling the store" {
+  var sorter = sort_six_words(does_first_add_fail: each(false, true))
+  sorter.store.calls.clear()
+  sorter.finish(_ => panic("nothing should be emitted"))
+  sorter.give_up()
+  expect sorter.finish(_ => panic("nothing should be emitted")) fails Closed {}
+  expect sorter.store.calls.is_empty()
+  totals = sorter.stats()
+  expect (totals.workspace.accepted, totals.written_records, totals.written_bytes) == (6, 6, 26)
 }
 
 // They're made of few different bytes, so that many keys tie or start alike. Each record has its

@@ -157,6 +157,15 @@ test "the statistics follow a short stream" {
   }
 }
 
+test "empty records fill the region, though they have no bytes" {
+  var workspace = Workspace.new(three_records), runs = List<Int>()
+  for _ in 0..10 { workspace.push("", (run, _) => runs.push(run)) }
+  expect runs == [0; 7]
+  workspace.drain((run, _) => runs.push(run))
+  expect runs == [0; 10] and workspace.stats.accepted_bytes == 0
+  expect workspace.stats.mean_occupancy() == 1.0 and workspace.stats.mean_payload() == 0.0
+}
+
 // Replacement selection done plainly. It knows which record is due, but nothing about space.
 type Model {
   key_of: fn([u8]) -> [u8] = all_bytes,
