@@ -104,12 +104,15 @@ pub fn Chains.first(self, region: Region) -> Address {
   claim if @is_consistent(region, no_slot) and not @is_empty() { result == @first_head() }
 
   proof if @is_consistent(region, no_slot) { winner_is_first(self, region) }
-  @get(region, @first_slot(), head)
+  @read_slot(region, @first_slot(), head)
 }
 
 pub spec fn Chains.first_head(self) -> Int { @head(@winner % index_count) }
 
-pub fn Chains.first_key_size(self, region: Region) -> Size { @get(region, @first_slot(), key_size) }
+pub fn Chains.first_key_size(self, region: Region) -> Size {
+  @read_slot(region, @first_slot(), key_size)
+}
+
 pub fn Chains.first_is_waiting(self) -> Bool { rank.is_waiting(@winner) }
 
 // Returns a slot for a new chain, which then needs `set_head`.
@@ -188,7 +191,7 @@ pub fn Chains.set_extent(edit self, edit region: Region, slot: Index, extent: Ex
   claim if is_sound { @first_head() == (old self).first_head() }
 
   proof if is_sound { chain_of(self, region, slot, slot) }
-  @put_chain(edit region, slot, @get(region, slot, head), extent)
+  @put_chain(edit region, slot, @read_slot(region, slot, head), extent)
 }
 
 // Removes the first record. Its block has to be intact until this returns.
@@ -207,7 +210,7 @@ pub inline fn Chains.remove_first(edit self, edit region: Region, order: Order) 
 
   proof if is_sound { winner_is_first(self, region) }
   slot = @first_slot()
-  first = @get(region, slot, head)
+  first = @read_slot(region, slot, head)
   next = block.link(region, first)
   var leaf = vacant
   if next == nowhere {

@@ -22,9 +22,9 @@ inline fn Chains.rank_head(
         + if is_waiting { waiting_bit } else { 0 }
   }
 
-  key = order.key(region, @get(region, slot, head))
+  key = order.key(region, @read_slot(region, slot, head))
   (leaf, size) = (rank.marked(@landmark.rank(key), slot, is_waiting), key.size)
-  @set(edit region, slot, key_size, size)
+  @write_slot(edit region, slot, key_size, size)
   leaf
 }
 
@@ -66,11 +66,11 @@ fn Chains.move_landmark(edit self, edit region: Region, order: Order) {
       }
 
       proof if is_sound { slot_is_inside(@slots, @root, @used, slot) }
-      before = @load(region, @slots + slot)
+      before = @read_node(region, @slots + slot)
       if before != vacant {
         leaf = @rank_head(edit region, order, slot, rank.is_waiting(before))
-        @store(edit region, @slots + slot, leaf)
-        head_bytes += block.length(region, @get(region, slot, head))
+        @write_node(edit region, @slots + slot, leaf)
+        head_bytes += block.length(region, @read_slot(region, slot, head))
       }
     }
 

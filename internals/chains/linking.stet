@@ -65,7 +65,7 @@ pub fn Chains.forget_from(edit self, edit region: Region, order: Order, from: Ad
     }
 
     proof if is_sound { chain_of(self, region, slot, no_slot) }
-    if @get(region, slot, head) != nowhere and @get(region, slot, top) >= from {
+    if @read_slot(region, slot, head) != nowhere and @read_slot(region, slot, top) >= from {
       @trim_chain(edit region, order, slot, from)
     }
   }
@@ -142,7 +142,7 @@ fn Chains.keep_below(self, edit region: Region, slot: Index, from: Address) -> B
     }
   }
 
-  var kept = Builder {}, at = @get(region, slot, head)
+  var kept = Builder {}, at = @read_slot(region, slot, head)
   spec var done = 0
   while at != nowhere {
     invariant if is_sound {

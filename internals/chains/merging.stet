@@ -33,7 +33,7 @@ fn Chains.merge_short_chains(edit self, edit region: Region, order: Order) {
     }
 
     proof if is_sound { chain_of(self, region, slot, no_slot) }
-    at = @get(region, slot, head)
+    at = @read_slot(region, slot, head)
     if at != nowhere {
       @enter(edit region, order, slot, order.must_wait(order.key(region, at)))
     }
@@ -69,14 +69,14 @@ inline fn Chains.withdraw_long_chains(edit self, edit region: Region, order: Ord
   spec is_sound = @is_valid(region) and @can_use(region, order) and @used == @slots
   proof if is_sound { winner_is_first(self, region) }
   var total = 0
-  for slot in 0..@slots { total += @get(region, slot, length) }
+  for slot in 0..@slots { total += @read_slot(region, slot, length) }
   min_long_length = 2 * total / @slots + 1
   for slot in 0..@slots {
     invariant if is_sound {
       @is_ready_to_play(region, order) and @spares(region, old region)
     }
 
-    if @get(region, slot, length) >= min_long_length { @put_leaf(edit region, slot, vacant) }
+    if @read_slot(region, slot, length) >= min_long_length { @put_leaf(edit region, slot, vacant) }
   }
 
   @replay_all(edit region, order)

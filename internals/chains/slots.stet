@@ -9,6 +9,7 @@ const length = 8
 const top = 12
 const slot_size = 16
 
+// Returns a free slot, or else one that hasn't been used, which may need a higher root.
 fn Chains.take_slot(edit self, edit region: Region) -> Index {
   require @free != no_slot or @used < @slots
   claim if (old self).is_valid(old region) {
@@ -20,13 +21,13 @@ fn Chains.take_slot(edit self, edit region: Region) -> Index {
 
   if @free != no_slot {
     slot = @free
-    @free = @get(region, slot, length)
+    @free = @read_slot(region, slot, length)
     @free_slots = proof_only(@free_slots[..max(@free_slots.size - 1, 0)])
     return slot
   }
 
   if @used * @root == @slots {
-    @store(edit region, @root, @winner)
+    @write_node(edit region, @root, @winner)
     @root /= 2
     proof if (old self).is_valid(old region) {
       tree_grown(@tree(), (old self).tree(), @slots, old @root, @used)
@@ -34,12 +35,12 @@ fn Chains.take_slot(edit self, edit region: Region) -> Index {
   }
 
   proof if (old self).is_valid(old region) { one_more_fits(@slots, old @root, @used) }
-  @set(edit region, @used, head, nowhere)
+  @write_slot(edit region, @used, head, nowhere)
   @used += 1
   @used - 1
 }
 
-// These three leave the slot's leaf to their caller.
+// The next three leave the slot's leaf to their caller.
 
 inline fn Chains.free_slot(edit self, edit region: Region, slot: Index) {
   spec is_sound = (old self).has_slots(old region, slot)
@@ -51,8 +52,8 @@ inline fn Chains.free_slot(edit self, edit region: Region, slot: Index) {
     @has_slots(region, no_slot) and @spares(region, old region) and @is_relisted(old self, slot)
   }
 
-  @set(edit region, slot, head, nowhere)
-  @set(edit region, slot, length, @free)
+  @write_slot(edit region, slot, head, nowhere)
+  @write_slot(edit region, slot, length, @free)
   @free = slot
   (@lists, @free_slots) =
     (proof_only(@lists.with_chain(slot, [])), proof_only(@free_slots + [Int(slot)]))
@@ -75,9 +76,9 @@ inline fn Chains.put_chain(
     @has_slots(region, no_slot) and @spares(region, old region) and @is_relisted(old self, slot)
   }
 
-  @set(edit region, slot, head, first)
-  @set(edit region, slot, length, extent.length)
-  @set(edit region, slot, top, extent.top)
+  @write_slot(edit region, slot, head, first)
+  @write_slot(edit region, slot, length, extent.length)
+  @write_slot(edit region, slot, top, extent.top)
   @lists = proof_only(@lists.with_chain(slot, extent.items))
   proof if is_sound { relisted(self, old self, region, slot, extent.items) }
 }
@@ -96,13 +97,13 @@ inline fn Chains.pass_head(edit self, edit region: Region, slot: Index, next: Ad
       and @items(slot) == items[1..]
   }
 
-  @set(edit region, slot, head, next)
-  @set(edit region, slot, length, @get(region, slot, length) - 1)
+  @write_slot(edit region, slot, head, next)
+  @write_slot(edit region, slot, length, @read_slot(region, slot, length) - 1)
   @lists = proof_only(@lists.with_chain(slot, items[min(items.size, 1)..]))
   proof if is_sound { relisted(self, old self, region, slot, items[1..]) }
 }
 
-fn Chains.get(self, region: Region, slot: Index, word: Int) -> Address {
+fn Chains.read_slot(self, region: Region, slot: Index, word: Int) -> Address {
   claim if @is_mirrored(region) and slot < @slots and @words.get(slot, word) >= 0 {
     result == @words.get(slot, word)
   }
@@ -110,7 +111,7 @@ fn Chains.get(self, region: Region, slot: Index, word: Int) -> Address {
   region.bytes.load_le32(slot * slot_size + word)
 }
 
-fn Chains.set(edit self, edit region: Region, slot: Index, word: Int, value: Int) {
+fn Chains.write_slot(edit self, edit region: Region, slot: Index, word: Int, value: Int) {
   spec is_sound =
     (old self).is_mirrored(old region) and slot < old @slots and (word is 0 | 4 | 8 | 12)
   claim @words == (old @words).set(slot, word, value) and if is_sound { @keeps(region, old region) }

@@ -23,8 +23,8 @@ fn Chains.break_tie(edit self, region: Region, order: Order, a: u64, b: u64) -> 
   claim if (old self).can_break_tie(region, order, a, b) { @has_broken_tie(result, a, b) }
 
   if a == vacant { return vacant }
-  record_a = block.record(region, @get(region, index_of(a), head))
-  record_b = block.record(region, @get(region, index_of(b), head))
+  record_a = block.record(region, @read_slot(region, index_of(a), head))
+  record_b = block.record(region, @read_slot(region, index_of(b), head))
   if record_a.size + record_b.size >= long_tie_bytes { return @break_long_tie(region, order, a, b) }
   @ties += 1
   if order.key_in(record_b).less(order.key_in(record_a)) { b } else { a }
@@ -38,8 +38,11 @@ fn Chains.break_long_tie(edit self, region: Region, order: Order, a: u64, b: u64
   if @verdicts.has_beaten(index_of(a), index_of(b)) { return a }
   if @verdicts.has_beaten(index_of(b), index_of(a)) { return b }
   @ties += 1
-  is_second =
-    order.is_less(region, @get(region, index_of(b), head), @get(region, index_of(a), head))
+  is_second = order.is_less(
+    region,
+    @read_slot(region, index_of(b), head),
+    @read_slot(region, index_of(a), head),
+  )
   (winner, loser) = if is_second { (b, a) } else { (a, b) }
   @verdicts.note(index_of(winner), index_of(loser))
   winner

@@ -59,7 +59,7 @@ inline fn Chains.put_leaf(edit self, edit region: Region, slot: Index, leaf: u64
   }
 
   proof if is_sound { slot_is_inside(@slots, @root, @used, slot) }
-  @store(edit region, @slots + slot, leaf)
+  @write_node(edit region, @slots + slot, leaf)
   @verdicts.forget(slot)
   @entrants = proof_only(@entrants.with_slot(slot, leaf != vacant, region.records.at(@head(slot))))
 }
@@ -93,9 +93,9 @@ inline fn Chains.replay(edit self, edit region: Region, order: Order, slot: Inde
     }
 
     spec (earlier_tree, own) = (@tree(), best)
-    @store(edit region, node, best)
+    @write_node(edit region, node, best)
     prove (node ^ 1) == sibling(node)
-    rival = @load(region, node ^ 1)
+    rival = @read_node(region, node ^ 1)
     proof if is_sound { node_stored(@tree(), earlier_tree, node, best) }
     best = @earlier(region, order, best, rival)
     proof if is_sound { parent_summed(@field(), node, own, rival, best) }
@@ -150,7 +150,7 @@ fn Chains.replay_all(edit self, edit region: Region, order: Order) {
         every done in first..node { @field().sums_up(done, @tree().value(done)) }
       }
 
-      (left, right) = (@load(region, 2 * node), @load(region, 2 * node + 1))
+      (left, right) = (@read_node(region, 2 * node), @read_node(region, 2 * node + 1))
       prove if is_sound {
         is_under(node, @root) and is_under(2 * node, @root) and is_under(2 * node + 1, @root)
       }
@@ -161,7 +161,7 @@ fn Chains.replay_all(edit self, edit region: Region, order: Order) {
 
       best = @earlier(region, order, left, right)
       proof if is_sound { parent_summed(@field(), 2 * node, left, right, best) }
-      if node == @root { @winner = best } else { @store(edit region, node, best) }
+      if node == @root { @winner = best } else { @write_node(edit region, node, best) }
     }
 
     first /= 2
@@ -199,8 +199,8 @@ pub fn Chains.release_all(edit self, edit region: Region) {
         @keeps(region, old region) and (old self).tree().is_released(@nodes, node)
       }
 
-      held = @load(region, node)
-      if held != vacant { @store(edit region, node, held & ~waiting_bit) }
+      held = @read_node(region, node)
+      if held != vacant { @write_node(edit region, node, held & ~waiting_bit) }
     }
 
     first *= 2
@@ -211,19 +211,19 @@ pub fn Chains.release_all(edit self, edit region: Region) {
   proof if is_sound { all_released(@tree(), (old self).tree()) }
 }
 
-fn Chains.address_of(self, node: Node) -> Int { @slots * slot_size + (node - 2) * node_size }
+fn Chains.node_address(self, node: Node) -> Int { @slots * slot_size + (node - 2) * node_size }
 
-fn Chains.load(self, region: Region, node: Node) -> u64 {
+fn Chains.read_node(self, region: Region, node: Node) -> u64 {
   claim if @is_mirrored(region) and 2 <= node < 2 * @slots { result == @nodes.get(node) }
 
-  region.bytes.load_le64(@address_of(node))
+  region.bytes.load_le64(@node_address(node))
 }
 
-fn Chains.store(edit self, edit region: Region, node: Node, value: u64) {
+fn Chains.write_node(edit self, edit region: Region, node: Node, value: u64) {
   spec is_sound = (old self).is_mirrored(old region) and 2 <= node < 2 * old @slots
   claim @nodes == (old @nodes).set(node, value) and if is_sound { @keeps(region, old region) }
 
-  at = @address_of(node)
+  at = @node_address(node)
   region.bytes.store_le64(at, value)
   @nodes = proof_only(@nodes.set(node, value))
   proof if is_sound { only_written(@slots, region, old region, at, at + node_size) }
