@@ -99,37 +99,37 @@ pub fn sorter_by_key(capacity: Capacity, keys: [Key], width: Width) -> Sorter<An
 
 // The sorter's claims are about what `Runs` and its log record. The store and `emit` are given just
 // that, and their refusals aren't hidden.
-pub fn add(edit stored: Runs, edit storage: AnyStore, run: Int, record: [u8]) {
-  spec number = (old stored).all.get(run)?.number else run
+pub fn add(edit stored: Runs, edit storage: AnyStore, place: Int, record: [u8]) {
+  spec number = (old stored).all.get(place)?.number else place
 
   claim Storage.adds.calls.size == 1 and fails == Storage.adds returned false
-  claim before Storage.adds(given_run, given) { given_run == number and given == record }
+  claim before Storage.adds(given_number, given) { given_number == number and given == record }
 
-  stored.add(edit storage, run, record)
+  stored.add(edit storage, place, record)
 }
 
 pub fn read_next(
   edit stored: Runs,
   edit storage: AnyStore,
-  run: Int,
+  place: Int,
   previous: [u8]?,
   room: Int,
 ) -> List<u8>? {
-  require run < stored.all.size, if previous is some(other) { other.size <= stored.longest }
+  require place < stored.all.size, if previous is some(other) { other.size <= stored.longest }
   claim Storage.reads.calls.size <= 1
-  claim before Storage.reads(given_run) { given_run == (old stored).all[run].number }
+  claim before Storage.reads(given_number) { given_number == (old stored).all[place].number }
   claim if succeeds {
     any Storage.reads(_) returned answer { answer is :next(record) and record == result }
   }
 
-  stored.read_next(edit storage, run, previous, room)
+  stored.read_next(edit storage, place, previous, room)
 }
 
-pub fn discard(edit stored: Runs, edit storage: AnyStore, run: Int) {
+pub fn discard(edit stored: Runs, edit storage: AnyStore, place: Int) {
   claim Storage.discards.calls.size == 1 and fails == Storage.discards returned false
-  claim before Storage.discards(given_run) { given_run == (old stored).all[run].number }
+  claim before Storage.discards(given_number) { given_number == (old stored).all[place].number }
 
-  stored.discard(edit storage, run)
+  stored.discard(edit storage, place)
 }
 
 pub fn discard_leftovers(edit stored: Runs, edit storage: AnyStore) {

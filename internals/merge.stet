@@ -2,6 +2,8 @@
 //
 // It works in steps that each make one call to the store or to `emit`. A step whose call fails
 // changes nothing, so it can be taken again.
+//
+// A merge knows each run by its place in `Runs.all`, and never by its number in the store.
 
 part proofs/merge
 

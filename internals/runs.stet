@@ -1,8 +1,8 @@
 // Makes all of a sorter's calls to its store, and checks what's read back against what was written.
 // Nothing is counted until the store's call has succeeded, so one that fails can be made again.
 //
-// Callers give a run by its place in `all`. That's the number that the store knows it by, unless
-// the runs have been reordered.
+// Callers give a run by its `place` in `all`. The store and a `DamagedRun` know it by its `number`.
+// Those are the same, unless the runs have been reordered.
 
 import ../store { DamagedRun, Store }
 import ./block { max_region_size }
@@ -79,7 +79,7 @@ pub fn Runs.put_longest_first(edit self) {
 }
 
 // Adds a record to the newest run, or begins the next.
-pub fn Runs.add<S: Store>(edit self, edit storage: S, run: Int, record: [u8]) fails S.Failure {
+pub fn Runs.add<S: Store>(edit self, edit storage: S, place: Int, record: [u8]) fails S.Failure {
   require record.size < max_region_size
   claim if fails {
     identical(self, Runs { ..old self, may_have_leftovers: true })
@@ -88,25 +88,26 @@ pub fn Runs.add<S: Store>(edit self, edit storage: S, run: Int, record: [u8]) fa
   claim @may_have_leftovers == (old @may_have_leftovers or fails)
   claim @follows(old self) and @is_faithful == old @is_faithful and @read_below == old @read_below
   claim if succeeds {
-    @all.size == max(old @all.size, run + 1)
+    @all.size == max(old @all.size, place + 1)
       and @longest == max(old @longest, record.size)
-      and @all[run].longest == max((old @all).get(run)?.longest else 0, record.size)
+      and @all[place].longest == max((old @all).get(place)?.longest else 0, record.size)
       and @written == old @written + [record]
   }
 
   claim @stretched == old @stretched
-  claim every i, was in old @all { i == run or identical(@all[i], was) }
+  claim every i, was in old @all { i == place or identical(@all[i], was) }
   claim every other: List<u8> {
     @times_unread(other) == (old self).times_unread(other) + Int(succeeds and other == record)
   }
 
-  storage.add(@all.get(run)?.number else run, record) catch e {
+  number = @all.get(place)?.number else place  // A new run's number is its place.
+  storage.add(number, record) catch e {
     @may_have_leftovers = true
     fail e
   }
 
-  if run == @all.size { @all.push(Run { number: run }) }
-  edit newest = @all[run]
+  if place == @all.size { @all.push(Run { number }) }
+  edit newest = @all[place]
   newest.unread_records += 1
   newest.unread_bytes += record.size
   newest.longest = max(newest.longest, record.size)
@@ -122,29 +123,29 @@ pub fn Runs.add<S: Store>(edit self, edit storage: S, run: Int, record: [u8]) fa
 pub fn Runs.read_next<S: Store>(
   edit self,
   edit storage: S,
-  run: Int,
+  place: Int,
   previous: [u8]?,
   room: Int,
 ) -> List<u8>? fails DamagedRun | S.Failure {
-  require run < @all.size
-  proved require run < @all.size
+  require place < @all.size
+  proved require place < @all.size
   proved require if previous is some(other) { other.size <= @longest }
   claim @follows(old self) and @all.size == old @all.size and @longest == old @longest
   claim if fails { identical(@all, old @all) }
-  claim @read_below <= max(old @read_below, run + 1)
+  claim @read_below <= max(old @read_below, place + 1)
   claim every i, was in old @all {
     @all[i].longest == was.longest and if was.unread.is_empty() { @all[i].unread.is_empty() }
   }
 
   // A run ends just where it should, and is in order.
-  claim if succeeds { (result is none) == (old @all)[run].unread.is_empty() }
+  claim if succeeds { (result is none) == (old @all)[place].unread.is_empty() }
   claim if succeeds and result is some(record) {
     record.size <= @longest and if previous is some(other) { is_in_order(@order, other, record) }
   }
 
   claim if old @stretched is not none { @stretched == old @stretched }
   claim if succeeds and result is some(record) {
-    record.size <= if @stretched is none { @all[run].longest } else { room }
+    record.size <= if @stretched is none { @all[place].longest } else { room }
   }
 
   // Once a run has been found damaged, nothing more is read.
@@ -157,16 +158,16 @@ pub fn Runs.read_next<S: Store>(
   }
 
   if @damage is some(damage) { fail damage }
-  (@is_only_written, @read_below) = (proof_only(false), proof_only(max(@read_below, run + 1)))
-  number = @all[run].number
+  (@is_only_written, @read_below) = (proof_only(false), proof_only(max(@read_below, place + 1)))
+  number = @all[place].number
   next = storage.read_next(number)
-  if not @could_be_next(@all[run], previous, next) {
+  if not @could_be_next(@all[place], previous, next) {
     @damage = DamagedRun { run: number }
     fail DamagedRun { run: number }
   }
 
   if next is some(record) {
-    if record.size > @all[run].longest and @stretched is none {
+    if record.size > @all[place].longest and @stretched is none {
       @stretched = DamagedRun { run: number }
     }
 
@@ -175,10 +176,10 @@ pub fn Runs.read_next<S: Store>(
       fail damage
     }
 
-    @all[run].unread_records -= 1
-    @all[run].unread_bytes -= record.size
-    @is_faithful = proof_only(@is_faithful and record == @all[run].unread[0])
-    @all[run].unread = proof_only(@all[run].unread[1..])
+    @all[place].unread_records -= 1
+    @all[place].unread_bytes -= record.size
+    @is_faithful = proof_only(@is_faithful and record == @all[place].unread[0])
+    @all[place].unread = proof_only(@all[place].unread[1..])
   }
 
   next
@@ -196,18 +197,18 @@ fn Runs.could_be_next(self, run: Run, previous: [u8]?, next: List<u8>?) -> Bool 
   has_its_size and record.size <= @longest and not is_early
 }
 
-pub fn Runs.discard<S: Store>(edit self, edit storage: S, run: Int) fails S.Failure {
+pub fn Runs.discard<S: Store>(edit self, edit storage: S, place: Int) fails S.Failure {
   claim if fails { identical(self, old self) }
   claim identical(self, Runs { ..old self, all: @all, is_only_written: @is_only_written })
     and @all.size == old @all.size
   claim every i, was in old @all {
-    identical(@all[i], Run { ..was, is_stored: was.is_stored and not (succeeds and i == run) })
+    identical(@all[i], Run { ..was, is_stored: was.is_stored and not (succeeds and i == place) })
   }
 
   claim every other: List<u8> { @times_unread(other) == (old self).times_unread(other) }
 
-  storage.discard(@all[run].number)
-  @all[run].is_stored = false
+  storage.discard(@all[place].number)
+  @all[place].is_stored = false
   @is_only_written = proof_only(false)
 }
 
@@ -218,8 +219,8 @@ pub fn Runs.discard_all<S: Store>(edit self, edit storage: S) fails S.Failure {
 
   claim identical(self, Runs { ..old self, all: @all, is_only_written: @is_only_written })
 
-  for run in 0..@all.size {
-    if @all[run].is_stored { @discard(edit storage, run) }
+  for place in 0..@all.size {
+    if @all[place].is_stored { @discard(edit storage, place) }
   }
 }
 
