@@ -26,7 +26,8 @@ pub type Runs {
   pub readonly longest: Size = 0,
   // The store has moved past the record that was wrong, so reading on might find nothing amiss.
   pub readonly damage: DamagedRun? = none,
-  // The first run that read back a record longer than any that was written to it.
+  // The first run that read back a record longer than any that was written to it. That only becomes
+  // `damage` if a merge runs out of room.
   pub readonly stretched: DamagedRun? = none,
   // An `add` has failed, and the store hasn't since discarded what that left.
   pub readonly may_have_leftovers: Bool = false,
@@ -106,7 +107,7 @@ pub fn Runs.add<S: Store>(edit self, edit storage: S, place: Int, record: [u8]) 
     fail e
   }
 
-  if place == @all.size { @all.push(Run { number }) }
+  if place == @all.size { @all.push(Run { number: place }) }
   edit newest = @all[place]
   newest.unread_records += 1
   newest.unread_bytes += record.size
@@ -127,6 +128,7 @@ pub fn Runs.read_next<S: Store>(
   previous: [u8]?,
   room: Int,
 ) -> List<u8>? fails DamagedRun | S.Failure {
+  // The first spares the body its guards, and the second has each caller prove that it holds.
   require place < @all.size
   proved require place < @all.size
   proved require if previous is some(other) { other.size <= @longest }
@@ -161,21 +163,16 @@ pub fn Runs.read_next<S: Store>(
   (@is_only_written, @read_below) = (proof_only(false), proof_only(max(@read_below, place + 1)))
   number = @all[place].number
   next = storage.read_next(number)
-  if not @could_be_next(@all[place], previous, next) {
-    @damage = DamagedRun { run: number }
-    fail DamagedRun { run: number }
+  if next is some(record) and record.size > @all[place].longest and @stretched is none {
+    @stretched = DamagedRun { run: number }
+  }
+
+  if @find_damage(@all[place], previous, next, room) is some(damage) {
+    @damage = damage
+    fail damage
   }
 
   if next is some(record) {
-    if record.size > @all[place].longest and @stretched is none {
-      @stretched = DamagedRun { run: number }
-    }
-
-    if record.size > room and @stretched is some(damage) {
-      @damage = damage
-      fail damage
-    }
-
     @all[place].unread_records -= 1
     @all[place].unread_bytes -= record.size
     @is_faithful = proof_only(@is_faithful and record == @all[place].unread[0])
@@ -185,16 +182,30 @@ pub fn Runs.read_next<S: Store>(
   next
 }
 
-fn Runs.could_be_next(self, run: Run, previous: [u8]?, next: List<u8>?) -> Bool {
-  record = next else return run.unread_records == 0
-  has_its_size = match run.unread_records {
-    0 => false
-    1 => record.size == run.unread_bytes
-    else => record.size <= run.unread_bytes
-  }
-
+// Says which run is damaged, if what the store has just read from this one shows that any is.
+inline fn Runs.find_damage(
+  self,
+  run: Run,
+  previous: [u8]?,
+  next: List<u8>?,
+  room: Int,
+) -> DamagedRun? {
+  this_run = DamagedRun { run: run.number }
+  record = next else return if run.unread_records == 0 { none } else { this_run }
   is_early = previous is some(other) and @order.key_in(record).less(@order.key_in(other))
-  has_its_size and record.size <= @longest and not is_early
+  if is_early or record.size > @longest or not run.could_have_next(record.size) { return this_run }
+
+  // The room was planned from what was written, so it's a stretched run that has used it up.
+  if record.size > room { @stretched } else { none }
+}
+
+// Whether a record of this length agrees with the counts of what's unread.
+fn Run.could_have_next(self, length: Size) -> Bool {
+  match @unread_records {
+    0 => false
+    1 => length == @unread_bytes
+    else => length <= @unread_bytes
+  }
 }
 
 pub fn Runs.discard<S: Store>(edit self, edit storage: S, place: Int) fails S.Failure {
