@@ -38,21 +38,14 @@ pub fn FolderStore.new(take folder: Writable) -> FolderStore { FolderStore { fol
 
 pub FolderStore is Store {
   fn add(edit self, run: Int, record: [u8]) fails io.Error uses Random, files {
-    is_open = @writer?.run == run
-    is_first = not is_open and not @files.has(run)
-    if not is_open { @open_writer(run) }
-    edit writer = @writer else panic("the run's writer is open")
-    writer.add(record) catch e {
-      // If this fails too, the file stays for the run's next `add`, or for `discard_leftovers`.
-      if is_first {
-        as_cleanup(() => @discard(run)) catch _ {}
-      }
-
-      fail e
+    if @writer?.run == run {
+      @append(run, record)
+    } else if @files.has(run) {
+      @reopen(run)
+      @append(run, record)
+    } else {
+      @begin(run, record)
     }
-
-    @longest = max(@longest, record.size)
-    if record.size > buffer_size { @files[run].room = max(@files[run].room, record.size) }
   }
 
   fn read_next(edit self, run: Int) -> List<u8>? fails io.Error | DamagedRun uses files {
@@ -71,21 +64,33 @@ pub FolderStore is Store {
   }
 }
 
-// A run's file may have been closed for a next run that then failed to begin, so it's opened again.
-fn FolderStore.open_writer(edit self, run: Int) {
+// Makes the run's file and adds its first record, or else removes the file again.
+fn FolderStore.begin(edit self, run: Int, record: [u8]) {
   @close_writer()
-  var writer = if @files.get(run) is some(entry) {
-    file = @folder.open(entry.name(), :write, none)
-    Writer { run, size: file.size(), file }
-  } else {
-    var entry = RunFile { run, tag: Random.below(1 << 48) }
-    file = create(edit @folder, edit entry)
-    @files[run] = entry
-    Writer { run, file }
+  var entry = RunFile { run, tag: Random.below(1 << 48) }
+  file = create(edit @folder, edit entry)
+  @files[run] = entry
+  @writer = Writer.new(run, file, size: 0)
+  @append(run, record) catch e {
+    // If this fails too, the file stays for the run's next `add`, or for `discard_leftovers`.
+    as_cleanup(() => @discard(run)) catch _ {}
+    fail e
   }
+}
 
-  writer.buffer.reserve_exact(buffer_size)
-  @writer = writer
+// A run's file may have been closed for a next run that then failed to begin.
+fn FolderStore.reopen(edit self, run: Int) {
+  @close_writer()
+  file = @folder.open(@files[run].name(), :write, none)
+  size = file.size()
+  @writer = Writer.new(run, file, size)
+}
+
+inline fn FolderStore.append(edit self, run: Int, record: [u8]) {
+  edit writer = @writer else panic("the run's writer is open")
+  writer.add(record)
+  @longest = max(@longest, record.size)
+  if record.size > buffer_size { @files[run].room = max(@files[run].room, record.size) }
 }
 
 // Creates the run's file, under a name that no other file has.
@@ -105,6 +110,12 @@ fn FolderStore.close_writer(edit self) {
   }
 
   if take @writer.take() is some(writer) { writer.file.close() }
+}
+
+fn Writer.new(run: Int, take file: io.File, size: Size) -> Writer {
+  var writer = Writer { run, file, size }
+  writer.buffer.reserve_exact(buffer_size)
+  writer
 }
 
 // Whatever can fail comes before the record is counted.
