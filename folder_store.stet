@@ -17,13 +17,15 @@ pub unique type FolderStore {
   folder: Writable,
   files: Map<Int, RunFile> = Map(),
   writer: Writer? = none,
-  longest: Size = 0,
+  // No record of any run is longer, so a file that gives a greater length is damaged.
+  max_length: Size = 0,
 }
 
 type RunFile {
   run: Int,
-  tag: Int,        // This tells its name from those of other sorters' files.
-  room: Size = 0,  // The length of its longest record, if any is too long for a buffer.
+  tag: Int,  // This tells its name from those of other sorters' files.
+  // What to allocate for each record that's too long for a buffer: enough for this run's longest.
+  allocation: Size = 0,
   read_to: Size = 0,
   buffer: List<u8> = [],
   buffer_at: Size = 0,
@@ -50,7 +52,7 @@ pub FolderStore is Store {
 
   fn read_next(edit self, run: Int) -> List<u8>? fails io.Error | DamagedRun uses files {
     if @writer?.run == run { @close_writer() }
-    @files[run].read_next(edit @folder, @longest)
+    @files[run].read_next(edit @folder, @max_length)
   }
 
   fn discard(edit self, run: Int) fails io.Error uses files {
@@ -89,8 +91,10 @@ fn FolderStore.reopen(edit self, run: Int) {
 inline fn FolderStore.append(edit self, run: Int, record: [u8]) {
   edit writer = @writer else panic("the run's writer is open")
   writer.add(record)
-  @longest = max(@longest, record.size)
-  if record.size > buffer_size { @files[run].room = max(@files[run].room, record.size) }
+  @max_length = max(@max_length, record.size)
+  if record.size > buffer_size {
+    @files[run].allocation = max(@files[run].allocation, record.size)
+  }
 }
 
 // Creates the run's file, under a name that no other file has.
@@ -150,18 +154,18 @@ fn RunFile.name(self) -> Text { "run-{@run}-{@tag.hex(12)}" }
 
 // A file that ends inside a record is damaged. So is one with a length that was never written,
 // which mustn't decide how much is allocated.
-fn RunFile.read_next(edit self, edit folder: Writable, longest: Size) -> List<u8>? {
+fn RunFile.read_next(edit self, edit folder: Writable, max_length: Size) -> List<u8>? {
   @load(folder, @read_to, length_size)
   header = @buffered(@read_to)
   if header.is_empty() { return none }
   length = Int(header.le32(0) else fail DamagedRun { run: @run })
-  if length > longest { fail DamagedRun { run: @run } }
+  if length > max_length { fail DamagedRun { run: @run } }
   start = @read_to + length_size
   record = if length <= buffer_size {
     @load(folder, start, length)
     copy @buffered(start).first_items(length)
   } else {
-    read_long(folder.open(@name(), :read, none), start, length, max(length, @room))
+    read_long(folder.open(@name(), :read, none), start, length, max(length, @allocation))
   }
 
   if record.size < length { fail DamagedRun { run: @run } }
@@ -169,12 +173,12 @@ fn RunFile.read_next(edit self, edit folder: Writable, longest: Size) -> List<u8
   record
 }
 
-// A run's long records are all given the same room, so that each can reuse an earlier one's. The
+// A run's long records all take the same allocation, so that each can reuse an earlier one's. The
 // allocator would keep freed blocks of other sizes, beyond the merge's limit on memory. That limit
-// only allows for each run's own longest record, so the room mustn't come from another run's.
-fn read_long(file: io.File, at: Size, length: Size, room: Size) -> List<u8> {
+// only allows for each run's own longest record, so `max_length` could be too much.
+fn read_long(file: io.File, at: Size, length: Size, allocation: Size) -> List<u8> {
   var record = List<u8>()
-  record.reserve_exact(room)
+  record.reserve_exact(allocation)
   record.grow_to(length, 0)
   record.truncate(file.read_at(at, edit record))
   record
