@@ -2,27 +2,16 @@
 # Times the built demo on twenty million short lines that make about 10,000 runs. Merging them at a
 # width of 10,000 may take twice as long as at 64, which is about what it took when a merge was
 # narrowed to under 1,000. Run it by hand, from the project's top.
-set -e
-export LC_ALL=C
-work=$(mktemp -d)
-trap 'rm -r "$work"' EXIT
-stet build demo/main.stet -o "$work/presort"
-cd "$work"
-
-# Takes the width, and prints how many ms the sort took.
-time_taken() {
-  start=$(date +%s%N)
-  ./presort --sort --capacity 16384 --width "$1" --temp . < lines > sorted || return
-  echo $((($(date +%s%N) - start) / 1000000))
-}
+. test/helpers.sh
+build_demo
 
 # Takes the values that the lines are drawn from, on its input, and a name for them.
 expect_quick() {
   shuf -r -n 20000000 > lines
-  narrow=$(time_taken 64)
-  wide=$(time_taken 10000)
+  narrow=$(time_taken lines --sort --capacity 16384 --width 64 --temp .)
+  wide=$(time_taken lines --sort --capacity 16384 --width 10000 --temp .)
   echo "$1: $wide ms, against $narrow at a width of 64"
-  sort lines | cmp - sorted
+  sort lines | cmp - printed
   test "$wide" -le $((2 * narrow))
 }
 

@@ -1,14 +1,10 @@
 #!/bin/sh
 # Runs the built demo, and has the system's sort judge what it prints.
-set -e
-export LC_ALL=C
-work=$(mktemp -d)
-trap 'rm -r "$work"' EXIT
-stet build demo/main.stet -o "$work/presort"
-cd "$work"
+. test/helpers.sh
+build_demo
 
-printf '%s\n' pear fig plum apple quince kiwi | ./presort --capacity 96 > runs
-printf '%s\t%s\n' 0 fig 0 pear 0 plum 0 quince 1 apple 1 kiwi | cmp - runs
+printf '%s\n' pear fig plum apple quince kiwi | ./presort --capacity 96 > printed
+printf '%s\t%s\n' 0 fig 0 pear 0 plum 0 quince 1 apple 1 kiwi | cmp - printed
 
 # These lines are up to 8 KiB long, and many of the short ones repeat.
 awk 'BEGIN {
@@ -16,10 +12,10 @@ awk 'BEGIN {
   for (filler = "x"; length(filler) < 8192; ) filler = filler rand()
   for (i = 0; i < 50000; i++) print substr(int(rand() * 1e6) filler, 1, int(2 ^ (rand() * 13)) - 1)
 }' > lines
-./presort --capacity 262144 < lines > runs
-sort -c -t "$(printf '\t')" -k1,1n -k2 runs
+./presort --capacity 262144 < lines > printed
+sort -c -t "$(printf '\t')" -k1,1n -k2 printed
 sort lines > expected
-cut -f2 runs | sort | cmp - expected
+cut -f2 printed | sort | cmp - expected
 
 # These are nearly sorted, and the few that are cut short wait for a whole run. They're too many for
 # the heap, so their chains are merged, and they sit through many compactions.
@@ -32,10 +28,10 @@ awk 'BEGIN {
     print substr(sprintf("2027-01-08T%012d", 1000 * i + rand() * 1e5) filler, 1, int(size))
   }
 }' > lines
-./presort --capacity 1048576 < lines > runs
-sort -c -t "$(printf '\t')" -k1,1n -k2 runs
+./presort --capacity 1048576 < lines > printed
+sort -c -t "$(printf '\t')" -k1,1n -k2 printed
 sort lines > expected
-cut -f2 runs | sort | cmp - expected
+cut -f2 printed | sort | cmp - expected
 
 status=0
 echo "nine long" | ./presort --capacity 64 2> message || status=$?
@@ -44,6 +40,6 @@ grep -q "a record of 9 bytes is too large for this workspace, whose limit is 8" 
 
 # The lines that were accepted before a refusal still come out.
 status=0
-printf '%s\n' b a c d "$(printf '%041d' 0)" e | ./presort --capacity 96 > runs 2> message || status=$?
+printf '%s\n' b a c d "$(printf '%041d' 0)" e | ./presort --capacity 96 > printed 2> message || status=$?
 test "$status" = 1
-printf '0\t%s\n' a b c d | cmp - runs
+printf '0\t%s\n' a b c d | cmp - printed

@@ -1,11 +1,8 @@
 #!/bin/sh
 # Runs the load that the workspace was tuned for, which checks that what went in came out, and sets
 # limits on what it measures. Its streams are seeded, so only the timings vary.
-set -e
-work=$(mktemp -d)
-trap 'rm -r "$work"' EXIT
-stet build bench/load.stet -o "$work/load"
-cd "$work"
+. test/helpers.sh
+build bench/load.stet load
 
 # Takes a pattern for the keys, the least occupancy in percent, the most bytes moved for each that's
 # accepted, and the most runs.

@@ -1,11 +1,7 @@
 #!/bin/sh
 # Adds the package to a new program, which grants it nothing. That can sort with a store of its own,
 # and needs a grant only once it uses the folder store.
-set -e
-package=$(pwd)
-work=$(mktemp -d)
-trap 'rm -rf "$work"' EXIT
-cd "$work"
+. test/helpers.sh
 stet new program tool empty
 cd program
 stet add "$package" local/workspace

@@ -1,11 +1,8 @@
 #!/bin/sh
 # Runs the built benchmark, which checks every record that comes out, and sets limits on what it
 # measures. Its streams are seeded, so only the timings vary.
-set -e
-work=$(mktemp -d)
-trap 'rm -r "$work"' EXIT
-stet build bench/main.stet -o "$work/bench"
-cd "$work"
+. test/helpers.sh
+build bench/main.stet bench
 
 # Takes the least occupancy in percent, the least length of a run in regions, and the benchmark's
 # arguments.

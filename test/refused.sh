@@ -1,34 +1,17 @@
 #!/bin/sh
 # Gives the built demo lines that are too long. Its memory mustn't depend on their length.
-set -e
-export LC_ALL=C
-work=$(mktemp -d)
-trap 'rm -r "$work"' EXIT
-stet build demo/main.stet -o "$work/presort"
-cd "$work"
-mkdir runs
-export TMPDIR="$work/runs"
-
-if ! env time -f %M -o peak true; then
-  echo "measuring the memory needs GNU time" > "$SKIP_FILE"
-  exit 0
-fi
-
-xs() { head -c "$1" /dev/zero | tr '\0' x; }
+. test/helpers.sh
+build_demo
+need_gnu_time
 
 # Takes the refused line's length, the limit on lines, the limit on peak memory in MiB, and the
 # demo's options. It has to print just what it does for the lines in `accepted`.
 expect_refusal() {
   length=$1 limit=$2 most=$3
   shift 3
-  status=0
-  env time -q -f %M -o peak ./presort "$@" > printed 2> message || status=$?
-  echo "a line of $length bytes took $(cat peak) KiB, with options: $*"
-  test "$status" = 1
-  test -z "$(ls -A runs)"
+  expect_exit_within "$most" 1 ./presort "$@" > printed
   grep -q "a record of $length bytes is too large for this workspace, whose limit is $limit$" message
   ./presort "$@" < accepted 2> /dev/null | cmp - printed
-  test "$(cat peak)" -lt $((most << 10))
 }
 
 seq -w 300000 -1 1 > accepted

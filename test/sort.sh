@@ -1,26 +1,9 @@
 #!/bin/sh
 # Runs the built demo with --sort, and has the system's sort judge what it prints.
-set -e
-export LC_ALL=C
-work=$(mktemp -d)
-trap 'rm -r "$work"' EXIT
-stet build demo/main.stet -o "$work/presort"
-cd "$work"
-mkdir runs default
-export TMPDIR="$work/default"
+. test/helpers.sh
+build_demo
 
-# Takes the exit code that's expected, and a command. It must leave no file behind.
-expect_exit() {
-  expected=$1
-  shift
-  status=0
-  "$@" 2> message || status=$?
-  test "$status" = "$expected" && test -z "$(ls -A runs)$(ls -A default)" && return
-  echo "$* exited with $status, and left $(ls -A runs default)" >&2
-  exit 1
-}
-
-printf '%s\n' d c b a "$(printf '%041d' 0 | tr 0 x)" e > lines
+printf '%s\n' d c b a "$(xs 41)" e > lines
 expect_exit 1 ./presort --sort --capacity 96 < lines > sorted
 printf '%s\n' a b c d | cmp - sorted
 grep -q "a record of 41 bytes is too large for this workspace, whose limit is 40" message
@@ -48,11 +31,7 @@ head -n 1 pipe > sorted &
 expect_exit 141 ./presort --sort --capacity 8192 < lines > pipe
 wait
 
-if ! env time -f %M -o peak true; then
-  echo "measuring the memory for two million lines needs GNU time" > "$SKIP_FILE"
-  exit 0
-fi
-
+need_gnu_time
 awk 'BEGIN {
   srand(1)
   for (filler = "x"; length(filler) < 32768; ) filler = filler rand()
@@ -65,11 +44,8 @@ sort lines > expected
 
 # Takes the capacity and the limit on peak memory, in MiB.
 expect_within() {
-  expect_exit 0 env time -f %M -o peak \
-    ./presort --sort --capacity $(($1 << 20)) --temp runs < lines > sorted
+  expect_exit_within "$2" 0 ./presort --sort --capacity $(($1 << 20)) --temp runs < lines > sorted
   cmp expected sorted
-  echo "a capacity of $1 MiB took $(cat peak) KiB"
-  test "$(cat peak)" -lt $(($2 << 10))
 }
 
 expect_within 1 12
@@ -77,7 +53,7 @@ expect_within 64 80
 
 # With a giant in the middle, the last merge still reads all the workspace's runs, so no line is
 # written twice. Their files are listed while the demo waits for its output to be read.
-{ printf 5; head -c 5999999 /dev/zero | tr '\0' z; echo; } > giant
+long_line 5 5999999 > giant
 { head -n 1000000 lines; cat giant; tail -n +1000001 lines; } > with_giant
 mv with_giant lines
 sort lines > expected

@@ -1,20 +1,7 @@
 #!/bin/sh
 # Times the built demo on pairs of sorts that should take about as long as each other.
-set -e
-export LC_ALL=C
-work=$(mktemp -d)
-trap 'rm -r "$work"' EXIT
-stet build demo/main.stet -o "$work/presort"
-cd "$work"
-
-# Takes an input and the demo's options, and prints how many ms it took.
-time_taken() {
-  input=$1
-  shift
-  start=$(date +%s%N)
-  ./presort "$@" < "$input" > printed 2> message || return
-  echo $((($(date +%s%N) - start) / 1000000))
-}
+. test/helpers.sh
+build_demo
 
 # Takes two sets of arguments for `time_taken`. The second may take three times as long as the first.
 # A busy machine can spoil any one timing.
@@ -29,18 +16,20 @@ expect_like() {
   exit 1
 }
 
-long() { printf "$1"; head -c "$2" /dev/zero | tr '\0' x; echo; }
-
 # Takes the long lines' length, the number that follows the second, and the capacity.
 expect_equal_giants_to_be_quick() {
   for letter in a b; do
-    { long '#a' "$1"; seq -w 2000000 -1 $(($2 + 1)); long "#$letter" "$1"; } > "giants_$letter"
-    seq -w "$2" -1 1 >> "giants_$letter"
+    {
+      long_line '#a' "$1"
+      seq -w 2000000 -1 $(($2 + 1))
+      long_line "#$letter" "$1"
+      seq -w "$2" -1 1
+    } > "giants_$letter"
   done
 
   expect_like "giants_b --capacity $3" "giants_a --capacity $3"
   expect_like "giants_b --sort --capacity $3" "giants_a --sort --capacity $3"
-  { long '#a' "$1"; long '#a' "$1"; seq -w 1 2000000; } | cmp - printed
+  { long_line '#a' "$1"; long_line '#a' "$1"; seq -w 1 2000000; } | cmp - printed
 }
 
 expect_equal_giants_to_be_quick 3000000 1730000 16777216
