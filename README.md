@@ -259,7 +259,7 @@ Only tested:
 - Wide merges take about as long as narrow ones (test/speed.sh, and slow/wide_merges.sh by hand).
 - All of the folder store, on a simulated disk that fills up and fails. Failed pushes are made again
   or skipped, and no file is left.
-- The demo's output, its peak memory and the removal of its files (test/sort.sh and test/refused.sh),
+- The demo's output, its peak memory and the removal of its files (the scripts in test/),
   and that only the folder store needs a grant (test/no_files.sh).
 - The longest records in a region of 2 GiB, by slow/largest_sort.stet, which is run by hand.
 

@@ -36,6 +36,18 @@ xs() { head -c "$1" /dev/zero | tr '\0' x; }
 # Takes the start of a line, and the number of x's that follow it.
 long_line() { printf %s "$1"; xs "$2"; echo; }
 
+# Prints them in no order. Most have 20 to 400 bytes, and 1% have 2 to 32 KiB.
+two_million_lines() {
+  awk 'BEGIN {
+    srand(1)
+    for (filler = "x"; length(filler) < 32768; ) filler = filler rand()
+    for (i = 0; i < 2000000; i++) {
+      size = rand() < 0.01 ? 2048 + rand() * 30721 : 20 + rand() * 381
+      printf "%09d%s\n", rand() * 1e9, substr(filler, 1, int(size) - 9)
+    }
+  }'
+}
+
 # Takes an input and the demo's options, and prints how many ms it took. The demo's output goes to
 # the file `printed`.
 time_taken() {

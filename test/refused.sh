@@ -2,6 +2,22 @@
 # Gives the built demo lines that are too long. Its memory mustn't depend on their length.
 . test/helpers.sh
 build_demo
+
+# Takes the refused line's length, and the limit on lines.
+expect_message() {
+  grep -q "a record of $1 bytes is too large for this workspace, whose limit is $2$" message
+}
+
+echo "nine long" | expect_exit 1 ./presort --capacity 64
+expect_message 9 8
+
+# The lines that were accepted before a refusal still come out.
+printf '%s\n' b a c d "$(xs 41)" e | expect_exit 1 ./presort --capacity 96 > printed
+printf '0\t%s\n' a b c d | cmp - printed
+printf '%s\n' d c b a "$(xs 41)" e | expect_exit 1 ./presort --sort --capacity 96 > printed
+printf '%s\n' a b c d | cmp - printed
+expect_message 41 40
+
 need_gnu_time
 
 # Takes the refused line's length, the limit on lines, the limit on peak memory in MiB, and the
@@ -10,7 +26,7 @@ expect_refusal() {
   length=$1 limit=$2 most=$3
   shift 3
   expect_exit_within "$most" 1 ./presort "$@" > printed
-  grep -q "a record of $length bytes is too large for this workspace, whose limit is $limit$" message
+  expect_message "$length" "$limit"
   ./presort "$@" < accepted 2> /dev/null | cmp - printed
 }
 

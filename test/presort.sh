@@ -1,5 +1,5 @@
 #!/bin/sh
-# Runs the built demo, and has the system's sort judge what it prints.
+# Runs the built demo without --sort, and has the system's sort judge what it prints.
 . test/helpers.sh
 build_demo
 
@@ -32,14 +32,3 @@ awk 'BEGIN {
 sort -c -t "$(printf '\t')" -k1,1n -k2 printed
 sort lines > expected
 cut -f2 printed | sort | cmp - expected
-
-status=0
-echo "nine long" | ./presort --capacity 64 2> message || status=$?
-test "$status" = 1
-grep -q "a record of 9 bytes is too large for this workspace, whose limit is 8" message
-
-# The lines that were accepted before a refusal still come out.
-status=0
-printf '%s\n' b a c d "$(printf '%041d' 0)" e | ./presort --capacity 96 > printed 2> message || status=$?
-test "$status" = 1
-printf '0\t%s\n' a b c d | cmp - printed
