@@ -3,8 +3,20 @@
 . test/helpers.sh
 build_demo
 
-printf '%s\n' pear fig plum apple quince kiwi | ./presort --capacity 96 > printed
+printf '%s\n' pear fig plum apple quince kiwi | expect_exit 0 ./presort --capacity 96 > printed
 printf '%s\t%s\n' 0 fig 0 pear 0 plum 0 quince 1 apple 1 kiwi | cmp - printed
+cmp - message <<'END'
+6 lines in 2 runs
+the region was 100% full when room had to be made
+26 bytes were accepted, and 0 moved
+END
+
+expect_exit 0 ./presort --capacity 96 < /dev/null > printed
+test ! -s printed
+cmp - message <<'END'
+0 lines in 0 runs
+0 bytes were accepted, and 0 moved
+END
 
 # These lines are up to 8 KiB long, and many of the short ones repeat.
 awk 'BEGIN {

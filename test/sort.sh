@@ -3,6 +3,10 @@
 . test/helpers.sh
 build_demo
 
+expect_exit 0 ./presort --sort --capacity 96 < /dev/null > printed
+test ! -s printed
+test ! -s message
+
 printf 'b\r\n\n\377\n\000\nb\na' > odd_bytes
 expect_exit 0 ./presort --sort --capacity 96 --width 2 --temp runs < odd_bytes > printed
 sort odd_bytes | cmp - printed
