@@ -2,7 +2,7 @@ import random
 import system { FakeDisk }
 import tasks
 import ./sorter { Sorter }
-import ./tests/memory_store { as_words, countdown, six_words, three_records }
+import ./tests/fixtures { as_words, countdown, six_words, three_records }
 
 fn disk_with_a_file() -> FakeDisk {
   var disk = FakeDisk.new()

@@ -1,7 +1,6 @@
 import random { Rng }
-import ./tests/memory_store {
-  Faltered, MemoryStore, as_words, countdown, records_in, six_words, three_records,
-}
+import ./tests/fixtures { as_words, countdown, records_in, six_words, three_records }
+import ./tests/memory_store { Faltered, MemoryStore }
 
 type TestSorter = Sorter<MemoryStore>
 

@@ -1,4 +1,5 @@
 import random { Rng }
+import ./tests/fixtures { three_records }
 
 fn add_to_run(edit runs: List<List<Text>>, run: Int, record: [u8]) {
   if run == runs.size { runs.push([]) }
@@ -15,9 +16,6 @@ fn presort(take workspace: Workspace, words: Str) -> Text {
   workspace.drain((run, record) => add_to_run(edit runs, run, record))
   runs.map(run => run.join(" ")).join(" | ")
 }
-
-// The heaps take 48 bytes, and a record of up to eight bytes takes 16.
-const three_records = 96
 
 fn presort_by_threes(words: Str) -> Text { presort(Workspace.new(three_records), words) }
 

@@ -1,4 +1,5 @@
-import ../tests/memory_store { MemoryStore, as_words, records_in }
+import ../tests/fixtures { as_words, records_in }
+import ../tests/memory_store { MemoryStore }
 
 // Merges runs that have bars between them. It shows what's emitted, and then what's written again.
 fn merged(width: plan.Width, text: Str) -> (Text, Text) {

@@ -1,4 +1,5 @@
-import ../tests/memory_store { Faltered, MemoryStore, records_in }
+import ../tests/fixtures { records_in }
+import ../tests/memory_store { Faltered, MemoryStore }
 
 // Writes one run, has the store read it back as other records, and shows those that get through.
 fn read_back(written: Str, stored: Str) -> Text {
