@@ -134,7 +134,7 @@ test "giants that can't all be held are merged with each other first" {
 test "a damaged run keeps its number when the giants' runs go first" {
   var sorter = sorter_of(three_giants(9), 4)
   run = each(0..sorter.store.run_count - 1)
-  sorter.store.unread[run].clear()
+  sorter.store.damage(run, [])
   for _ in 0..2 { expect finished(edit sorter) fails DamagedRun { run } }
   sorter.store.may_discard_unread = true
   sorter.give_up()
@@ -143,7 +143,7 @@ test "a damaged run keeps its number when the giants' runs go first" {
 
 test "a damaged run fails the finish, and every retry" {
   var sorter = sorter_of(countdown(), each(3, 64)), emitted = List<List<u8>>()
-  sorter.store.first_run_reads_as = each("25 26", "26 25 27", "25 26 27 27", "25 26 277", "")
+  sorter.store.damage(0, records_in(each("25 26", "26 25 27", "25 26 27 27", "25 26 277", "")))
   for _ in 0..3 {
     expect sorter.finish(record => emitted.push(record)) fails DamagedRun { run: 0 }
   }
@@ -157,7 +157,7 @@ test "a damaged run fails the finish, and every retry" {
 test "a damaged run is named in a merge with a giant" {
   var sorter = sorter_of(giant_and_countdown()), emitted = List<List<u8>>()
   expect as_words(sorter.store.unread[1]) == "25 26 27"
-  sorter.store.unread[1] = records_in("25 26")
+  sorter.store.damage(1, records_in("25 26"))
   for _ in 0..2 {
     expect sorter.finish(record => emitted.push(record)) fails DamagedRun { run: 1 }
   }
@@ -168,7 +168,7 @@ test "a damaged run is named in a merge with a giant" {
 test "a change that keeps a run's order and size isn't caught" {
   words = each("25 26 28", "2 266 27")
   var sorter = sorter_of(giant_and_countdown())
-  sorter.store.unread[1] = records_in(words)
+  sorter.store.damage(1, records_in(words))
   expect finished(edit sorter) == (countdown()[3..] + records_in(words) + [giant()]).sorted()
 }
 
@@ -178,7 +178,7 @@ test "a record that the store has lengthened can't take the merge past the capac
   run = each(1..=6)
   var sorter = sorter_of([giant()] + countdown()[..21].map(record => record + "......".bytes))
   stored = records_in(as_words(sorter.store.unread[run]))
-  sorter.store.unread[run] = [stored[0] + ".".bytes, copy stored[1][..7], stored[2]]
+  sorter.store.damage(run, [stored[0] + ".".bytes, copy stored[1][..7], stored[2]])
   for _ in 0..2 {
     expect sorter.finish(_ => panic("nothing should be emitted")) fails DamagedRun { run }
   }
@@ -186,7 +186,7 @@ test "a record that the store has lengthened can't take the merge past the capac
 
 test "a record that's out of order in the last merge isn't emitted" {
   var sorter = sorter_of(records_in("f e d c b a")), emitted = List<List<u8>>()
-  sorter.store.first_run_reads_as = "e d f"
+  sorter.store.damage(0, records_in("e d f"))
   for _ in 0..2 {
     expect sorter.finish(record => emitted.push(record)) fails DamagedRun { run: 0 }
   }

@@ -4,8 +4,9 @@ import ../tests/memory_store { Faltered, MemoryStore }
 // Writes one run, has the store read it back as other records, and shows those that get through.
 fn read_back(written: Str, stored: Str) -> Text {
   var runs = Runs.new(Order.new(order.whole_record)), seen = List<Text>()
-  var storage = MemoryStore { first_run_reads_as: stored }
+  var storage = MemoryStore {}
   for record in records_in(written) { runs.add(edit storage, 0, record) }
+  storage.damage(0, records_in(stored))
   loop {
     next = runs.read_next(edit storage, 0, (seen.last() else "").bytes, 40) catch DamagedRun {
       expect runs.read_next(edit storage, 0, none, 40) fails DamagedRun { run: 0 }

@@ -1,5 +1,4 @@
 import ../store { Store }
-import ./fixtures { records_in }
 
 pub data Faltered {}
 
@@ -13,7 +12,6 @@ pub data MemoryStore {
   most_held: Int = 0,  // The most that those have added up to, when there were more than two.
   calls: Int = 0,
   failing_calls: List<Int> = [],  // These count from 1.
-  first_run_reads_as: Text? = none,
   may_discard_unread: Bool = false,
 }
 
@@ -21,6 +19,12 @@ pub fn MemoryStore.most_writes(self) -> Int {
   var writes = Map<List<u8>, Int>()
   for record in @given { writes.increment(record) }
   writes.values().max() else 0
+}
+
+// Has a run read back as other records. Call it once the run is complete, and before it's read.
+pub fn MemoryStore.damage(edit self, run: Int, take records: List<List<u8>>) {
+  expect @unread.has(run) and not @being_read.has(run)
+  @unread[run] = records
 }
 
 fn MemoryStore.count_call(edit self) fails Faltered {
@@ -43,7 +47,6 @@ pub MemoryStore is Store {
 
   fn read_next(edit self, run: Int) -> List<u8>? fails Faltered {
     @count_call()
-    if run == 0 and @first_run_reads_as.take() is some(words) { @unread[0] = records_in(words) }
     next: List<u8>? = if @unread[run].is_empty() { none } else { @unread[run].remove(0) }
     @being_read[run] = next?.size else 0
     @most_read_at_once = max(@most_read_at_once, @being_read.size)
