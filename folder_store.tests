@@ -3,6 +3,7 @@ import system { FakeDisk }
 import tasks
 import ./sorter { Sorter }
 import ./tests/fixtures { as_words, countdown, six_words, three_records }
+import ./tests/sorting { finished, retried }
 
 fn disk_with_a_file() -> FakeDisk {
   var disk = FakeDisk.new()
@@ -18,12 +19,6 @@ fn is_as_found() -> Bool {
   io.list_names("runs").size == 1
     and io.read("runs/run-0") == "someone else's"
     and Fs.open_count() == 0
-}
-
-fn finished(edit sorter: Sorter<FolderStore>) -> List<List<u8>> {
-  var emitted = List<List<u8>>()
-  sorter.finish(record => emitted.push(record))
-  emitted
 }
 
 fn read_all(edit runs: FolderStore, run: Int) -> List<List<u8>> {
@@ -177,20 +172,13 @@ test "a push that failed on a full disk can be skipped" {
   expect is_as_found()
 }
 
-fn retried(call: fn() fails io.Error | DamagedRun | sorter.Closed) {
-  loop {
-    call() catch io.Error { continue }
-    return
-  }
-}
-
 // Finishes or gives up, as often as it takes.
 fn expect_to_end(edit sorter: Sorter<FolderStore>, accepted: [List<u8>], gives_up: Bool) {
   var emitted = List<List<u8>>()
   if gives_up {
-    retried(() => sorter.give_up())
+    _ = retried(() => sorter.give_up())
   } else {
-    retried(() => sorter.finish(record => emitted.push(record)))
+    _ = retried(() => sorter.finish(record => emitted.push(record)))
     expect emitted == accepted.sorted()
   }
 }

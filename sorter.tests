@@ -1,6 +1,8 @@
 import random { Rng }
 import ./tests/fixtures { as_words, countdown, records_in, six_words, three_records }
 import ./tests/memory_store { Faltered, MemoryStore }
+import ./tests/sorting { finished, retried }
+import ./tests/write_limit { passes, runs_at_once }
 
 type TestSorter = Sorter<MemoryStore>
 
@@ -10,9 +12,9 @@ fn sorter_of(records: [List<u8>], width: Width = default_width) -> TestSorter {
   sorter
 }
 
-fn finished(edit sorter: TestSorter) -> List<List<u8>> {
-  var emitted = List<List<u8>>()
-  sorter.finish(record => emitted.push(record))
+// This also expects the store to end up empty, and the statistics to agree with what it was given.
+fn finished_cleanly(edit sorter: TestSorter) -> List<List<u8>> {
+  emitted = finished(edit sorter)
   expect sorter.store.unread.is_empty()
   expect sorter.stats().written_records == sorter.store.given.size
   expect sorter.stats().written_bytes == sorter.store.given.sum(record => record.size)
@@ -22,28 +24,28 @@ fn finished(edit sorter: TestSorter) -> List<List<u8>> {
 test "records that all fit are sorted without the store" {
   (words, expected) = each(("pear fig plum", "fig pear plum"), ("", ""))
   var sorter = sorter_of(records_in(words))
-  expect as_words(finished(edit sorter)) == expected
+  expect as_words(finished_cleanly(edit sorter)) == expected
   sorter.give_up()
   expect sorter.store.calls == 0
 }
 
 test "two runs are merged with one write of each record" {
   var sorter = sorter_of(six_words())
-  expect as_words(finished(edit sorter)) == "apple fig kiwi pear plum quince"
+  expect as_words(finished_cleanly(edit sorter)) == "apple fig kiwi pear plum quince"
   expect sorter.stats().workspace.runs == 2 and sorter.store.most_writes() == 1
 }
 
 test "nine runs are merged within the width" {
   (width, read_at_once, writes) = each((3, 3, 2), (2, 2, 4), (64, 9, 1))
   var sorter = sorter_of(countdown(), width)
-  expect finished(edit sorter) == countdown().reversed()
+  expect finished_cleanly(edit sorter) == countdown().reversed()
   expect sorter.stats().workspace.runs == 9
   expect sorter.store.most_read_at_once == read_at_once and sorter.store.most_writes() == writes
 }
 
 test "nine runs of short records are written once" {
   var sorter = sorter_of(countdown())
-  expect finished(edit sorter) == countdown().reversed()
+  expect finished_cleanly(edit sorter) == countdown().reversed()
   expect (sorter.stats().written_records, sorter.stats().written_bytes) == (27, 54)
 }
 
@@ -55,7 +57,7 @@ fn giant_and_countdown() -> List<List<u8>> { [giant()] + countdown() }
 test "one giant doesn't narrow the merge" {
   (records, run_count) = each((giant_and_countdown(), 10), (countdown() + [giant()], 9))
   var sorter = sorter_of(records, each(64, 10))
-  expect finished(edit sorter) == countdown().reversed() + [giant()]
+  expect finished_cleanly(edit sorter) == countdown().reversed() + [giant()]
   expect sorter.stats().workspace.runs == run_count and sorter.store.most_read_at_once == run_count
   expect (sorter.stats().written_records, sorter.stats().written_bytes) == (28, 94)
 }
@@ -63,7 +65,7 @@ test "one giant doesn't narrow the merge" {
 test "ten runs with a giant take as few passes as the width allows" {
   (width, writes) = each((9, 2), (4, 2), (3, 3), (2, 4))
   var sorter = sorter_of(giant_and_countdown(), width)
-  expect finished(edit sorter) == countdown().reversed() + [giant()]
+  expect finished_cleanly(edit sorter) == countdown().reversed() + [giant()]
   expect sorter.store.most_read_at_once == width and sorter.store.most_writes() == writes
 }
 
@@ -74,7 +76,7 @@ test "a giant among a hundred thousand short records" {
   numbers = List.filled_by(100_000, i => (i + 1).zero_pad(6).into_bytes())
   var sorter = Sorter.new(65536, MemoryStore {}, width)
   for record in [long] + numbers.reversed() { sorter.push(record) }
-  expect finished(edit sorter) == numbers + [long]
+  expect finished_cleanly(edit sorter) == numbers + [long]
   expect sorter.stats().workspace.runs == 26 and sorter.store.most_writes() == writes
   if width == 64 {
     expect (sorter.stats().written_records, sorter.stats().written_bytes) == (100_001, 630_000)
@@ -86,14 +88,14 @@ fn after_comma(record: [u8]) -> [u8] { record.cut(',').1 else "" }
 test "records can be sorted by a key inside them" {
   var sorter = Sorter.by_key(three_records, after_comma, MemoryStore {})
   for word in "1,d 2,b 3,e 4,a 5,c 6, 4,a".words() { sorter.push(word) }
-  expect as_words(finished(edit sorter)) == "6, 4,a 4,a 2,b 5,c 1,d 3,e"
+  expect as_words(finished_cleanly(edit sorter)) == "6, 4,a 4,a 2,b 5,c 1,d 3,e"
 }
 
 test "a giant whose key is at its end waits among the other runs' records" {
   var sorter = Sorter.by_key(three_records, after_comma, MemoryStore {})
   records = records_in("{"z".repeat(38)},5 a,9 b,8 c,7 d,6 e,5 f,4 g,3 h,2 i,1")
   for record in records { sorter.push(record) }
-  emitted = finished(edit sorter)
+  emitted = finished_cleanly(edit sorter)
   expect as_words(emitted.map(record => copy after_comma(record))) == "1 2 3 4 5 5 6 7 8 9"
   expect emitted.sorted() == records.sorted() and sorter.stats().workspace.runs == 3
   expect (sorter.stats().written_records, sorter.stats().written_bytes) == (10, 67)
@@ -107,7 +109,7 @@ test "the longest records are merged two at a time, and a longer one is refused"
   expect sorter.push("x".repeat(41)) fails TooLarge { size: 41, max_size: 40 }
   expect sorter.store.calls == calls and sorter.max_record_size() == 40
   for letter in ["c", "b", "a"] { sorter.push(letter.repeat(40)) }
-  expect finished(edit sorter) == "abcde".bytes.map(letter => List.filled(40, letter))
+  expect finished_cleanly(edit sorter) == "abcde".bytes.map(letter => List.filled(40, letter))
   expect (sorter.stats().workspace.runs, sorter.stats().workspace.refused) == (5, 1)
   expect sorter.store.most_read_at_once == 2 and sorter.store.most_writes() == 3
 }
@@ -126,7 +128,7 @@ test "giants that can't all be held are merged with each other first" {
   (width, short_runs) = each((4, 9), (8, 4), (8, 30))
   records = three_giants(short_runs)
   var sorter = sorter_of(records, width)
-  expect finished(edit sorter) == records.sorted()
+  expect finished_cleanly(edit sorter) == records.sorted()
   expect sorter.store.most_writes() == 2 and sorter.store.most_held <= three_records
   expect sorter.store.most_read_at_once == min(width, sorter.stats().workspace.runs - 1)
 }
@@ -135,7 +137,10 @@ test "a damaged run keeps its number when the giants' runs go first" {
   var sorter = sorter_of(three_giants(9), 4)
   run = each(0..sorter.store.run_count - 1)
   sorter.store.damage(run, [])
-  for _ in 0..2 { expect finished(edit sorter) fails DamagedRun { run } }
+  for _ in 0..2 {
+    expect finished_cleanly(edit sorter) fails DamagedRun { run }
+  }
+
   sorter.store.may_discard_unread = true
   sorter.give_up()
   expect sorter.store.unread.is_empty()
@@ -169,7 +174,8 @@ test "a change that keeps a run's order and size isn't caught" {
   words = each("25 26 28", "2 266 27")
   var sorter = sorter_of(giant_and_countdown())
   sorter.store.damage(1, records_in(words))
-  expect finished(edit sorter) == (countdown()[3..] + records_in(words) + [giant()]).sorted()
+  expect finished_cleanly(edit sorter)
+    == (countdown()[3..] + records_in(words) + [giant()]).sorted()
 }
 
 // The runs' longest records take 40 + 7 × 8 bytes, which leaves no room for one to grow. Whether
@@ -199,9 +205,9 @@ test "no push is accepted once finishing has begun" {
   var sorter = sorter_of(records)
   expect sorter.finish(_ => fail Faltered {}) fails Faltered {}
   expect sorter.push("00") fails Closed {}
-  expect finished(edit sorter) == records.reversed()
+  expect finished_cleanly(edit sorter) == records.reversed()
   expect sorter.push("99") fails Closed {}
-  expect finished(edit sorter).is_empty()
+  expect finished_cleanly(edit sorter).is_empty()
 }
 
 test "a sort that was given up can't go on, even if its runs couldn't all be discarded" {
@@ -240,7 +246,7 @@ test "whichever call fails, it can be made again" {
 
     sorter.finish(record => emit_unless_due(edit emitted, edit emits_left, record)) catch Faltered {
       failures += 1
-      emitted.append(finished(edit sorter))
+      emitted.append(finished_cleanly(edit sorter))
     }
 
     expect failures == 1
@@ -274,7 +280,7 @@ test "a store isn't asked about a run whose first record it refused" {
   if each(true, false) {
     sorter.give_up()
   } else {
-    expect as_words(finished(edit sorter)) == "a b c"
+    expect as_words(finished_cleanly(edit sorter)) == "a b c"
   }
 
   expect sorter.store.calls == 1
@@ -304,14 +310,13 @@ NotingStore is Store {
 
 fn sort_six_words(does_first_add_fail: Bool) -> Sorter<NotingStore> {
   runs = MemoryStore { failing_calls: if does_first_add_fail { [1] } else { [] } }
-  var sorter = Sorter.new(three_records, NotingStore { runs }), emitted = List<List<u8>>()
+  var sorter = Sorter.new(three_records, NotingStore { runs })
   for word in six_words() {
     if does_first_add_fail and word == "apple" { expect sorter.push(word) fails Faltered {} }
     sorter.push(word)
   }
 
-  sorter.finish(record => emitted.push(record))
-  expect as_words(emitted) == "apple fig kiwi pear plum quince"
+  expect as_words(finished(edit sorter)) == "apple fig kiwi pear plum quince"
   sorter
 }
 
@@ -345,26 +350,9 @@ fn uneven_record(edit rng: Rng, number: Int, longest: Int) -> List<u8> {
   concat(["{number},", key])
 }
 
-fn retried<E>(edit failures: Int, call: fn() fails Faltered | E) fails E {
-  loop {
-    call() catch Faltered {
-      failures += 1
-      continue
-    }
-
-    return
-  }
-}
-
 // Notes the length of each run's longest record.
-fn measure(edit longests: Map<Int, Int>, run: Int, record: [u8]) {
+fn measure(edit longests: Map<Int, Size>, run: Int, record: [u8]) {
   longests[run] = max(longests.get(run) else 0, record.size)
-}
-
-fn passes(at_once: Int, run_count: Int) -> Int {
-  var count = 1
-  while at_once.pow(count) < run_count { count += 1 }
-  count
 }
 
 test "any stream is sorted within the limits, however many calls fail" (seed: u64) {
@@ -373,7 +361,7 @@ test "any stream is sorted within the limits, however many calls fail" (seed: u6
   failing_calls = List.filled_by(rng.below(60), _ => rng.between(1, 600))
   var sorter = Sorter.by_key(capacity, after_comma, MemoryStore { failing_calls }, width)
   var alone = Workspace.by_key(capacity, after_comma), accepted = List<List<u8>>(), failures = 0
-  var longests = Map<Int, Int>()
+  var longests = Map<Int, Size>()
   longest = rng.between(1, alone.max_record_size() + 10)
   for number in 0..rng.below(each(12, 200)) {
     record = uneven_record(edit rng, number, longest)
@@ -382,14 +370,14 @@ test "any stream is sorted within the limits, however many calls fail" (seed: u6
       continue
     }
 
-    retried(edit failures, () => sorter.push(record))
+    failures += retried(() => sorter.push(record))
     accepted.push(record)
   }
 
   all_fit = alone.stats.emitted == 0
   alone.drain((run, outgoing) => measure(edit longests, run, outgoing))
   var emitted = List<List<u8>>(), failed_emits = 0
-  retried(edit failures, () => {
+  failures += retried(() => {
     // Each failure gives a look at what the merge holds.
     if sorter.stage is :merging(_, merger) {
       expect merger.heads.size <= 2
@@ -409,14 +397,9 @@ test "any stream is sorted within the limits, however many calls fail" (seed: u6
   expect emitted.sorted() == accepted.sorted()
   expect emitted.map(record => copy after_comma(record)).is_sorted()
   expect failures == failed_emits + Set.of(failing_calls).count(call => call <= sorter.store.calls)
-  expect finished(edit sorter).is_empty() and sorter.stats().workspace == alone.stats
+  expect finished_cleanly(edit sorter).is_empty() and sorter.stats().workspace == alone.stats
 
-  // It's the width, unless that many runs' longest records could be more than the capacity.
-  var at_once = width
-  while at_once > 2 and longests.values().sorted().last_items(at_once).sum() > capacity {
-    at_once -= 1
-  }
-
+  at_once = runs_at_once(width, capacity, longests.values())
   longest_accepted = accepted.map(record => record.size).max() else 0
   expect at_once >= min(width, capacity / (longest_accepted + 16))
   expect sorter.store.most_writes() <= passes(at_once, alone.stats.runs)

@@ -1,4 +1,5 @@
 import random
+import ../tests/write_limit { passes, runs_at_once }
 
 test is_crowded {
   64, 96, []                    => false
@@ -32,12 +33,6 @@ test merge_sizes {
   64, [40; 5]                         => [2, 2, 2, 2]
   64, [40, 40, 40, 2, 2, 2, 2, 2]     => [2, 7]
   64, [2, 2, 2, 2, 2, 2, 2, 2, 2, 95] => [9, 2]
-}
-
-fn passes(width: Int, count: Int) -> Int {
-  var needed = 1
-  while width.pow(needed) < count { needed += 1 }
-  needed
 }
 
 // Follows a plan, and returns the most times that a record is written.
@@ -76,7 +71,6 @@ test "runs with long records keep to the limits on memory and writing" (seed: u6
   (width, share) = (each(2, 3, 5, 64), each(0.02, 0.2, 0.9))
   longests: List<Size> =
     List.filled_by(rng.between(1, 300), _ => rng.below(if rng.chance(share) { 96 } else { 4 }))
-  var at_once = width
-  while at_once > 2 and longests.sorted().last_items(at_once).sum() > 96 { at_once -= 1 }
+  at_once = runs_at_once(width, 96, longests)
   expect most_writes(width, longests) <= passes(at_once, longests.size)
 }
