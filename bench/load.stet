@@ -82,23 +82,23 @@ fn read_unsorted(records: Int, keys: Keys) -> Reader {
 fn measure(records: Int, capacity: Capacity, keys: Keys, order: Order) {
   var rng = random.new(1), line = keys.first_line(edit rng), reader = Reader {}
   start = Clock.monotonic()
-  var sorter = match order {
+  var presorter = match order {
     :whole => Workspace.new(capacity)
     :to_tab => Workspace.by_key(capacity, up_to_tab)
   }
 
   for number in 0..records {
     keys.write_next(edit line, edit rng, number)
-    sorter.push(line[..next_length(edit rng)], (_, record) => reader.read(record))
+    presorter.push(line[..next_length(edit rng)], (_, record) => reader.read(record))
   }
 
-  sorter.drain((_, record) => reader.read(record))
+  presorter.drain((_, record) => reader.read(record))
   seconds = (Clock.monotonic() - start).float_seconds()
   if reader != read_unsorted(records, keys) {
     panic("the records that came out aren't those that went in")
   }
 
-  stats = sorter.stats
+  stats = presorter.stats
   print_row([
     "{capacity}",
     keys.name,

@@ -49,22 +49,22 @@ fn Checker.see(edit self, run: Int, record: [u8]) {
 
 fn measure(stream: Stream, capacity: Capacity, fills: Int) {
   var rng = random.new(1), record = rng.bytes(longest), checker = Checker {}, checksum = u64(0)
-  var sorter = Workspace.new(capacity)
+  var presorter = Workspace.new(capacity)
   prefix = stream.shared_prefix()
   record[..prefix.size].copy_from(prefix)
   total = capacity * fills
 
   start = Clock.monotonic()
-  while sorter.stats.accepted_bytes < total {
-    length = stream.next_length(edit rng, F64(sorter.stats.accepted_bytes) / F64(total))
+  while presorter.stats.accepted_bytes < total {
+    length = stream.next_length(edit rng, F64(presorter.stats.accepted_bytes) / F64(total))
     record.store_le64(prefix.size, rng.next())
-    sorter.push(record[..length], (run, bytes) => checker.see(run, bytes))
+    presorter.push(record[..length], (run, bytes) => checker.see(run, bytes))
     checksum = checksum +% fingerprint(record[..length])
   }
 
-  sorter.drain((run, bytes) => checker.see(run, bytes))
+  presorter.drain((run, bytes) => checker.see(run, bytes))
   seconds = (Clock.monotonic() - start).float_seconds()
-  stats = sorter.stats
+  stats = presorter.stats
   if checker.count != stats.accepted or checker.checksum != checksum {
     panic("the records that came out aren't those that went in")
   }

@@ -8,9 +8,10 @@ import ./block { Entry }
 import ./proofs/table { Table }
 import ./rank { Index }
 
-// Counting the times that a slot's head has changed tells each of its heads from the others.
-data Head { slot: Index, changes: Int }
-data Standing { changes: Int = 0, beaten_by: Head? = none }
+// The head that won. Counting the times that a slot's head has changed tells each of its heads from
+// the others.
+data Winner { slot: Index, changes: Int }
+data Standing { changes: Int = 0, beaten_by: Winner? = none }
 
 // There's a standing for each slot, up to the last that has been in a verdict.
 pub type Verdicts { standings: List<Standing> = [] }
@@ -42,11 +43,11 @@ pub inline fn Verdicts.has_beaten(self, winner: Index, loser: Index) -> Bool {
     if result and @are_true(heads) { not heads.get(loser).key.less(heads.get(winner).key) }
   }
 
-  @standings.get(loser)?.beaten_by is some(head) and head.slot == winner and @is_still_there(head)
+  @standings.get(loser)?.beaten_by is some(last) and last.slot == winner and @is_still_there(last)
 }
 
-fn Verdicts.is_still_there(self, head: Head) -> Bool {
-  @standings.get(head.slot)?.changes == head.changes
+fn Verdicts.is_still_there(self, winner: Winner) -> Bool {
+  @standings.get(winner.slot)?.changes == winner.changes
 }
 
 pub inline fn Verdicts.note(edit self, winner: Index, loser: Index) {
@@ -60,7 +61,7 @@ pub inline fn Verdicts.note(edit self, winner: Index, loser: Index) {
     @standings.grow_to(max(winner, loser) + 1, Standing {})
   }
 
-  @standings[loser].beaten_by = Head { slot: winner, changes: @standings[winner].changes }
+  @standings[loser].beaten_by = Winner { slot: winner, changes: @standings[winner].changes }
 }
 
 // Call this when the slot's head changes.

@@ -10,20 +10,20 @@ fn describe(run: Int, record: [u8]) -> Text {
 }
 
 fn main() -> u8 {
-  var sorter = Workspace.by_key(1 << 31, first_byte), seen = List<Text>()
-  limit = sorter.max_record_size()
+  var presorter = Workspace.by_key(1 << 31, first_byte), seen = List<Text>()
+  limit = presorter.max_record_size()
   var bytes = List.filled(limit + 1, u8(5))
   bytes[limit - 1] = 6
-  sorter.push(bytes, (run, outgoing) => seen.push(describe(run, outgoing))) catch TooLarge {
+  presorter.push(bytes, (run, outgoing) => seen.push(describe(run, outgoing))) catch TooLarge {
     seen.push("refused")
   }
 
   // The second and third take the last 32 bytes, and the fourth needs all of the region.
   for record in [bytes[..limit - 32], "c".bytes, "b".bytes, bytes[..limit]] {
-    sorter.push(record, (run, outgoing) => seen.push(describe(run, outgoing)))
+    presorter.push(record, (run, outgoing) => seen.push(describe(run, outgoing)))
   }
 
-  sorter.drain((run, outgoing) => seen.push(describe(run, outgoing)))
+  presorter.drain((run, outgoing) => seen.push(describe(run, outgoing)))
   expected: List<Text> = [
     "refused",
     "0: {limit - 32} from 5 to 5",

@@ -41,7 +41,7 @@ fn after_tab(record: [u8]) -> [u8] { record.cut('\t').1 else record }
 // different chains.
 fn Stream.time_taken(self, shorts: Int, longs: Int) -> Duration {
   var rng = random.new(1)
-  var sorter = match @order {
+  var presorter = match @order {
     :whole => Workspace.new(capacity)
     :to_tab => Workspace.by_key(capacity, up_to_tab)
     :from_tab => Workspace.by_key(capacity, after_tab)
@@ -53,18 +53,18 @@ fn Stream.time_taken(self, shorts: Int, longs: Int) -> Duration {
   start = Clock.monotonic()
   for number in 0..short_count {
     if number % 1100 == 0 and number / 1100 < longs {
-      sorter.push(long, (_, _) => {})
+      presorter.push(long, (_, _) => {})
     } else if number % 1100 == 0 and number / 1100 < longs + 3 {
-      sorter.push(twin, (_, _) => {})
+      presorter.push(twin, (_, _) => {})
     }
 
     if number < shorts {
       side = if @place is :middle and rng.chance(0.5) { "y" } else { "" }
-      sorter.push(side + @keys.key(edit rng, number), (_, _) => {})
+      presorter.push(side + @keys.key(edit rng, number), (_, _) => {})
     }
   }
 
-  sorter.drain((_, _) => {})
+  presorter.drain((_, _) => {})
   Clock.monotonic() - start
 }
 

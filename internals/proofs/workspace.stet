@@ -17,16 +17,16 @@ spec fn Workspace.is_consistent(self) -> Bool {
     }
 }
 
-proof fn first_is_due(sorter: Workspace, first: queue.First) {
-  require sorter.queue.is_due(sorter.region, first)
-  claim sorter.is_due(sorter.region.records.numbers.get(first.at))
+proof fn first_is_due(presorter: Workspace, first: queue.First) {
+  require presorter.queue.is_due(presorter.region, first)
+  claim presorter.is_due(presorter.region.records.numbers.get(first.at))
 
-  records = sorter.region.records
+  records = presorter.region.records
   prove every number in 1..=records.count {
     if records.is_held(number) {
       entry = records.entries.get(number)
-      sorter.queue.order.is_key(entry)
-        and entry.run == sorter.queue.order.run_for(entry.key)
+      presorter.queue.order.is_key(entry)
+        and entry.run == presorter.queue.order.run_for(entry.key)
         and not entry.is_before(records.at(first.at))
     }
   } by {
@@ -87,14 +87,15 @@ proof fn still_sorted(now: [Emitted], keys: Order, was: [Emitted], earlier: Orde
   claim are_sorted_runs(now, keys)
 }
 
-proof fn run_is_right(sorter: Workspace, first: queue.First) {
-  require sorter.queue.is_due(sorter.region, first)
+proof fn run_is_right(presorter: Workspace, first: queue.First) {
+  require presorter.queue.is_due(presorter.region, first)
 
-  spec entry = sorter.region.records.at(first.at)
-  claim entry.key == sorter.key(entry.bytes) and entry.run == sorter.run + Int(first.starts_run)
+  spec entry = presorter.region.records.at(first.at)
+  claim entry.key == presorter.key(entry.bytes)
+    and entry.run == presorter.run + Int(first.starts_run)
   claim entry.run
-    == if sorter.emitted().last() is some(out) {
-      out.run + Int(entry.key.less(sorter.key(out.bytes)))
+    == if presorter.emitted().last() is some(out) {
+      out.run + Int(entry.key.less(presorter.key(out.bytes)))
     } else {
       0
     }
@@ -152,9 +153,9 @@ proof fn still_one_run(now: Workspace, was: Workspace) {
   }
 }
 
-proof fn none_is_held(sorter: Workspace) {
-  require every at in 0..max_region_size { not sorter.queue.has(at) }
-  claim every number in 1..=sorter.stats.accepted { not sorter.is_held(number) } by {
-    prove not sorter.region.records.has(sorter.region.records.places.get(number))
+proof fn none_is_held(presorter: Workspace) {
+  require every at in 0..max_region_size { not presorter.queue.has(at) }
+  claim every number in 1..=presorter.stats.accepted { not presorter.is_held(number) } by {
+    prove not presorter.region.records.has(presorter.region.records.places.get(number))
   }
 }
