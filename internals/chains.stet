@@ -19,7 +19,8 @@ import ./rank {
 }
 import ./verdicts { Verdicts }
 
-const no_slot = rank.index_count
+// One past the last slot that there could be.
+pub const no_slot = rank.index_count
 
 pub type SlotCount = Int where 2 <= it <= rank.index_count
 

@@ -9,7 +9,7 @@ part proofs/queue
 
 import ./batch { Batch }
 import ./block { Address, Entry, Region, max_region_size }
-import ./chains { Chains }
+import ./chains { Chains, no_slot }
 import ./order { Order }
 import ./rank { Index }
 
@@ -25,8 +25,6 @@ pub spec fn Queue.has(self, at: Int) -> Bool { @chains.has(at) or @batch.has(at)
 pub spec fn Queue.is_valid(self, region: Region) -> Bool {
   @is_joined(region) and (@batch.is_empty() or not @batch.is_full())
 }
-
-const no_slot = -1
 
 // The record that's due to come out. If it starts a run, then all the others are waiting too.
 pub data First { at: Address, key_size: Size, starts_run: Bool }
@@ -109,7 +107,7 @@ pub inline fn Queue.add(edit self, edit region: Region, at: Address, ranked: u64
 
   is_first = @batch.add(edit region, @order, at, ranked)
   proof if is_sound {
-    chains.chains_kept(@chains, region, old region, rank.index_count)
+    chains.chains_kept(@chains, region, old region, no_slot)
     batch.members_of(old @batch, old region, @order.last.run)
   }
 

@@ -140,6 +140,6 @@ pub proof fn queue_kept(queue: Queue, now: Region, was: Region) {
 
   claim queue.is_valid(now)
 
-  chains.chains_kept(queue.chains, now, was, rank.index_count)
+  chains.chains_kept(queue.chains, now, was, no_slot)
   batch.batch_kept(queue.batch, now, was, queue.order.last.run)
 }
