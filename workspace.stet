@@ -327,16 +327,24 @@ fn is_worth_compacting(arena_size: Int, spare_bytes: Int, needed: Int) -> Bool {
   3 * (spare_bytes - needed) >= arena_size
 }
 
+// Keeping the packed records in the queue means walking the links of every chain that has any
+// other. That pays for the pile of late records in a sorted stream, whose time it can halve, but
+// not for the few that random keys leave. The 128 only tells those two apart, and 16 or 1,024 does
+// about as well.
+fn is_worth_keeping_packed(arena_size: Int, packed_bytes: Int) -> Bool {
+  128 * packed_bytes > arena_size
+}
+
 // Adding the records to the queue afresh is simpler than finding the link that leads to each one,
 // and reads the region in order. But records that wait for long, as those that arrive late in a
-// sorted stream do, end up packed at the start. If there are enough to pay for picking them out,
-// they stay in the queue.
+// sorted stream do, end up packed at the start. If there are enough of them, they stay in the
+// queue.
 fn Workspace.compact(edit self) {
   claim @follows(old self) and @stats.accepted == old @stats.accepted
 
   @queue.settle(edit @region)
   var from = @arena.packed_end
-  if 128 * (from - @arena.start) > @arena.size() {
+  if is_worth_keeping_packed(@arena.size(), from - @arena.start) {
     @queue.forget_from(edit @region, from)
   } else {
     @queue.clear(edit @region)

@@ -25,7 +25,7 @@ fn Stream.next_length(self, edit rng: Rng, progress: F64) -> Int {
   }
 }
 
-// Keys that start alike defeat the heaps' ranks, so each comparison has to read both records.
+// Ranks skip what a key shares with a nearby one, so these should be as quick as `uniform`'s.
 fn Stream.shared_prefix(self) -> Str {
   if self is :log_lines { "2027-01-07T" } else { "" }
 }

@@ -145,7 +145,12 @@ pub inline fn Arena.free(edit self, edit region: Region, at: Address) {
 
   // All of the record is still there, apart from what its remains have saved.
   claim if is_sound {
-    block.same_inside(region, old region, at + 20, (old region).records.end_of(at) - word_size)
+    block.same_inside(
+      region,
+      old region,
+      at + block.hole_start_size,
+      (old region).records.end_of(at) - word_size,
+    )
   }
 
   proof if is_sound { read_block(self, region, at) }
@@ -192,7 +197,7 @@ pub inline fn Arena.free(edit self, edit region: Region, at: Address) {
       @holes,
       region,
       forgot,
-      at + 20,
+      at + block.hole_start_size,
       (old region).records.end_of(at) - word_size,
     )
   }

@@ -35,6 +35,10 @@ pub const header_size = 2 * word_size
 // A hole needs a word for each of its two sizes and two links, and any record may become a hole.
 pub const min_size = 4 * word_size
 
+// A large hole starts with its size and four links. Freeing a record may overwrite this much of the
+// start of its block, and the block's last word, but nothing between them.
+pub const hole_start_size = 5 * word_size
+
 // No block starts at 0, so a link of 0 leads nowhere.
 pub const nowhere = 0
 

@@ -58,7 +58,8 @@ pub spec fn Holes.is_resized(self, was: Holes, at: Int, size: Int) -> Bool {
   }
 }
 
-// Nothing has been written but the first 20 bytes of holes, and their last words.
+// Nothing has been written but the first `block.hole_start_size` bytes of holes, and their last
+// words.
 pub spec fn Holes.spares(self, now: Region, was: Region) -> Bool { @model.spares(now, was) }
 
 // Where a large size belongs in its bin. `first` starts the ring of that size, if there is one, and

@@ -131,7 +131,7 @@ pub proof fn still_recoverable(order: Order, now: Region, was: Region, at: Int) 
   require block.same_inside(
     now,
     was,
-    at + block.header_size + 12,
+    at + block.hole_start_size,
     at + block.room_for(order.last.bytes.size) - block.word_size,
   )
   claim order.was_left_at(now, at)

@@ -28,12 +28,18 @@ inline fn Chains.rank_head(
   leaf
 }
 
-// Ties have to have cost more than a move does. It finds each head's key again, and compares those
-// that tie, which may read all of their bytes. Reading this many takes about as long as one tie.
+// A move ranks each head again and replays the whole tree, which costs a few ties for each slot,
+// and a few more however small the tree is. Moving much sooner slows down keys that tie anyway.
+const move_ties_per_slot = 4
+const move_base_ties = 8
+
+// A move also finds each head's key again, and compares those that tie, which may read all of their
+// bytes. Reading this many takes about as long as one tie.
 const bytes_per_tie = 256
 
+// Ties have to have cost more than a move does.
 fn Chains.is_worth_moving_landmark(self) -> Bool {
-  @ties > 4 * @used + 8 and @ties > @head_bytes / bytes_per_tie
+  @ties > move_ties_per_slot * @used + move_base_ties and @ties > @head_bytes / bytes_per_tie
 }
 
 // Ranks are sharpest near the landmark, and only those near the first record are ever close calls.
