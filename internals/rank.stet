@@ -79,21 +79,6 @@ pub inline fn Landmark.rank(self, key: [u8]) -> u64 {
   rank_at(i, @words[i], word, word_at(key, 8 * i + 8))
 }
 
-// Whatever the landmark, a key that comes later never has a lower rank.
-pub proof fn ranks_follow_keys(landmark: Landmark, a: [u8], b: [u8]) {
-  claim if landmark.rank(a) < landmark.rank(b) { a.less(b) }
-
-  keys_decide(landmark, a, b)
-}
-
-// So two that don't tie are in their keys' order, whatever their indexes.
-pub proof fn untied_ranks_decide(landmark: Landmark, a: [u8], i: Index, b: [u8], j: Index) {
-  spec (first, second) = (landmark.rank(a) | u64(i), landmark.rank(b) | u64(j))
-  claim if not is_tie(first, second) { (first < second) == a.less(b) }
-
-  ranks_follow_keys(landmark, b, a)
-}
-
 // The rank of a key whose word `i` is the first that isn't the landmark's, or else is the last.
 inline fn rank_at(i: WordIndex, mark: u64, word: u64, next_word: u64) -> u64 {
   shared = shared_bits(word, mark)

@@ -65,6 +65,8 @@ pub spec fn grade_of(landmark: Landmark, entry: Entry, run: Int) -> Int {
   grade(rank_of(landmark, entry.key)) + if entry.run > run { grade(waiting_bit) } else { 0 }
 }
 
+// Two records whose ranks don't tie are in that order, whatever their indexes. Two whose ranks do
+// are in the same run.
 pub proof fn grades_decide(landmark: Landmark, a: Entry, b: Entry, run: Int) {
   require run <= a.run <= run + 1, run <= b.run <= run + 1
 
@@ -80,6 +82,7 @@ pub proof fn grades_decide(landmark: Landmark, a: Entry, b: Entry, run: Int) {
   keys_decide(landmark, a.key, b.key)
 }
 
+// Whatever the landmark, a key that comes later never has a lower rank.
 pub proof fn keys_decide(landmark: Landmark, a: [u8], b: [u8]) {
   claim if rank_of(landmark, a) < rank_of(landmark, b) { a.less(b) }
   claim if rank_of(landmark, a) > rank_of(landmark, b) { b.less(a) }

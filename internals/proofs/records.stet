@@ -214,13 +214,6 @@ pub spec fn Region.unlinked(self) -> [u8] {
     .map(i => if @records.is_unlinked(i) { @bytes.get(i) else 0 } else { 0 })
 }
 
-pub proof fn same_unlinked(now: Region, was: Region) {
-  require now.bytes.size == was.bytes.size, now.records == was.records
-  claim (now.unlinked() == was.unlinked()) == every i in 0..was.bytes.size {
-    if was.records.is_unlinked(i) { now.bytes[i] == was.bytes[i] }
-  }
-}
-
 // Nothing has changed but the heap and the records' links.
 pub spec fn Region.is_relinked(self, was: Region) -> Bool {
   @is_sound()
@@ -242,16 +235,6 @@ proof fn tag_written(now: Region, was: Region, at: Int) {
   claim now.is_sound() and now.unlinked() == was.unlinked() and now.heap() == was.heap()
 
   words_outside(now, was, at + word_size, at + header_size)
-}
-
-// A write that's clear of every record leaves them all as they were.
-pub proof fn sound_beside(now: Region, was: Region) {
-  require was.is_sound(), now.has_same_model(was), now.bytes.size == was.bytes.size
-  require every at in 0..max_region_size {
-    if was.records.has(at) { same_inside(now, was, at, was.records.end_of(at)) }
-  }
-
-  claim now.is_sound()
 }
 
 pub spec fn Region.has_same_model(self, was: Region) -> Bool {
