@@ -257,7 +257,7 @@ tmp/load 10000000 1048576 67108864
 | Timestamps, slightly out of order | 220 | 200 | 350 | 390 |
 
 This load copies more than any below, since its long records seldom find a hole. In 1 MiB, 0.93
-bytes move for each that's accepted, at 84% occupancy. With timestamps it's 0.29, at 86%.
+bytes move for each that's accepted, at 84% occupancy. With timestamps it's 0.27, at 86%.
 
 bench/main.stet measures the use of space. These are for 100 MiB through a region of 1 MiB:
 
